@@ -1,0 +1,131 @@
+// Turns a character and a period into intervals of light and dark. All times are whole
+// milliseconds, so nothing is lost to rounding.
+import ./character { Character }
+import ./pattern { Lamp, Pattern, pattern_of, usual_beat }
+
+pub const longest_period = 120_000
+
+pub type Period = Int where 100 <= it <= longest_period
+
+// An alternating light goes through its pattern once in each color. Any other has just one turn.
+pub type Turns = Int where 1 <= it <= 8
+
+pub data Interval { lamp: Lamp, ms: Int, turn: Int = 0 }
+
+pub type Rhythm {
+  pub readonly period: Period,
+  pub readonly intervals: List<Interval>,
+  pub readonly is_period_assumed: Bool,
+  pub readonly are_lengths_assumed: Bool,
+}
+  // Light and dark add up exactly to the period, and none of them is squeezed out to make it so.
+  claim @intervals.sum(interval => interval.ms) == @period
+  claim every interval in @intervals { interval.ms > 0 }
+
+pub type Misfit = period_too_short | period_too_long | period_on_fixed_light
+
+pub fn Rhythm.new(character: Character, stated: Period?, turns: Turns = 1) -> Rhythm {
+  claim if succeeds and stated is some(period) { result.period == period }
+  claim if succeeds and not is_steady(character, turns) {
+    result.is_period_assumed == (stated is none)
+  }
+
+  // Only a steady light, or an isophase one with a period, has lengths that follow from the chart.
+  claim if succeeds and not result.are_lengths_assumed {
+    turns == 1 and (character == :fixed or (character == :isophase and stated is not none))
+  }
+
+  if stated is some(period) { check_period(character, period, turns) }
+  period = stated else usual_period(character, turns)
+  is_guess = stated is none and not is_steady(character, turns)
+  is_exact = turns == 1 and character is :fixed | :isophase
+  Rhythm {
+    period,
+    intervals: take_turns(pattern_of(character, period / turns), period, turns),
+    is_period_assumed: is_guess,
+    are_lengths_assumed: is_guess or not is_exact,
+  }
+}
+
+pub fn is_steady(character: Character, turns: Turns) -> Bool { character == :fixed and turns == 1 }
+
+fn check_period(character: Character, period: Period, turns: Turns) {
+  if is_steady(character, turns) { fail Misfit.period_on_fixed_light }
+  if character is :quick(pace, :continuous) and period / turns * pace.slowest > 60_000 {
+    fail Misfit.period_too_long
+  }
+}
+
+// The period to show when the chart gives none, as it often doesn't for a buoy.
+fn usual_period(character: Character, turns: Turns) -> Period {
+  one_turn = match character {
+    :quick(pace, :continuous) => usual_beat(pace)
+    :quick(_, :interrupted) => 10_000
+    :fixed | :isophase => 4000
+    else => {
+      pattern = pattern_of(character, 0)
+      (pattern.units() * pattern.unit_choices[0]).ceil_div(5000) * 5000
+    }
+  }
+
+  (one_turn * turns).clamp(100, longest_period)
+}
+
+fn take_turns(pattern: Pattern, period: Period, turns: Turns) -> List<Interval> {
+  claim if succeeds { result.sum(interval => interval.ms) == period }
+  claim if succeeds {
+    every interval in result { interval.ms > 0 }
+  }
+
+  var intervals = List<Interval>()
+  for turn in 0..turns {
+    share = period * (turn + 1) / turns - period * turn / turns
+    intervals.append(fit(pattern, share, turn))
+  }
+
+  intervals
+}
+
+fn fit(pattern: Pattern, length: Int, turn: Int) -> List<Interval> {
+  claim if succeeds { result.sum(interval => interval.ms) == length }
+  claim if succeeds {
+    every interval in result { interval.ms > 0 }
+  }
+
+  unit = pattern.unit_choices.first_where(ms => ms > 0 and ms * pattern.units() <= length)
+    else fail Misfit.period_too_short
+  var intervals = List<Interval>(), left = length
+  for index, step in pattern.steps {
+    invariant left == length - unit * pattern.steps[..index].sum(done => done.units)
+
+    intervals.push(Interval { lamp: step.lamp, ms: step.units * unit, turn })
+    left -= step.units * unit
+  }
+
+  intervals.push(Interval { lamp: pattern.rest.lamp, ms: left, turn })
+  intervals
+}
+
+// When an interval begins, counted from the start of the period.
+pub fn Rhythm.start_of(self, index: Int) -> Int { @intervals[..index].sum(interval => interval.ms) }
+
+// Which interval is showing, this long after the light first started.
+pub fn Rhythm.index_at(self, elapsed: Int) -> Int {
+  claim 0 <= result < @intervals.size
+  claim @intervals[..result].sum(interval => interval.ms) <= elapsed.floor_mod(@period)
+  claim @intervals[..result + 1].sum(interval => interval.ms) > elapsed.floor_mod(@period)
+
+  moment = elapsed.floor_mod(@period)
+  var end = 0
+  for index, interval in @intervals {
+    end += interval.ms
+    if moment < end { return index }
+  }
+
+  panic("the intervals add up to the period")
+}
+
+// How long the lamp spends in this state during one period.
+pub fn Rhythm.time_spent(self, lamp: Lamp) -> Int {
+  @intervals.filter(interval => interval.lamp == lamp).sum(interval => interval.ms)
+}

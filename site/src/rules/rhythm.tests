@@ -1,0 +1,88 @@
+import ./character { Count, Groups, Pace }
+
+// Light is positive and dark is negative, which makes a rhythm short enough to write by hand.
+fn signed(rhythm: Rhythm) -> List<Int> {
+  rhythm.intervals.map(interval => if interval.lamp == :dark { -interval.ms } else { interval.ms })
+}
+
+fn flashes(rhythm: Rhythm) -> List<Int> {
+  rhythm.intervals.filter(interval => interval.lamp == :bright).map(interval => interval.ms)
+}
+
+expect signed(Rhythm(:flashing([3]), 15_000)) == [500, -1000, 500, -1000, 500, -11_500]
+expect signed(Rhythm(:flashing([2, 1]), 6000)) == [300, -600, 300, -1500, 300, -3000]
+expect signed(Rhythm(:long_flashing([1]), 10_000)) == [2000, -8000]
+expect signed(Rhythm(:long_flashing([2]), 10_000)) == [2000, -1500, 2000, -4500]
+expect signed(Rhythm(:occulting([2]), 10_000)) == [-1000, 2000, -1000, 6000]
+expect signed(Rhythm(:isophase, 2500)) == [1250, -1250]
+expect signed(Rhythm(:quick(:quick, :continuous), none)) == [400, -600]
+
+expect signed(Rhythm(:quick(:very_quick, :grouped([3])), 5000))
+  == [200, -300, 200, -300, 200, -3800]
+
+expect signed(Rhythm(:morse("A"), 8000)) == [500, -500, 1500, -5500]
+expect signed(Rhythm(:morse("EE"), 8000)) == [500, -1500, 500, -5500]
+
+expect flashes(Rhythm(:quick(:quick, :then_long_flash(6)), 15_000))
+  == [400, 400, 400, 400, 400, 400, 2000]
+
+expect flashes(Rhythm(:quick(:quick, :interrupted), 10_000)).size == 6
+
+expect Rhythm(:fixed_and_flashing([1]), 5000).intervals.map(interval => interval.lamp)
+  == [:bright, :dim]
+
+expect Rhythm(:flashing([9]), 2000) fails Misfit.period_too_short
+expect Rhythm(:long_flashing([1]), 3000) fails Misfit.period_too_short
+expect Rhythm(:quick(:quick, :continuous), 10_000) fails Misfit.period_too_long
+expect Rhythm(:fixed, 5000) fails Misfit.period_on_fixed_light
+
+test "three colors share a period that doesn't divide by three" {
+  rhythm = Rhythm(:fixed, 10_000, turns: 3)
+  expect rhythm.intervals.map(interval => (interval.turn, interval.ms))
+    == [(0, 3333), (1, 3333), (2, 3334)]
+}
+
+test "each interval starts on its millisecond, in every period" {
+  rhythm = Rhythm(:flashing([3]), 15_000)
+  expect [0, 499, 500, 1500, 3499, 3500, 14_999, 15_000].map(ms => rhythm.index_at(ms))
+    == [0, 0, 1, 2, 4, 5, 5, 0]
+}
+
+test "a flashing light can be counted, and is mostly dark" (groups: Groups, period: Period) {
+  rhythm = Rhythm(:flashing(groups), period) catch _ {
+    // Half a second for each flash and a second for each group is always enough.
+    expect period < groups.sum(count => 500 * count + 1000)
+    return
+  }
+
+  // Count as a lookout would, starting a new group after any gap that's over two flashes long.
+  flash = rhythm.intervals[0].ms
+  var counted = List<Int>(), count = 0
+  for interval in rhythm.intervals {
+    if interval.lamp == :bright {
+      count += 1
+    } else if interval.ms > 2 * flash {
+      counted.push(count)
+      count = 0
+    }
+  }
+
+  expect counted == groups.map(each => Int(each))
+  expect rhythm.time_spent(:bright) < rhythm.time_spent(:dark)
+}
+
+test "an occulting light is mostly lit" (count: Count) {
+  rhythm = Rhythm(:occulting([count]), none)
+  expect rhythm.intervals.count(interval => interval.lamp == :dark) == count
+  expect rhythm.time_spent(:bright) > rhythm.time_spent(:dark)
+}
+
+test "quick flashes keep to their rate, however tight the period" (pace: Pace, period: Period) {
+  rhythm = Rhythm(:quick(pace, :grouped([9])), period) catch _ {
+    expect period < 10 * usual_beat(pace)
+    return
+  }
+
+  expect flashes(rhythm).size == 9
+  expect pace.slowest <= 60_000 / rhythm.start_of(2) <= pace.fastest
+}
