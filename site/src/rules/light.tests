@@ -1,0 +1,18 @@
+fn ranges_of(colors: Colors, ranges: Ranges?) -> List<(Int, Int)> {
+  light = Light { character: :flashing([1]), colors, rhythm: Rhythm(:flashing([1]), none), ranges }
+  colors
+    .filter_map(color => light.range_of(color))
+    .map(range => (Int(range.least), Int(range.most)))
+}
+
+const from_15_to_11 = Ranges.span(Range { least: 110, most: 150 })
+
+test "a span gives white the longest range and green the shortest, and leaves red open" {
+  expect ranges_of([:white, :red, :green], from_15_to_11) == [(150, 150), (110, 150), (110, 110)]
+  expect ranges_of([:green, :white, :red], from_15_to_11) == [(110, 110), (150, 150), (110, 150)]
+}
+
+expect ranges_of([:white, :red], from_15_to_11) == [(150, 150), (110, 110)]
+expect ranges_of([:white], from_15_to_11) == [(110, 150)]
+expect ranges_of([:red, :white], :listed([90, 120])) == [(90, 90), (120, 120)]
+expect ranges_of([:white, :red], none).is_empty()
