@@ -1,0 +1,54 @@
+// Steps through a light's description. Charts part its pieces with spaces, with dots or not at all.
+
+// The message is a whole sentence, for the person who typed the text.
+pub data Unreadable { message: Text }
+
+pub type Scanner { text: Text, pub readonly at: Size = 0 }
+
+const separators = ascii_set(" \t.,")
+
+pub fn Scanner.new(typed: Str) -> Scanner {
+  // Text that's pasted from a document often has typographic dashes and spaces, or quotes round it.
+  var text: Text = typed
+  for dash in ["–", "—", "−"] { text = text.replace(dash, "-") }
+  for blank in ["\u{a0}", "\u{202f}", "'", "\"", "‘", "’", "“", "”"] {
+    text = text.replace(blank, " ")
+  }
+
+  Scanner { text }
+}
+
+pub fn Scanner.peek(self) -> u8? { @text.bytes.get(@at) }
+
+pub fn Scanner.skip_separators(edit self) { @at = @text.bytes.skip(@at, separators) }
+
+// Whether a dot that was just skipped may have been a decimal point, as in "Fl .5s".
+pub fn Scanner.follows_bare_point(self) -> Bool { @text[..@at].ends_with(" .") }
+
+// Moves past `word` if that comes next, in either case. A dot in it stands for any separators.
+pub fn Scanner.accept(edit self, word: Str) -> Bool {
+  var end = @at
+  for byte in word.bytes {
+    if byte == '.' {
+      end = @text.bytes.skip(end, separators)
+    } else if @text.bytes.get(end) is some(next) and [next].equals_no_case_ascii([byte]) {
+      end += 1
+    } else {
+      return false
+    }
+  }
+
+  @at = end
+  true
+}
+
+pub fn Scanner.take_run(edit self, set: AsciiSet) -> Text {
+  start = @at
+  @at = @text.bytes.skip(start, set)
+  @since(start)
+}
+
+pub fn Scanner.since(self, start: Size) -> Text { @text[start..@at].trim_chars(separators) }
+
+// The text from `start` to the next space, to quote in a message.
+pub fn Scanner.word_at(self, start: Size) -> Text { @text[start..].cut(' ').0.first_chars(16) }
