@@ -1,0 +1,178 @@
+// Reads a whole description, such as "Fl(3) WRG 15s 21m 15-11M".
+import ./character { Character }
+import ./color { Color }
+import ./light { Colors, Light, Ranges, distinct }
+import ./reach { Height }
+import ./read_character { read_character }
+import ./read_measure { read_measure, span_of }
+import ./rhythm { Misfit, Period, Rhythm }
+import ./scanner { Scanner, Unreadable }
+
+pub table Remark | written: Str | title: Str        | meaning: Str {
+  aero           | "Aero"       | "Aeronautical"    | "It's meant for aircraft, and may change without notice to ships."
+  directional    | "Dir"        | "Direction light" | "It shows over a narrow arc, to mark a line to follow."
+  occasional     | "(occas)"    | "Occasional"      | "It's lit only when it's needed."
+  private        | "(priv)"     | "Private"         | "It isn't kept by the lighthouse authority."
+  unwatched      | "(U)"        | "Unwatched"       | "Nobody is on hand if it goes out."
+}
+
+pub type Topic = character | colors | period | meters | feet | range | remark(Remark)
+
+// One piece of a description, as it was written.
+pub data Part { topic: Topic, written: Text }
+
+pub data Description { light: Light, parts: List<Part> }
+
+// What has been read so far.
+type Draft {
+  character: Character = :fixed,
+  is_alternating: Bool = false,
+  colors: List<Color> = [],
+  period: Period? = none,
+  height: Height? = none,
+  ranges: Ranges? = none,
+  parts: List<Part> = [],
+}
+
+pub fn read_description(text: Str) -> Description fails Unreadable {
+  var scanner = Scanner(text), draft = Draft {}
+  loop {
+    scanner.skip_separators()
+    if scanner.peek() is none { return draft.finish() }
+    start = scanner.at
+    topic =
+      draft.read_part(edit scanner) else fail unknown(scanner.word_at(start), draft.has_character())
+    draft.parts.push(Part { topic, written: scanner.since(start) })
+  }
+}
+
+const how_to_start = "A description starts with its rhythm: F, Fl, LFl, Oc, Iso, Q, VQ, Mo or Al."
+
+fn unknown(word: Str, has_character: Bool) -> Unreadable {
+  hint = if has_character {
+    "After the rhythm come the colors, period, height and range."
+  } else {
+    how_to_start
+  }
+
+  Unreadable { message: "“{word}” isn't understood here. {hint}" }
+}
+
+fn Draft.has_character(self) -> Bool { @parts.any(part => part.topic == :character) }
+
+fn Draft.read_part(edit self, edit scanner: Scanner) -> Topic? {
+  for remark in Remark.all {
+    if scanner.accept(remark.written) { return :remark(remark) }
+  }
+
+  if not @has_character() { return @read_rhythm(edit scanner) }
+  if scanner.peek() is some('0'..='9') { return @read_figures(edit scanner) }
+  if not @colors.is_empty() { return none }
+  while read_color(edit scanner) is some(color) { @colors.push(color) }
+  if @colors.is_empty() { none } else { :colors }
+}
+
+fn Draft.read_rhythm(edit self, edit scanner: Scanner) -> Topic? {
+  @is_alternating = scanner.accept("Alt.") or scanner.accept("Al.")
+  character = read_character(edit scanner)
+  if character is none and not @is_alternating { return none }
+  @character = character else :fixed
+  :character
+}
+
+fn read_color(edit scanner: Scanner) -> Color? {
+  for color in Color.all {
+    if scanner.accept(".{color.letters}") { return color }
+  }
+
+  none
+}
+
+fn Draft.read_figures(edit self, edit scanner: Scanner) -> Topic {
+  measure = read_measure(edit scanner)
+  match measure {
+    :period(period) => {
+      if @period is not none { fail Unreadable { message: "There are two periods here." } }
+      @period = period
+      :period
+    }
+    :meters(height) | :feet(height) => {
+      if @height is not none { fail given_twice("heights") }
+      @height = height
+      if measure is :feet(_) { :feet } else { :meters }
+    }
+    :range(ranges) => {
+      if @ranges is not none { fail given_twice("ranges") }
+      @ranges = ranges
+      :range
+    }
+  }
+}
+
+fn given_twice(things: Str) -> Unreadable {
+  Unreadable {
+    message: "There are two {things} here. A small m is meters of height, and a capital M is miles of range.",
+  }
+}
+
+fn Draft.finish(self) -> Description {
+  if not @has_character() { fail Unreadable { message: how_to_start } }
+  colors = @checked_colors()
+  turns = if @is_alternating { colors.size } else { 1 }
+  rhythm = Rhythm(@character, @period, turns: turns) catch misfit {
+    fail Unreadable { message: misfit_message(misfit) }
+  }
+
+  ranges = @ranges.map(ranges => matched(ranges, distinct(colors).size))
+  light = Light {
+    character: @character,
+    is_alternating: @is_alternating,
+    colors,
+    rhythm,
+    height: @height,
+    ranges,
+  }
+
+  Description { light, parts: @parts }
+}
+
+fn Draft.checked_colors(self) -> Colors {
+  if @is_alternating {
+    if distinct(@colors).size < 2 {
+      fail Unreadable { message: "An alternating light needs two colors or more, as in Al.WR." }
+    }
+
+    if not can_alternate(@character) {
+      fail Unreadable {
+        message: "The chart doesn't say which of these flashes has which color. Look this one up in the list of lights.",
+      }
+    }
+  }
+
+  if @colors.is_empty() { return [:white] }
+  Colors.of(if @is_alternating { @colors } else { distinct(@colors) })
+    else fail Unreadable { message: "A light can alternate between up to eight colors." }
+}
+
+fn can_alternate(character: Character) -> Bool {
+  match character {
+    :fixed | :isophase | :quick(_, :continuous) => true
+    :flashing(groups) | :long_flashing(groups) | :occulting(groups) => groups == [1]
+    :fixed_and_flashing(_) | :quick(_, _) | :morse(_) => false
+  }
+}
+
+// A list that doesn't have one range for each color tells us only the longest and the shortest.
+fn matched(ranges: Ranges, color_count: Int) -> Ranges {
+  if ranges is :listed(distances) and distances.size != color_count {
+    :span(span_of(distances))
+  } else {
+    ranges
+  }
+}
+
+table misfit_message(misfit: Misfit) -> Str {
+  :period_too_short      => "That rhythm doesn't fit in so short a period. Check the count and the seconds."
+  :period_too_long       => "That period is too slow for a light that never pauses. Is a count missing, as in Q(3) 10s?"
+  :period_on_fixed_light => "A fixed light (F) is steady, so it has no period. Did you mean Fl, for flashing?"
+}

@@ -1,0 +1,91 @@
+import ./light { Range }
+
+fn light_in(text: Str) -> Light { read_description(text).light }
+
+fn complaint(text: Str) -> Text {
+  _ = read_description(text) catch problem { return problem.message }
+  "none"
+}
+
+test "the trainee's light is read, however the chart spaces it" {
+  text = each(
+    "Fl(3) WRG 15s 21m 15-11M",
+    "Fl(3)WRG.15s21m15-11M",
+    "‘Fl (3) W.R.G. 15 sec, 21 m, 15 – 11 M’",
+    "fl(3) wrg 15s 21m 11-15nm",
+    "Fl(3) 21m 15/11M 15s WRG",
+  )
+
+  light = light_in(text)
+  expect light.character == :flashing([3]) and light.colors == [:white, :red, :green]
+  expect light.rhythm.period == 15_000 and light.height == 2100
+  expect light.ranges == :span(Range { least: 110, most: 150 })
+}
+
+test "each part is kept as it was written" {
+  parts = read_description("Dir Oc(2)WR.7,5s85ft12/9M(occas)").parts
+  expect parts.map(part => part.written)
+    == ["Dir", "Oc(2)", "WR", "7,5s", "85ft", "12/9M", "(occas)"]
+  expect parts.map(part => part.topic)
+    == [:remark(:directional), :character, :colors, :period, :feet, :range, :remark(:occasional)]
+}
+
+expect light_in("Fl 10s").colors == [:white]
+expect light_in("Fl.R.2.5s").rhythm.period == 2500
+expect light_in("Fl 100ft").height == 3048
+expect light_in("Fl 15m").ranges is none and light_in("Fl 15M").height is none
+expect light_in("Fl WR 12/9M").ranges == :listed([120, 90])
+expect light_in("F Or").colors == [:orange] and light_in("F.Vi").colors == [:violet]
+expect light_in("Al.Oc.BuY.3s").rhythm.intervals.map(interval => interval.turn) == [0, 0, 1, 1]
+
+expect light_in("Al WRWG 20s").rhythm.intervals.map(interval => interval.ms)
+  == [5000, 5000, 5000, 5000]
+
+test "a mistake gets a sentence that says what's wrong" {
+  (text, expected) = each(
+    ("", "starts with its rhythm"),
+    ("WRG 15s", "“WRG” isn't understood"),
+    ("Fl(3) WXG 15s", "“XG” isn't understood"),
+    ("Fl é", "“é” isn't understood"),
+    ("Fl 15", "“15” needs a unit"),
+    ("Fl 3 15s", "“3” needs a unit"),
+    ("Fl .5s", "Put a zero"),
+    ("Fl 1.2.3s", "should be one number"),
+    ("Fl 0s", "from 0.1 to 120 seconds"),
+    ("Fl 5s 6s", "two periods"),
+    ("Fl 15s 21m 15m", "two heights"),
+    ("Fl 15s 21M 15M", "two ranges"),
+    ("Fl WR 15s 15-11m", "Ranges take a capital M"),
+    ("Fl 9999m", "5,000 meters"),
+    ("Fl 150M", "from 0.1 to 99 miles"),
+    ("Fl 15-M", "should be one number"),
+    ("Fl(9) 2s", "doesn't fit"),
+    ("Q 10s", "Is a count missing"),
+    ("F 5s", "Did you mean Fl"),
+    ("Al.W", "two colors or more"),
+    ("Al.Fl(2)WR 10s", "which color"),
+  )
+
+  expect complaint(text).contains(expected)
+}
+
+test "the numbers that are written are the numbers that are read" (
+  seconds: u8,
+  meters: u8,
+  miles: u8,
+) {
+  (period, range) = (5 + Int(seconds) % 116, 1 + Int(miles) % 99)
+  light = light_in("Fl(2)G.{period}s{meters}m{range}M")
+  expect light.rhythm.period == period * 1000 and light.height == Int(meters) * 100
+  expect light.range_of(:green) == Range { least: range * 10, most: range * 10 }
+}
+
+const pieces: List<Text> = [
+  "Fl", "F", "Oc", "Iso", "Q", "VQ", "IUQ", "LFl", "Mo", "Al", "(", ")", "(3)", "(30+30)", "(A0)",
+  "+", "W", "RG", ".", " ", "-", "/", "0", "1", "120", "999999999999", "s", "m", "M", "ft", "é",
+]
+
+test "any jumble of pieces is read or refused, without a panic" (picks: List<u8>, tail: Text) {
+  text = picks.map(pick => pieces[Int(pick) % pieces.size]).join("")
+  expect not complaint(text).is_empty() and not complaint("Fl {text}{tail}").is_empty()
+}

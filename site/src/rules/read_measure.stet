@@ -1,0 +1,90 @@
+// Reads a number with its unit: a period, a height or a range.
+import ./light { Range, Ranges }
+import ./numbers { read_scaled }
+import ./reach { Distance, Height, mile }
+import ./rhythm { Period }
+import ./scanner { Scanner, Unreadable }
+
+pub type Measure = period(Period) | meters(Height) | feet(Height) | range(Ranges)
+
+const in_figures = ascii_set("0123456789.,-/ ")
+const between_ranges = ascii_set("-/")
+const longest_range = 99 * mile
+
+pub fn read_measure(edit scanner: Scanner) -> Measure {
+  if scanner.follows_bare_point() {
+    fail Unreadable { message: "Put a zero before a decimal point, as in 0.5s." }
+  }
+
+  figures = scanner.take_run(in_figures).trim()
+
+  // Case matters here alone, since m is meters and M is miles.
+  is_capital = scanner.peek() == 'M'
+  if scanner.accept("sec") or scanner.accept("s") { return :period(read_period(figures)) }
+  if scanner.accept("ft") { return :feet(read_height(figures, 3048)) }
+  if scanner.accept("NM") { return :range(read_ranges(figures)) }
+  if scanner.accept("m") {
+    return if is_capital {
+      :range(read_ranges(figures))
+    } else {
+      :meters(read_height(figures, 10_000))
+    }
+  }
+
+  fail needs_unit(figures)
+}
+
+fn needs_unit(figures: Str) -> Unreadable {
+  Unreadable {
+    message: "“{figures.cut(' ').0}” needs a unit: s for the period, m or ft for the height, or M for the range.",
+  }
+}
+
+fn read_number(figures: Str, places: Int) -> Int {
+  if figures.has(' ') { fail needs_unit(figures) }
+  read_scaled(figures, places) else fail Unreadable {
+    message: "“{figures}” should be one number, with no more than {places.with_noun("decimal place", "decimal places")}.",
+  }
+}
+
+fn read_period(figures: Str) -> Period {
+  Period.of(read_number(figures, 2) * 10)
+    else fail Unreadable { message: "The period has to be from 0.1 to 120 seconds." }
+}
+
+// `unit` is the length of a meter or a foot, in tenths of a millimeter.
+fn read_height(figures: Str, unit: Int) -> Height {
+  if figures.find_in(between_ranges) is not none {
+    fail Unreadable {
+      message: "A small m is meters of height. Ranges take a capital M, as in 15-11M.",
+    }
+  }
+
+  Height.of(read_number(figures, 1) * unit / 1000)
+    else fail Unreadable { message: "The height can't be more than 5,000 meters." }
+}
+
+fn read_ranges(figures: Str) -> Ranges {
+  distances = figures.split_in(between_ranges).map(number => read_range(number.trim()))
+  if figures.has('-') or distances.size == 1 {
+    :span(span_of(distances))
+  } else {
+    :listed(distances)
+  }
+}
+
+fn read_range(figures: Str) -> Distance {
+  tenths = read_number(figures, 1)
+  if not (0 < tenths <= longest_range) {
+    fail Unreadable { message: "A range has to be from 0.1 to 99 miles." }
+  }
+
+  tenths
+}
+
+pub fn span_of(distances: [Distance]) -> Range {
+  require not distances.is_empty()
+
+  in_order = distances.sorted()
+  Range { least: in_order[0], most: in_order[in_order.size - 1] }
+}
