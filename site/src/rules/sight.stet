@@ -1,0 +1,73 @@
+// What the lookout sees of a light from where the ship is.
+import ./bearing { Bearing }
+import ./color { Color }
+import ./light { Light }
+import ./reach { Visibility, horizon_range }
+import ./sectors { Sectors }
+import ./ship { Ship }
+
+pub type Sight =
+  // She sees one color, or several in turn if the light alternates.
+  | seen(List<Color>)
+  // This color shines her way, but doesn't reach her.
+  | out_of_reach(Color, Visibility)
+  // No sector covers her bearing.
+  | obscured
+  // The light has several colors, and nothing says which of them shows where.
+  | needs_sectors
+
+pub fn needs_sectors(light: Light, sectors: Sectors) -> Bool {
+  sectors.all.is_empty() and not light.is_alternating and light.colors.size > 1
+}
+
+// The colors that shine toward a ship that has the light on this bearing. A light with no sectors
+// shows all round, and the sectors of an alternating light only say where it shows at all.
+pub fn colors_toward(light: Light, sectors: Sectors, bearing: Bearing) -> List<Color> {
+  if needs_sectors(light, sectors) { return [] }
+  if sectors.all.is_empty() { return light.colors }
+  sector = sectors.at(bearing) else return []
+  if light.is_alternating { light.colors } else { [sector.color] }
+}
+
+// This is the brief's rule: she's within both the stated range and the horizon range.
+spec fn is_within_reach(light: Light, color: Color, ship: Ship) -> Bool {
+  (if light.range_of(color) is some(range) { ship.distance <= range.least })
+    and (if light.height is some(height) { ship.distance <= horizon_range(height, ship.eye) })
+}
+
+pub fn look(light: Light, sectors: Sectors, ship: Ship) -> Sight {
+  // She's never told that she can see a color that doesn't reach her.
+  claim if result is :seen(colors) {
+    not colors.is_empty() and every color in colors { is_within_reach(light, color, ship) }
+  }
+
+  // In a sector, she sees its color and no other, whenever it does reach her.
+  claim every sector in sectors.all {
+    if sector.arc.covers(ship.bearing_to_light) and not light.is_alternating {
+      if is_within_reach(light, sector.color, ship) {
+        result is :seen(colors) and colors == [sector.color]
+      } else {
+        result is :out_of_reach(color, _) and color == sector.color
+      }
+    }
+  }
+
+  // The light is obscured just when it has sectors and she's in none of them.
+  claim (result == :obscured)
+    == (not sectors.all.is_empty()
+      and every sector in sectors.all { not sector.arc.covers(ship.bearing_to_light) })
+
+  if needs_sectors(light, sectors) { return :needs_sectors }
+  shining = colors_toward(light, sectors, ship.bearing_to_light)
+  strongest = shining.max_by(color => light.range_of(color)?.least else 0) else return :obscured
+  seen = shining.filter(color => visibility(light, color, ship) == :in_sight)
+  if seen.is_empty() {
+    :out_of_reach(strongest, visibility(light, strongest, ship))
+  } else {
+    :seen(seen)
+  }
+}
+
+fn visibility(light: Light, color: Color, ship: Ship) -> Visibility {
+  light.reach(color, ship.eye).visibility(ship.distance)
+}
