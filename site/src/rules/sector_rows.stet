@@ -1,0 +1,70 @@
+// Turns the rows that someone is typing into sectors. A row that has a mistake is left out, and the
+// others still count.
+import ./bearing { Arc, bearing_text, degree, full_circle, wrap }
+import ./color { Color }
+import ./light { Light }
+import ./numbers { read_scaled }
+import ./sectors { Sector, Sectors }
+
+pub data Row { key id: Int, color: Color, from: Text = "", to: Text = "" }
+
+pub type Outcome = accepted(Arc) | unfinished | refused(Text)
+
+// There's one outcome for each row.
+pub data Survey { sectors: Sectors, outcomes: List<Outcome> }
+
+pub fn survey(rows: [Row], light: Light) -> Survey {
+  claim result.outcomes.size == rows.size
+
+  var sectors = Sectors(), outcomes = List<Outcome>()
+  for row in rows { outcomes.push(add_row(edit sectors, row, light)) }
+  Survey { sectors, outcomes }
+}
+
+pub fn Survey.left_out(self) -> Int { @outcomes.count(outcome => outcome is not :accepted(_)) }
+
+const not_a_bearing = "A bearing is from 0 to 360, such as 045, 347.5 or 347°30′."
+
+fn add_row(edit sectors: Sectors, row: Row, light: Light) -> Outcome {
+  if not light.is_alternating and not light.colors.has(row.color) {
+    return :refused("The description has no {row.color.letters} for {row.color.name}.")
+  }
+
+  if row.from.is_blank() or row.to.is_blank() { return :unfinished }
+  from = read_limit(row.from) else return :refused(not_a_bearing)
+  to = read_limit(row.to) else return :refused(not_a_bearing)
+  if wrap(from) == wrap(to) and from >= to {
+    return :refused("Both limits are the same. For all round, write 000 to 360.")
+  }
+
+  arc = Arc { from: wrap(from), to: wrap(to) }
+  sectors.add(Sector { color: row.color, arc }) catch overlap {
+    return :refused("It overlaps the sector from {arc_text(overlap.other.arc)}.")
+  }
+
+  :accepted(arc)
+}
+
+pub fn arc_text(arc: Arc) -> Text {
+  "{bearing_text(arc.from)} to {if arc.to == 0 { "360°" } else { bearing_text(arc.to) }}"
+}
+
+// Reads degrees, with tenths or minutes. 360 isn't wrapped, so that it can be told from 000.
+fn read_limit(text: Str) -> Int? {
+  (degrees, after_sign) = text.cut_text("°")
+  minutes = (after_sign else "").trim().trim_suffix("'").trim_suffix("′").trim_suffix("’")
+  var tenths = try read_scaled(degrees.trim(), 1)
+  if not minutes.is_empty() {
+    count = try minutes.parse_digits(10)
+    if count >= 60 or tenths % degree != 0 { return none }
+    tenths += (count * degree + 30) / 60
+  }
+
+  if tenths <= full_circle { tenths } else { none }
+}
+
+// A new row carries on from the last one, in the first color that has no sector yet.
+pub fn next_row(rows: [Row], light: Light, id: Int) -> Row {
+  unused = light.colors.first_where(color => not rows.any(row => row.color == color))
+  Row { id, color: unused else light.colors[0], from: rows.last()?.to else "" }
+}

@@ -1,0 +1,48 @@
+import ./notation { read_description }
+
+fn outcomes(limits: [(Color, Str, Str)]) -> List<Outcome> {
+  rows = limits.map(((color, from, to)) => Row { id: 0, color, from, to })
+  survey(rows, read_description("Fl WR 5s").light).outcomes
+}
+
+expect ["045", " 45° ", "347.5", "347,5°", "347°30′", "10° 15'", "360"].map(read_limit)
+  == [450, 450, 3475, 3475, 3475, 103, 3600]
+
+expect ["361", "360°30'", "-5", "north", "10°60'", "10.5°30'", "1.25", "°"].all(
+  text => read_limit(text) is none
+)
+
+test "a row may cross north, or go all round" {
+  expect outcomes([(:white, "350", "010")]) == [:accepted(Arc { from: 3500, to: 100 })]
+  expect outcomes([(:white, "000", "360")]) == [:accepted(Arc { from: 0, to: 0 })]
+  expect outcomes([(:white, "360", "090")]) == [:accepted(Arc { from: 0, to: 900 })]
+}
+
+test "a faulty row is left out, and doesn't spoil those after it" {
+  found = outcomes([
+    (:white, "350", "010"),
+    (:red, "005", "020"),
+    (:green, "020", "030"),
+    (:red, "090", "90"),
+    (:red, "400", "020"),
+    (:red, "010", ""),
+    (:red, "010", "030"),
+  ])
+
+  expect found == [
+    :accepted(Arc { from: 3500, to: 100 }),
+    :refused("It overlaps the sector from 350° to 010°."),
+    :refused("The description has no G for green."),
+    :refused("Both limits are the same. For all round, write 000 to 360."),
+    :refused(not_a_bearing),
+    :unfinished,
+    :accepted(Arc { from: 100, to: 300 }),
+  ]
+}
+
+test "a new row starts where the last one ends, in the next color" {
+  light = read_description("Fl WR 5s").light
+  expect next_row([], light, 1) == Row { id: 1, color: :white }
+  expect next_row([Row { id: 1, color: :white, from: "350", to: "010" }], light, 2)
+    == Row { id: 2, color: :red, from: "010" }
+}
