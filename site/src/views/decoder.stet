@@ -1,0 +1,40 @@
+// The field for a light's description, and what each part of it means.
+import ../rules/explain { explain }
+import ../state
+
+pub view Decoder() {
+  live is_stale = state.complaint is not none
+
+  <section class="decoder" aria-label="The description">
+    <div class="entry">
+      <label for="description">"Light description"</label>
+      <input
+        id="description"
+        maxlength="80"
+        autocomplete="off"
+        autocapitalize="off"
+        spellcheck="false"
+        placeholder="Copy it from the chart"
+        aria-invalid={if @is_stale { "true" }}
+        aria-describedby="complaint"
+        value={state.typed}
+        on.input={state.set_description(value)}
+      />
+    </div>
+    <p id="complaint" role="status">
+      if state.complaint is some(complaint) {
+        "{complaint} "
+        <span class="muted">"Still showing {state.readable}."</span>
+      }
+    </p>
+    <ol class="parts" class.stale={@is_stale}>
+      for index, part in explain(state.description) key index {
+        <li class.omitted={part.written is none}>
+          <span class="written">{part.written else "not given"}</span>
+          <strong>{part.title}</strong>
+          <small>{part.detail}</small>
+        </li>
+      }
+    </ol>
+  </section>
+}

@@ -1,0 +1,37 @@
+import test_tabs { css, open_tab }
+
+with test_tabs
+
+test "the trainee's light is explained part by part" {
+  tab = open_tab("/")
+  expect tab.value("Light description") == "Fl(3) WRG 15s 21m 15-11M"
+  expect tab.texts(css(".written")) == ["Fl(3)", "WRG", "15s", "21m", "15-11M"]
+  expect tab.texts(css(".parts strong")) == [
+    "Three flashes",
+    "White, red and green",
+    "Every 15 seconds",
+    "21 m above the sea",
+    "Carries 11 to 15 M",
+  ]
+  expect tab.is_visible("Nautical miles in clear weather: white 15 M, red 11 to 15 M, green 11 M.")
+}
+
+test "a description is explained as it's typed, with what it leaves out" {
+  tab = open_tab("/")
+  tab.type("Light description", "Oc(2)G.10s")
+  expect tab.texts(css(".written")) == ["Oc(2)", "G", "10s", "not given", "not given"]
+  expect tab.texts(css(".parts strong"))
+    == ["Two eclipses", "Green", "Every 10 seconds", "No height", "No range"]
+}
+
+test "a mistake is pointed out until it's mended, and the page says which light it's showing" {
+  tab = open_tab("/")
+  tab.type("Light description", "Iso R 4s 12")
+  expect tab.has_text(css("#complaint"), "“12” needs a unit")
+  expect tab.is_visible("Still showing Iso R 4s.")
+  expect tab.attribute("Light description", "aria-invalid") == "true"
+
+  tab.type("Light description", "Iso R 4s 12m")
+  expect not tab.has_text(css("main"), "Still showing")
+  expect tab.is_visible("12 m above the sea")
+}
