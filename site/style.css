@@ -12,6 +12,7 @@
   --line: #2a3f5c;
   --lamplight: #f2c66b;
   --caution: #ffb27a;
+  --horizon: #7cc4ff;
   --paper: #f4ecd4;
   --paper-ink: #1b2130;
 }
@@ -32,3 +33,13 @@ main {
 .masthead hgroup { display: flex; flex-wrap: wrap; align-items: baseline; gap: 0 1rem }
 .masthead h1 { margin: 0; font-size: 1.6rem; font-weight: 400; letter-spacing: 0 }
 .masthead p { margin: 0; color: var(--muted-foreground) }
+
+.bench { display: grid; grid-template-columns: repeat(2, minmax(0, 1fr)); gap: 1rem; align-items: start }
+.side { display: grid; grid-template-columns: minmax(0, 1fr); gap: 1rem }
+
+.panel {
+  padding: 1rem;
+  border: 1px solid #1a2c46;
+  border-radius: var(--radius);
+  background: var(--panel);
+}

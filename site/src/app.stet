@@ -1,4 +1,5 @@
 import site
+import ./views/chart { Chart }
 import ./views/decoder { Decoder }
 
 const config = site.Config { base: "./" }
@@ -12,5 +13,10 @@ view Page() {
       </hgroup>
     </header>
     <Decoder/>
+    <div class="bench">
+      <div class="side">
+        <Chart/>
+      </div>
+    </div>
   </main>
 }

@@ -1,5 +1,6 @@
 // What the trainee has copied from the chart.
 import ./rules/notation { read_description }
+import ./rules/sector_rows { Row }
 
 const first_text = "Fl(3) WRG 15s 21m 15-11M"
 
@@ -11,6 +12,16 @@ pub var readable: Text = first_text
 pub live complaint = complaint_about(@typed)
 pub live description = read_description(@readable) catch _ { panic("only readable text is kept") }
 pub live light = @description.light
+
+pub var rows: List<Row> = [
+  Row { id: 0, color: :green, from: "270", to: "340" },
+  Row { id: 1, color: :white, from: "340", to: "020" },
+  Row { id: 2, color: :red, from: "020", to: "095" },
+  Row { id: 3, color: :white, from: "095", to: "165" },
+]
+
+pub live survey = sector_rows.survey(@rows, @light)
+pub live sectors = @survey.sectors
 
 fn complaint_about(text: Str) -> Text? {
   _ = read_description(text) catch problem { return problem.message }

@@ -1,0 +1,83 @@
+// What goes on the chart, in bearings and miles.
+import ./bearing { Arc, Bearing, degree, full_circle, turn, wrap }
+import ./color { Color }
+import ./light { Light, Range }
+import ./reach { Distance, Height, mile }
+import ./sectors { Sector, Sectors }
+import ./ship { Offing, highest_eye }
+import ./sight { needs_sectors }
+
+// Each of these divides into four rings at round distances.
+const radii: List<Offing> = [20, 40, 60, 80, 120, 160, 200, 240, 320, 400, 600, 800, 1200, 2000]
+
+// There's always room to sail out of sight. The radius doesn't follow the height of eye, so that
+// the horizon can be seen to move when that changes.
+pub fn chart_radius(light: Light) -> Offing {
+  longest = light.colors.filter_map(color => light.range_of(color)?.most).max()
+  farthest = longest else (light.horizon(highest_eye) else (5 * mile))
+  radii.first_where(radius => radius * 100 >= farthest * 115) else radii[radii.size - 1]
+}
+
+// `seen_to` is none if the chart gives nothing to limit it by.
+pub data Beam { color: Color, arc: Arc, seen_to: Distance?, stated: Range? }
+
+// An alternating light is drawn in the color whose turn it is.
+pub fn beams(light: Light, sectors: Sectors, eye: Height, turn_color: Color) -> List<Beam> {
+  if needs_sectors(light, sectors) { return [] }
+  all_round = Sector { color: turn_color, arc: Arc { from: 0, to: 0 } }
+  drawn: List<Sector> = if sectors.all.is_empty() { [all_round] } else { sectors.all }
+  drawn.map(sector => {
+    color = if light.is_alternating { turn_color } else { sector.color }
+    Beam {
+      color,
+      arc: sector.arc,
+      seen_to: light.reach(color, eye).limit(),
+      stated: light.range_of(color),
+    }
+  })
+}
+
+// The arcs between the sectors, where no light shows.
+pub fn obscured_arcs(sectors: Sectors) -> List<Arc> {
+  sectors.all.filter_map(sector => {
+    from = sector.arc.to
+    if sectors.at(from) is not none { return none }
+    next = try sectors.all.min_by(other => turn(from, other.arc.from))
+    Arc { from, to: next.arc.from }
+  })
+}
+
+// A sector's limit, and where its label goes round the rim.
+pub data Limit { bearing: Bearing, label_at: Bearing }
+
+const label_width = 11 * degree
+
+// A sector may be only a degree wide, so labels that would touch are nudged apart.
+pub fn limits(sectors: Sectors) -> List<Limit> {
+  var ends = Set<Bearing>()
+  for sector in sectors.all {
+    if sector.arc.from == sector.arc.to { continue }
+    ends.add(sector.arc.from)
+    ends.add(sector.arc.to)
+  }
+
+  var bearings = List<Bearing>()
+  for bearing in ends { bearings.push(bearing) }
+  bearings.sort()
+  var places = bearings.map(bearing => Int(bearing))
+  for _ in 0..200 { nudge_apart(edit places) }
+  List.filled_by(bearings.size, index => Limit {
+    bearing: bearings[index],
+    label_at: wrap(places[index]),
+  })
+}
+
+fn nudge_apart(edit places: [Int]) {
+  for index in 0..places.size {
+    next = (index + 1) % places.size
+    gap = places[next] - places[index] + (if next == 0 { full_circle } else { 0 })
+    push = max(0, label_width - gap) / 2
+    places[index] -= push
+    places[next] += push
+  }
+}

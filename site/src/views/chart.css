@@ -1,0 +1,71 @@
+.chart { padding: 0 0 0.8rem }
+
+svg {
+  display: block;
+  width: 100%;
+  overflow: visible;
+  cursor: crosshair;
+  touch-action: none;
+  user-select: none;
+  font-size: 15px;
+}
+
+text { fill: var(--muted-foreground); text-anchor: middle; dominant-baseline: central }
+
+.sea { fill: #050d1a; stroke: var(--line); stroke-width: 1.5 }
+.ticks { fill: none; stroke: #46618a; stroke-width: 8; stroke-dasharray: 0.25 9.75; stroke-dashoffset: 0.125 }
+.north path { fill: var(--muted-foreground) }
+.hint { text-anchor: start; font: italic 1.25em var(--font-heading); fill: var(--lamplight) }
+.ring { fill: none; stroke: #8fb3e8; stroke-opacity: 0.17 }
+.ring-label { font-size: 0.85em }
+.horizon { fill: none; stroke: var(--horizon); stroke-width: 1.5; stroke-dasharray: 9 6 }
+
+.glow { stroke: none }
+.edge { fill: none; stroke-width: 3.5 }
+.stated { fill: none; stroke-width: 2.5; stroke-dasharray: 0.1 7; stroke-linecap: round }
+.obscured { font: italic 1.1em var(--font-heading) }
+.limit { fill: none; stroke: #dbe6f7; stroke-opacity: 0.45; stroke-dasharray: 3 4 }
+.limit-label { fill: var(--foreground); font-variant-numeric: tabular-nums }
+
+.flare { fill: #e055b8 }
+.rock { fill: var(--paper) }
+.star { fill: var(--paper-ink) }
+
+.sight-line { stroke: #fff; stroke-width: 2; filter: drop-shadow(0 0 2px #000) }
+.arrowhead { fill: #fff; stroke: none }
+.ship { cursor: grab }
+.dragging, .dragging .ship { cursor: grabbing }
+.halo { fill: #0a1830; fill-opacity: 0.88; stroke: #fff; stroke-width: 1.5 }
+.ship:hover .halo, .dragging .halo { stroke: var(--lamplight); stroke-width: 3 }
+
+.fix {
+  fill: #fff;
+  font-size: 1.1em;
+  font-weight: 700;
+  stroke: #050d1a;
+  stroke-width: 5;
+  stroke-linejoin: round;
+  paint-order: stroke;
+}
+
+.legend {
+  display: flex;
+  flex-wrap: wrap;
+  justify-content: center;
+  gap: 0.1rem 1.1rem;
+  margin: 0;
+  padding: 0 1rem;
+  list-style: none;
+  font-size: 0.8rem;
+  color: var(--muted-foreground);
+}
+
+.legend li { display: flex; align-items: center; gap: 0.4rem; margin: 0 }
+.legend i { width: 1.3rem }
+.key-lit { height: 0.7rem; background: #fff4d655; border-right: 3px solid #fff4d6 }
+.key-stated { border-top: 3px dotted #fff4d6 }
+.key-horizon { border-top: 2px dashed var(--horizon) }
+
+@media (max-width: 34rem) {
+  svg { font-size: 20px }
+}

@@ -1,0 +1,71 @@
+import test_tabs { BrowserTab, css, open_tab }
+
+with test_tabs
+
+// The first chart has 20 miles to its rim, so a mile is 14 of the drawing's units.
+fn point(tab: BrowserTab, east: F64, north: F64) {
+  tab.point_at(css("#chart"), east * 14.0, north * -14.0)
+}
+
+fn open_chart() -> BrowserTab {
+  tab = open_tab("/")
+  tab.resize(1400, 1100)
+  tab
+}
+
+fn fix(tab: BrowserTab) -> Text { tab.texts(css(".fix")).join("") }
+
+test "each sector is drawn on the side that it's seen from, out to its shorter limit" {
+  tab = open_tab("/")
+
+  // Green is seen from due east, where the light bears 270°, out to 11 miles or 154 units.
+  expect tab.attribute(css(".beam-green .edge"), "d")
+    == "M 154.0 0.0 A 154.0 154.0 0 0 1 126.1 88.3 A 154.0 154.0 0 0 1 52.7 144.7"
+
+  // The first white sector crosses north, so it lies due south. The horizon ends it at 13.6 miles.
+  expect tab.attribute(css(".beam-green + .beam-white .edge"), "d")
+    == "M 65.1 178.9 A 190.4 190.4 0 0 1 0.0 190.4 A 190.4 190.4 0 0 1 -65.1 178.9"
+
+  expect tab.attribute(css(".horizon"), "r") == "190.4"
+  expect tab.texts(css(".limit-label")) == ["020°", "095°", "165°", "270°", "340°"]
+  expect tab.texts(css(".ring-label")) == ["5 M", "10 M", "15 M"]
+  expect tab.count(css(".obscured")) == 1
+}
+
+test "the ship follows the pointer while it's held, and no longer" {
+  tab = open_chart()
+  expect fix(tab) == "045° · 8 M"
+  point(tab, 0.0, -10.0)
+  expect fix(tab) == "045° · 8 M"
+  tab.pointer_down()
+  expect fix(tab) == "000° · 10 M"
+  point(tab, 12.0, 0.0)
+  expect fix(tab) == "270° · 12 M"
+  expect tab.attribute(css(".ship"), "transform") == "translate(168.0 0.0)"
+  point(tab, 22.0, 22.0)
+  expect fix(tab) == "225° · 20 M"
+  tab.pointer_up()
+  point(tab, -5.0, 0.0)
+  expect fix(tab) == "225° · 20 M"
+}
+
+test "a second finger is ignored, and an interrupted touch lets go of the ship" {
+  tab = test_tabs.open_blank_tab()
+  tab.add_touch_screen()
+  tab.visit("/")
+  tab.resize(1400, 1100)
+  tab.finger_down(css("#chart"), 0.0, 140.0)
+  tab.finger_down(css("#chart"), -140.0, 0.0, finger: 2)
+  expect fix(tab) == "000° · 10 M"
+  tab.cancel_touch()
+  tab.finger_down(css("#chart"), -140.0, 0.0)
+  expect fix(tab) == "090° · 10 M"
+}
+
+test "a small chart holds the ship in, and she goes back when there's room" {
+  tab = open_tab("/")
+  tab.type("Light description", "Fl WRG 5s 3M")
+  expect fix(tab) == "045° · 4 M"
+  tab.type("Light description", "Fl WRG 5s 13M")
+  expect fix(tab) == "045° · 8 M"
+}
