@@ -1,6 +1,7 @@
 import site
 import ./views/chart { Chart }
 import ./views/decoder { Decoder }
+import ./views/lookout { Lookout }
 
 const config = site.Config { base: "./" }
 
@@ -16,6 +17,9 @@ view Page() {
     <div class="bench">
       <div class="side">
         <Chart/>
+      </div>
+      <div class="side">
+        <Lookout/>
       </div>
     </div>
   </main>

@@ -1,7 +1,9 @@
 // Where the ship is, and what she sees from there.
+import ./rules/bearing { wrap }
 import ./rules/plot { chart_radius }
 import ./rules/reach { meter }
-import ./rules/ship { Offset, Ship }
+import ./rules/ship { Offset, Ship, highest_eye, lowest_eye }
+import ./rules/sight { Sight, look }
 import ./state
 
 // Her distance is remembered even while a smaller chart has no room for it, since a description
@@ -10,5 +12,12 @@ var placed = Ship { bearing_to_light: 450, distance: 80, eye: 4 * meter }
 
 pub live radius = chart_radius(state.light)
 pub live ship = Ship { ..@placed, distance: min(@placed.distance, @radius) }
+pub live sight = look(state.light, state.sectors, @ship)
 
 pub fn sail_to(place: Offset) { @placed = @placed.moved_to(place, @radius) }
+
+pub fn set_bearing(tenths: Int) { @placed.bearing_to_light = wrap(tenths) }
+
+pub fn set_distance(tenths: Int) { @placed.distance = tenths.clamp(1, @radius) }
+
+pub fn set_eye(centimeters: Int) { @placed.eye = centimeters.clamp(lowest_eye, highest_eye) }

@@ -1,0 +1,29 @@
+.lookout { padding: 0; overflow: hidden }
+
+/* The height is held, so that the sliders don't move under the pointer as the words change. */
+.verdict { min-height: 8.1rem; padding: 0.7rem 1rem 0 }
+.verdict h2 { margin: 0 0 0.2rem; font: 400 1.7rem / 1.25 var(--font-heading); letter-spacing: 0 }
+.verdict p { display: inline; margin: 0 0.3em 0 0 }
+
+.helm {
+  display: grid;
+  grid-template-columns: repeat(auto-fit, minmax(10rem, 1fr));
+  gap: 0.6rem 1.25rem;
+  padding: 0.75rem 1rem;
+  border-top: 1px solid #1a2c46;
+}
+
+.dial label { display: flex; align-items: center; gap: 0.3rem; font-size: 0.8rem; font-weight: 400 }
+.dial label span { color: var(--muted-foreground) }
+.dial label span:first-child { flex: 1; line-height: 1.15 }
+.dial .unit { width: 0.8rem }
+
+.dial label input {
+  width: 3.6rem;
+  padding-inline: 0.4rem;
+  text-align: right;
+  font-size: 1rem;
+  font-variant-numeric: tabular-nums;
+}
+
+.dial input[type="range"] { display: block; width: 100%; margin: 0.35rem 0 0 }

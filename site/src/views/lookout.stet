@@ -1,0 +1,78 @@
+// What the trainee sees from the ship, and the controls that place her.
+import ../rules/verdict { verdict }
+import ../state
+import ../voyage
+
+pub view Lookout() {
+  live said = verdict(state.light, state.sectors, voyage.ship)
+  live tint = if voyage.sight is :seen(colors) { colors[0].paint } else { "#a9b8cf" }
+
+  <section class="panel lookout" aria-label="From the ship">
+    <div class="verdict">
+      <h2 id="verdict" aria-live="polite" style.color={@tint}>{@said.headline}</h2>
+      <p id="direction">{@said.direction}</p>
+      <p id="distance">{@said.distance}</p>
+    </div>
+    <div class="helm">
+      <Dial
+        label="Bearing to the light"
+        unit="°"
+        tenths={voyage.ship.bearing_to_light}
+        low={0.0}
+        high={359.0}
+        step={1.0}
+        on.set={voyage.set_bearing(value)}
+      />
+      <Dial
+        label="Distance off"
+        unit="M"
+        tenths={voyage.ship.distance}
+        low={0.1}
+        high={F64(voyage.radius) / 10.0}
+        step={0.1}
+        on.set={voyage.set_distance(value)}
+      />
+      <Dial
+        label="Height of eye"
+        unit="m"
+        tenths={voyage.ship.eye / 10}
+        low={1.0}
+        high={50.0}
+        step={0.5}
+        on.set={voyage.set_eye(value * 10)}
+      />
+    </div>
+  </section>
+}
+
+// A slider, with a field for an exact figure. Its value goes in and comes out as whole tenths.
+view Dial(label: Str, unit: Str, tenths: Int, low: F64, high: F64, step: F64, on.set: Int) {
+  live shown = F64(tenths) / 10.0
+
+  fn set(number: F64) {
+    on.set((number * 10.0).round().to_int_clamped(-1_000_000, 1_000_000))
+  }
+
+  <div class="dial">
+    <label>
+      <span>{label}</span>
+      <input
+        inputmode="decimal"
+        autocomplete="off"
+        aria-label={label}
+        value={@shown}
+        on.change={set(value)}
+      />
+      <span class="unit">{unit}</span>
+    </label>
+    <input
+      type="range"
+      aria-label="{label}, slider"
+      min={low}
+      max={high}
+      step={step}
+      value={@shown}
+      on.input={set(value)}
+    />
+  </div>
+}
