@@ -43,3 +43,8 @@ main {
   border-radius: var(--radius);
   background: var(--panel);
 }
+
+.panel > header { display: flex; flex-wrap: wrap; align-items: center; gap: 0.25rem 0.75rem; min-height: 1.9rem; margin-bottom: 0.5rem }
+.panel > header h2 { margin: 0; font-size: 1.15rem; font-weight: 400; letter-spacing: 0 }
+.panel > header .end { margin-inline-start: auto }
+.figures { font-variant-numeric: tabular-nums }

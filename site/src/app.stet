@@ -2,6 +2,7 @@ import site
 import ./views/chart { Chart }
 import ./views/decoder { Decoder }
 import ./views/lookout { Lookout }
+import ./views/timeline { Timeline }
 
 const config = site.Config { base: "./" }
 
@@ -20,6 +21,7 @@ view Page() {
       </div>
       <div class="side">
         <Lookout/>
+        <Timeline/>
       </div>
     </div>
   </main>

@@ -32,6 +32,8 @@ pub fn distinct(colors: [Color]) -> List<Color> {
   found
 }
 
+pub fn Light.is_steady(self) -> Bool { @character == :fixed and not @is_alternating }
+
 pub fn Light.palette(self) -> List<Color> { distinct(@colors) }
 
 pub fn Light.range_of(self, color: Color) -> Range? {

@@ -47,7 +47,7 @@ pub fn Rhythm.new(character: Character, stated: Period?, turns: Turns = 1) -> Rh
   }
 }
 
-pub fn is_steady(character: Character, turns: Turns) -> Bool { character == :fixed and turns == 1 }
+fn is_steady(character: Character, turns: Turns) -> Bool { character == :fixed and turns == 1 }
 
 fn check_period(character: Character, period: Period, turns: Turns) {
   if is_steady(character, turns) { fail Misfit.period_on_fixed_light }

@@ -20,7 +20,9 @@ text { fill: var(--muted-foreground); text-anchor: middle; dominant-baseline: ce
 .ring-label { font-size: 0.85em }
 .horizon { fill: none; stroke: var(--horizon); stroke-width: 1.5; stroke-dasharray: 9 6 }
 
-.glow { stroke: none }
+/* The sectors only dim between flashes, which keeps them readable and the blinking gentle. */
+.glow { stroke: none; transition: opacity 90ms }
+.eclipsed .glow { opacity: 0.7 }
 .edge { fill: none; stroke-width: 3.5 }
 .stated { fill: none; stroke-width: 2.5; stroke-dasharray: 0.1 7; stroke-linecap: round }
 .obscured { font: italic 1.1em var(--font-heading) }

@@ -1,4 +1,5 @@
 // The chart, with the light in the middle and a ship to drag round it.
+import ../playback
 import ../rules/bearing { Arc, bearing_text, degree }
 import ../rules/color { Color }
 import ../rules/numbers { miles_text }
@@ -26,7 +27,7 @@ fn steer(event: PointerEvent) {
 pub view Chart() {
   // The pointer that has hold of the ship. A second finger is ignored.
   var helmsman: Int? = none
-  live lit = beams(state.light, state.sectors, voyage.ship.eye, state.light.colors[0])
+  live lit = beams(state.light, state.sectors, voyage.ship.eye, playback.turn_color)
   live marks = limits(state.sectors)
 
   <section class="panel chart" aria-label="The chart">
@@ -35,6 +36,7 @@ pub view Chart() {
       viewBox="{-size / 2.0} {-size / 2.0} {size} {size}"
       role="img"
       aria-label="A chart of the light's sectors, with a ship to drag"
+      class.eclipsed={playback.interval.lamp != :bright}
       class.dragging={@helmsman is not none}
       on.pointerdown={
         if event.button != 0 or (event.touch and @helmsman is not none) { return }

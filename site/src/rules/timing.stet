@@ -1,0 +1,34 @@
+// Writes a rhythm out in figures.
+import ./numbers { scaled_text, seconds_text }
+import ./rhythm { Rhythm }
+
+// Gives "0.5 + (4.5) = 5 s". The dark intervals are in brackets, as in a list of lights.
+pub fn sequence_text(rhythm: Rhythm) -> Text {
+  terms = rhythm.intervals.map(interval => {
+    seconds = scaled_text(interval.ms, 3)
+    match interval.lamp {
+      :bright => seconds
+      :dim => "{seconds} dim"
+      :dark => "({seconds})"
+    }
+  })
+
+  "{terms.join(" + ")} = {seconds_text(rhythm.period)}"
+}
+
+pub fn totals_text(rhythm: Rhythm) -> Text {
+  dark = rhythm.time_spent(:dark)
+  if dark == 0 { return "It's never dark." }
+  lit = rhythm.time_spent(:bright) + rhythm.time_spent(:dim)
+  "That's {seconds_text(lit)} of light and {seconds_text(dark)} of dark, which is in brackets."
+}
+
+pub fn assumption_text(rhythm: Rhythm) -> Text? {
+  claim (result is not none) == (rhythm.are_lengths_assumed or rhythm.is_period_assumed)
+
+  if rhythm.is_period_assumed { return "Period and flash lengths assumed" }
+  if rhythm.are_lengths_assumed { "Flash lengths assumed" } else { none }
+}
+
+expect sequence_text(Rhythm(:fixed_and_flashing([1]), 5000)) == "0.5 + 4.5 dim = 5 s"
+expect totals_text(Rhythm(:fixed_and_flashing([1]), 5000)) == "It's never dark."

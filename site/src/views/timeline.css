@@ -1,0 +1,17 @@
+.timeline { padding-block: 0.6rem 0.75rem }
+
+.strip { position: relative; display: flex; height: 1.9rem; background: #02060d; outline: 1px solid var(--line) }
+.is-bright { background: currentColor }
+.is-dim { background: currentColor; margin-top: 1.25rem }
+
+.playhead {
+  position: absolute;
+  inset-block: -5px;
+  width: 2px;
+  margin-left: -1px;
+  background: var(--horizon);
+  box-shadow: 0 0 0 1px #02060d;
+}
+
+p { margin: 0.6rem 0 0 }
+small { display: block; color: var(--muted-foreground) }
