@@ -45,6 +45,7 @@ main {
 }
 
 .panel > header { display: flex; flex-wrap: wrap; align-items: center; gap: 0.25rem 0.75rem; min-height: 1.9rem; margin-bottom: 0.5rem }
-.panel > header h2 { margin: 0; font-size: 1.15rem; font-weight: 400; letter-spacing: 0 }
+.panel > header h2 { margin: 0; font: 400 1.25rem var(--font-heading); letter-spacing: 0 }
 .panel > header .end { margin-inline-start: auto }
+.panel :is(input:not([type="range"]), select) { background-color: var(--night) }
 .figures { font-variant-numeric: tabular-nums }

@@ -2,12 +2,14 @@
 import ../rules/verdict { verdict }
 import ../state
 import ../voyage
+import ./night { Night }
 
 pub view Lookout() {
   live said = verdict(state.light, state.sectors, voyage.ship)
   live tint = if voyage.sight is :seen(colors) { colors[0].paint } else { "#a9b8cf" }
 
   <section class="panel lookout" aria-label="From the ship">
+    <Night/>
     <div class="verdict">
       <h2 id="verdict" aria-live="polite" style.color={@tint}>{@said.headline}</h2>
       <p id="direction">{@said.direction}</p>

@@ -1,0 +1,149 @@
+// The view from the deck at night, looking toward the light.
+import random
+import ../playback
+import ../rules/bearing { bearing_text, degree, wrap }
+import ../rules/color { Color }
+import ../state
+import ../voyage
+
+const width = 600.0
+const middle = width / 2.0
+const height = 250.0
+const sea_level = 172.0
+
+// The picture spans 75 degrees, so the compass and the stars slide by as the ship goes round.
+const units_per_degree = 8.0
+
+data Star { bearing: Int, y: F64, radius: F64 }
+
+const stars = scatter_stars()
+
+fn scatter_stars() -> List<Star> {
+  var dice = random.new(1759), sky = List<Star>()
+  for _ in 0..320 {
+    sky.push(Star {
+      bearing: dice.below(3600),
+      y: 26.0 + 132.0 * dice.float(),
+      radius: 0.35 + 0.55 * dice.float(),
+    })
+  }
+
+  sky
+}
+
+// Where something on this bearing is in the picture, which may be outside it.
+fn x_of(bearing: Int) -> F64 {
+  to_right = wrap(bearing - voyage.ship.bearing_to_light + 180 * degree) - 180 * degree
+  middle + F64(to_right) / F64(degree) * units_per_degree
+}
+
+// The color that reaches the ship at this instant.
+live shining: Color? = shining_now()
+
+fn shining_now() -> Color? {
+  :seen(colors) = voyage.sight else return none
+  if playback.interval.lamp == :dark { return none }
+  if not state.light.is_alternating { return colors[0] }
+  if colors.has(playback.turn_color) { playback.turn_color } else { none }
+}
+
+// This runs from 1 alongside the light to 0 where it's lost. It only sets how big things look.
+live nearness = 1.0 - min(1.0, F64(voyage.ship.distance) / F64(farthest_seen()))
+
+fn farthest_seen() -> Int {
+  :seen(colors) = voyage.sight else return voyage.radius
+  state.light.reach(colors[0], voyage.ship.eye).limit() else voyage.radius
+}
+
+pub view Night() {
+  <svg viewBox="0 0 {width} {height}" role="img" aria-label="The view toward the light at night">
+    <defs>
+      <linearGradient id="sky" x2="0" y2="1">
+        <stop offset="0" stop-color="#030814"/>
+        <stop offset="1" stop-color="#182c4d"/>
+      </linearGradient>
+      <linearGradient id="water" x2="0" y2="1">
+        <stop offset="0" stop-color="#071426"/>
+        <stop offset="1" stop-color="#02060d"/>
+      </linearGradient>
+    </defs>
+    <rect width={width} height={sea_level} fill="url(#sky)"/>
+    for index, star in stars key index {
+      x = x_of(star.bearing)
+      if 0.0 < x < width {
+        <circle class="star" cx={x} cy={star.y} r={star.radius}/>
+      }
+    }
+    <rect y={sea_level} width={width} height={height - sea_level} fill="url(#water)"/>
+    if voyage.sight is :seen(_) { <Tower/> }
+    if @shining is some(color) { <Lamp color={color}/> }
+    <Rigging/>
+    <Compass/>
+  </svg>
+}
+
+// The tower sinks and shrinks as the ship draws away.
+live tower_scale = 0.05 + @nearness * 1.6
+
+view Tower() {
+  <path
+    class="tower"
+    transform="translate({middle} {sea_level + 0.5}) scale({@tower_scale})"
+    d="M-62 0L-38 -7L-20 -9L-9 -13L-5.5 -46H-8V-48H-4.5V-56L0 -61L4.5 -56V-48H8V-46H5.5L9 -13L24 -10L41 -4L58 0z"
+  />
+}
+
+view Lamp(color: Color) {
+  y = sea_level - 52.0 * @tower_scale
+
+  <g
+    id="lamp"
+    class="lamp-{color.name}"
+    class.dim={playback.interval.lamp == :dim}
+    fill={color.paint}
+  >
+    <radialGradient id="halo">
+      <stop offset="0" stop-color={color.paint} stop-opacity="0.95"/>
+      <stop offset="0.2" stop-color={color.paint} stop-opacity="0.4"/>
+      <stop offset="1" stop-color={color.paint} stop-opacity="0"/>
+    </radialGradient>
+    <circle cx={middle} cy={y} r={28.0 + 70.0 * @nearness} fill="url(#halo)"/>
+    <ellipse cx={middle} cy={y} rx={40.0 + 130.0 * @nearness} ry="2.5" fill="url(#halo)"/>
+    <circle cx={middle} cy={y} r={2.4 + 3.0 * @nearness}/>
+    for ripple in 1..=9 {
+      depth = F64(ripple)
+      <ellipse
+        cx={middle + 3.0 * (depth * 2.4).sin()}
+        cy={sea_level + depth * depth * 0.55 + depth * 2.0}
+        rx={3.0 + depth * (0.7 + 2.0 * @nearness)}
+        ry="0.7"
+        opacity={(0.55 - depth * 0.05) * (0.4 + @nearness)}
+      />
+    }
+  </g>
+}
+
+// The ship's own shrouds and rail frame the view.
+view Rigging() {
+  <g class="rigging">
+    <path d="M-6 250L26 0M22 250L38 0M50 250L50 0M78 250L62 0"/>
+    <path class="ratlines" d="M0 204H75M4 172H73M8 140H71M12 108H69M16 76H67M20 44H65"/>
+    <path class="rail" d="M-2 226Q130 238 250 254H-2z"/>
+  </g>
+}
+
+view Compass() {
+  <g class="compass">
+    <rect width={width} height="24"/>
+    for mark in 0..36 {
+      bearing = mark * 10 * degree
+      x = x_of(bearing)
+      if 16.0 < x < width - 16.0 {
+        <path d="M{x} 19v5"/>
+        if (x - middle).abs() > 42.0 { <text x={x} y="14">{bearing_text(bearing)}</text> }
+      }
+    }
+    <text class="ahead" x={middle} y="16">{bearing_text(voyage.ship.bearing_to_light)}</text>
+    <path class="pointer" d="M{middle - 5.0} 24h10l-5 7z"/>
+  </g>
+}

@@ -1,0 +1,46 @@
+import test_tabs { BrowserTab, css, open_tab, wait }
+import ../helpers { place }
+
+with test_tabs
+
+fn lamp(tab: BrowserTab) -> Text {
+  if tab.count(css("#lamp")) == 0 { return "dark" }
+  (tab.attribute(css("#lamp"), "class") else "").cut(' ').0.trim_prefix("lamp-")
+}
+
+// What shows in the middle of each of the next few seconds.
+fn watch(tab: BrowserTab, seconds: Int) -> List<Text> {
+  var seen = List<Text>()
+  for _ in 0..seconds {
+    wait(500ms)
+    seen.push(lamp(tab))
+    wait(500ms)
+  }
+
+  seen
+}
+
+test "the lamp blinks in the color of the ship's sector" {
+  tab = open_tab("/")
+  tab.type("Light description", "Iso WRG 2s 21m 15-11M")
+  expect watch(tab, 4) == ["red", "dark", "red", "dark"]
+  place(tab, "300", "5")
+  expect watch(tab, 2).sorted() == ["dark", "green"]
+}
+
+test "nothing blinks where the light is obscured, too faint or below the horizon" {
+  (bearing, miles) = each(("200", "1"), ("300", "11.1"), ("0", "13.7"))
+  tab = open_tab("/")
+  tab.type("Light description", "F WRG 21m 15-11M")
+  expect lamp(tab) == "red"
+  place(tab, bearing, miles)
+  expect watch(tab, 2) == ["dark", "dark"]
+}
+
+test "an alternating light shows each color that reaches the ship" {
+  tab = open_tab("/")
+  tab.type("Light description", "Al.WG 2s 40m 12/9M")
+  expect watch(tab, 4) == ["white", "green", "white", "green"]
+  place(tab, "45", "10")
+  expect watch(tab, 2).sorted() == ["dark", "white"]
+}
