@@ -2,6 +2,7 @@ import site
 import ./views/chart { Chart }
 import ./views/decoder { Decoder }
 import ./views/lookout { Lookout }
+import ./views/sector_editor { SectorEditor }
 import ./views/timeline { Timeline }
 
 const config = site.Config { base: "./" }
@@ -18,6 +19,7 @@ view Page() {
     <div class="bench">
       <div class="side">
         <Chart/>
+        <SectorEditor/>
       </div>
       <div class="side">
         <Lookout/>

@@ -1,6 +1,6 @@
 // What the trainee has copied from the chart.
 import ./rules/notation { read_description }
-import ./rules/sector_rows { Row }
+import ./rules/sector_rows { Row, next_row }
 
 const first_text = "Fl(3) WRG 15s 21m 15-11M"
 
@@ -20,6 +20,8 @@ pub var rows: List<Row> = [
   Row { id: 3, color: :white, from: "095", to: "165" },
 ]
 
+var next_id = 4
+
 pub live survey = sector_rows.survey(@rows, @light)
 pub live sectors = @survey.sectors
 
@@ -32,3 +34,18 @@ pub fn set_description(text: Str) {
   @typed = text
   if complaint_about(text) is none { @readable = text.trim() }
 }
+
+// Returns the new row's id.
+pub fn add_row() -> Int {
+  @rows.push(next_row(@rows, @light, @next_id))
+  @next_id += 1
+  @next_id - 1
+}
+
+pub fn change_row(changed: Row) {
+  for edit row in @rows {
+    if row.id == changed.id { row = changed }
+  }
+}
+
+pub fn remove_row(id: Int) { @rows.retain(row => row.id != id) }

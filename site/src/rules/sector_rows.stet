@@ -6,6 +6,9 @@ import ./light { Light }
 import ./numbers { read_scaled }
 import ./sectors { Sector, Sectors }
 
+// This is as many as there's room to label round the chart.
+pub const most_rows = 16
+
 pub data Row { key id: Int, color: Color, from: Text = "", to: Text = "" }
 
 pub type Outcome = accepted(Arc) | unfinished | refused(Text)

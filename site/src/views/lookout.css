@@ -4,6 +4,7 @@
 .verdict { min-height: 8.1rem; padding: 0.7rem 1rem 0 }
 .verdict h2 { margin: 0 0 0.2rem; font: 400 1.7rem / 1.25 var(--font-heading); letter-spacing: 0 }
 .verdict p { display: inline; margin: 0 0.3em 0 0 }
+#left-out { color: var(--caution) }
 
 .helm {
   display: grid;

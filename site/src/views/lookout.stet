@@ -14,6 +14,11 @@ pub view Lookout() {
       <h2 id="verdict" aria-live="polite" style.color={@tint}>{@said.headline}</h2>
       <p id="direction">{@said.direction}</p>
       <p id="distance">{@said.distance}</p>
+      if state.survey.left_out() > 0 {
+        <a id="left-out" href="#sectors">
+          "This leaves out {state.survey.left_out().with_noun("sector that needs", "sectors that need")} mending."
+        </a>
+      }
     </div>
     <div class="helm">
       <Dial

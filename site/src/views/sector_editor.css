@@ -1,0 +1,30 @@
+section { outline: 0 }
+p { margin: 0 0 0.6rem }
+ol { display: grid; gap: 0.15rem; margin: 0 -0.5rem; padding: 0; list-style: none }
+
+li {
+  display: grid;
+  grid-template-columns: 7.6rem 4.6rem auto 4.6rem minmax(0, 1fr) auto;
+  align-items: center;
+  gap: 0.1rem 0.5rem;
+  margin: 0;
+  padding: 0.3rem 0.5rem;
+  border-radius: var(--radius);
+}
+
+.here { background: #172a45 }
+.color { display: flex; align-items: center; gap: 0.5rem }
+.color i { flex: none; width: 0.8rem; height: 0.8rem; border-radius: 50% }
+select, input { width: 100%; min-width: 0 }
+input { text-align: center; padding-inline: 0.3rem; font-variant-numeric: tabular-nums }
+
+.outcome { color: var(--muted-foreground); line-height: 1.25 }
+.refused .outcome { color: var(--caution) }
+.refused input { border-color: var(--caution) }
+
+.none { padding: 1.2rem; border: 1px dashed var(--line); border-radius: var(--radius); text-align: center }
+
+@media (max-width: 34rem) {
+  li { grid-template-columns: 7.6rem minmax(0, 1fr) auto minmax(0, 1fr) auto; column-gap: 0.35rem }
+  .outcome { order: 1; grid-column: 1 / -1; padding-left: 1.3rem }
+}

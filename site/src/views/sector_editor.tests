@@ -1,0 +1,59 @@
+import test_tabs { css, open_tab }
+import ../helpers { headline, place, text_of }
+
+with test_tabs
+
+test "each sector says how wide it is, and whether the ship is in it" {
+  tab = open_tab("/")
+  expect tab.texts(css(".outcome"))
+    == ["70° wide", "40° wide, across north", "75° wide · you're in it", "70° wide"]
+}
+
+test "a trainee copies the sectors of her own light" {
+  tab = open_tab("/")
+  for _ in 0..4 { tab.click("Remove sector 1") }
+  tab.type("Light description", "Oc RG 6s 12m 9M")
+  expect headline(tab) == "Sector bearings needed" and tab.is_visible("There are no sectors yet.")
+
+  tab.click("Add a sector")
+  expect tab.is_focused("Sector 1 from")
+  tab.type("Sector 1 from", "355°30'")
+  tab.type("Sector 1 to", "2.5")
+  tab.click("Add a sector")
+  expect tab.is_focused("Sector 2 to") and tab.value("Sector 2 from") == "2.5"
+  expect text_of(tab, "#left-out") == "This leaves out 1 sector that needs mending."
+  tab.type("Sector 2 to", "90")
+  expect tab.count(css("#left-out")) == 0
+  expect tab.texts(css(".limit-label")) == ["002.5°", "090°", "355.5°"]
+
+  expect headline(tab) == "You see green"
+  place(tab, "0", "5")
+  expect headline(tab) == "You see red"
+  tab.type("Color of sector 1", "Green")
+  expect headline(tab) == "You see green"
+}
+
+test "a sector that overlaps is left out until the other gives way" {
+  tab = open_tab("/")
+  tab.type("Sector 3 from", "010")
+  expect tab.texts(css(".outcome"))[2] == "It overlaps the sector from 340° to 020°."
+  expect tab.is_visible("This leaves out 1 sector that needs mending.")
+  expect tab.count(css(".beam")) == 3
+  tab.type("Sector 2 to", "010")
+  expect headline(tab) == "You see red" and tab.count(css(".beam")) == 4
+}
+
+test "sectors are kept while the description lacks their colors" {
+  tab = open_tab("/")
+  tab.type("Light description", "Fl 10s 30m 20M")
+  expect tab.is_visible("The description has no R for red.")
+  expect tab.is_visible("This leaves out 2 sectors that need mending.")
+  tab.type("Light description", "Fl WRG 10s 30m 20M")
+  expect headline(tab) == "You see red"
+}
+
+test "no more sectors can be added than the chart can label" {
+  tab = open_tab("/")
+  for _ in 4..16 { tab.click("Add a sector") }
+  expect tab.is_disabled("Add a sector")
+}
