@@ -34,8 +34,8 @@ main {
 .masthead h1 { margin: 0; font-size: 1.6rem; font-weight: 400; letter-spacing: 0 }
 .masthead p { margin: 0; color: var(--muted-foreground) }
 
-.bench { display: grid; grid-template-columns: repeat(2, minmax(0, 1fr)); gap: 1rem; align-items: start }
-.side { display: grid; grid-template-columns: minmax(0, 1fr); gap: 1rem }
+.bench { display: grid; grid-template-columns: repeat(2, minmax(0, 1fr)); gap: 1rem }
+.side { display: grid; grid-template-rows: 1fr auto; grid-template-columns: minmax(0, 1fr); gap: 1rem }
 
 .panel {
   padding: 1rem;
@@ -49,3 +49,7 @@ main {
 .panel > header .end { margin-inline-start: auto }
 .panel :is(input:not([type="range"]), select) { background-color: var(--night) }
 .figures { font-variant-numeric: tabular-nums }
+
+@media (max-width: 56rem) {
+  .bench { grid-template-columns: minmax(0, 1fr) }
+}

@@ -1,6 +1,7 @@
 import site
 import ./views/chart { Chart }
 import ./views/decoder { Decoder }
+import ./views/horizon { Horizon }
 import ./views/lookout { Lookout }
 import ./views/sector_editor { SectorEditor }
 import ./views/timeline { Timeline }
@@ -17,14 +18,13 @@ view Page() {
     </header>
     <Decoder/>
     <div class="bench">
-      <div class="side">
-        <Chart/>
-        <SectorEditor/>
-      </div>
+      <Chart/>
       <div class="side">
         <Lookout/>
         <Timeline/>
       </div>
+      <SectorEditor/>
+      <Horizon/>
     </div>
   </main>
 }

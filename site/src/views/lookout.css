@@ -1,7 +1,7 @@
-.lookout { padding: 0; overflow: hidden }
+.lookout { display: flex; flex-direction: column; padding: 0; overflow: hidden }
 
 /* The height is held, so that the sliders don't move under the pointer as the words change. */
-.verdict { min-height: 8.1rem; padding: 0.7rem 1rem 0 }
+.verdict { flex: 1; min-height: 8.1rem; padding: 0.7rem 1rem 0 }
 .verdict h2 { margin: 0 0 0.2rem; font: 400 1.7rem / 1.25 var(--font-heading); letter-spacing: 0 }
 .verdict p { display: inline; margin: 0 0.3em 0 0 }
 #left-out { color: var(--caution) }

@@ -1,0 +1,74 @@
+// Why the light reaches as far as it does: the curve of the sea, and each color's two limits.
+import ../rules/color { Color }
+import ../rules/explain { range_text }
+import ../rules/numbers { meters_text, miles_text, scaled_text }
+import ../rules/reach { Reach }
+import ../state
+import ../voyage
+import ./side_view { SideView }
+
+pub view Horizon() {
+  live eye = voyage.ship.eye
+
+  <section class="panel" aria-label="Reach">
+    <header><h2>"Reach"</h2></header>
+    if state.light.height is some(height) and state.light.horizon(@eye) is some(horizon) {
+      <SideView lamp={height}/>
+      <p>
+        <span id="formula" class="figures">
+          "Horizon range: 2.08 × (√{scaled_text(height, 2)} + √{scaled_text(@eye, 2)}) = {miles_text(horizon)}"
+        </span>
+        <small>
+          "It's rounded down, for a lamp at {meters_text(height)} and an eye at {meters_text(@eye)}. The picture stretches heights, and its black part is what the sea hides."
+        </small>
+      </p>
+    } else {
+      <p id="formula">
+        "The description gives no height, so there's no horizon range to work out."
+      </p>
+    }
+    <ul>
+      for color in state.light.palette() { <ColorReach color={color}/> }
+    </ul>
+    <small class="key">
+      "On each bar, the ring is your ship and the blue dashes are the horizon."
+    </small>
+  </section>
+}
+
+fn percent(distance: Int) -> F64 {
+  (100.0 * F64(min(distance, voyage.radius)) / F64(voyage.radius)).round_to(2)
+}
+
+view ColorReach(color: Color) {
+  live reach = state.light.reach(color, voyage.ship.eye)
+  live stated = state.light.range_of(color)
+
+  <li>
+    <span class="reach">
+      <strong style.color={color.paint}>{color.title}</strong>
+      " {outcome(@reach)}"
+    </span>
+    if @stated is some(range) {
+      <small class="stated-range">"stated {range_text(range)}"</small>
+    }
+    <span class="track" aria-hidden="true" style.color={color.paint}>
+      if @stated is some(range) {
+        <span class="stated" style.width="{percent(range.most)}%"></span>
+      }
+      if @reach.limit() is some(limit) {
+        <span class="seen" style.width="{percent(limit)}%"></span>
+      }
+      if @reach.horizon is some(horizon) and horizon <= voyage.radius {
+        <span class="dip" style.left="{percent(horizon)}%"></span>
+      }
+      <span class="you" style.left="{percent(voyage.ship.distance)}%"></span>
+    </span>
+  </li>
+}
+
+fn outcome(reach: Reach) -> Text {
+  limit = reach.limit() else return "has no known limit"
+  cause = if reach.stated == limit { "its range" } else { "the horizon" }
+  "shows to {miles_text(limit)}, limited by {cause}"
+}

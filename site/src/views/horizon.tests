@@ -1,0 +1,41 @@
+import test_tabs { css, open_tab }
+import ../helpers { enter, place, text_of }
+
+with test_tabs
+
+test "each color shows to the shorter of its range and the horizon" {
+  tab = open_tab("/")
+  expect text_of(tab, "#formula") == "Horizon range: 2.08 × (√21 + √4) = 13.6 M"
+  expect tab.texts(css(".stated-range")) == ["stated 15 M", "stated 11 to 15 M", "stated 11 M"]
+  expect tab.texts(css(".reach")) == [
+    "White shows to 13.6 M, limited by the horizon",
+    "Red shows to 11 M, limited by its range",
+    "Green shows to 11 M, limited by its range",
+  ]
+
+  enter(tab, "Height of eye", "25")
+  expect text_of(tab, "#formula") == "Horizon range: 2.08 × (√21 + √25) = 19.9 M"
+  expect tab.texts(css(".reach"))[0] == "White shows to 15 M, limited by its range"
+}
+
+test "the bars are drawn to the chart's scale" {
+  tab = open_tab("/")
+  track = tab.bounding_boxes(css(".track"))[0].width
+  miles = tab.bounding_boxes(css(".seen")).map(bar => (20.0 * bar.width / track).to_fixed(1))
+  expect miles == ["13.6", "11.0", "11.0"]
+}
+
+test "the line of sight is blocked just beyond the horizon range" {
+  tab = open_tab("/")
+  place(tab, "0", "13.6")
+  expect tab.count(css("#line-of-sight.blocked")) == 0
+  place(tab, "0", "13.7")
+  expect tab.count(css("#line-of-sight.blocked")) == 1
+}
+
+test "a light with no height or range has no limits made up for it" {
+  tab = open_tab("/")
+  tab.type("Light description", "Fl R")
+  expect text_of(tab, "#formula").starts_with("The description gives no height")
+  expect tab.texts(css(".reach")) == ["Red has no known limit"]
+}
