@@ -27,6 +27,7 @@ main {
   margin: 0 auto;
   padding: 1rem clamp(0.75rem, 2.5vw, 2rem) 3rem;
   background: none;
+  outline: 0;
 }
 
 .masthead { display: flex; align-items: center; justify-content: space-between; gap: 1rem }

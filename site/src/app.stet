@@ -1,6 +1,8 @@
 import site
+import widgets/toasts
 import ./views/chart { Chart }
 import ./views/decoder { Decoder }
+import ./views/gallery { Gallery }
 import ./views/horizon { Horizon }
 import ./views/lookout { Lookout }
 import ./views/sector_editor { SectorEditor }
@@ -9,12 +11,15 @@ import ./views/timeline { Timeline }
 const config = site.Config { base: "./" }
 
 view Page() {
-  <main class="dark">
+  <main id="top" class="dark" tabindex="-1">
     <header class="masthead">
       <hgroup>
         <h1>"Lighthouse Notation Explained"</h1>
         <p>"Copy a light from the chart, then sail round it to see what you'd see."</p>
       </hgroup>
+      <div class="row">
+        <button class="small" on.click={Window.scroll_to("examples")}>"Examples"</button>
+      </div>
     </header>
     <Decoder/>
     <div class="bench">
@@ -26,5 +31,7 @@ view Page() {
       <SectorEditor/>
       <Horizon/>
     </div>
+    <Gallery/>
+    <toasts.ToastList/>
   </main>
 }

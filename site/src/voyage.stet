@@ -21,3 +21,6 @@ pub fn set_bearing(tenths: Int) { @placed.bearing_to_light = wrap(tenths) }
 pub fn set_distance(tenths: Int) { @placed.distance = tenths.clamp(1, @radius) }
 
 pub fn set_eye(centimeters: Int) { @placed.eye = centimeters.clamp(lowest_eye, highest_eye) }
+
+// The chart is never much wider than a light's reach, so this is well inside it.
+pub fn come_close() { @placed.distance = @radius * 2 / 5 }

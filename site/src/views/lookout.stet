@@ -15,9 +15,9 @@ pub view Lookout() {
       <p id="direction">{@said.direction}</p>
       <p id="distance">{@said.distance}</p>
       if state.survey.left_out() > 0 {
-        <a id="left-out" href="#sectors">
+        <button id="left-out" class="link" on.click={Window.scroll_to("sectors")}>
           "This leaves out {state.survey.left_out().with_noun("sector that needs", "sectors that need")} mending."
-        </a>
+        </button>
       }
     </div>
     <div class="helm">

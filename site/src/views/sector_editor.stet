@@ -1,5 +1,6 @@
 // The rows where the trainee copies each sector's color and limits.
 import icons { Icon }
+import ../replacing
 import ../rules/bearing { Arc }
 import ../rules/color { Color }
 import ../rules/numbers { scaled_text }
@@ -8,16 +9,22 @@ import ../state
 import ../voyage
 
 fn add_sector() {
-  id = state.add_row()
-  is_started = state.rows.any(row => row.id == id and not row.from.is_blank())
-  Window.focus(if is_started { "to-{id}" } else { "from-{id}" })
+  row = state.add_row()
+  Window.focus(if row.from.is_blank() { "from-{row.id}" } else { "to-{row.id}" })
 }
 
 pub view SectorEditor() {
   <section id="sectors" class="panel" aria-label="Sectors" tabindex="-1">
     <header>
       <h2>"Sectors"</h2>
-      <button class="small end" disabled={state.rows.size >= most_rows} on.click={add_sector()}>
+      <button
+        class="ghost small end"
+        disabled={state.rows.is_empty()}
+        on.click={replacing.clear_sectors()}
+      >
+        "Clear all"
+      </button>
+      <button class="small" disabled={state.rows.size >= most_rows} on.click={add_sector()}>
         <Icon name={icons.plus}/>"Add a sector"
       </button>
     </header>

@@ -1,8 +1,6 @@
 .timeline { padding-block: 0.6rem 0.75rem }
 
-.strip { position: relative; display: flex; height: 1.9rem; background: #02060d; outline: 1px solid var(--line) }
-.is-bright { background: currentColor }
-.is-dim { background: currentColor; margin-top: 1.25rem }
+.period { position: relative; --strip-height: 1.9rem }
 
 .playhead {
   position: absolute;

@@ -1,23 +1,15 @@
 // One period of the light, laid out from left to right.
 import icons { Icon }
 import ../playback
-import ../rules/color { Color }
-import ../rules/rhythm { Interval }
 import ../rules/timing { assumption_text, sequence_text, totals_text }
 import ../state
 import ../voyage
+import ./strip { Strip, percent_of_period }
 
 live rhythm = state.light.rhythm
 
-fn percent(ms: Int) -> F64 { (100.0 * F64(ms) / F64(@rhythm.period)).round_to(2) }
-
 // A sector light is shown in the color that shines toward the ship, or else in its first.
-fn color_of(interval: Interval) -> Color {
-  if state.light.is_alternating { return state.light.colors[interval.turn] }
-  @sector_color else state.light.colors[0]
-}
-
-live sector_color = state.sectors.at(voyage.ship.bearing_to_light)?.color
+live color = state.sectors.at(voyage.ship.bearing_to_light)?.color else state.light.colors[0]
 
 pub view Timeline() {
   <section class="panel timeline" aria-label="Rhythm">
@@ -36,14 +28,8 @@ pub view Timeline() {
         </button>
       }
     </header>
-    <div class="strip" aria-hidden="true">
-      for index, interval in @rhythm.intervals key index {
-        <span
-          class="interval is-{interval.lamp.name}"
-          style.width="{percent(interval.ms)}%"
-          style.color={color_of(interval).paint}
-        ></span>
-      }
+    <div class="period">
+      <Strip light={state.light} color={@color}/>
       if not state.light.is_steady() { <Playhead/> }
     </div>
     if state.light.is_steady() {
@@ -59,5 +45,5 @@ pub view Timeline() {
 
 // This is a view of its own because it's the only thing that changes at every frame.
 view Playhead() {
-  <span class="playhead" style.left="{percent(playback.moment)}%"></span>
+  <span class="playhead" style.left="{percent_of_period(playback.moment, @rhythm)}%"></span>
 }

@@ -11,8 +11,8 @@ test "the intervals are listed and drawn to scale, and their lengths are labeled
   expect text_of(tab, "#totals")
     == "That's 1.5 s of light and 13.5 s of dark, which is in brackets."
   expect text_of(tab, "#assumed") == "Flash lengths assumed"
-  expect tab.count(css(".strip .is-bright")) == 3
-  expect tab.attribute(css(".interval:nth-child(6)"), "style") is some(style)
+  expect tab.count(css(".period .is-bright")) == 3
+  expect tab.attribute(css(".period .interval:nth-child(6)"), "style") is some(style)
     and style.contains("76.67%")
 }
 

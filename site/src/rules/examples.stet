@@ -1,0 +1,39 @@
+// Lights to start from. They're typical of their kinds, and their sectors are made up.
+import ./color { Color }
+import ./sector_rows { Row }
+
+pub table Example | title: Str                | text: Str {
+  sector_light    | "Sector light"            | "Fl(3) WRG 15s 21m 15-11M"
+  landfall        | "Landfall light"          | "Fl(2) 10s 49m 24M"
+  danger          | "Red over a reef"         | "Oc(2) WR 10s 28m 16/12M"
+  direction       | "Harbor approach"         | "Dir Iso WRG 4s 14m 12/9/8M"
+  pier            | "Pier head"               | "F.G.7m3M"
+  alternating     | "Alternating light"       | "Al.WR 8s 36m 18/14M"
+  south_cardinal  | "South cardinal beacon"   | "Q(6)+LFl 15s 6m 5M"
+  east_cardinal   | "East cardinal buoy"      | "VQ(3) 5s"
+  junction        | "Where a channel divides" | "Fl(2+1) R 10s 5m 4M"
+  safe_water      | "Safe water mark"         | "LFl 10s 8m 6M"
+  platform        | "Offshore platform"       | "Mo(U) 15s 32m 10M"
+  lovers          | "The “I love you” light"  | "Fl(1+4+3) 45s 85ft 10M"
+}
+
+pub fn Example.rows(self) -> List<Row> {
+  match self {
+    :sector_light =>
+      in_turn("270", [(:green, "340"), (:white, "020"), (:red, "095"), (:white, "165")])
+    :landfall => in_turn("250", [(:white, "120")])
+    :danger => in_turn("325", [(:red, "030"), (:white, "325")])
+    :direction => in_turn("035", [(:green, "043"), (:white, "047"), (:red, "055")])
+    else => []
+  }
+}
+
+// Each sector starts where the one before it ends.
+fn in_turn(start: Str, ends: [(Color, Str)]) -> List<Row> {
+  var rows = List<Row>()
+  for id, (color, to) in ends {
+    rows.push(Row { id, color, from: rows.last()?.to else start, to })
+  }
+
+  rows
+}

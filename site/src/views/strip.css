@@ -1,0 +1,3 @@
+.strip { display: flex; align-items: end; height: var(--strip-height); background: #02060d; outline: 1px solid var(--line) }
+.is-bright { height: 100%; background: currentColor }
+.is-dim { height: 35%; background: currentColor }
