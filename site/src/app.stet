@@ -1,5 +1,7 @@
+import icons { Icon }
 import site
 import widgets/toasts
+import ./address
 import ./views/chart { Chart }
 import ./views/decoder { Decoder }
 import ./views/gallery { Gallery }
@@ -19,6 +21,9 @@ view Page() {
       </hgroup>
       <div class="row">
         <button class="small" on.click={Window.scroll_to("examples")}>"Examples"</button>
+        <button class="small" on.click={address.copy_link()}>
+          <Icon name={icons.link}/>"Copy link"
+        </button>
       </div>
     </header>
     <Decoder/>

@@ -3,6 +3,8 @@ import ./rules/examples { Example }
 import ./rules/notation { read_description }
 import ./rules/sector_rows { Row, next_row }
 
+pub const longest_description = 80
+
 pub var typed: Text = Example.sector_light.text
 
 // While what's typed can't be read, the page goes on showing the last description that could.

@@ -10,7 +10,7 @@ pub view Decoder() {
       <label for="description">"Light description"</label>
       <input
         id="description"
-        maxlength="80"
+        maxlength={state.longest_description}
         autocomplete="off"
         autocapitalize="off"
         spellcheck="false"

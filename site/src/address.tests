@@ -1,0 +1,40 @@
+import test_tabs { css, open_tab, wait }
+import ./helpers { enter, headline, place, text_of }
+
+with test_tabs
+
+test "the address is left alone until something changes, and then outlasts a reload" {
+  tab = open_tab("/")
+  wait(1s)
+  expect tab.address() == "/"
+
+  tab.type("Light description", "Fl(2+1) WRG 10s 30m 9M")
+  tab.type("Sector 1 from", "280°30'")
+  place(tab, "300.5", "6.2")
+  enter(tab, "Height of eye", "12.5")
+  wait(1s)
+  tab.reload()
+  expect tab.value("Light description") == "Fl(2+1) WRG 10s 30m 9M"
+  expect tab.value("Sector 1 from") == "280°30'" and tab.value("Height of eye") == "12.5"
+  expect text_of(tab, ".fix") == "300.5° · 6.2 M" and headline(tab) == "You see green"
+}
+
+test "a copied link has the very latest change" {
+  tab = open_tab("/")
+  place(tab, "0", "14")
+  tab.click("Copy link")
+  expect tab.is_visible("A link to this light was copied.")
+  link = tab.copied() else ""
+  expect link.starts_with("http")
+  shipmate = open_tab("/?{link.cut('?').1 else ""}", browser: "phone")
+  expect headline(shipmate) == "Below the horizon"
+}
+
+test "a damaged link gives what it can" {
+  tab = open_tab("/?light=Fl%20R%205s%209m%204M&sectors=junk&bearing=725&off=0&eye=tall")
+  expect text_of(tab, ".fix") == "005° · 0.1 M" and headline(tab) == "You see red"
+  expect tab.value("Height of eye") == "4"
+
+  tab.visit("/?light=nonsense")
+  expect tab.has_text(css("#complaint"), "“nonsense” isn't understood")
+}
