@@ -21,6 +21,7 @@ input { text-align: center; padding-inline: 0.3rem; font-variant-numeric: tabula
 .outcome { color: var(--muted-foreground); line-height: 1.25 }
 .refused .outcome { color: var(--caution) }
 .refused input { border-color: var(--caution) }
+.made-up { display: block; margin-top: 0.5rem; color: var(--lamplight) }
 
 .none { padding: 1.2rem; border: 1px dashed var(--line); border-radius: var(--radius); text-align: center }
 

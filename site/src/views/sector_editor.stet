@@ -38,6 +38,9 @@ pub view SectorEditor() {
         <SectorRow row={row} number={index + 1} outcome={state.survey.outcomes[index]}/>
       }
     </ol>
+    if state.are_rows_an_example and not state.rows.is_empty() {
+      <small class="made-up">"These sectors are made up. Type your chart's over them."</small>
+    }
   </section>
 }
 
