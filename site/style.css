@@ -32,6 +32,7 @@ main {
 
 .masthead { display: flex; align-items: center; justify-content: space-between; gap: 1rem }
 .masthead hgroup { display: flex; flex-wrap: wrap; align-items: baseline; gap: 0 1rem }
+.masthead .row { flex: none }
 .masthead h1 { margin: 0; font-size: 1.6rem; font-weight: 400; letter-spacing: 0 }
 .masthead p { margin: 0; color: var(--muted-foreground) }
 
@@ -53,4 +54,9 @@ main {
 
 @media (max-width: 56rem) {
   .bench { grid-template-columns: minmax(0, 1fr) }
+}
+
+@media (max-width: 34rem) {
+  .masthead { flex-wrap: wrap; gap: 0.5rem }
+  .masthead h1 { font-size: 1.45rem }
 }

@@ -7,6 +7,7 @@ import ./views/decoder { Decoder }
 import ./views/gallery { Gallery }
 import ./views/horizon { Horizon }
 import ./views/lookout { Lookout }
+import ./views/notes { Notes }
 import ./views/sector_editor { SectorEditor }
 import ./views/timeline { Timeline }
 
@@ -33,7 +34,10 @@ view Page() {
         <Lookout/>
         <Timeline/>
       </div>
-      <SectorEditor/>
+      <div class="side">
+        <SectorEditor/>
+        <Notes/>
+      </div>
       <Horizon/>
     </div>
     <Gallery/>

@@ -17,7 +17,7 @@ text { fill: var(--muted-foreground); text-anchor: middle; dominant-baseline: ce
 .north path { fill: var(--muted-foreground) }
 .hint { text-anchor: start; font: italic 1.25em var(--font-heading); fill: var(--lamplight) }
 .ring { fill: none; stroke: #8fb3e8; stroke-opacity: 0.17 }
-.ring-label { font-size: 0.85em }
+.ring-label { font-size: 0.85em; fill: #c6d2e6; stroke: #050d1a; stroke-width: 2.5; stroke-linejoin: round; paint-order: stroke }
 .horizon { fill: none; stroke: var(--horizon); stroke-width: 1.5; stroke-dasharray: 9 6 }
 
 /* The sectors only dim between flashes, which keeps them readable and the blinking gentle. */
@@ -25,7 +25,7 @@ text { fill: var(--muted-foreground); text-anchor: middle; dominant-baseline: ce
 .eclipsed .glow { opacity: 0.7 }
 .edge { fill: none; stroke-width: 3.5 }
 .stated { fill: none; stroke-width: 2.5; stroke-dasharray: 0.1 7; stroke-linecap: round }
-.obscured { font: italic 1.1em var(--font-heading) }
+.obscured { font: italic 1.1em var(--font-heading); stroke: #050d1a; stroke-width: 6; paint-order: stroke }
 .limit { fill: none; stroke: #dbe6f7; stroke-opacity: 0.45; stroke-dasharray: 3 4 }
 .limit-label { fill: var(--foreground); font-variant-numeric: tabular-nums }
 
@@ -33,8 +33,8 @@ text { fill: var(--muted-foreground); text-anchor: middle; dominant-baseline: ce
 .rock { fill: var(--paper) }
 .star { fill: var(--paper-ink) }
 
-.sight-line { stroke: #fff; stroke-width: 2; filter: drop-shadow(0 0 2px #000) }
-.arrowhead { fill: #fff; stroke: none }
+.sight-line { stroke: #fff; stroke-width: 1.2 }
+.arrowhead { fill: #fff; stroke: #050d1a; stroke-width: 1.5 }
 .ship { cursor: grab }
 .dragging, .dragging .ship { cursor: grabbing }
 .halo { fill: #0a1830; fill-opacity: 0.88; stroke: #fff; stroke-width: 1.5 }

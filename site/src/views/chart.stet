@@ -39,7 +39,7 @@ pub view Chart() {
       class.eclipsed={playback.interval.lamp != :bright}
       class.dragging={@helmsman is not none}
       on.pointerdown={
-        if event.button != 0 or (event.touch and @helmsman is not none) { return }
+        if event.button != 0 or event.ctrl or (event.touch and @helmsman is not none) { return }
         @helmsman = event.id
         steer(event)
       }

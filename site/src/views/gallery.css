@@ -32,3 +32,9 @@ button:hover { background: #172a45 }
 button[aria-current] { border-color: var(--lamplight) }
 .notation { font: italic 1.1rem / 1.4 var(--font-heading) }
 small { margin-bottom: 0.5rem; color: var(--muted-foreground) }
+
+@media (max-width: 34rem) {
+  ul { grid-template-columns: repeat(2, minmax(0, 1fr)) }
+  button { align-content: space-between; padding-inline: 0.7rem }
+  .notation { font-size: 0.95rem }
+}

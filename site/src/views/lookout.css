@@ -8,13 +8,13 @@
 
 .helm {
   display: grid;
-  grid-template-columns: repeat(auto-fit, minmax(10rem, 1fr));
-  gap: 0.6rem 1.25rem;
+  grid-template-columns: repeat(auto-fit, minmax(min(8rem, 100%), 1fr));
+  gap: 0.6rem 1rem;
   padding: 0.75rem 1rem;
   border-top: 1px solid #1a2c46;
 }
 
-.dial label { display: flex; align-items: center; gap: 0.3rem; font-size: 0.8rem; font-weight: 400 }
+.dial label { display: flex; min-height: 2.75rem; align-items: center; gap: 0.3rem; font-size: 0.8rem; font-weight: 400 }
 .dial label span { color: var(--muted-foreground) }
 .dial label span:first-child { flex: 1; line-height: 1.15 }
 .dial .unit { width: 0.8rem }
@@ -28,3 +28,9 @@
 }
 
 .dial input[type="range"] { display: block; width: 100%; margin: 0.35rem 0 0 }
+
+@media (max-width: 34rem) {
+  .helm { grid-template-columns: minmax(0, 1fr) }
+  .verdict { min-height: 11rem }
+  .verdict h2 { font-size: 1.45rem }
+}

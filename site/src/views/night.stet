@@ -75,11 +75,20 @@ pub view Night() {
       }
     }
     <rect y={sea_level} width={width} height={height - sea_level} fill="url(#water)"/>
-    if voyage.sight is :seen(_) { <Tower/> }
+    match voyage.sight {
+      :seen(_) => <Tower/>
+      :needs_sectors => <Caption text="Its color here isn't known yet"/>
+      :obscured | :out_of_reach(_, _) => <Caption text="No light in sight"/>
+    }
     if @shining is some(color) { <Lamp color={color}/> }
     <Rigging/>
     <Compass/>
   </svg>
+}
+
+// This tells an empty horizon from the dark between two flashes.
+view Caption(text: Str) {
+  <text class="caption" x={middle} y={sea_level + 40.0}>{text}</text>
 }
 
 // The tower sinks and shrinks as the ship draws away.

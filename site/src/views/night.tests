@@ -34,7 +34,7 @@ test "nothing blinks where the light is obscured, too faint or below the horizon
   tab.type("Light description", "F WRG 21m 15-11M")
   expect lamp(tab) == "red"
   place(tab, bearing, miles)
-  expect watch(tab, 2) == ["dark", "dark"]
+  expect watch(tab, 2) == ["dark", "dark"] and tab.is_visible("No light in sight")
 }
 
 test "an alternating light shows each color that reaches the ship" {

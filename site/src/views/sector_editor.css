@@ -1,4 +1,4 @@
-section { outline: 0 }
+section { outline: 0; container-type: inline-size }
 p { margin: 0 0 0.6rem }
 ol { display: grid; gap: 0.15rem; margin: 0 -0.5rem; padding: 0; list-style: none }
 
@@ -25,7 +25,7 @@ input { text-align: center; padding-inline: 0.3rem; font-variant-numeric: tabula
 
 .none { padding: 1.2rem; border: 1px dashed var(--line); border-radius: var(--radius); text-align: center }
 
-@media (max-width: 34rem) {
+@container (max-width: 32rem) {
   li { grid-template-columns: 7.6rem minmax(0, 1fr) auto minmax(0, 1fr) auto; column-gap: 0.35rem }
   .outcome { order: 1; grid-column: 1 / -1; padding-left: 1.3rem }
 }

@@ -1,7 +1,6 @@
 // The light, the ship and the bulge of the sea between them.
 import ../rules/profile { Profile }
 import ../rules/reach { Height, meter, mile }
-import ../rules/ship { highest_eye }
 import ../state
 import ../voyage
 import ./paths { Point }
@@ -17,7 +16,10 @@ const headroom = 150.0
 
 fn at(profile: Profile, miles: F64, meters: F64) -> Point {
   bulge = -profile.sea_at(0.0)
-  tallest = max(profile.lamp, bulge + F64(highest_eye / meter))
+
+  // There's room for the ship on top of the bulge, however high the lookout climbs.
+  aloft = max(F64(voyage.ship.eye) / F64(meter), max(15.0, bulge * 0.4))
+  tallest = max(profile.lamp, bulge + aloft)
   Point {
     x: margin + (width - 2.0 * margin) * miles / profile.span,
     y: base - headroom * (meters + bulge) / tallest,
