@@ -23,7 +23,7 @@ test "the page survives being used at random" {
 test "the page draws lights at the ends of every scale" {
   text = each(
     "Fl 0.4s 0m 0.1M",
-    "Iso 0.1s 5000m",
+    "Iso 0.5s 5000m",
     "Al.WRGYBuViOrAm 120s 1m 99-1M",
     "Fl(30+30+30+30)",
     "Mo(0000)",

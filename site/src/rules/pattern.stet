@@ -25,14 +25,21 @@ const eclipse_units: List<Int> = [1000, 750, 500, 400, 300, 250]
 // A long flash lasts two seconds or more, by definition.
 const long_flash_ms = 2000
 
+// No real isophase or alternating light changes faster than this, and one that did would strobe.
+const briefest_half = 250
+
 // An interrupted light flashes for about this part of its period.
 const interrupted_percent = 60
 
 // `period` is in milliseconds. It only matters to the characters whose parts grow with it.
 pub fn pattern_of(character: Character, period: Int) -> Pattern {
   match character {
-    :fixed => Pattern { steps: [], rest: lit(1), unit_choices: [1] }
-    :isophase => Pattern { steps: [lit(1)], rest: dark(1), unit_choices: [period / 2] }
+    :fixed => Pattern { steps: [], rest: lit(1), unit_choices: [briefest_half] }
+    :isophase => Pattern {
+      steps: [lit(1)],
+      rest: dark(1),
+      unit_choices: [max(period / 2, briefest_half)],
+    }
     :flashing(groups) => in_groups(groups, lit(1), dark(2), flash_units)
     :fixed_and_flashing(groups) =>
       in_groups(groups, lit(1), Step { lamp: :dim, units: 2 }, flash_units)

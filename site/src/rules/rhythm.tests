@@ -33,6 +33,8 @@ expect Rhythm(:fixed_and_flashing([1]), 5000).intervals.map(interval => interval
 
 expect Rhythm(:flashing([9]), 2000) fails Misfit.period_too_short
 expect Rhythm(:long_flashing([1]), 3000) fails Misfit.period_too_short
+expect Rhythm(:isophase, 100) fails Misfit.period_too_short
+expect Rhythm(:fixed, 400, turns: 2) fails Misfit.period_too_short
 expect Rhythm(:quick(:quick, :continuous), 10_000) fails Misfit.period_too_long
 expect Rhythm(:fixed, 5000) fails Misfit.period_on_fixed_light
 
