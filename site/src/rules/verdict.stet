@@ -15,7 +15,8 @@ pub data Verdict { headline: Text, direction: Text, distance: Text }
 
 pub fn verdict(light: Light, sectors: Sectors, ship: Ship) -> Verdict {
   (headline, distance) = match look(light, sectors, ship) {
-    :seen(colors) => (seen_headline(light, colors), why_seen(light, colors, ship))
+    :seen(colors) =>
+      (seen_headline(light, colors), why_seen(light, colors, ship) + lost_colors(light, colors))
     :out_of_reach(color, visibility) => why_unseen(light, color, visibility, ship)
     :obscured => (Text("Obscured"), Text("No light shows this way, however close you come."))
     :needs_sectors => (
@@ -86,6 +87,13 @@ fn why_seen(light: Light, colors: [Color], ship: Ship) -> Text {
   } else {
     "{at} {stated}, and the light is above the horizon."
   }
+}
+
+// An alternating light can lose its weaker colors, and then looks like quite another light.
+fn lost_colors(light: Light, seen: [Color]) -> Text {
+  lost = light.palette().filter(color => not seen.has(color)).map(color => Text(color.name))
+  if not light.is_alternating or lost.is_empty() { return "" }
+  " Its {listed(lost)} can't be counted on this far out."
 }
 
 fn is_uncertain(light: Light, color: Color) -> Bool {

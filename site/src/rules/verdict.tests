@@ -32,4 +32,8 @@ expect all_round("Fl 9m 30M", 210).1.ends_with("Even the masthead isn't high eno
 
 expect all_round("Al.WRWG 20s 50m 12/9/8M", 80).0 == "You see white, red and green in turn"
 expect all_round("Al.WRWG 20s 50m 12/9/8M", 91).0 == "You see white"
+
+expect all_round("Al.WRWG 20s 50m 12/9/8M", 91).1
+  .ends_with("Its red and green can't be counted on this far out.")
+
 expect all_round("Fl WR 9m 4M", 10).0 == "Sector bearings needed"
