@@ -1,4 +1,5 @@
 import test_tabs { BrowserTab, css, open_tab }
+import ../helpers { number_in }
 
 with test_tabs
 
@@ -68,4 +69,24 @@ test "a small chart holds the ship in, and she goes back when there's room" {
   expect fix(tab) == "045° · 4 M"
   tab.type("Light description", "Fl WRG 5s 13M")
   expect fix(tab) == "045° · 8 M"
+}
+
+test "the glow stops where the light is lost, and dots go on to its stated range" {
+  tab = open_tab("/")
+  expect tab.attribute(css(".beam-green .glow"), "d")
+    == "M 154.0 0.0 A 154.0 154.0 0 0 1 126.1 88.3 A 154.0 154.0 0 0 1 52.7 144.7 L 0 0 Z"
+
+  // Red is stated to carry somewhere from 11 to 15 miles.
+  expect (tab.attribute(css(".beam-red .edge + .stated"), "d") else "").contains("A 210.0 210.0")
+  expect (tab.attribute(css(".beam-red .stated + .stated"), "d") else "").contains("A 154.0 154.0")
+}
+
+test "a limit is labeled on the side that it's seen from, and the arrow runs from the ship" {
+  tab = open_tab("/")
+  label = css(".limit-label", text: "270°")
+  expect number_in(tab, label, "x") > 280.0 and number_in(tab, label, "y") == 0.0
+
+  // The ship is 112 units to the southwest, and her arrow is turned clockwise from due south.
+  expect tab.attribute(css(".ship"), "transform") == "translate(-79.2 79.2)"
+  expect tab.attribute(css(".sight-line"), "transform") == "rotate(45)"
 }

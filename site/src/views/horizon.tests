@@ -1,5 +1,5 @@
 import test_tabs { css, open_tab }
-import ../helpers { enter, place, text_of }
+import ../helpers { enter, number_in, place, text_of }
 
 with test_tabs
 
@@ -23,6 +23,8 @@ test "the bars are drawn to the chart's scale" {
   track = tab.bounding_boxes(css(".track"))[0].width
   miles = tab.bounding_boxes(css(".seen")).map(bar => (20.0 * bar.width / track).to_fixed(1))
   expect miles == ["13.6", "11.0", "11.0"]
+  expect (tab.attribute(css("li:first-child .you"), "style") else "").contains("left: 40%")
+  expect (tab.attribute(css("li:first-child .dip"), "style") else "").contains("left: 68%")
 }
 
 test "the line of sight is blocked just beyond the horizon range" {
@@ -38,4 +40,13 @@ test "a light with no height or range has no limits made up for it" {
   tab.type("Light description", "Fl R")
   expect text_of(tab, "#formula").starts_with("The description gives no height")
   expect tab.texts(css(".reach")) == ["Red has no known limit"]
+}
+
+test "an eye as high as the lamp, across the bulge from it, is drawn level with it" {
+  tab = open_tab("/")
+  place(tab, "0", "20")
+  enter(tab, "Height of eye", "21")
+  expect number_in(tab, css("circle.eye"), "cy")
+    .is_near(number_in(tab, css(".lantern"), "cy"), 0.01)
+  expect number_in(tab, css("circle.eye"), "cx") == 564.0
 }

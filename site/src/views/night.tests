@@ -1,5 +1,5 @@
 import test_tabs { BrowserTab, css, open_tab, wait }
-import ../helpers { place }
+import ../helpers { number_in, place }
 
 with test_tabs
 
@@ -43,4 +43,12 @@ test "an alternating light shows each color that reaches the ship" {
   expect watch(tab, 4) == ["white", "green", "white", "green"]
   place(tab, "45", "10")
   expect watch(tab, 2).sorted() == ["dark", "white"]
+}
+
+test "the compass has higher bearings to the right, across north too" {
+  tab = open_tab("/")
+  place(tab, "355", "5")
+  expect tab.texts(css(".ahead")) == ["355°"]
+  expect number_in(tab, css(".compass text", text: "010°"), "x") == 420.0
+  expect number_in(tab, css(".compass text", text: "340°"), "x") == 180.0
 }

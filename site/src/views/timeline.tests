@@ -1,5 +1,5 @@
 import test_tabs { css, open_blank_tab, open_tab, wait }
-import ../helpers { text_of }
+import ../helpers { place, text_of }
 
 with test_tabs
 
@@ -66,4 +66,17 @@ test "it starts paused for someone who wants less motion" {
   tab.visit("/")
   wait(5s)
   expect tab.is_visible("Play") and is_lit(tab)
+}
+
+test "the strip has the color of the ship's sector, and the playhead keeps pace along it" {
+  tab = open_tab("/")
+  first_flash = css(".period .interval:first-child")
+  expect (tab.attribute(first_flash, "style") else "").contains("rgb(255, 90, 95)")
+  place(tab, "300", "5")
+  expect (tab.attribute(first_flash, "style") else "").contains("rgb(53, 224, 141)")
+
+  tab.type("Light description", "Fl WRG 4s")
+  wait(3s)
+  (strip, playhead) = (tab.bounding_box(css(".period")), tab.bounding_box(css(".playhead")))
+  expect ((playhead.x - strip.x) / strip.width).is_near(0.75, 0.02)
 }
