@@ -52,6 +52,14 @@ pub fn look(light: Light, sectors: Sectors, ship: Ship) -> Sight {
     }
   }
 
+  // She's told that it's too faint, or below the horizon, just when she's beyond that limit.
+  claim if result is :out_of_reach(color, why) {
+    (why is :too_faint | :too_faint_and_below_horizon)
+        == (light.range_of(color) is some(range) and ship.distance > range.least)
+      and (why is :below_horizon | :too_faint_and_below_horizon)
+        == (light.height is some(height) and ship.distance > horizon_range(height, ship.eye))
+  }
+
   // The light is obscured just when it has sectors and she's in none of them.
   claim (result == :obscured)
     == (not sectors.all.is_empty()
