@@ -1,5 +1,5 @@
 import test_tabs { css, open_tab }
-import ../helpers { enter, number_in, place, text_of }
+import ../helpers { enter, headline, number_in, place, text_of }
 
 with test_tabs
 
@@ -33,6 +33,24 @@ test "the line of sight is blocked just beyond the horizon range" {
   expect tab.count(css("#line-of-sight.blocked")) == 0
   place(tab, "0", "13.7")
   expect tab.count(css("#line-of-sight.blocked")) == 1
+}
+
+test "a light is in sight at a range that the formula only just reaches" {
+  tab = open_tab("/")
+  tab.type("Light description", "Fl 5s 26m 20M")
+  enter(tab, "Height of eye", "6")
+  expect text_of(tab, "#formula") == "Horizon range: 2.08 × (√26 + √6) = 15.7 M"
+  place(tab, "0", "15.7")
+  expect headline(tab) == "You see white"
+  place(tab, "0", "15.8")
+  expect headline(tab) == "Below the horizon"
+}
+
+test "the tallest lamp has its horizon worked out, though the sums pass 2^53" {
+  tab = open_tab("/")
+  tab.type("Light description", "Fl 5s 5000m")
+  enter(tab, "Height of eye", "50")
+  expect text_of(tab, "#formula") == "Horizon range: 2.08 × (√5000 + √50) = 161.7 M"
 }
 
 test "a light with no height or range has no limits made up for it" {
