@@ -2,28 +2,96 @@
 import ./character { Character }
 import ./color { Color }
 import ./reach { Distance, Height, Reach, horizon_range }
-import ./rhythm { Rhythm }
+import ./rhythm { Period, Rhythm }
 
 pub type Colors = List<Color> where 1 <= it.size <= 8
 
 // A range that the chart gives exactly has the same number twice.
 pub data Range { least: Distance, most: Distance } where least <= most
 
+pub type Distances = List<Distance> where it.size >= 1
+
 // A chart either lists a range for each color, as in 15/11M, or gives just the longest and the
 // shortest, as in 15-11M. A single range is a span from that number to itself.
-pub type Ranges = listed(List<Distance>) | span(Range)
+pub type Ranges = listed(Distances) | span(Range)
 
-pub data Light {
-  character: Character,
-  is_alternating: Bool = false,
-  // Only an alternating light may name a color twice, as in Al.WRWG.
-  colors: Colors,
-  rhythm: Rhythm,
-  height: Height? = none,
-  ranges: Ranges? = none,
+pub fn span_of(distances: Distances) -> Range {
+  claim distances.has(result.least) and distances.has(result.most)
+  claim every distance in distances { result.least <= distance <= result.most }
+
+  in_order = distances.sorted()
+  Range { least: in_order[0], most: in_order[in_order.size - 1] }
 }
 
+pub type Light {
+  pub readonly character: Character,
+  pub readonly is_alternating: Bool,
+  pub readonly colors: Colors,
+  pub readonly rhythm: Rhythm,
+  pub readonly height: Height?,
+  pub readonly ranges: Ranges?,
+}
+  // Only an alternating light may name a color twice, as in Al.WRWG.
+  claim @is_alternating or has_no_repeats(@colors)
+  // No color is left without a range, which would let it be seen from any distance.
+  claim if @ranges is some(:listed(distances)) { distances.size == distinct(@colors).size }
+
+spec fn has_no_repeats(colors: [Color]) -> Bool {
+  every later in 0..colors.size {
+    every earlier in 0..later { colors[earlier] != colors[later] }
+  }
+}
+
+pub fn Light.new(
+  character: Character,
+  named: Colors,
+  is_alternating: Bool,
+  period: Period?,
+  height: Height?,
+  printed: Ranges?,
+) -> Light {
+  claim if succeeds {
+    result.character == character
+      and result.is_alternating == is_alternating
+      and result.colors == (if is_alternating { named } else { distinct(named) })
+      and result.height == height
+      and (if period is some(stated) { result.rhythm.period == stated })
+  }
+
+  // A list that doesn't have one range for each color tells us only the longest and the shortest.
+  claim if succeeds {
+    if printed is some(:listed(distances)) and distances.size != distinct(named).size {
+      result.ranges == :span(span_of(distances))
+    } else {
+      result.ranges == printed
+    }
+  }
+
+  colors: Colors = if is_alternating { named } else { distinct(named) }
+  rhythm = Rhythm(character, period, turns: if is_alternating { colors.size } else { 1 })
+  ranges = printed.map(given => matched(given, distinct(colors).size))
+  Light { character, is_alternating, colors, rhythm, height, ranges }
+}
+
+fn matched(ranges: Ranges, color_count: Int) -> Ranges {
+  if ranges is :listed(distances) and distances.size != color_count {
+    :span(span_of(distances))
+  } else {
+    ranges
+  }
+}
+
+// Each color once, in the order that they're first named.
 pub fn distinct(colors: [Color]) -> List<Color> {
+  claim every color: Color { result.has(color) == colors.has(color) }
+  claim has_no_repeats(result) and result.size <= colors.size
+  claim if has_no_repeats(colors) { result == colors }
+  claim every later in 0..result.size {
+    every earlier in 0..later {
+      (colors.find(result[earlier]) else 0) < (colors.find(result[later]) else 0)
+    }
+  }
+
   var found = List<Color>()
   for color in colors {
     if not found.has(color) { found.push(color) }
@@ -37,10 +105,61 @@ pub fn Light.is_steady(self) -> Bool { @character == :fixed and not @is_alternat
 pub fn Light.palette(self) -> List<Color> { distinct(@colors) }
 
 pub fn Light.range_of(self, color: Color) -> Range? {
+  // Each of the light's colors has a range, unless the chart gives none at all.
+  claim if @colors.has(color) { (result is none) == (@ranges is none) }
+
+  // Listed ranges follow the order of the colors.
+  claim if @ranges is some(:listed(distances)) {
+    every index, listed in @palette() {
+      if listed == color {
+        result is some(range) and range.least == distances[index] and range.most == distances[index]
+      }
+    }
+  }
+
+  // Of a span, only the color that carries best is counted on for more than the shortest range, and
+  // only the one that carries worst is ruled out before the longest.
+  claim if @ranges is some(:span(span)) and @colors.has(color) {
+    outshines = any other in @colors { carries_farther(color, other) }
+    is_outshone = any other in @colors { carries_farther(other, color) }
+    result is some(range)
+      and range.least == (if outshines and not is_outshone { span.most } else { span.least })
+      and range.most == (if is_outshone and not outshines { span.least } else { span.most })
+  }
+
   palette = @palette()
   match try @ranges {
     :listed(distances) => exactly(try distances.get(try palette.find(color)))
     :span(span) => share_of_span(span, color, palette)
+  }
+}
+
+// This is spelled out so that reordering the table of colors can't go unnoticed.
+spec fn carries_farther(color: Color, other: Color) -> Bool {
+  match color {
+    :white => other != :white
+    :yellow => other is :amber | :orange | :red | :green | :blue | :violet
+    :amber => other is :orange | :red | :green | :blue | :violet
+    :orange => other is :red | :green | :blue | :violet
+    :red => other is :green | :blue | :violet
+    :green => other is :blue | :violet
+    :blue => other == :violet
+    :violet => false
+  }
+}
+
+// However the ranges are shared out, no color is given one that the chart doesn't print.
+pub proof fn no_range_is_made_up(light: Light, color: Color) {
+  claim if light.range_of(color) is some(range) {
+    is_printed(light, range.least) and is_printed(light, range.most)
+  }
+}
+
+spec fn is_printed(light: Light, distance: Distance) -> Bool {
+  ranges = light.ranges else return false
+  match ranges {
+    :listed(distances) => distances.has(distance)
+    :span(span) => distance == span.least or distance == span.most
   }
 }
 

@@ -1,5 +1,5 @@
 fn ranges_of(colors: Colors, ranges: Ranges?) -> List<(Int, Int)> {
-  light = Light { character: :flashing([1]), colors, rhythm: Rhythm(:flashing([1]), none), ranges }
+  light = Light(:flashing([1]), colors, false, none, none, ranges)
   colors
     .filter_map(color => light.range_of(color))
     .map(range => (Int(range.least), Int(range.most)))
@@ -16,3 +16,9 @@ expect ranges_of([:white, :red], from_15_to_11) == [(150, 150), (110, 110)]
 expect ranges_of([:white], from_15_to_11) == [(110, 150)]
 expect ranges_of([:red, :white], :listed([90, 120])) == [(90, 90), (120, 120)]
 expect ranges_of([:white, :red], none).is_empty()
+
+test "a list that's too long or too short for the colors is taken as a span" {
+  expect ranges_of([:white, :red], :listed([120, 150, 110])) == [(150, 150), (110, 110)]
+  expect ranges_of([:red, :green, :white], :listed([110, 150]))
+    == [(110, 150), (110, 110), (150, 150)]
+}

@@ -4,8 +4,8 @@ import ./color { Color }
 import ./light { Colors, Light, Ranges, distinct }
 import ./reach { Height }
 import ./read_character { read_character }
-import ./read_measure { read_measure, span_of }
-import ./rhythm { Misfit, Period, Rhythm }
+import ./read_measure { read_measure }
+import ./rhythm { Misfit, Period }
 import ./scanner { Scanner, Unreadable }
 
 pub table Remark | written: Str | title: Str        | meaning: Str {
@@ -118,19 +118,8 @@ fn given_twice(things: Str) -> Unreadable {
 fn Draft.finish(self) -> Description {
   if not @has_character() { fail Unreadable { message: how_to_start } }
   colors = @checked_colors()
-  turns = if @is_alternating { colors.size } else { 1 }
-  rhythm = Rhythm(@character, @period, turns: turns) catch misfit {
+  light = Light(@character, colors, @is_alternating, @period, @height, @ranges) catch misfit {
     fail Unreadable { message: misfit_message(misfit) }
-  }
-
-  ranges = @ranges.map(ranges => matched(ranges, distinct(colors).size))
-  light = Light {
-    character: @character,
-    is_alternating: @is_alternating,
-    colors,
-    rhythm,
-    height: @height,
-    ranges,
   }
 
   Description { light, parts: @parts }
@@ -159,15 +148,6 @@ fn can_alternate(character: Character) -> Bool {
     :fixed | :isophase | :quick(_, :continuous) => true
     :flashing(groups) | :long_flashing(groups) | :occulting(groups) => groups == [1]
     :fixed_and_flashing(_) | :quick(_, _) | :morse(_) => false
-  }
-}
-
-// A list that doesn't have one range for each color tells us only the longest and the shortest.
-fn matched(ranges: Ranges, color_count: Int) -> Ranges {
-  if ranges is :listed(distances) and distances.size != color_count {
-    :span(span_of(distances))
-  } else {
-    ranges
   }
 }
 

@@ -1,5 +1,5 @@
 // Reads a number with its unit: a period, a height or a range.
-import ./light { Range, Ranges }
+import ./light { Ranges, span_of }
 import ./numbers { read_scaled }
 import ./reach { Distance, Height, mile }
 import ./rhythm { Period }
@@ -80,11 +80,4 @@ fn read_range(figures: Str) -> Distance {
   }
 
   tenths
-}
-
-pub fn span_of(distances: [Distance]) -> Range {
-  require not distances.is_empty()
-
-  in_order = distances.sorted()
-  Range { least: in_order[0], most: in_order[in_order.size - 1] }
 }
