@@ -2,7 +2,7 @@
 import ./bearing { Bearing }
 import ./color { Color }
 import ./light { Light }
-import ./reach { Visibility, horizon_range }
+import ./reach { Visibility, climbing_helps, horizon_range }
 import ./sectors { Sectors }
 import ./ship { Ship }
 
@@ -30,12 +30,38 @@ pub fn colors_toward(light: Light, sectors: Sectors, bearing: Bearing) -> List<C
 }
 
 // This is the brief's rule: she's within both the stated range and the horizon range.
-spec fn is_within_reach(light: Light, color: Color, ship: Ship) -> Bool {
+pub spec fn is_within_reach(light: Light, color: Color, ship: Ship) -> Bool {
   (if light.range_of(color) is some(range) { ship.distance <= range.least })
     and (if light.height is some(height) { ship.distance <= horizon_range(height, ship.eye) })
 }
 
+// Whether this color is sent the ship's way, however far off she is.
+pub spec fn shines(light: Light, sectors: Sectors, ship: Ship, color: Color) -> Bool {
+  if sectors.all.is_empty() {
+    light.colors.has(color)
+      and (light.is_alternating or every other in light.colors { other == color })
+  } else {
+    any sector in sectors.all {
+      sector.arc.covers(ship.bearing_to_light)
+        and (if light.is_alternating { light.colors.has(color) } else { sector.color == color })
+    }
+  }
+}
+
+pub spec fn Sight.shows(self, color: Color) -> Bool { self is :seen(colors) and colors.has(color) }
+
 pub fn look(light: Light, sectors: Sectors, ship: Ship) -> Sight {
+  claim never panics
+
+  // Whatever the kind of light, she sees just the colors that shine her way and reach her.
+  claim every color: Color {
+    result.shows(color)
+      == (shines(light, sectors, ship, color) and is_within_reach(light, color, ship))
+  }
+
+  // She sees one color, unless the light alternates.
+  claim if result is :seen(colors) and not light.is_alternating { colors.size == 1 }
+
   // She's never told that she can see a color that doesn't reach her.
   claim if result is :seen(colors) {
     not colors.is_empty() and every color in colors { is_within_reach(light, color, ship) }
@@ -60,6 +86,21 @@ pub fn look(light: Light, sectors: Sectors, ship: Ship) -> Sight {
         == (light.height is some(height) and ship.distance > horizon_range(height, ship.eye))
   }
 
+  // The color that she's told of is one that shines her way, and none that does is surer to carry.
+  claim if result is :out_of_reach(color, why) {
+    why != :in_sight and shines(light, sectors, ship, color) and every other: Color {
+      if shines(light, sectors, ship, other) {
+        (light.range_of(other)?.least else 0) <= (light.range_of(color)?.least else 0)
+      }
+    }
+  }
+
+  // She's asked for sectors just when there are none, and two colors that don't take turns.
+  claim (result == :needs_sectors)
+    == (sectors.all.is_empty()
+      and not light.is_alternating
+      and any color in light.colors { color != light.colors[0] })
+
   // The light is obscured just when it has sectors and she's in none of them.
   claim (result == :obscured)
     == (not sectors.all.is_empty()
@@ -74,6 +115,21 @@ pub fn look(light: Light, sectors: Sectors, ship: Ship) -> Sight {
   } else {
     :seen(seen)
   }
+}
+
+// Coming closer or climbing higher never loses her a color that she could see.
+pub proof fn closing_in_helps(
+  light: Light,
+  sectors: Sectors,
+  ship: Ship,
+  nearer: Ship,
+  color: Color,
+) {
+  require nearer.bearing_to_light == ship.bearing_to_light
+  require nearer.distance <= ship.distance and nearer.eye >= ship.eye
+  claim if look(light, sectors, ship).shows(color) { look(light, sectors, nearer).shows(color) }
+
+  if light.height is some(height) { climbing_helps(height, ship.eye, nearer.eye) }
 }
 
 fn visibility(light: Light, color: Color, ship: Ship) -> Visibility {
