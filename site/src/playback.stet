@@ -16,7 +16,8 @@ pub live moment = if @is_playing { @elapsed % @rhythm.period } else { @first_lig
 pub live interval = @rhythm.intervals[@rhythm.index_at(@moment)]
 
 // The color whose turn it is, which only changes if the light alternates.
-pub live turn_color = state.light.colors[@interval.turn]
+pub live turn = @interval.turn
+pub live turn_color = state.light.colors[@turn]
 
 task keep_time {
   run while @is_playing

@@ -4,8 +4,8 @@ import ./color { Color }
 import ./light { Light, Range }
 import ./reach { Distance, Height, mile }
 import ./sectors { Sector, Sectors }
-import ./ship { Offing, highest_eye }
-import ./sight { needs_sectors }
+import ./ship { Offing, Ship, highest_eye }
+import ./sight { look, needs_sectors }
 
 // Each of these divides into four rings at round distances.
 const radii: List<Offing> = [20, 40, 60, 80, 120, 160, 200, 240, 320, 400, 600, 800, 1200, 2000]
@@ -21,9 +21,29 @@ pub fn chart_radius(light: Light) -> Offing {
 // `seen_to` is none if the chart gives nothing to limit it by.
 pub data Beam { color: Color, arc: Arc, seen_to: Distance?, stated: Range? }
 
+spec fn Beam.falls_on(self, ship: Ship) -> Bool {
+  @arc.covers(ship.bearing_to_light) and (if @seen_to is some(limit) { ship.distance <= limit })
+}
+
 // An alternating light is drawn in the color whose turn it is.
-pub fn beams(light: Light, sectors: Sectors, eye: Height, turn_color: Color) -> List<Beam> {
+pub fn beams(light: Light, sectors: Sectors, eye: Height, color_turn: Int) -> List<Beam> {
+  require 0 <= color_turn < light.colors.size
+
+  // Wherever the ship is put, a beam falls on her just when the lookout sees its color.
+  claim every ship: Ship {
+    every color: Color {
+      if ship.eye == eye {
+        (any beam in result { beam.color == color and beam.falls_on(ship) })
+          == (look(light, sectors, ship).shows(color)
+            and (if light.is_alternating { color == light.colors[color_turn] }))
+      }
+    }
+  }
+
+  claim every beam in result { beam.stated == light.range_of(beam.color) }
+
   if needs_sectors(light, sectors) { return [] }
+  turn_color = light.colors[color_turn]
   all_round = Sector { color: turn_color, arc: Arc { from: 0, to: 0 } }
   drawn: List<Sector> = if sectors.all.is_empty() { [all_round] } else { sectors.all }
   drawn.map(sector => {
@@ -39,12 +59,46 @@ pub fn beams(light: Light, sectors: Sectors, eye: Height, turn_color: Color) -> 
 
 // The arcs between the sectors, where no light shows.
 pub fn obscured_arcs(sectors: Sectors) -> List<Arc> {
-  sectors.all.filter_map(sector => {
-    from = sector.arc.to
-    if sectors.at(from) is not none { return none }
-    next = try sectors.all.min_by(other => turn(from, other.arc.from))
-    Arc { from, to: next.arc.from }
-  })
+  claim every bearing: Bearing {
+    (any arc in result { arc.covers(bearing) })
+      == (not sectors.all.is_empty() and sectors.at(bearing) is none)
+  }
+
+  prove every bearing: Bearing {
+    if not sectors.all.is_empty() and sectors.at(bearing) is none {
+      any sector in sectors.all {
+        gap_after(sector, sectors) is some(gap) and gap.covers(bearing)
+      }
+    }
+  } by {
+    is_in_a_gap(sectors, bearing)
+  }
+
+  sectors.all.filter_map(sector => gap_after(sector, sectors))
+}
+
+fn gap_after(sector: Sector, sectors: Sectors) -> Arc? {
+  from = sector.arc.to
+  if sectors.at(from) is not none { return none }
+  next = try sectors.all.min_by(other => turn(from, other.arc.from))
+  Arc { from, to: next.arc.from }
+}
+
+// A bearing that's in no sector is in the gap after the one that ended most recently.
+proof fn is_in_a_gap(sectors: Sectors, bearing: Bearing) {
+  require not sectors.all.is_empty() and sectors.at(bearing) is none
+  claim any sector in sectors.all {
+    gap_after(sector, sectors) is some(gap) and gap.covers(bearing)
+  }
+
+  if sectors.all.min_by(sector => turn(sector.arc.to, bearing)) is some(last) {
+    prove every other in sectors.all { not other.arc.covers(last.arc.to) }
+    prove every other in sectors.all {
+      turn(last.arc.to, other.arc.from) > turn(last.arc.to, bearing)
+    }
+
+    prove gap_after(last, sectors) is some(gap) and gap.covers(bearing)
+  }
 }
 
 // A sector's limit, and where its label goes round the rim.

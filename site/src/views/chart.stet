@@ -27,7 +27,7 @@ fn steer(event: PointerEvent) {
 pub view Chart() {
   // The pointer that has hold of the ship. A second finger is ignored.
   var helmsman: Int? = none
-  live lit = beams(state.light, state.sectors, voyage.ship.eye, playback.turn_color)
+  live lit = beams(state.light, state.sectors, voyage.ship.eye, playback.turn)
   live marks = limits(state.sectors)
 
   <section class="panel chart" aria-label="The chart">

@@ -1,4 +1,4 @@
-import test_tabs { BrowserTab, css, open_tab }
+import test_tabs { BrowserTab, css, open_tab, wait }
 import ../helpers { number_in }
 
 with test_tabs
@@ -89,4 +89,31 @@ test "a limit is labeled on the side that it's seen from, and the arrow runs fro
   // The ship is 112 units to the southwest, and her arrow is turned clockwise from due south.
   expect tab.attribute(css(".ship"), "transform") == "translate(-79.2 79.2)"
   expect tab.attribute(css(".sight-line"), "transform") == "rotate(45)"
+}
+
+test "a light with no sectors is drawn all round, in its own color" {
+  tab = open_tab("/")
+  tab.type("Light description", "Fl R 5s 4m 15M")
+
+  // The horizon is at 2.08 × (√4 + √4), or 8.3 miles.
+  expect tab.count(css(".beam")) == 1 and tab.count(css(".obscured, .limit-label")) == 0
+  expect tab.attribute(css(".beam-red .edge"), "d")
+    == "M 0.0 116.2 A 116.2 116.2 0 0 1 0.0 -116.2 A 116.2 116.2 0 0 1 0.0 116.2"
+}
+
+test "an alternating light is drawn in each color in turn, out to that color's range" {
+  tab = open_tab("/")
+  tab.type("Light description", "Al.WG 2s 90m 15/10M")
+  for (color, radius) in [("white", "210.0"), ("green", "140.0"), ("white", "210.0")] {
+    wait(500ms)
+    expect tab.count(css(".beam")) == 1
+    expect (tab.attribute(css(".beam-{color} .edge"), "d") else "").contains("A {radius} {radius}")
+    wait(500ms)
+  }
+}
+
+test "nothing is drawn as in sight until a light of several colors has its sectors" {
+  tab = open_tab("/")
+  tab.click("Clear all")
+  expect tab.count(css(".beam")) == 0
 }
