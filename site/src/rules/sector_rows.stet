@@ -5,6 +5,8 @@ import ./color { Color }
 import ./light { Light }
 import ./numbers { read_scaled }
 import ./sectors { Sector, Sectors }
+import ./ship { Ship }
+import ./sight { look }
 
 // This is as many as there's room to label round the chart.
 pub const most_rows = 16
@@ -16,12 +18,57 @@ pub type Outcome = accepted(Arc) | unfinished | refused(Text)
 // There's one outcome for each row.
 pub data Survey { sectors: Sectors, outcomes: List<Outcome> }
 
+// The arc that a row asks for, clockwise from its first limit to its second. It's none if the row
+// has a mistake of its own. Limits that meet are a mistake, unless they're 000 and 360.
+spec fn typed_arc(row: Row, light: Light) -> Arc? {
+  if not (light.is_alternating or light.colors.has(row.color)) { return none }
+  if row.from.is_blank() or row.to.is_blank() { return none }
+  from = try read_limit(row.from)
+  to = try read_limit(row.to)
+  if from == to or (from == full_circle and to == 0) { return none }
+  Arc { from: from % full_circle, to: to % full_circle }
+}
+
+// The sectors of a list of rows, in order. A row counts unless it has a mistake, or overlaps an
+// earlier one that counts.
+spec fn sectors_of(rows: [Row], light: Light) -> [Sector] {
+  row = rows.last() else return []
+  earlier = sectors_of(rows[..rows.size - 1], light)
+  arc = typed_arc(row, light) else return earlier
+  if any other in earlier { other.arc.overlaps(arc) } { return earlier }
+  earlier + [Sector { color: row.color, arc }]
+}
+
 pub fn survey(rows: [Row], light: Light) -> Survey {
   claim result.outcomes.size == rows.size
+  claim result.sectors.all == sectors_of(rows, light)
+
+  // What she's told of each row is true, and so is the number that were left out.
+  claim every index, row in rows {
+    if result.outcomes[index] is :accepted(arc) {
+      typed_arc(row, light) == arc and result.sectors.all.has(Sector { color: row.color, arc })
+    } else {
+      sectors_of(rows[..index + 1], light) == sectors_of(rows[..index], light)
+    }
+  }
+
+  claim result.left_out() == rows.size - result.sectors.all.size
+
+  // No sector is made up, or has a color that the light can't show.
+  claim every sector in result.sectors.all {
+    (light.is_alternating or light.colors.has(sector.color)) and any row in rows {
+      row.color == sector.color and typed_arc(row, light) == sector.arc
+    }
+  }
 
   var sectors = Sectors(), outcomes = List<Outcome>()
   for row in rows { outcomes.push(add_row(edit sectors, row, light)) }
   Survey { sectors, outcomes }
+}
+
+// Whatever is typed in the rows, the lookout is never shown a color that the description lacks.
+pub proof fn no_color_is_made_up(rows: [Row], light: Light, ship: Ship, color: Color) {
+  claim if look(light, survey(rows, light).sectors, ship).shows(color) { light.colors.has(color) }
 }
 
 pub fn Survey.left_out(self) -> Int { @outcomes.count(outcome => outcome is not :accepted(_)) }
@@ -29,6 +76,16 @@ pub fn Survey.left_out(self) -> Int { @outcomes.count(outcome => outcome is not 
 const not_a_bearing = "A bearing is from 0 to 360, such as 045, 347.5 or 347°30′."
 
 fn add_row(edit sectors: Sectors, row: Row, light: Light) -> Outcome {
+  claim (result is :accepted(_))
+    == (typed_arc(row, light) is some(arc)
+      and not any other in old sectors.all { other.arc.overlaps(arc) })
+  claim if result is :accepted(arc) {
+    typed_arc(row, light) == arc
+      and sectors.all == old sectors.all + [Sector { color: row.color, arc }]
+  } else {
+    sectors.all == old sectors.all
+  }
+
   if not light.is_alternating and not light.colors.has(row.color) {
     return :refused("The description has no {row.color.letters} for {row.color.name}.")
   }
@@ -54,12 +111,15 @@ pub fn arc_text(arc: Arc) -> Text {
 
 // Reads degrees, with tenths or minutes. 360 isn't wrapped, so that it can be told from 000.
 fn read_limit(text: Str) -> Int? {
+  claim never panics
+  claim if result is some(tenths) { 0 <= tenths <= full_circle }
+
   (degrees, after_sign) = text.cut_text("°")
   minutes = (after_sign else "").trim().trim_suffix("'").trim_suffix("′").trim_suffix("’")
   var tenths = try read_scaled(degrees.trim(), 1)
   if not minutes.is_empty() {
     count = try minutes.parse_digits(10)
-    if count >= 60 or tenths % degree != 0 { return none }
+    if count >= 60 or tenths % degree != 0 or tenths > full_circle { return none }
     tenths += (count * degree + 30) / 60
   }
 
