@@ -60,6 +60,7 @@ test "a mistake gets a sentence that says what's wrong" {
     ("Fl 150M", "from 0.1 to 99 miles"),
     ("Fl 15-M", "should be one number"),
     ("Fl(9) 2s", "doesn't fit"),
+    ("LFl 4s", "doesn't fit"),
     ("Q 10s", "Is a count missing"),
     ("F 5s", "Did you mean Fl"),
     ("Al.W", "two colors or more"),

@@ -50,6 +50,12 @@ pub fn pattern_of(character: Character, period: Int) -> Pattern {
   }
 }
 
+// A long flash can't be cut short, so only a long enough period keeps its light mostly dark. Other
+// characters are kept so by their proportions.
+pub fn shortest_period(character: Character) -> Int {
+  if character is :long_flashing(groups) { 2 * long_flash_ms * groups.sum() + 1 } else { 0 }
+}
+
 fn lit(units: Units) -> Step { Step { lamp: :bright, units } }
 
 fn dark(units: Units) -> Step { Step { lamp: :dark, units } }

@@ -1,7 +1,7 @@
 // Turns a character and a period into intervals of light and dark. All times are whole
 // milliseconds, so nothing is lost to rounding.
 import ./character { Character }
-import ./pattern { Lamp, Pattern, pattern_of, usual_beat }
+import ./pattern { Lamp, Pattern, pattern_of, shortest_period, usual_beat }
 
 pub const longest_period = 120_000
 
@@ -35,8 +35,9 @@ pub fn Rhythm.new(character: Character, stated: Period?, turns: Turns = 1) -> Rh
     turns == 1 and (character == :fixed or (character == :isophase and stated is not none))
   }
 
-  if stated is some(period) { check_period(character, period, turns) }
+  if stated is not none and is_steady(character, turns) { fail Misfit.period_on_fixed_light }
   period = stated else usual_period(character, turns)
+  check_period(character, period, turns)
   is_guess = stated is none and not is_steady(character, turns)
   is_exact = turns == 1 and character is :fixed | :isophase
   Rhythm {
@@ -50,8 +51,8 @@ pub fn Rhythm.new(character: Character, stated: Period?, turns: Turns = 1) -> Rh
 fn is_steady(character: Character, turns: Turns) -> Bool { character == :fixed and turns == 1 }
 
 fn check_period(character: Character, period: Period, turns: Turns) {
-  if is_steady(character, turns) { fail Misfit.period_on_fixed_light }
-  if character is :quick(pace, :continuous) and period / turns * pace.slowest > 60_000 {
+  if period < shortest_period(character) * turns { fail Misfit.period_too_short }
+  if character is :quick(pace, :continuous) and period * pace.slowest > 60_000 * turns {
     fail Misfit.period_too_long
   }
 }
@@ -64,7 +65,8 @@ fn usual_period(character: Character, turns: Turns) -> Period {
     :fixed | :isophase => 4000
     else => {
       pattern = pattern_of(character, 0)
-      (pattern.units() * pattern.unit_choices[0]).ceil_div(5000) * 5000
+      max(pattern.units() * pattern.unit_choices[0], shortest_period(character)).ceil_div(5000)
+        * 5000
     }
   }
 

@@ -38,6 +38,53 @@ expect Rhythm(:fixed, 400, turns: 2) fails Misfit.period_too_short
 expect Rhythm(:quick(:quick, :continuous), 10_000) fails Misfit.period_too_long
 expect Rhythm(:fixed, 5000) fails Misfit.period_on_fixed_light
 
+test "long flashes are refused a period that would leave them lit for half of it" {
+  expect Rhythm(:long_flashing([1]), 4000) fails Misfit.period_too_short
+  expect signed(Rhythm(:long_flashing([1]), 4010)) == [2000, -2010]
+  expect Rhythm(:long_flashing([5]), 20_000) fails Misfit.period_too_short
+  expect Rhythm(:long_flashing([1]), 8000, turns: 2) fails Misfit.period_too_short
+}
+
+test "the period that's assumed for long flashes leaves them mostly dark" {
+  expect Rhythm(:long_flashing([8]), none).period == 35_000
+  expect Rhythm(:long_flashing([30]), none) fails Misfit.period_too_short
+}
+
+// Some of these flashes would come 376 ms apart, which is under 160 a minute.
+expect Rhythm(:quick(:ultra_quick, :continuous), 2630, turns: 7) fails Misfit.period_too_long
+
+fn is_accepted(character: Character, period: Period) -> Bool {
+  _ = Rhythm(character, period) catch _ { return false }
+  true
+}
+
+test "each character takes every period from its shortest to its longest, and no other" {
+  (character, shortest, longest) = each(
+    (Character.flashing([1]), 400, longest_period),
+    (Character.flashing([3]), 1200, longest_period),
+    (Character.flashing([2, 1]), 1800, longest_period),
+    (Character.fixed_and_flashing([1]), 400, longest_period),
+    (Character.long_flashing([1]), 4010, longest_period),
+    (Character.long_flashing([2]), 9000, longest_period),
+    (Character.long_flashing([4]), 16_010, longest_period),
+    (Character.occulting([1]), 1000, longest_period),
+    (Character.occulting([2]), 2250, longest_period),
+    (Character.isophase, 500, longest_period),
+    (Character.quick(:quick, :continuous), 800, 1200),
+    (Character.quick(:very_quick, :continuous), 400, 750),
+    (Character.quick(:ultra_quick, :continuous), 200, 370),
+    (Character.quick(:quick, :grouped([3])), 3040, longest_period),
+    (Character.quick(:quick, :interrupted), 3040, longest_period),
+    (Character.quick(:quick, :then_long_flash(6)), 10_000, longest_period),
+    (Character.morse("A"), 1000, longest_period),
+  )
+
+  // A period can be typed to a hundredth of a second.
+  for period in 100..=longest_period by 10 {
+    expect is_accepted(character, period) == (shortest <= period <= longest)
+  }
+}
+
 test "three colors share a period that doesn't divide by three" {
   rhythm = Rhythm(:fixed, 10_000, turns: 3)
   expect rhythm.intervals.map(interval => (interval.turn, interval.ms))
