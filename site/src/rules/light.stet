@@ -1,6 +1,7 @@
 // Everything that a chart's description says about a light.
 import ./character { Character }
 import ./color { Color }
+import ./definition { plays }
 import ./reach { Distance, Height, Reach, horizon_range }
 import ./rhythm { Period, Rhythm }
 
@@ -31,6 +32,8 @@ pub type Light {
   pub readonly height: Height?,
   pub readonly ranges: Ranges?,
 }
+  // What blinks is the character that's explained, with a turn for each color if it alternates.
+  claim plays(@rhythm.intervals, @character, if @is_alternating { @colors.size } else { 1 })
   // Only an alternating light may name a color twice, as in Al.WRWG.
   claim @is_alternating or has_no_repeats(@colors)
   // No color is left without a range, which would let it be seen from any distance.

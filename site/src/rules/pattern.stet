@@ -1,7 +1,14 @@
 // A chart says how many flashes there are, but not how long each lasts. This file holds everything
 // that's assumed about that, as proportions that follow the usual practice for each character.
 import ./character { Burst, Character, Groups, Pace }
+import ./definition {
+  ends_group, gap_after, is_grouped, keeps_definition, length_of, mark_length, takes_turns,
+  time_spent,
+}
 import ./morse
+import ./rhythm { Interval }
+
+part proofs/pattern
 
 // Only a fixed and flashing light is ever dim.
 pub type Lamp = dark | dim | bright
@@ -18,6 +25,15 @@ pub data Pattern {
 }
 
 pub fn Pattern.units(self) -> Int { @steps.sum(step => step.units) + @rest.units }
+
+pub spec fn Pattern.is_played_by(self, cycle: [Interval], unit: Int) -> Bool {
+  cycle.size == @steps.size + 1
+    and (every at, step in @steps {
+      cycle[at].lamp == step.lamp and cycle[at].ms == step.units * unit
+    })
+    and cycle[@steps.size].lamp == @rest.lamp
+    and cycle[@steps.size].ms >= @rest.units * unit
+}
 
 const flash_units: List<Int> = [500, 400, 300, 250, 200, 150, 100]
 const eclipse_units: List<Int> = [1000, 750, 500, 400, 300, 250]
@@ -56,6 +72,12 @@ pub fn shortest_period(character: Character) -> Int {
   if character is :long_flashing(groups) { 2 * long_flash_ms * groups.sum() + 1 } else { 0 }
 }
 
+// The limits on the length of a cycle that a pattern's proportions don't see to.
+pub spec fn is_allowed(character: Character, length: Int) -> Bool {
+  length >= shortest_period(character)
+    and (if character is :quick(pace, :continuous) { length * pace.slowest <= 60_000 })
+}
+
 fn lit(units: Units) -> Step { Step { lamp: :bright, units } }
 
 fn dark(units: Units) -> Step { Step { lamp: :dark, units } }
@@ -63,9 +85,15 @@ fn dark(units: Units) -> Step { Step { lamp: :dark, units } }
 // The pause between groups is longer than the gap within one, and the rest is longer again, so that
 // someone who's counting can tell where each ends.
 fn in_groups(groups: Groups, mark: Step, gap: Step, unit_choices: List<Int>) -> Pattern {
+  require 2 <= gap.units <= 3
+  claim is_in_groups(result, groups, mark, gap) and result.unit_choices == unit_choices
+
   pause = Step { ..gap, units: gap.units * 5 / 2 }
   var steps = List<Step>()
   for index, count in groups {
+    invariant steps.size == max(0, 2 * groups[..index].sum() - 1)
+    invariant every at, step in steps { step == step_in_groups(groups, mark, gap, at) }
+
     if index > 0 { steps.push(pause) }
     steps.append(repeated(mark, gap, count))
   }
@@ -79,6 +107,24 @@ fn in_groups(groups: Groups, mark: Step, gap: Step, unit_choices: List<Int>) -> 
   }
 
   Pattern { steps, rest: Step { ..gap, units: rest_units }, unit_choices }
+}
+
+spec fn is_in_groups(pattern: Pattern, groups: Groups, mark: Step, gap: Step) -> Bool {
+  pattern.steps.size == 2 * groups.sum() - 1
+    and (every at, step in pattern.steps { step == step_in_groups(groups, mark, gap, at) })
+    and pattern.rest.lamp == gap.lamp
+    and pattern.rest.units > gap.units
+    and (if groups.sum() > 1 { pattern.rest.units >= gap.units * 5 / 2 })
+    and (if groups.size > 1 { pattern.rest.units > gap.units * 5 / 2 })
+}
+
+spec fn step_in_groups(groups: Groups, mark: Step, gap: Step, at: Int) -> Step {
+  if at % 2 == 0 { return mark }
+  if gap.units <= 3 and ends_group(groups, (at + 1) / 2) {
+    Step { ..gap, units: gap.units * 5 / 2 }
+  } else {
+    gap
+  }
 }
 
 fn repeated(mark: Step, gap: Step, count: Int) -> List<Step> {

@@ -1,7 +1,10 @@
 // Turns a character and a period into intervals of light and dark. All times are whole
 // milliseconds, so nothing is lost to rounding.
 import ./character { Character }
-import ./pattern { Lamp, Pattern, pattern_of, shortest_period, usual_beat }
+import ./definition { keeps_definition, length_of, plays, in_turn }
+import ./pattern {
+  Lamp, Pattern, is_allowed, keeps_its_definition, pattern_of, shortest_period, usual_beat,
+}
 
 pub const longest_period = 120_000
 
@@ -35,6 +38,14 @@ pub fn Rhythm.new(character: Character, stated: Period?, turns: Turns = 1) -> Rh
     turns == 1 and (character == :fixed or (character == :isophase and stated is not none))
   }
 
+  // Every character keeps to its own definition, in each color, at every period that's accepted.
+  claim if succeeds { plays(result.intervals, character, turns) }
+
+  // The lengths that aren't labeled are exact. A period that's typed is always even.
+  claim if succeeds and character == :isophase and turns == 1 and result.period % 2 == 0 {
+    result.intervals.size == 2 and result.intervals[0].ms == result.intervals[1].ms
+  }
+
   if stated is not none and is_steady(character, turns) { fail Misfit.period_on_fixed_light }
   period = stated else usual_period(character, turns)
   check_period(character, period, turns)
@@ -42,7 +53,7 @@ pub fn Rhythm.new(character: Character, stated: Period?, turns: Turns = 1) -> Rh
   is_exact = turns == 1 and character is :fixed | :isophase
   Rhythm {
     period,
-    intervals: take_turns(pattern_of(character, period / turns), period, turns),
+    intervals: take_turns(character, period, turns),
     is_period_assumed: is_guess,
     are_lengths_assumed: is_guess or not is_exact,
   }
@@ -73,16 +84,44 @@ fn usual_period(character: Character, turns: Turns) -> Period {
   (one_turn * turns).clamp(100, longest_period)
 }
 
-fn take_turns(pattern: Pattern, period: Period, turns: Turns) -> List<Interval> {
+fn take_turns(character: Character, period: Period, turns: Turns) -> List<Interval> {
+  proved require is_allowed(character, period / turns)
+    and is_allowed(character, period.ceil_div(turns))
+  claim if succeeds { plays(result, character, turns) }
+  claim if succeeds and character == :isophase and turns == 1 {
+    result.size == 2 and result[0].ms == period / 2
+  }
+
   claim if succeeds { result.sum(interval => interval.ms) == period }
   claim if succeeds {
     every interval in result { interval.ms > 0 }
   }
 
+  pattern = pattern_of(character, period / turns)
   var intervals = List<Interval>()
   for turn in 0..turns {
+    invariant length_of(intervals) == period * turn / turns
+    invariant every at in 1..intervals.size { intervals[at - 1].turn <= intervals[at].turn }
+    invariant every done in 0..turn {
+      period / turns <= length_of(in_turn(intervals, done)) <= period.ceil_div(turns)
+    }
+
+    invariant every interval in intervals { 0 <= interval.turn < turn }
+    invariant every done in 0..turn { keeps_definition(in_turn(intervals, done), character) }
+
     share = period * (turn + 1) / turns - period * turn / turns
-    intervals.append(fit(pattern, share, turn))
+    cycle = fit(pattern, share, turn)
+    prove period / turns <= share <= period.ceil_div(turns)
+    prove every unit in pattern.unit_choices {
+      if pattern.is_played_by(cycle, unit) { keeps_definition(cycle, character) }
+    } by {
+      keeps_its_definition(character, period / turns, pattern, unit, cycle)
+    }
+
+    spec (before, added) = (intervals, cycle)
+    intervals.append(cycle)
+    prove identical(in_turn(intervals, turn), added)
+    prove every done in 0..turn { identical(in_turn(intervals, done), in_turn(before, done)) }
   }
 
   intervals
@@ -92,6 +131,11 @@ fn fit(pattern: Pattern, length: Int, turn: Int) -> List<Interval> {
   claim if succeeds { result.sum(interval => interval.ms) == length }
   claim if succeeds {
     every interval in result { interval.ms > 0 }
+  }
+
+  claim if succeeds {
+    (any unit in pattern.unit_choices { pattern.is_played_by(result, unit) })
+      and every interval in result { interval.turn == turn }
   }
 
   unit = pattern.unit_choices.first_where(ms => ms > 0 and ms * pattern.units() <= length)
