@@ -10,7 +10,8 @@ pub type Count = Int where 1 <= it <= most_flashes
 pub type Groups = List<Count> where 1 <= it.size <= most_groups
 
 // What a Morse light spells, in capital letters and digits.
-pub type Letters = Text where 1 <= it.size <= 4
+pub type Letters = Text
+  where 1 <= it.size <= 4 and it.bytes.all(symbol => symbol is 'A'..='Z' | '0'..='9')
 
 // A quick light is named for its rate, which is from `slowest` to `fastest` flashes a minute.
 pub table Pace | letters: Str | words: Str    | slowest: Int | fastest: Int {

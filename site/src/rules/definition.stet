@@ -1,6 +1,7 @@
 // What each character means, as someone with a stopwatch would check it. This is written apart from
 // pattern.stet and knows none of its proportions, so any others that fit would do as well.
 import ./character { Character, Groups, Pace }
+import ./morse { code_of }
 import ./pattern { Lamp }
 import ./rhythm { Interval, Turns }
 
@@ -26,7 +27,7 @@ pub spec fn keeps_definition(cycle: [Interval], character: Character) -> Bool {
     :fixed => cycle.size == 1 and cycle[0].lamp == :bright
     // They're equal but for the rounding of a period that doesn't divide evenly.
     :isophase => cycle.size == 2
-      and takes_turns(cycle, :bright, :dark)
+      and has_marks(cycle, :bright, :dark)
       and (cycle[0].ms - cycle[1].ms).abs() <= 2
     :flashing(groups) => is_grouped(cycle, groups, :bright, :dark) and cycle[0].ms < 2000
     :long_flashing(groups) => is_grouped(cycle, groups, :bright, :dark) and cycle[0].ms >= 2000
@@ -44,18 +45,20 @@ pub spec fn keeps_definition(cycle: [Interval], character: Character) -> Bool {
         keeps_pace(cycle, nth, pace) and last_gap(cycle) >= 2 * gap_after(cycle, nth)
       }
     :quick(pace, :then_long_flash(count)) => cycle.size == 2 * count + 2
-      and takes_turns(cycle, :bright, :dark)
+      and has_marks(cycle, :bright, :dark)
       and time_spent(cycle, :bright) < time_spent(cycle, :dark)
       and (every nth in 1..=count {
         mark_length(cycle, nth) == cycle[0].ms and keeps_pace(cycle, nth, pace)
       })
       and 2000 <= mark_length(cycle, count + 1) <= last_gap(cycle)
-    :morse(_) => true
+    :morse(letters) => has_marks(cycle, :bright, :dark) and any dot: Size {
+      " " + heard(cycle[..cycle.size - 1], dot) == spelled(letters) and last_gap(cycle) > 3 * dot
+    }
   }
 }
 
 // A mark is what a lookout counts: a flash, or an occulting light's eclipse. A gap follows each.
-pub spec fn takes_turns(cycle: [Interval], mark_lamp: Lamp, gap_lamp: Lamp) -> Bool {
+pub spec fn has_marks(cycle: [Interval], mark_lamp: Lamp, gap_lamp: Lamp) -> Bool {
   cycle.size >= 2 and cycle.size % 2 == 0 and every index, interval in cycle {
     interval.lamp == (if index % 2 == 0 { mark_lamp } else { gap_lamp })
   }
@@ -63,24 +66,28 @@ pub spec fn takes_turns(cycle: [Interval], mark_lamp: Lamp, gap_lamp: Lamp) -> B
 
 // The marks are all alike, and take up less of the time than the gaps do.
 spec fn is_series(cycle: [Interval], mark_lamp: Lamp, gap_lamp: Lamp) -> Bool {
-  takes_turns(cycle, mark_lamp, gap_lamp)
+  has_marks(cycle, mark_lamp, gap_lamp)
     and (every nth in 1..=cycle.size / 2 { mark_length(cycle, nth) == cycle[0].ms })
     and time_spent(cycle, mark_lamp) < time_spent(cycle, gap_lamp)
 }
 
-// The marks can be counted off in their groups. The gaps within groups are all alike, one that ends
-// a group is at least twice as long, and the one that ends the cycle is the longest.
+// The marks can be counted off in their groups, and the gap that ends the cycle is the longest.
 pub spec fn is_grouped(cycle: [Interval], groups: Groups, mark_lamp: Lamp, gap_lamp: Lamp) -> Bool {
-  total = groups.sum()
-  cycle.size == 2 * total and is_series(cycle, mark_lamp, gap_lamp) and every nth in 1..total {
-    gap_after(cycle, nth) < last_gap(cycle) and every other in 1..=total {
-      if ends_group(groups, nth) {
-        true
-      } else if ends_group(groups, other) {
-        gap_after(cycle, other) >= 2 * gap_after(cycle, nth)
-      } else {
-        gap_after(cycle, other) == gap_after(cycle, nth)
-      }
+  cycle.size == 2 * groups.sum()
+    and is_series(cycle, mark_lamp, gap_lamp)
+    and (every nth in 1..groups.sum() { gap_after(cycle, nth) < last_gap(cycle) })
+    and every nth in 1..groups.sum() {
+      ends_group(groups, nth) or is_spaced_by(cycle, groups, gap_after(cycle, nth))
+    }
+}
+
+// Every gap within a group has this length, and one that ends a group is at least twice as long.
+spec fn is_spaced_by(cycle: [Interval], groups: Groups, gap: Int) -> Bool {
+  every nth in 1..=groups.sum() {
+    if ends_group(groups, nth) {
+      gap_after(cycle, nth) >= 2 * gap
+    } else {
+      gap_after(cycle, nth) == gap
     }
   }
 }
@@ -94,6 +101,32 @@ pub spec fn ends_group(groups: Groups, nth: Int) -> Bool {
 spec fn keeps_pace(cycle: [Interval], nth: Int, pace: Pace) -> Bool {
   beat = mark_length(cycle, nth) + gap_after(cycle, nth)
   pace.slowest * beat <= 60_000 <= pace.fastest * beat
+}
+
+// Writes down Morse as it's read. A dash is three dots long, and so is the gap between letters.
+pub spec fn heard(intervals: [Interval], dot: Int) -> [u8] {
+  intervals.flat_map(interval => sign_of(interval.lamp, interval.ms, dot))
+}
+
+pub spec fn sign_of(lamp: Lamp, length: Int, dot: Int) -> [u8] {
+  if length == dot {
+    return if lamp == :bright { "." } else { "" }
+  }
+
+  if length == 3 * dot {
+    return if lamp == :bright { "-" } else { " " }
+  }
+
+  "?"
+}
+
+// The code of each letter, with a space before it.
+pub spec fn spelled(letters: [u8]) -> [u8] {
+  letters.flat_map(symbol => if symbol is 'A'..='Z' | '0'..='9' {
+    " " + code_of(symbol).bytes
+  } else {
+    "?"
+  })
 }
 
 pub spec fn mark_length(cycle: [Interval], nth: Int) -> Int { cycle.get(2 * nth - 2)?.ms else 0 }

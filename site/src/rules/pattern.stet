@@ -1,9 +1,9 @@
 // A chart says how many flashes there are, but not how long each lasts. This file holds everything
 // that's assumed about that, as proportions that follow the usual practice for each character.
-import ./character { Burst, Character, Groups, Pace }
+import ./character { Burst, Character, Groups, Letters, Pace }
 import ./definition {
-  ends_group, gap_after, is_grouped, keeps_definition, length_of, mark_length, takes_turns,
-  time_spent,
+  ends_group, gap_after, is_grouped, heard, keeps_definition, sign_of, spelled, length_of,
+  mark_length, has_marks, time_spent,
 }
 import ./morse
 import ./rhythm { Interval }
@@ -164,10 +164,22 @@ fn quick_pattern(pace: Pace, burst: Burst, period: Int) -> Pattern {
   }
 }
 
-fn morse_pattern(letters: Str) -> Pattern {
+fn morse_pattern(letters: Letters) -> Pattern {
+  claim is_keyed(result.steps, spelled(letters)) and not result.steps.is_empty()
+  claim result.rest == dark(5) and result.unit_choices == flash_units
+
   var steps = List<Step>()
-  for symbol in letters.bytes {
-    for index, sign in morse.code_of(symbol).bytes {
+  for at, symbol in letters.bytes {
+    invariant is_keyed(steps, spelled(letters.bytes[..at])) and steps.is_empty() == (at == 0)
+
+    code = morse.code_of(symbol)
+    for index, sign in code.bytes {
+      invariant is_keyed(
+        steps,
+        spelled(letters.bytes[..at]) + (if index == 0 { "" } else { " " + code.bytes[..index] }),
+      )
+      invariant steps.is_empty() == (at == 0 and index == 0)
+
       if not steps.is_empty() {
         steps.push(dark(if index == 0 { 3 } else { 1 }))
       }

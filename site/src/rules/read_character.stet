@@ -55,9 +55,7 @@ fn read_groups(edit scanner: Scanner) -> Groups? {
 fn read_letters(edit scanner: Scanner) -> Letters {
   if scanner.accept(".(") {
     inside = read_to_bracket(edit scanner).upper_ascii()
-    if not inside.has('+') and not inside.has(' ') and Letters.of(inside) is some(letters) {
-      return letters
-    }
+    if Letters.of(inside) is some(letters) { return letters }
   }
 
   fail Unreadable { message: "A Morse light needs up to four letters in brackets, as in Mo(A)." }

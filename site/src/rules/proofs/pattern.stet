@@ -35,7 +35,9 @@ pub proof fn keeps_its_definition(
     }
     :quick(pace, :interrupted) => { short_marks_take_less_time(cycle, :bright, :dark) }
     :quick(pace, :then_long_flash(count)) => { short_marks_take_less_time(cycle, :bright, :dark) }
-    :morse(_) => {}
+    :morse(_) => {
+      sounds_the_same(pattern.steps, cycle[..cycle.size - 1], unit)
+    }
   }
 }
 
@@ -56,7 +58,7 @@ proof fn groups_can_be_counted(
     ends_group(groups, nth) or gap_after(cycle, nth) == gap.units * unit
   }
 
-  prove takes_turns(cycle, mark.lamp, gap.lamp)
+  prove has_marks(cycle, mark.lamp, gap.lamp)
   prove every nth in 1..=groups.sum() { mark_length(cycle, nth) == mark.units * unit }
   prove ends_group(groups, groups.sum())
   prove every nth in 1..groups.sum() {
@@ -72,7 +74,7 @@ proof fn groups_can_be_counted(
 }
 
 proof fn short_marks_take_less_time(cycle: [Interval], mark_lamp: Lamp, gap_lamp: Lamp) {
-  require mark_lamp != gap_lamp and takes_turns(cycle, mark_lamp, gap_lamp)
+  require mark_lamp != gap_lamp and has_marks(cycle, mark_lamp, gap_lamp)
   require cycle[0].ms < cycle[1].ms
   require every nth in 1..=cycle.size / 2 { mark_length(cycle, nth) <= gap_after(cycle, nth) }
   claim time_spent(cycle, mark_lamp) < time_spent(cycle, gap_lamp)
@@ -83,12 +85,40 @@ proof fn short_marks_take_less_time(cycle: [Interval], mark_lamp: Lamp, gap_lamp
 }
 
 proof fn time_of_equal_marks(cycle: [Interval], mark_lamp: Lamp, gap_lamp: Lamp, ms: Int) {
-  require mark_lamp != gap_lamp and takes_turns(cycle, mark_lamp, gap_lamp)
+  require mark_lamp != gap_lamp and has_marks(cycle, mark_lamp, gap_lamp)
   require every nth in 1..=cycle.size / 2 { mark_length(cycle, nth) == ms }
   claim time_spent(cycle, mark_lamp) == cycle.size / 2 * ms
   claim time_spent(cycle, mark_lamp) + time_spent(cycle, gap_lamp) == length_of(cycle)
 
   if cycle.size > 2 {
     time_of_equal_marks(cycle[..cycle.size - 2], mark_lamp, gap_lamp, ms)
+  }
+}
+
+// Flashes and gaps take turns, starting and ending with a flash, and make these signs.
+spec fn is_keyed(steps: [Step], signs: [u8]) -> Bool {
+  if steps.is_empty() { return signs.is_empty() }
+  steps.size % 2 == 1
+    and (every at, step in steps {
+      step.lamp == (if at % 2 == 0 { Lamp.bright } else { Lamp.dark })
+    })
+    and " " + signs_of(steps) == signs
+}
+
+spec fn signs_of(steps: [Step]) -> [u8] {
+  steps.flat_map(step => sign_of(step.lamp, step.units, 1))
+}
+
+proof fn sounds_the_same(steps: [Step], intervals: [Interval], unit: Int) {
+  require unit > 0 and intervals.size == steps.size
+  require every at, step in steps {
+    intervals[at].lamp == step.lamp and intervals[at].ms == step.units * unit
+  }
+
+  claim heard(intervals, unit) == signs_of(steps)
+
+  if steps.last() is some(last) {
+    sounds_the_same(steps[..steps.size - 1], intervals[..steps.size - 1], unit)
+    prove sign_of(last.lamp, last.units * unit, unit) == sign_of(last.lamp, last.units, 1)
   }
 }
