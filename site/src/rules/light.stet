@@ -61,6 +61,16 @@ pub fn Light.new(
       and (if period is some(stated) { result.rhythm.period == stated })
   }
 
+  // Lengths count as given only for a steady light, or an isophase one whose period is stated.
+  claim if succeeds and not result.rhythm.are_lengths_assumed {
+    (not is_alternating or named.size == 1)
+      and (character == :fixed or (character == :isophase and period is not none))
+  }
+
+  claim if succeeds and (character != :fixed or (is_alternating and named.size > 1)) {
+    result.rhythm.is_period_assumed == (period is none)
+  }
+
   // A list that doesn't have one range for each color tells us only the longest and the shortest.
   claim if succeeds {
     if printed is some(:listed(distances)) and distances.size != distinct(named).size {

@@ -2,9 +2,9 @@
 import ./bearing { Arc, Bearing, degree, full_circle, turn, wrap }
 import ./color { Color }
 import ./light { Light, Range }
-import ./reach { Distance, Height, mile }
+import ./reach { Distance, Height, climbing_helps, mile }
 import ./sectors { Sector, Sectors }
-import ./ship { Offing, Ship, highest_eye }
+import ./ship { EyeHeight, Offing, Ship, highest_eye }
 import ./sight { look, needs_sectors }
 
 // Each of these divides into four rings at round distances.
@@ -16,6 +16,16 @@ pub fn chart_radius(light: Light) -> Offing {
   longest = light.colors.filter_map(color => light.range_of(color)?.most).max()
   farthest = longest else (light.horizon(highest_eye) else (5 * mile))
   radii.first_where(radius => radius * 100 >= farthest * 115) else radii[radii.size - 1]
+}
+
+// Unless a light shows for 200 miles, she can sail out of its sight and still be on the chart.
+pub proof fn has_room_beyond(light: Light, color: Color, eye: EyeHeight) {
+  require light.colors.has(color)
+  claim if light.reach(color, eye).limit() is some(limit) and limit < 200 * mile {
+    limit < chart_radius(light)
+  }
+
+  if light.height is some(height) { climbing_helps(height, eye, highest_eye) }
 }
 
 // `seen_to` is none if the chart gives nothing to limit it by.

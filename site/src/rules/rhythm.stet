@@ -1,7 +1,7 @@
 // Turns a character and a period into intervals of light and dark. All times are whole
 // milliseconds, so nothing is lost to rounding.
 import ./character { Character }
-import ./definition { keeps_definition, length_of, plays, in_turn }
+import ./definition { in_turn, keeps_definition, length_of, plays }
 import ./pattern {
   Lamp, Pattern, is_allowed, keeps_its_definition, pattern_of, shortest_period, usual_beat,
 }
@@ -173,5 +173,7 @@ pub fn Rhythm.index_at(self, elapsed: Int) -> Int {
 
 // How long the lamp spends in this state during one period.
 pub fn Rhythm.time_spent(self, lamp: Lamp) -> Int {
+  claim result == definition.time_spent(@intervals, lamp)
+
   @intervals.filter(interval => interval.lamp == lamp).sum(interval => interval.ms)
 }

@@ -25,6 +25,9 @@ pub fn totals_text(rhythm: Rhythm) -> Text {
 
 pub fn assumption_text(rhythm: Rhythm) -> Text? {
   claim (result is not none) == (rhythm.are_lengths_assumed or rhythm.is_period_assumed)
+  claim if result is some(label) {
+    label.ends_with("lengths assumed") and label.starts_with("Period") == rhythm.is_period_assumed
+  }
 
   if rhythm.is_period_assumed { return "Period and flash lengths assumed" }
   if rhythm.are_lengths_assumed { "Flash lengths assumed" } else { none }

@@ -145,6 +145,12 @@ fn advice(light: Light, ship: Ship) -> Text {
 // The lowest eye, in half meters, from which a light of this height is above the horizon.
 fn eye_to_raise(height: Height, distance: Distance) -> Height? {
   claim if result is some(eye) { distance <= horizon_range(height, eye) }
+  claim if result is some(eye) {
+    lowest_eye <= eye <= highest_eye
+      and (eye == lowest_eye or distance > horizon_range(height, eye - 50))
+  }
+
+  claim if result is none { distance > horizon_range(height, highest_eye) }
 
   for eye in lowest_eye..=highest_eye by 50 {
     if distance <= horizon_range(height, eye) { return eye }
