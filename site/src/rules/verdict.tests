@@ -1,4 +1,5 @@
 import ./notation { read_description }
+import ./sector_rows { Row, survey }
 
 fn all_round(text: Str, distance: Int) -> (Text, Text) {
   ship = Ship { bearing_to_light: 0, distance, eye: 400 }
@@ -37,3 +38,125 @@ expect all_round("Al.WRWG 20s 50m 12/9/8M", 91).1
   .ends_with("Its red and green can't be counted on this far out.")
 
 expect all_round("Fl WR 9m 4M", 10).0 == "Sector bearings needed"
+
+// What follows is a plain model of the whole way from what's typed to the headline. It's written
+// from README.md, and calls none of the rules.
+
+table Hue | letter: Str {
+  white   | "W"
+  red     | "R"
+  green   | "G"
+}
+
+type Miles = Int where 1 <= it <= 25
+type Meters = Int where 1 <= it <= 50
+type Octant = Int where 0 <= it < 8
+type Printed = no_range | from_to(Miles, Miles) | one_each(Miles, Miles, Miles)
+type Copied = List<(Hue, Octant, Octant)> where it.size <= 4
+
+data Entry { hues: List<Hue>, is_alternating: Bool, lamp: Meters?, printed: Printed }
+
+fn Entry.text(self) -> Text {
+  ranges: Text = match @printed {
+    :no_range => ""
+    :from_to(first, second) => "{first}-{second}M"
+    :one_each(a, b, c) => "{[a, b, c][..@hues.size].map(miles => "{miles}").join("/")}M"
+  }
+
+  letters = @hues.map(hue => hue.letter).join("")
+  height = @lamp.map(meters => "{meters}m") else ""
+  "{if @is_alternating { "Al." } else { "" }}Fl {letters} 12s {height} {ranges}"
+}
+
+// The miles that a hue is sure to carry, and the miles that it may.
+fn Entry.carries(self, hue: Hue) -> (Int, Int) {
+  match @printed {
+    :no_range => (999, 999)
+    :one_each(a, b, c) => {
+      miles = [a, b, c][@hues.find(hue) else panic("the light has this hue")]
+      (miles, miles)
+    }
+    :from_to(first, second) => {
+      (least, most) = (min(first, second), max(first, second))
+      ranked = Hue.all.filter(other => @hues.has(other))
+      if ranked.size > 1 and ranked.first() == hue { return (most, most) }
+      if ranked.size > 1 and ranked.last() == hue { return (least, least) }
+      (least, most)
+    }
+  }
+}
+
+// Paints each row on the eighths of the compass, unless one of them has been painted already.
+fn Entry.painted(self, copied: Copied) -> List<Hue?> {
+  var compass: List<Hue?> = List.filled(8, none)
+  for (hue, from, to) in copied {
+    eighths = List.filled_by((to - from + 8) % 8, step => (from + step) % 8)
+    if (@is_alternating or @hues.has(hue)) and eighths.all(eighth => compass[eighth] is none) {
+      for eighth in eighths { compass[eighth] = hue }
+    }
+  }
+
+  compass
+}
+
+fn Entry.headline(self, compass: [Hue?], ship: Ship) -> Text {
+  var shining = @hues
+  if compass.any(hue => hue is not none) {
+    hue = compass[ship.bearing_to_light / 450] else return "Obscured"
+    if not @is_alternating { shining = [hue] }
+  } else if @hues.size > 1 and not @is_alternating {
+    return "Sector bearings needed"
+  }
+
+  miles = F64(ship.distance) / 10.0
+  is_below = @lamp is some(lamp)
+    and miles > 2.08 * (F64(lamp).sqrt() + (F64(ship.eye) / 100.0).sqrt()) + 1e-11
+  seen = shining.filter(hue => miles <= F64(@carries(hue).0)).map(hue => Text(hue.name))
+  may_carry = shining.any(hue => miles <= F64(@carries(hue).1))
+  what: Text = match seen {
+    [] if is_below and may_carry => return "Below the horizon, and may be too faint"
+    [] if is_below => return "Too faint, and below the horizon"
+    [] => return if may_carry { "Too faint to count on" } else { "Too faint" }
+    _ if is_below => return "Below the horizon"
+    [only] => only
+    [first, second] => "{first} and {second} in turn"
+    else => "{seen[0]}, {seen[1]} and {seen[2]} in turn"
+  }
+
+  if @lamp is not none and @printed != :no_range { return "You see {what}" }
+  "{what[..1].upper_ascii()}{what[1..]}, if it reaches you"
+}
+
+fn color_of(hue: Hue) -> Color { Color.from_name(hue.name) else panic("each hue is a color") }
+
+test "the headline agrees with a plain model, from all round and at every distance" (
+  named: (Hue, Hue, Hue),
+  may_alternate: Bool,
+  lamp: Meters?,
+  printed: Printed,
+  copied: Copied,
+  eye: Meters,
+) {
+  var hues = List<Hue>()
+  for hue in [named.0, named.1, named.2] {
+    if not hues.has(hue) { hues.push(hue) }
+  }
+
+  entry = Entry { hues, is_alternating: may_alternate and hues.size > 1, lamp, printed }
+  light = read_description(entry.text()).light
+  rows = copied.map(((hue, from, to)) => Row {
+    id: 0,
+    color: color_of(hue),
+    from: "{from * 45}",
+    to: "{to * 45}",
+  })
+
+  (sectors, compass) = (survey(rows, light).sectors, entry.painted(copied))
+
+  // She sails a spiral, which takes in both sides of each limit and each tenth of a mile.
+  for distance in 1..=300 {
+    bearing_to_light = (distance / 2 * 450 + 3600 - distance % 2) % 3600
+    ship = Ship { bearing_to_light, distance, eye: eye * 100 }
+    expect verdict(light, sectors, ship).headline == entry.headline(compass, ship)
+  }
+}
