@@ -38,3 +38,7 @@ test "what the chart leaves out is said to be missing" {
   expect details("Fl")[2] == "5 s is assumed, to show the rhythm."
   expect titles("F R 9m 4M") == ["Fixed", "Red", "9 m above the sea", "Carries 4 M"]
 }
+
+// A rhythm is proved to keep to these rates, so they're pinned to the published ones here.
+expect ["Q", "VQ", "UQ"].map(text => Text(details(text)[0].cut_text(" flashes").0))
+  == ["50 to 79", "80 to 159", "160 to 300"]

@@ -1,3 +1,4 @@
+import ./character { Groups }
 import ./light { Range }
 
 fn light_in(text: Str) -> Light { read_description(text).light }
@@ -65,6 +66,8 @@ test "a mistake gets a sentence that says what's wrong" {
     ("F 5s", "Did you mean Fl"),
     ("Al.W", "two colors or more"),
     ("Al.Fl(2)WR 10s", "which color"),
+    ("Al.Mo(A)WR 10s", "which color"),
+    ("Al.WRWRWRWRW", "up to eight colors"),
   )
 
   expect complaint(text).contains(expected)
@@ -79,6 +82,64 @@ test "the numbers that are written are the numbers that are read" (
   light = light_in("Fl(2)G.{period}s{meters}m{range}M")
   expect light.rhythm.period == period * 1000 and light.height == Int(meters) * 100
   expect light.range_of(:green) == Range { least: range * 10, most: range * 10 }
+}
+
+fn bracketed(groups: Groups) -> Text { "({groups.map(count => "{count}").join("+")})" }
+
+// Writes a character as a chart does.
+fn written(character: Character) -> Text {
+  match character {
+    :fixed => "F"
+    :isophase => "Iso"
+    :flashing(groups) => "Fl{bracketed(groups)}"
+    :long_flashing(groups) => "LFl{bracketed(groups)}"
+    :fixed_and_flashing(groups) => "FFl{bracketed(groups)}"
+    :occulting(groups) => "Oc{bracketed(groups)}"
+    :morse(letters) => "Mo({letters})"
+    :quick(pace, burst) => {
+      quick = ["Q", "VQ", "UQ"][Int(pace)]
+      match burst {
+        :continuous => quick
+        :interrupted => "I{quick}"
+        :grouped(groups) => "{quick}{bracketed(groups)}"
+        :then_long_flash(count) => "{quick}({count})+LFl"
+      }
+    }
+  }
+}
+
+const color_letters: List<Text> = ["W", "Y", "Am", "Or", "R", "G", "Bu", "Vi"]
+
+type Tenths = Int where 1 <= it <= 990
+
+test "any character, with any colors and ranges, is read as it was written" (
+  character: Character,
+  first: (Color, Tenths),
+  others: List<(Color, Tenths)>,
+  decimeters: Tenths,
+  is_dotted: Bool,
+) {
+  var shown: List<(Color, Tenths)> = [first]
+  for other in others {
+    if not shown.any(earlier => earlier.0 == other.0) { shown.push(other) }
+  }
+
+  letters = shown.map(((color, _)) => color_letters[Int(color)]).join("")
+  ranges = shown.map(((_, tenths)) => "{tenths / 10}.{tenths % 10}").join("/")
+  height = "{decimeters / 10}.{decimeters % 10}m"
+  text = [written(character), letters, height, "{ranges}M"].join(if is_dotted { "." } else { " " })
+  light = light_in(text) catch problem {
+    // Only this many long flashes can be too many for the longest period.
+    expect problem.message.contains("doesn't fit")
+    expect character is :long_flashing(groups) and groups.sum() > 26
+    return
+  }
+
+  expect light.character == character and not light.is_alternating
+  expect light.colors == shown.map(each => each.0) and light.height == decimeters * 10
+  for (color, tenths) in shown {
+    expect light.range_of(color) == Range { least: tenths, most: tenths }
+  }
 }
 
 const pieces: List<Text> = [
