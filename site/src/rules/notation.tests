@@ -33,6 +33,7 @@ test "each part is kept as it was written" {
 
 expect light_in("Fl 10s").colors == [:white]
 expect light_in("Fl.R.2.5s").rhythm.period == 2500
+expect light_in("Fl 2,25s 7,5m").rhythm.period == 2250 and light_in("Fl 7,5m").height == 750
 expect light_in("Fl 100ft").height == 3048
 expect light_in("Fl 15m").ranges is none and light_in("Fl 15M").height is none
 expect light_in("Fl WR 12/9M").ranges == :listed([120, 90])
@@ -52,6 +53,8 @@ test "a mistake gets a sentence that says what's wrong" {
     ("Fl 3 15s", "“3” needs a unit"),
     ("Fl .5s", "Put a zero"),
     ("Fl 1.2.3s", "should be one number"),
+    ("Fl 1,200ft", "The comma in “1,200”"),
+    ("Fl WR 15,10M", "The comma in “15,10”"),
     ("Fl 0s", "from 0.1 to 120 seconds"),
     ("Fl 5s 6s", "two periods"),
     ("Fl 15s 21m 15m", "two heights"),
