@@ -22,3 +22,5 @@ test "only the labels of a narrow sector are moved" {
   expect found.map(limit => (limit.bearing, limit.label_at))
     == [(10, 55), (900, 900), (1800, 1800), (3590, 3545)]
 }
+
+expect limits(sectors_of([(0, 0)])).is_empty()

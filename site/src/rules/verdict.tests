@@ -39,6 +39,26 @@ expect all_round("Al.WRWG 20s 50m 12/9/8M", 91).1
 
 expect all_round("Fl WR 9m 4M", 10).0 == "Sector bearings needed"
 
+expect all_round("Al.WG 20s 50m 12/9M", 80).1
+  == "At 8 M you're within green's stated range of 9 M, and the light is above the horizon."
+
+fn direction_in(text: Str, from: Str, to: Str, degrees: Int) -> Text {
+  light = read_description(text).light
+  sectors = survey([Row { id: 0, color: :white, from, to }], light).sectors
+  verdict(light, sectors, Ship { bearing_to_light: degrees * 10, distance: 10, eye: 400 }).direction
+}
+
+expect direction_in("Al.RG", "350", "010", 0)
+  == "You're south of the light, so it bears 000°: the lit sector, 350° to 010°."
+
+test "she's warned on either limit of a sector, but a whole circle has none" {
+  warned = [349, 350, 0, 10, 11].filter(
+    degrees => direction_in("Fl", "350", "010", degrees).contains("on a limit")
+  )
+  expect warned == [350, 10]
+  expect not direction_in("Fl", "000", "360", 0).contains("on a limit")
+}
+
 // What follows is a plain model of the whole way from what's typed to the headline. It's written
 // from README.md, and calls none of the rules.
 

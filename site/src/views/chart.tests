@@ -117,3 +117,19 @@ test "nothing is drawn as in sight until a light of several colors has its secto
   tab.click("Clear all")
   expect tab.count(css(".beam")) == 0
 }
+
+test "a light with no known limit glows to the rim, with no edge drawn" {
+  tab = open_tab("/")
+  tab.type("Light description", "Fl G")
+  expect (tab.attribute(css(".beam-green .glow"), "d") else "").contains("A 280.0 280.0")
+  expect tab.count(css(".edge, .stated[d], .horizon")) == 0
+}
+
+test "a gap is labeled on the side that it's obscured from" {
+  tab = open_tab("/")
+
+  // The gap is from 165° to 270°. From its middle the light bears 217.5°, so that's to the
+  // northeast.
+  label = css(".obscured")
+  expect number_in(tab, label, "x") == 146.6 and number_in(tab, label, "y") == -191.0
+}

@@ -52,3 +52,12 @@ test "the compass has higher bearings to the right, across north too" {
   expect number_in(tab, css(".compass text", text: "010°"), "x") == 420.0
   expect number_in(tab, css(".compass text", text: "340°"), "x") == 180.0
 }
+
+test "a fixed and flashing light dims between its flashes, and never goes out" {
+  tab = open_tab("/")
+  tab.type("Light description", "FFl 5s 20m 15M")
+  wait(250ms)
+  expect lamp(tab) == "white" and tab.count(css("#lamp.dim")) == 0
+  wait(1s)
+  expect lamp(tab) == "white" and tab.count(css("#lamp.dim")) == 1
+}

@@ -80,3 +80,12 @@ test "the strip has the color of the ship's sector, and the playhead keeps pace 
   (strip, playhead) = (tab.bounding_box(css(".period")), tab.bounding_box(css(".playhead")))
   expect ((playhead.x - strip.x) / strip.width).is_near(0.75, 0.02)
 }
+
+test "an alternating light's strip has each color in its turn" {
+  tab = open_tab("/")
+  tab.type("Light description", "Al.RG 6s")
+  for (nth, paint) in [(1, "rgb(255, 90, 95)"), (2, "rgb(53, 224, 141)")] {
+    style = tab.attribute(css(".period .interval:nth-child({nth})"), "style") else ""
+    expect style.contains(paint) and style.contains("50%")
+  }
+}
