@@ -92,7 +92,6 @@ fn in_groups(groups: Groups, mark: Step, gap: Step, unit_choices: List<Int>) -> 
   var steps = List<Step>()
   for index, count in groups {
     invariant steps.size == max(0, 2 * groups[..index].sum() - 1)
-    invariant every at, step in steps { step == step_in_groups(groups, mark, gap, at) }
 
     if index > 0 { steps.push(pause) }
     steps.append(repeated(mark, gap, count))
@@ -170,15 +169,13 @@ fn morse_pattern(letters: Letters) -> Pattern {
 
   var steps = List<Step>()
   for at, symbol in letters.bytes {
-    invariant is_keyed(steps, spelled(letters.bytes[..at])) and steps.is_empty() == (at == 0)
-
     code = morse.code_of(symbol)
     for index, sign in code.bytes {
+      // The steps so far spell the letters that are done, and the start of this one.
       invariant is_keyed(
         steps,
         spelled(letters.bytes[..at]) + (if index == 0 { "" } else { " " + code.bytes[..index] }),
       )
-      invariant steps.is_empty() == (at == 0 and index == 0)
 
       if not steps.is_empty() {
         steps.push(dark(if index == 0 { 3 } else { 1 }))

@@ -20,7 +20,6 @@ pub fn sum_of_roots(a: Square, b: Square) -> Int {
   outer = (a + b + inner).isqrt()
   prove every x: Size { is_within_roots(x, a, b) == (x <= outer) } by {
     root_is_largest(x * x - a - b, inner, 4 * a * b)
-    root_is_largest(x, outer, a + b + inner)
   }
 
   outer
@@ -29,17 +28,11 @@ pub fn sum_of_roots(a: Square, b: Square) -> Int {
 proof fn root_is_largest(x: Int, root: Int, square: Int) {
   require root >= 0 and root * root <= square < (root + 1) * (root + 1)
   claim (x <= root) == (x <= 0 or x * x <= square)
-
-  product_grows(x, x, root, root)
-  product_grows(root + 1, root + 1, x, x)
 }
 
 pub proof fn sum_grows(x: Int, a: Int, b: Int, larger: Int) {
   require a >= 0
   claim if b <= larger and is_within_roots(x, a, b) { is_within_roots(x, a, larger) }
-
-  product_grows(x * x - a - larger, x * x - a - larger, x * x - a - b, x * x - a - b)
-  scaling_keeps_order(b, larger, a)
 }
 
 // Here p / parts and q / parts stand for √a and √b, both rounded up or both rounded down.
@@ -62,7 +55,6 @@ proof fn scale_is_ignored(x: Int, a: Int, b: Int, by: Int) {
   claim is_within_roots(x * by, a * by * by, b * by * by) == is_within_roots(x, a, b)
 
   spec excess = x * x - a - b
-  scaling_keeps_order(excess, 0, by * by)
   scaling_keeps_order(excess * excess, 4 * a * b, by * by * by * by)
 }
 
@@ -72,12 +64,9 @@ proof fn agrees_with_whole_roots(x: Int, a: Int, b: Int, p: Int, q: Int) {
   claim if p * p <= a and q * q <= b and x <= p + q { is_within_roots(x, a, b) }
 
   spec excess = x * x - a - b
-  product_grows(p + q + 1, p + q + 1, x, x)
   product_grows(2 * p * q + 1, 2 * p * q + 1, excess, excess)
   product_grows(a, b, p * p, q * q)
-  product_grows(x, x, p + q, p + q)
   product_grows(excess, excess, 2 * p * q, 2 * p * q)
-  product_grows(p * p, q * q, a, b)
 }
 
 // √2 + √3 is 3.15, though each of them is under 2.

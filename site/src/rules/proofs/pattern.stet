@@ -17,7 +17,6 @@ pub proof fn keeps_its_definition(
     :fixed => {}
     :isophase => {}
     :flashing(groups) => {
-      prove is_in_groups(pattern, groups, lit(1), dark(2))
       groups_can_be_counted(pattern, groups, lit(1), dark(2), unit, cycle)
     }
     :fixed_and_flashing(groups) => {
@@ -58,7 +57,6 @@ proof fn groups_can_be_counted(
     ends_group(groups, nth) or gap_after(cycle, nth) == gap.units * unit
   }
 
-  prove has_marks(cycle, mark.lamp, gap.lamp)
   prove every nth in 1..=groups.sum() { mark_length(cycle, nth) == mark.units * unit }
   prove ends_group(groups, groups.sum())
   prove every nth in 1..groups.sum() {
@@ -119,6 +117,5 @@ proof fn sounds_the_same(steps: [Step], intervals: [Interval], unit: Int) {
 
   if steps.last() is some(last) {
     sounds_the_same(steps[..steps.size - 1], intervals[..steps.size - 1], unit)
-    prove sign_of(last.lamp, last.units * unit, unit) == sign_of(last.lamp, last.units, 1)
   }
 }
