@@ -19,38 +19,57 @@ It's written in Stet, whose pages are experimental, and has been tried only in C
 
 ## The rules that it keeps
 
+The proofs start once the description has been read, and stop at the values that are handed to the views.
+
 **Sector bearings are read from the ship toward the light, including sectors that cross north.**
-- Proved: a sector covers just the bearings clockwise from its first limit to its second, wherever north falls. No bearing is in two sectors. In a sector of a light that doesn't alternate, the ship sees that color and no other whenever it reaches her. A light with sectors is obscured just when she's in none of them.
-- Only tested: reading the typed bearings, turning a place on the chart into a bearing, and drawing each sector on the side that it's seen from.
+- Proved: a sector covers just the bearings clockwise from its first limit to its second, wherever north falls. No bearing is in two sectors.
+- Proved: the sectors are just the accepted rows, each in its own color and with its limits in the order typed. A row is left out only if a limit is missing or unreadable, its limits are the same, the light lacks its color, or it overlaps an earlier sector. The count of those left out is right.
+- Proved: a light with sectors is obscured just when the ship is in none of them, and the gaps that are handed to the chart are just those bearings. She's asked for sectors just when there are none, and the light has several colors that don't alternate.
+- Only tested: reading a typed bearing as a number, turning a place on the chart into a bearing, and drawing each sector on the side that it's seen from.
 
 **Light and dark intervals add up exactly to the period.**
 - Proved: every rhythm's intervals are longer than zero and add up to its period, which is the stated one if there is one. The interval that's looked up for a moment is the one that the moment falls in.
-- Only tested: that the number and kind of flashes match the description, which periods are refused as too short or long, and that the page keeps time.
+- Proved: each character keeps to its definition in `definition.stet`, at every period that's accepted.
+  - Fl, LFl and the quick lights are dark for longer than they're lit. Oc is lit for longer than it's dark, and F and FFl are never dark.
+  - A group has the stated number of flashes or eclipses, all alike, and the pause after it is at least twice the gaps within it.
+  - A long flash lasts two seconds or more, and a plain one less. Quick flashes keep to their rate.
+  - Morse spells its letters, with a dash three dots long.
+  - The two halves of Iso are equal, though rounding may part them by 2 ms if it alternates.
+  - An alternating light goes through its character once in each color, and they share the period equally, to the millisecond.
+- Only tested: which periods are accepted, the tables of Morse codes and quick rates, and that the page keeps time.
 
 **Visibility uses the shorter of the stated range and the horizon range.**
-- Proved: a color is never found to be in sight beyond either range. When a color is out of reach, it's found to be too faint, below the horizon or both according to which of them the ship is beyond. Climbing never brings the horizon closer.
-- Only tested: which stated range belongs to which color, that the horizon range matches the textbook formula, and the sentences that report all this.
+- Proved: the horizon range is the formula below, rounded down to the tenth, at every height.
+- Proved: if the chart gives a range then each of the light's colors has one, shared out as below, and none is a figure that the chart doesn't print.
+- Proved: for every kind of light, she sees just the colors that shine her way and that are within both ranges. She never sees one that the description lacks. Coming closer or climbing never loses her one.
+- Proved: when a color is out of reach, it's one that shines her way, and it's found to be too faint, below the horizon or both according to which ranges she's beyond. The height that she's advised to climb to clears the horizon, and half a meter less wouldn't.
+- Proved: a beam that's handed to the chart falls on the ship just when she sees its color. For an alternating light, that's the color whose turn it is.
+- Only tested: the sentences that report all this, and drawing the beams, the view from the deck and the side view.
 
 **Assumed flash lengths are labeled.**
-- Proved: every rhythm gets a label, except that of a steady light, or of an isophase light with a stated period, whose lengths follow from the chart.
+- Proved: every rhythm gets a label, except that of a steady light, or of an isophase light with a stated period, whose lengths follow from the chart. The label says so when the period is assumed too.
 - Only tested: that the page shows the label.
 
-Reading a description is only tested, on examples, on mistakes and on generated text. The page tests read back the figures, the wording and the main drawings.
+Reading a description is only tested, on examples, on mistakes and on generated lights. A plain model checks the whole way from what's typed to the headline. The page tests read back the figures, the wording and the main drawings.
+
+The proofs are about calls that return. An index or a sum that isn't proved safe is checked at run time.
 
 ## What the brief left open
 
 - **`15-11M` for three colors** gives only the longest and the shortest range. White gets 15 and green 11. Red is somewhere between, so it's counted on only to 11, and from there to 15 it's "too faint to count on". Other colors are ranked as in `color.stet`. With `15/12/11M`, the ranges follow the order of the colors.
-- **The horizon range** is 2.08 × (√lamp + √eye) miles, with heights in meters, rounded down to a tenth. Some books use 2.03 or 2.07. A light is in sight at exactly its limit.
+- **The horizon range** is 2.08 × (√lamp + √eye) miles, with heights in meters, rounded down to a tenth. A height in feet is first rounded down to a centimeter. Some books use 2.03 or 2.07. A light is in sight at exactly its limit.
 - **A shared limit** belongs to the sector that starts there, and the page warns that a real light is uncertain on it.
 - **A sector that overlaps an earlier one,** or has a color that the description lacks, is left out, and the answer says so.
 - **With no sectors,** a light of one color, or an alternating one, shows all round. Any other asks for its bearings.
 - **A missing height or range** isn't made up, and the answer becomes "if it reaches you". A missing period is assumed, and labeled.
+- **A period that a character can't keep to** is refused. `LFl 4s` is, since a two-second flash would leave it lit for half the time. Otherwise the period is taken at its word, so `Fl 1s` is shown, though it flashes as often as `Q`.
+- **A comma** in a number is a decimal point, as in `7,5s`. It's refused if too many figures follow it, as in `1,200ft` or `15,10M`.
 - **An example's sectors** step aside when a light of other colors is typed. Sectors that you've edited always stay.
 - **Limits:** periods up to 120 s, ranges up to 99 M, eyes from 1 to 50 m, and 16 sectors. The ship stays on the chart, which extends a little past the light's range.
 
 ## The code
 
-- `site/src/rules/` has the rules, with no vars or views. Start with `sight.stet`, `rhythm.stet` and `notation.stet`.
+- `site/src/rules/` has the rules, with no vars or views. Start with `sight.stet`, `rhythm.stet` and `notation.stet`. `definition.stet` says what each character means, and `proofs/pattern.stet` why the rhythms meet that.
 - `site/src/` has the state: what was typed, the ship, the clock and the address.
 - `site/src/views/` has a file for each part of the page, with its styles and page tests beside it.
 
