@@ -34,7 +34,7 @@ The proofs start once the description has been read, and stop at the values that
   - A group has the stated number of flashes or eclipses, all alike, and the pause after it is at least twice the gaps within it.
   - A long flash lasts two seconds or more, and a plain one less. Quick flashes keep to their rate.
   - Morse spells its letters, with a dash three dots long.
-  - The two halves of Iso are equal, though rounding may part them by 2 ms if it alternates.
+  - The two halves of Iso are equal if the period is an even number of milliseconds, as a typed one is. If it alternates, rounding may part them by 2 ms.
   - An alternating light goes through its character once in each color, and they share the period equally, to the millisecond.
 - Only tested: which periods are accepted, the tables of Morse codes and quick rates, and that the page keeps time.
 
