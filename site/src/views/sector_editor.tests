@@ -71,3 +71,12 @@ test "no more sectors can be added than the chart can label" {
   for _ in 4..16 { tab.click("Add a sector") }
   expect tab.is_disabled("Add a sector")
 }
+
+test "a gap isn't called obscured while one of the light's colors has no sector" {
+  tab = open_tab("/?light=Fl%20WR%205s%2030m%2015M&sectors=W-030-000&bearing=15&off=3")
+  expect headline(tab) == "Sector bearings needed" and tab.count(css(".obscured")) == 0
+
+  tab.click("Add a sector")
+  tab.type("Sector 2 to", "003")
+  expect headline(tab) == "Obscured" and tab.count(css(".obscured")) == 1
+}
