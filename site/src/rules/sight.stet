@@ -106,6 +106,13 @@ pub fn look(light: Light, sectors: Sectors, ship: Ship) -> Sight {
     == (not sectors.all.is_empty()
       and every sector in sectors.all { not sector.arc.covers(ship.bearing_to_light) })
 
+  // She's never told that no light shows her way while some color could be shining there.
+  claim if result == :obscured and not light.is_alternating {
+    every color in light.colors {
+      any sector in sectors.all { sector.color == color }
+    }
+  }
+
   if needs_sectors(light, sectors) { return :needs_sectors }
   shining = colors_toward(light, sectors, ship.bearing_to_light)
   strongest = shining.max_by(color => light.range_of(color)?.least else 0) else return :obscured
