@@ -24,7 +24,7 @@ The proofs start once the description has been read, and stop at the values that
 **Sector bearings are read from the ship toward the light, including sectors that cross north.**
 - Proved: a sector covers just the bearings clockwise from its first limit to its second, wherever north falls. No bearing is in two sectors.
 - Proved: the sectors are just the accepted rows, each in its own color and with its limits in the order typed. A row is left out only if a limit is missing or unreadable, its limits are the same, the light lacks its color, or it overlaps an earlier sector. The count of those left out is right.
-- Proved: a light with sectors is obscured just when the ship is in none of them, and the gaps that are handed to the chart are just those bearings. She's asked for sectors just when there are none, and the light has several colors that don't alternate.
+- Proved: where no color is known to shine her way, the light is obscured if each of its colors has a sector, or if it alternates. Otherwise she's asked for sectors. The arcs that are handed to the chart as obscured are just those where it is.
 - Only tested: reading a typed bearing as a number, turning a place on the chart into a bearing, and drawing each sector on the side that it's seen from.
 
 **Light and dark intervals add up exactly to the period.**
@@ -60,7 +60,7 @@ The proofs are about calls that return. An index or a sum that isn't proved safe
 - **The horizon range** is 2.08 × (√lamp + √eye) miles, with heights in meters, rounded down to a tenth. A height in feet is first rounded down to a centimeter. Some books use 2.03 or 2.07. A light is in sight at exactly its limit.
 - **A shared limit** belongs to the sector that starts there, and the page warns that a real light is uncertain on it.
 - **A sector that overlaps an earlier one,** or has a color that the description lacks, is left out, and the answer says so.
-- **With no sectors,** a light of one color, or an alternating one, shows all round. Any other asks for its bearings.
+- **With no sectors,** a light of one color, or an alternating one, shows all round. Any other asks for its bearings, and goes on asking in the gaps until each color has a sector.
 - **A missing height or range** isn't made up, and the answer becomes "if it reaches you". A missing period is assumed, and labeled.
 - **A period that a character can't keep to** is refused. `LFl 4s` is, since a two-second flash would leave it lit for half the time. Otherwise the period is taken at its word, so `Fl 1s` is shown, though it flashes as often as `Q`.
 - **A comma** in a number is a decimal point, as in `7,5s`. It's refused if too many figures follow it, as in `1,200ft` or `15,10M`.

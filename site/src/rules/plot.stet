@@ -52,7 +52,7 @@ pub fn beams(light: Light, sectors: Sectors, eye: Height, color_turn: Int) -> Li
 
   claim every beam in result { beam.stated == light.range_of(beam.color) }
 
-  if needs_sectors(light, sectors) { return [] }
+  if sectors.all.is_empty() and needs_sectors(light, sectors) { return [] }
   turn_color = light.colors[color_turn]
   all_round = Sector { color: turn_color, arc: Arc { from: 0, to: 0 } }
   drawn: List<Sector> = if sectors.all.is_empty() { [all_round] } else { sectors.all }
@@ -67,8 +67,17 @@ pub fn beams(light: Light, sectors: Sectors, eye: Height, color_turn: Int) -> Li
   })
 }
 
-// The arcs between the sectors, where no light shows.
-pub fn obscured_arcs(sectors: Sectors) -> List<Arc> {
+// The arcs where no light shows.
+pub fn obscured_arcs(light: Light, sectors: Sectors) -> List<Arc> {
+  claim every ship: Ship {
+    (any arc in result { arc.covers(ship.bearing_to_light) })
+      == (look(light, sectors, ship) == :obscured)
+  }
+
+  if needs_sectors(light, sectors) { [] } else { gaps(sectors) }
+}
+
+fn gaps(sectors: Sectors) -> List<Arc> {
   claim every bearing: Bearing {
     (any arc in result { arc.covers(bearing) })
       == (not sectors.all.is_empty() and sectors.at(bearing) is none)

@@ -12,9 +12,10 @@ expect ["Fl WRG 15-11M", "Fl 99M", "Fl 1M", "Fl 21m", "Fl"].map(text => radius_f
   == [200, 1200, 20, 320, 60]
 
 test "the gaps between sectors are obscured, across north too" {
-  expect obscured_arcs(sectors_of([(2000, 3000), (100, 900), (900, 1000)]))
+  light = read_description("Fl 5s").light
+  expect obscured_arcs(light, sectors_of([(2000, 3000), (100, 900), (900, 1000)]))
     == [Arc { from: 3000, to: 100 }, Arc { from: 1000, to: 2000 }]
-  expect obscured_arcs(sectors_of([(0, 0)])).is_empty()
+  expect obscured_arcs(light, sectors_of([(0, 0)])).is_empty()
 }
 
 test "only the labels of a narrow sector are moved" {

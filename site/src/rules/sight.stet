@@ -11,20 +11,28 @@ pub type Sight =
   | seen(List<Color>)
   // This color shines her way, but doesn't reach her.
   | out_of_reach(Color, Visibility)
-  // No sector covers her bearing.
+  // Every color has its sector, and none of them covers her bearing.
   | obscured
-  // The light has several colors, and nothing says which of them shows where.
+  // No sector covers her bearing, but a color that has none yet may show there.
   | needs_sectors
 
+// The colors that still need a sector before the gaps between sectors can be called dark.
+pub fn unplaced(light: Light, sectors: Sectors) -> List<Color> {
+  if light.is_alternating or (sectors.all.is_empty() and light.colors.size == 1) { return [] }
+  light.colors.filter(color => not sectors.all.any(sector => sector.color == color))
+}
+
 pub fn needs_sectors(light: Light, sectors: Sectors) -> Bool {
-  sectors.all.is_empty() and not light.is_alternating and light.colors.size > 1
+  not unplaced(light, sectors).is_empty()
 }
 
 // The colors that shine toward a ship that has the light on this bearing. A light with no sectors
 // shows all round, and the sectors of an alternating light only say where it shows at all.
 pub fn colors_toward(light: Light, sectors: Sectors, bearing: Bearing) -> List<Color> {
-  if needs_sectors(light, sectors) { return [] }
-  if sectors.all.is_empty() { return light.colors }
+  if sectors.all.is_empty() {
+    return if needs_sectors(light, sectors) { [] } else { light.colors }
+  }
+
   sector = sectors.at(bearing) else return []
   if light.is_alternating { light.colors } else { [sector.color] }
 }
@@ -95,16 +103,16 @@ pub fn look(light: Light, sectors: Sectors, ship: Ship) -> Sight {
     }
   }
 
-  // She's asked for sectors just when there are none, and two colors that don't take turns.
-  claim (result == :needs_sectors)
-    == (sectors.all.is_empty()
-      and not light.is_alternating
-      and any color in light.colors { color != light.colors[0] })
+  // She gets neither a color nor a reason for losing it just when none shines her way.
+  claim (result is :obscured | :needs_sectors)
+    == every color: Color { not shines(light, sectors, ship, color) }
 
-  // The light is obscured just when it has sectors and she's in none of them.
-  claim (result == :obscured)
-    == (not sectors.all.is_empty()
-      and every sector in sectors.all { not sector.arc.covers(ship.bearing_to_light) })
+  // She's asked for sectors only while some color has none.
+  claim if result == :needs_sectors {
+    not light.is_alternating and any color in light.colors {
+      every sector in sectors.all { sector.color != color }
+    }
+  }
 
   // She's never told that no light shows her way while some color could be shining there.
   claim if result == :obscured and not light.is_alternating {
@@ -113,9 +121,9 @@ pub fn look(light: Light, sectors: Sectors, ship: Ship) -> Sight {
     }
   }
 
-  if needs_sectors(light, sectors) { return :needs_sectors }
   shining = colors_toward(light, sectors, ship.bearing_to_light)
-  strongest = shining.max_by(color => light.range_of(color)?.least else 0) else return :obscured
+  strongest = shining.max_by(color => light.range_of(color)?.least else 0)
+    else return if needs_sectors(light, sectors) { :needs_sectors } else { :obscured }
   seen = shining.filter(color => visibility(light, color, ship) == :in_sight)
   if seen.is_empty() {
     :out_of_reach(strongest, visibility(light, strongest, ship))

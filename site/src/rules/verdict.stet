@@ -8,7 +8,7 @@ import ./reach { Distance, Height, Visibility, horizon_range }
 import ./sector_rows { arc_text }
 import ./sectors { Sectors }
 import ./ship { Ship, highest_eye, lowest_eye }
-import ./sight { look, needs_sectors }
+import ./sight { look, needs_sectors, unplaced }
 import ./words { capitalized, listed }
 
 pub data Verdict { headline: Text, direction: Text, distance: Text }
@@ -21,7 +21,9 @@ pub fn verdict(light: Light, sectors: Sectors, ship: Ship) -> Verdict {
     :obscured => (Text("Obscured"), Text("No light shows this way, however close you come."))
     :needs_sectors => (
       Text("Sector bearings needed"),
-      Text("Copy them from the chart, and the color can be worked out."),
+      Text(
+        "Copy them from the chart for {names(unplaced(light, sectors))}, and the color can be worked out."
+      ),
     )
   }
 
@@ -32,8 +34,8 @@ fn direction(light: Light, sectors: Sectors, ship: Ship) -> Text {
   bearing = ship.bearing_to_light
   place =
     "You're {compass_point(reciprocal(bearing))} of the light, so it bears {bearing_text(bearing)}"
-  if needs_sectors(light, sectors) { return "{place}." }
   if sectors.all.is_empty() {
+    if needs_sectors(light, sectors) { return "{place}." }
     return "{place}. With no sectors, it's taken to show all round."
   }
 
@@ -51,9 +53,11 @@ fn direction(light: Light, sectors: Sectors, ship: Ship) -> Text {
   "{place}: the {name} sector, {arc_text(sector.arc)}.{caution}"
 }
 
+fn names(colors: [Color]) -> Text { listed(colors.map(color => Text(color.name))) }
+
 fn seen_headline(light: Light, colors: [Color]) -> Text {
-  names = listed(light.palette().filter(color => colors.has(color)).map(color => Text(color.name)))
-  what = if colors.all(color => color == colors[0]) { names } else { "{names} in turn" }
+  seen = names(light.palette().filter(color => colors.has(color)))
+  what = if colors.all(color => color == colors[0]) { seen } else { "{seen} in turn" }
   if light.ranges is none or light.height is none {
     "{capitalized(what)}, if it reaches you"
   } else {
@@ -91,9 +95,9 @@ fn why_seen(light: Light, colors: [Color], ship: Ship) -> Text {
 
 // An alternating light can lose its weaker colors, and then looks like quite another light.
 fn lost_colors(light: Light, seen: [Color]) -> Text {
-  lost = light.palette().filter(color => not seen.has(color)).map(color => Text(color.name))
+  lost = light.palette().filter(color => not seen.has(color))
   if not light.is_alternating or lost.is_empty() { return "" }
-  " Its {listed(lost)} can't be counted on this far out."
+  " Its {names(lost)} can't be counted on this far out."
 }
 
 fn is_uncertain(light: Light, color: Color) -> Bool {

@@ -122,7 +122,9 @@ fn Entry.painted(self, copied: Copied) -> List<Hue?> {
 fn Entry.headline(self, compass: [Hue?], ship: Ship) -> Text {
   var shining = @hues
   if compass.any(hue => hue is not none) {
-    hue = compass[ship.bearing_to_light / 450] else return "Obscured"
+    is_complete = @is_alternating or @hues.all(hue => compass.has(hue))
+    hue = compass[ship.bearing_to_light / 450]
+      else return if is_complete { "Obscured" } else { "Sector bearings needed" }
     if not @is_alternating { shining = [hue] }
   } else if @hues.size > 1 and not @is_alternating {
     return "Sector bearings needed"

@@ -49,7 +49,9 @@ pub view Chart() {
     >
       <Sea/>
       for index, beam in @lit key index { <Wedge beam={beam}/> }
-      for index, arc in obscured_arcs(state.sectors) key index { <Obscured arc={arc}/> }
+      for index, arc in obscured_arcs(state.light, state.sectors) key index {
+        <Obscured arc={arc}/>
+      }
       for limit in @marks key limit.bearing { <LimitLine limit={limit}/> }
       <Rings/>
       <Lighthouse/>
