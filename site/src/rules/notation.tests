@@ -63,6 +63,8 @@ test "a mistake gets a sentence that says what's wrong" {
     ("Fl 9999m", "5,000 meters"),
     ("Fl 150M", "from 0.1 to 99 miles"),
     ("Fl 15-M", "should be one number"),
+    ("Fl WR 12/15/11M", "3 ranges here for 2 colors"),
+    ("Fl RWG 10-15-12M", "A dash goes between"),
     ("Fl(9) 2s", "doesn't fit"),
     ("LFl 4s", "doesn't fit"),
     ("Q 10s", "Is a count missing"),
