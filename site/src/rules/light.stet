@@ -80,10 +80,25 @@ pub fn Light.new(
     }
   }
 
+  // No range that the chart prints is thrown away.
+  claim if succeeds and printed is some(:listed(distances)) {
+    every distance in distances { result.uses(distance) }
+  }
+
+  claim if succeeds and printed is some(:span(span)) {
+    result.uses(span.least) and result.uses(span.most)
+  }
+
   colors: Colors = if is_alternating { named } else { distinct(named) }
   rhythm = Rhythm(character, period, turns: if is_alternating { colors.size } else { 1 })
   ranges = printed.map(given => matched(given, distinct(colors).size))
   Light { character, is_alternating, colors, rhythm, height, ranges }
+}
+
+spec fn Light.uses(self, distance: Distance) -> Bool {
+  any color in @colors {
+    @range_of(color) is some(range) and (range.least == distance or range.most == distance)
+  }
 }
 
 fn matched(ranges: Ranges, color_count: Int) -> Ranges {

@@ -147,6 +147,35 @@ test "any character, with any colors and ranges, is read as it was written" (
   }
 }
 
+type Figures = List<(Tenths, Bool)> where it.size <= 4
+
+test "every range that's printed is some color's, or else the description is refused" (
+  colors: Colors,
+  is_alternating: Bool,
+  first: Tenths,
+  others: Figures,
+) {
+  var text = "{if is_alternating { "Al." } else { "" }}Fl "
+  for color in colors { text.add(color.letters) }
+  text.add(" {first / 10}.{first % 10}")
+  for (tenths, is_dash) in others {
+    text.add("{if is_dash { "-" } else { "/" }}{tenths / 10}.{tenths % 10}")
+  }
+
+  light = light_in("{text}M") catch _ {
+    // Two figures always do, and so does a list with one for each color.
+    count = distinct(colors).size
+    is_list = others.size + 1 == count and others.all(((_, is_dash)) => not is_dash)
+    expect (is_alternating and count == 1) or not (others.size <= 1 or is_list)
+    return
+  }
+
+  ranges = colors.filter_map(color => light.range_of(color))
+  for tenths in [first] + others.map(other => other.0) {
+    expect ranges.any(range => range.least == tenths or range.most == tenths)
+  }
+}
+
 const pieces: List<Text> = [
   "Fl", "F", "Oc", "Iso", "Q", "VQ", "IUQ", "LFl", "Mo", "Al", "(", ")", "(3)", "(30+30)", "(A0)",
   "+", "W", "RG", ".", " ", "-", "/", "0", "1", "120", "999999999999", "s", "m", "M", "ft", "é",
