@@ -40,7 +40,7 @@ The proofs start once the description has been read, and stop at the values that
 
 **Visibility uses the shorter of the stated range and the horizon range.**
 - Proved: the horizon range is the formula below, rounded down to the tenth, at every height.
-- Proved: if the chart gives a range then each of the light's colors has one, shared out as below, and none is a figure that the chart doesn't print.
+- Proved: if the chart gives a range then each of the light's colors has one, shared out as below, and none is a figure that the chart doesn't print. No figure that was read is left unused.
 - Proved: for every kind of light, she sees just the colors that shine her way and that are within both ranges. She never sees one that the description lacks. Coming closer or climbing never loses her one.
 - Proved: when a color is out of reach, it's one that shines her way, and it's found to be too faint, below the horizon or both according to which ranges she's beyond. The height that she's advised to climb to clears the horizon, and half a meter less wouldn't.
 - Proved: a beam that's handed to the chart falls on the ship just when she sees its color. For an alternating light, that's the color whose turn it is.
@@ -56,7 +56,7 @@ The proofs are about calls that return. An index or a sum that isn't proved safe
 
 ## What the brief left open
 
-- **`15-11M` for three colors** gives only the longest and the shortest range. White gets 15 and green 11. Red is somewhere between, so it's counted on only to 11, and from there to 15 it's "too faint to count on". Other colors are ranked as in `color.stet`. With `15/12/11M`, the ranges follow the order of the colors.
+- **`15-11M` for three colors** gives only the longest and the shortest range. White gets 15 and green 11. Red is somewhere between, so it's counted on only to 11, and from there to 15 it's "too faint to count on". Other colors are ranked as in `color.stet`. With `15/12/11M`, the ranges follow the order of the colors. Three figures or more need slashes, and one for each color, or they're refused.
 - **The horizon range** is 2.08 × (√lamp + √eye) miles, with heights in meters, rounded down to a tenth. A height in feet is first rounded down to a centimeter. Some books use 2.03 or 2.07. A light is in sight at exactly its limit.
 - **A shared limit** belongs to the sector that starts there, and the page warns that a real light is uncertain on it.
 - **A sector that overlaps an earlier one,** or has a color that the description lacks, is left out, and the answer says so.

@@ -45,6 +45,9 @@ spec fn has_no_repeats(colors: [Color]) -> Bool {
   }
 }
 
+// A list of three ranges or more can only be shared out if it has one for each color.
+pub data Mismatch { range_count: Int, color_count: Int }
+
 pub fn Light.new(
   character: Character,
   named: Colors,
@@ -71,7 +74,7 @@ pub fn Light.new(
     result.rhythm.is_period_assumed == (period is none)
   }
 
-  // A list that doesn't have one range for each color tells us only the longest and the shortest.
+  // Two ranges that aren't for two colors tell us only the longest and the shortest.
   claim if succeeds {
     if printed is some(:listed(distances)) and distances.size != distinct(named).size {
       result.ranges == :span(span_of(distances))
@@ -80,13 +83,9 @@ pub fn Light.new(
     }
   }
 
-  // No range that the chart prints is thrown away.
+  // No range is lost on the way, and `no_range_is_ignored` shows that each then goes to a color.
   claim if succeeds and printed is some(:listed(distances)) {
-    every distance in distances { result.uses(distance) }
-  }
-
-  claim if succeeds and printed is some(:span(span)) {
-    result.uses(span.least) and result.uses(span.most)
+    every distance in distances { is_printed(result, distance) }
   }
 
   colors: Colors = if is_alternating { named } else { distinct(named) }
@@ -95,18 +94,11 @@ pub fn Light.new(
   Light { character, is_alternating, colors, rhythm, height, ranges }
 }
 
-spec fn Light.uses(self, distance: Distance) -> Bool {
-  any color in @colors {
-    @range_of(color) is some(range) and (range.least == distance or range.most == distance)
-  }
-}
-
 fn matched(ranges: Ranges, color_count: Int) -> Ranges {
-  if ranges is :listed(distances) and distances.size != color_count {
-    :span(span_of(distances))
-  } else {
-    ranges
-  }
+  :listed(distances) = ranges else return ranges
+  if distances.size == color_count { return ranges }
+  if distances.size > 2 { fail Mismatch { range_count: distances.size, color_count } }
+  :span(span_of(distances))
 }
 
 // Each color once, in the order that they're first named.
@@ -180,6 +172,21 @@ spec fn carries_farther(color: Color, other: Color) -> Bool {
 pub proof fn no_range_is_made_up(light: Light, color: Color) {
   claim if light.range_of(color) is some(range) {
     is_printed(light, range.least) and is_printed(light, range.most)
+  }
+}
+
+// Every range that the chart prints is given to some color.
+pub proof fn no_range_is_ignored(light: Light, distance: Distance) {
+  require is_printed(light, distance)
+  claim any color in light.colors {
+    light.range_of(color) is some(range) and (range.least == distance or range.most == distance)
+  }
+
+  if light.ranges is some(:listed(distances)) and distances.find(distance) is some(index) {
+    prove light.range_of(light.palette()[index])?.least == distance
+  } else if light.colors.min_by(color => Int(color)) is some(best)
+      and light.colors.max_by(color => Int(color)) is some(worst) {
+    prove light.range_of(best)?.most == distance or light.range_of(worst)?.least == distance
   }
 }
 

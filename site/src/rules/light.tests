@@ -17,8 +17,12 @@ expect ranges_of([:white], from_15_to_11) == [(110, 150)]
 expect ranges_of([:red, :white], :listed([90, 120])) == [(90, 90), (120, 120)]
 expect ranges_of([:white, :red], none).is_empty()
 
-test "a list that's too long or too short for the colors is taken as a span" {
-  expect ranges_of([:white, :red], :listed([120, 150, 110])) == [(150, 150), (110, 110)]
+test "two ranges are a span unless they're for two colors, but a longer list has to match" {
+  expect ranges_of([:white, :red], :listed([120, 150, 110])) fails Mismatch {
+    range_count: 3,
+    color_count: 2,
+  }
+
   expect ranges_of([:red, :green, :white], :listed([110, 150]))
     == [(110, 150), (110, 110), (150, 150)]
 }

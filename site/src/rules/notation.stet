@@ -1,7 +1,7 @@
 // Reads a whole description, such as "Fl(3) WRG 15s 21m 15-11M".
 import ./character { Character }
 import ./color { Color }
-import ./light { Colors, Light, Ranges, distinct }
+import ./light { Colors, Light, Mismatch, Ranges, distinct }
 import ./reach { Height }
 import ./read_character { read_character }
 import ./read_measure { read_measure }
@@ -118,8 +118,13 @@ fn given_twice(things: Str) -> Unreadable {
 fn Draft.finish(self) -> Description {
   if not @has_character() { fail Unreadable { message: how_to_start } }
   colors = @checked_colors()
-  light = Light(@character, colors, @is_alternating, @period, @height, @ranges) catch misfit {
-    fail Unreadable { message: misfit_message(misfit) }
+  light = Light(@character, colors, @is_alternating, @period, @height, @ranges) catch problem {
+    message: Text = match problem {
+      Misfit(misfit) => misfit_message(misfit)
+      Mismatch(mismatch) => mismatch_message(mismatch)
+    }
+
+    fail Unreadable { message }
   }
 
   Description { light, parts: @parts }
@@ -149,6 +154,11 @@ fn can_alternate(character: Character) -> Bool {
     :flashing(groups) | :long_flashing(groups) | :occulting(groups) => groups == [1]
     :fixed_and_flashing(_) | :quick(_, _) | :morse(_) => false
   }
+}
+
+fn mismatch_message(mismatch: Mismatch) -> Text {
+  colors = mismatch.color_count.with_noun("color", "colors")
+  "There are {mismatch.range_count} ranges here for {colors}. Give one for each color, or just the longest and the shortest, as in 15-11M."
 }
 
 table misfit_message(misfit: Misfit) -> Str {

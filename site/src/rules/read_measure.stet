@@ -74,6 +74,12 @@ fn read_height(figures: Str, unit: Int) -> Height {
 
 fn read_ranges(figures: Str) -> Ranges {
   distances = figures.split_in(between_ranges).map(number => read_range(number.trim()))
+  if figures.has('-') and distances.size > 2 {
+    fail Unreadable {
+      message: "A dash goes between just the longest range and the shortest, as in 15-11M. For one for each color, write 15/12/11M.",
+    }
+  }
+
   if figures.has('-') or distances.size == 1 {
     :span(span_of(distances))
   } else {
