@@ -130,7 +130,7 @@ pub fn Light.range_of(self, color: Color) -> Range? {
 
   // Listed ranges follow the order of the colors.
   claim if @ranges is some(:listed(distances)) {
-    every index, listed in @palette() {
+    every index, listed in distinct(@colors) {
       if listed == color {
         result is some(range) and range.least == distances[index] and range.most == distances[index]
       }
