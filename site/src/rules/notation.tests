@@ -55,6 +55,10 @@ test "a mistake gets a sentence that says what's wrong" {
     ("Fl 1.2.3s", "should be one number"),
     ("Fl 1,200ft", "The comma in “1,200”"),
     ("Fl WR 15,10M", "The comma in “15,10”"),
+    ("Fl WR 15,9M", "The comma in “15,9M”"),
+    ("Fl 1.200ft", "The point in “1.200”"),
+    ("Fl.WR.15.10M", "The point in “15.10”"),
+    ("Fl ,5s", "Put a zero"),
     ("Fl 0s", "from 0.1 to 120 seconds"),
     ("Fl 5s 6s", "two periods"),
     ("Fl 15s 21m 15m", "two heights"),
