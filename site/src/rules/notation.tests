@@ -180,6 +180,38 @@ test "every range that's printed is some color's, or else the description is ref
   }
 }
 
+type Whole = Int where 5 <= it <= 98
+type Digit = Int where 0 <= it <= 9
+type Digits = List<Digit> where 1 <= it.size <= 3
+
+// A point or a comma may also part thousands, or two ranges, or two pieces of the description.
+test "a point or a comma is read as a decimal one just where it can be nothing else" (
+  whole: Whole?,
+  digits: Digits,
+) {
+  mark = each(".", ",")
+  colors = each("R", "WR")
+  (unit, places) = each(("s", 2), ("m", 1), ("ft", 1), ("M", 1))
+  (before, after) =
+    (whole.map(number => "{number}") else "", digits.map(digit => "{digit}").join(""))
+  may_be_two_ranges = mark == "," and unit == "M" and colors == "WR"
+  is_plain = whole is not none and digits.size <= places and not may_be_two_ranges
+
+  light = light_in("Fl {colors} {before}{mark}{after}{unit}") catch _ {
+    expect not is_plain
+    return
+  }
+
+  expect is_plain
+  thousandths = "{before}{after.pad_end(3, fill: '0')}".to_int() else panic("they're all digits")
+  match unit {
+    "s" => expect light.rhythm.period == thousandths
+    "m" => expect light.height == thousandths / 10
+    "ft" => expect light.height == thousandths * 3048 / 100_000
+    else => expect light.range_of(:red)?.least == thousandths / 100
+  }
+}
+
 const pieces: List<Text> = [
   "Fl", "F", "Oc", "Iso", "Q", "VQ", "IUQ", "LFl", "Mo", "Al", "(", ")", "(3)", "(30+30)", "(A0)",
   "+", "W", "RG", ".", " ", "-", "/", "0", "1", "120", "999999999999", "s", "m", "M", "ft", "é",
