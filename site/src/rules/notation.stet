@@ -118,6 +118,12 @@ fn given_twice(things: Str) -> Unreadable {
 fn Draft.finish(self) -> Description {
   if not @has_character() { fail Unreadable { message: how_to_start } }
   colors = @checked_colors()
+  if colors.size > 1 and @parts.first_where(may_be_two_ranges) is some(part) {
+    fail Unreadable {
+      message: "The comma in “{part.written}” could mean two things. Write one range as in 7.5M, or two as in 15/9M.",
+    }
+  }
+
   light = Light(@character, colors, @is_alternating, @period, @height, @ranges) catch problem {
     message: Text = match problem {
       Misfit(misfit) => misfit_message(misfit)
@@ -128,6 +134,12 @@ fn Draft.finish(self) -> Description {
   }
 
   Description { light, parts: @parts }
+}
+
+// "15,9M" could be 15.9 miles, or 15 for one color and 9 for another.
+fn may_be_two_ranges(part: Part) -> Bool {
+  written = part.written
+  part.topic == :range and written.has(',') and not written.has('/') and not written.has('-')
 }
 
 fn Draft.checked_colors(self) -> Colors {

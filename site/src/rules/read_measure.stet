@@ -43,16 +43,15 @@ fn needs_unit(figures: Str) -> Unreadable {
 fn read_number(figures: Str, places: Int) -> Int {
   if figures.has(' ') { fail needs_unit(figures) }
 
-  // Dropping the zeros would make 1.2 of "1,200ft", and 15.1 of "15,10M".
-  if figures.cut(',').1 is some(after_comma) and after_comma.size > places {
+  // Dropping the zeros would make 1.2 of "1,200ft", and 15.1 of "15.10M".
+  if figures.replace(",", ".").cut_last('.').1 is some(fraction) and fraction.size > places {
+    mark = if figures.has(',') { "comma" } else { "point" }
     fail Unreadable {
-      message: "The comma in “{figures}” could mean two things. Write numbers as in 1200ft, 2.5s or 15/10M.",
+      message: "The {mark} in “{figures}” has too many figures after it. Write numbers as in 1200ft, 2.5s or 15/10M.",
     }
   }
 
-  read_scaled(figures, places) else fail Unreadable {
-    message: "“{figures}” should be one number, with no more than {places.with_noun("decimal place", "decimal places")}.",
-  }
+  read_scaled(figures, places) else fail Unreadable { message: "“{figures}” should be one number." }
 }
 
 fn read_period(figures: Str) -> Period {

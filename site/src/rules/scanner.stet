@@ -22,8 +22,10 @@ pub fn Scanner.peek(self) -> u8? { @text.bytes.get(@at) }
 
 pub fn Scanner.skip_separators(edit self) { @at = @text.bytes.skip(@at, separators) }
 
-// Whether a dot that was just skipped may have been a decimal point, as in "Fl .5s".
-pub fn Scanner.follows_bare_point(self) -> Bool { @text[..@at].ends_with(" .") }
+// Whether a dot or a comma that was just skipped may have been a decimal point, as in "Fl .5s".
+pub fn Scanner.follows_bare_point(self) -> Bool {
+  @text[..@at].ends_with(" .") or @text[..@at].ends_with(" ,")
+}
 
 // Moves past `word` if that comes next, in either case. A dot in it stands for any separators.
 pub fn Scanner.accept(edit self, word: Str) -> Bool {
