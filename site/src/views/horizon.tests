@@ -68,3 +68,14 @@ test "an eye as high as the lamp, across the bulge from it, is drawn level with 
     .is_near(number_in(tab, css(".lantern"), "cy"), 0.01)
   expect number_in(tab, css("circle.eye"), "cx") == 564.0
 }
+
+test "a buoy with no stated range isn't said to show as far as its horizon" {
+  tab = open_tab("/")
+  tab.type("Light description", "Q G 9m")
+  expect text_of(tab, ".reach") == "Green may show to 10.4 M, but its range is unknown"
+  place(tab, "0", "11")
+  expect text_of(tab, "#distance").ends_with("Climb to 5.5 m to raise it, if it reaches you.")
+
+  tab.type("Light description", "Fl 24M")
+  expect text_of(tab, ".reach") == "White may show to 24 M, but its horizon is unknown"
+}
