@@ -79,3 +79,20 @@ test "a buoy with no stated range isn't said to show as far as its horizon" {
   tab.type("Light description", "Fl 24M")
   expect text_of(tab, ".reach") == "White may show to 24 M, but its horizon is unknown"
 }
+
+test "the page promises a sight of the light just when it has both a height and a range" {
+  kind = each("Fl G 5s", "Fl WRG 5s", "Al.WR 5s")
+  (height, range) = (each("", "9m"), each("", "4M", "24-18M"))
+  tab = open_tab("/")
+  tab.type("Light description", "{kind} {height} {range}")
+
+  var said = ""
+  for miles in ["1", "5", "11", "19", "25"] {
+    place(tab, "45", miles)
+    said.add(text_of(tab, "#verdict, #distance, .reach"))
+  }
+
+  promises = ["You see", "shows to", "to raise it."]
+  expect promises.any(words => said.contains(words)) == (height != "" and range != "")
+  if height != "" and range == "24-18M" { expect promises.all(words => said.contains(words)) }
+}
