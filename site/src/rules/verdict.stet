@@ -140,7 +140,8 @@ fn dips(light: Light, ship: Ship) -> Text {
 
 fn advice(light: Light, ship: Ship) -> Text {
   if light.height is some(height) and eye_to_raise(height, ship.distance) is some(eye) {
-    return "Climb to {meters_text(eye)} to raise it."
+    doubt = if light.ranges is none { ", if it reaches you" } else { "" }
+    return "Climb to {meters_text(eye)} to raise it{doubt}."
   }
 
   "Even the masthead isn't high enough from here."

@@ -69,6 +69,14 @@ view ColorReach(color: Color) {
 
 fn outcome(reach: Reach) -> Text {
   limit = reach.limit() else return "has no known limit"
+  if reach.stated is none {
+    return "may show to {miles_text(limit)}, but its range is unknown"
+  }
+
+  if reach.horizon is none {
+    return "may show to {miles_text(limit)}, but its horizon is unknown"
+  }
+
   cause = if reach.stated == limit { "its range" } else { "the horizon" }
   "shows to {miles_text(limit)}, limited by {cause}"
 }
