@@ -82,3 +82,20 @@ test "a gap isn't called obscured while one of the light's colors has no sector"
   tab.type("Sector 2 to", "003")
   expect headline(tab) == "Obscured" and tab.count(css(".obscured")) == 1
 }
+
+test "an answer that rests on made-up sectors says so, until the last is typed over" {
+  tab = open_tab("/")
+  tab.type("Light description", "Oc WRG 6s 12m 9M")
+  expect headline(tab) == "You see red"
+  expect text_of(tab, "#made-up") == "4 sectors are made up, and not from your chart."
+
+  for number in 1..=3 {
+    tab.type("Sector {number} from", ["280", "345", "025"][number - 1])
+  }
+
+  expect text_of(tab, "#made-up") == "1 sector is made up, and not from your chart."
+  expect text_of(tab, ".made-up") == "Sector 4 is made up. Type your chart's over it, or remove it."
+
+  tab.click("Remove sector 4")
+  expect tab.count(css("#made-up, .made-up")) == 0
+}
