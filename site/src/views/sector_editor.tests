@@ -1,5 +1,6 @@
-import test_tabs { css, open_tab }
+import test_tabs { css, open_tab, wait }
 import ../helpers { headline, place, text_of }
+import ../rules/examples { Example }
 
 with test_tabs
 
@@ -98,4 +99,25 @@ test "an answer that rests on made-up sectors says so, until the last is typed o
 
   tab.click("Remove sector 4")
   expect tab.count(css("#made-up, .made-up")) == 0
+}
+
+test "whichever of an example's sectors she leaves alone are counted as made up" {
+  example = each(Example.sector_light, Example.landfall, Example.danger, Example.direction)
+  tab = open_tab("/")
+  tab.click("{example.title}: {example.text}")
+  tab.type("Light description", "{example.text} (occas)")
+
+  var untouched = 0
+  for index, row in reverse example.rows() {
+    match each("leave", "change", "remove") {
+      "leave" => untouched += 1
+      "change" => tab.type("Sector {index + 1} from", "{row.from}.5")
+      else => tab.click("Remove sector {index + 1}")
+    }
+  }
+
+  expect (text_of(tab, "#made-up").cut(' ').0.to_int() else 0) == untouched
+  wait(1s)
+  tab.reload()
+  expect (text_of(tab, "#made-up").cut(' ').0.to_int() else 0) == untouched
 }
