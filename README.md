@@ -64,7 +64,7 @@ The proofs are about calls that return. An index or a sum that isn't proved safe
 - **A missing height or range** isn't made up, and the answer becomes "if it reaches you". A missing period is assumed, and labeled.
 - **A period that a character can't keep to** is refused. `LFl 4s` is, since a two-second flash would leave it lit for half the time. Otherwise the period is taken at its word, so `Fl 1s` is shown, though it flashes as often as `Q`.
 - **A point or a comma** in a number is a decimal point, as in `7,5s`. It's refused where it could be something else: with no figure before it, with too many after it (`1.200ft`, `15,10M`), or as a comma in the only range of a light with several colors (`WR 15,9M`).
-- **An example's sectors** step aside when a light of other colors is typed. Sectors that you've edited always stay.
+- **An example's sectors** step aside when a light of other colors is typed. Once you've edited them they stay. Any sector that's still just as an example has it is called made up, beside the answer too.
 - **Limits:** periods up to 120 s, ranges up to 99 M, eyes from 1 to 50 m, and 16 sectors. The ship stays on the chart, which extends a little past the light's range.
 
 ## The code

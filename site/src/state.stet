@@ -14,7 +14,7 @@ var kept_rows = Example.sector_light.rows()
 
 // An example's sectors are made up, so they step aside for a light of other colors. Once the
 // trainee has changed them they're hers, and they stay whatever she types.
-pub var are_rows_an_example = true
+var are_rows_an_example = true
 
 pub live rows: List<Row> = if @are_rows_an_example and not suit(@kept_rows, @light) {
   []
@@ -27,6 +27,7 @@ pub live description = read_description(@readable) catch _ { panic("only readabl
 pub live light = @description.light
 pub live survey = sector_rows.survey(@rows, @light)
 pub live sectors = @survey.sectors
+pub live made_up = examples.made_up(@rows)
 
 fn complaint_about(text: Str) -> Text? {
   _ = read_description(text) catch problem { return problem.message }

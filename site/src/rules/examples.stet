@@ -28,6 +28,17 @@ pub fn Example.rows(self) -> List<Row> {
   }
 }
 
+// The numbers, counting from 1, of the rows that are still just as an example has them.
+pub fn made_up(rows: [Row]) -> List<Int> {
+  invented = Example.all.flat_map(example => example.rows())
+  var numbers = List<Int>()
+  for index, row in rows {
+    if invented.any(other => Row { ..other, id: row.id } == row) { numbers.push(index + 1) }
+  }
+
+  numbers
+}
+
 // Each sector starts where the one before it ends.
 fn in_turn(start: Str, ends: [(Color, Str)]) -> List<Row> {
   var rows = List<Row>()

@@ -1,10 +1,11 @@
 .lookout { display: flex; flex-direction: column; padding: 0; overflow: hidden }
 
 /* The height is held, so that the sliders don't move under the pointer as the words change. */
-.verdict { flex: 1; min-height: 8.1rem; padding: 0.7rem 1rem 0 }
+.verdict { flex: 1; min-height: 9.6rem; padding: 0.7rem 1rem 0 }
 .verdict h2 { margin: 0 0 0.2rem; font: 400 1.7rem / 1.25 var(--font-heading); letter-spacing: 0 }
 .verdict p { display: inline; margin: 0 0.3em 0 0 }
 #left-out { color: var(--caution) }
+#made-up { display: block; font-size: 0.85rem; color: var(--lamplight) }
 
 .helm {
   display: grid;
@@ -31,6 +32,6 @@
 
 @media (max-width: 34rem) {
   .helm { grid-template-columns: minmax(0, 1fr) }
-  .verdict { min-height: 11rem }
+  .verdict { min-height: 12.5rem }
   .verdict h2 { font-size: 1.45rem }
 }

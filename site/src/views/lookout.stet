@@ -19,6 +19,11 @@ pub view Lookout() {
           "This leaves out {state.survey.left_out().with_noun("sector that needs", "sectors that need")} mending."
         </button>
       }
+      if not state.made_up.is_empty() {
+        <button id="made-up" class="link" on.click={Window.scroll_to("sectors")}>
+          "{state.made_up.size.with_noun("sector is", "sectors are")} made up, and not from your chart."
+        </button>
+      }
     </div>
     <div class="helm">
       <Dial

@@ -5,6 +5,7 @@ import ../rules/bearing { Arc }
 import ../rules/color { Color }
 import ../rules/numbers { scaled_text }
 import ../rules/sector_rows { Outcome, Row, most_rows }
+import ../rules/words { listed }
 import ../state
 import ../voyage
 
@@ -38,10 +39,19 @@ pub view SectorEditor() {
         <SectorRow row={row} number={index + 1} outcome={state.survey.outcomes[index]}/>
       }
     </ol>
-    if state.are_rows_an_example and not state.rows.is_empty() {
-      <small class="made-up">"These sectors are made up. Type your chart's over them."</small>
+    if not state.made_up.is_empty() {
+      <small class="made-up">{made_up_text(state.made_up)}</small>
     }
   </section>
+}
+
+fn made_up_text(numbers: [Int]) -> Text {
+  which = listed(numbers.map(number => "{number}"))
+  if numbers.size == 1 {
+    "Sector {which} is made up. Type your chart's over it, or remove it."
+  } else {
+    "Sectors {which} are made up. Type your chart's over them, or remove them."
+  }
 }
 
 view SectorRow(row: Row, number: Int, outcome: Outcome) {

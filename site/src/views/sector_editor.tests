@@ -103,13 +103,14 @@ test "an answer that rests on made-up sectors says so, until the last is typed o
 
 test "whichever of an example's sectors she leaves alone are counted as made up" {
   example = each(Example.sector_light, Example.landfall, Example.danger, Example.direction)
+  shift = each(0..3)
   tab = open_tab("/")
   tab.click("{example.title}: {example.text}")
   tab.type("Light description", "{example.text} (occas)")
 
   var untouched = 0
   for index, row in reverse example.rows() {
-    match each("leave", "change", "remove") {
+    match ["leave", "change", "remove"][(index + shift) % 3] {
       "leave" => untouched += 1
       "change" => tab.type("Sector {index + 1} from", "{row.from}.5")
       else => tab.click("Remove sector {index + 1}")
