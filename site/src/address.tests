@@ -38,3 +38,15 @@ test "a damaged link gives what it can" {
   tab.visit("/?light=nonsense")
   expect tab.has_text(css("#complaint"), "“nonsense” isn't understood")
 }
+
+test "a reload keeps the light that's showing while the description is half typed" {
+  tab = open_tab("/")
+  tab.type("Light description", "Oc G 6s 80m 30M")
+  place(tab, "45", "22")
+  tab.type("Light description", "Oc G 6s 80m 30M (occ")
+  wait(1s)
+  tab.reload()
+  expect tab.value("Light description") == "Oc G 6s 80m 30M (occ"
+  expect tab.is_visible("Still showing Oc G 6s 80m 30M.")
+  expect text_of(tab, ".fix") == "045° · 22 M" and headline(tab) == "You see green"
+}
