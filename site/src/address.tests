@@ -1,5 +1,5 @@
 import test_tabs { css, open_tab, wait }
-import ./helpers { enter, headline, place, text_of }
+import ./helpers { Moves, enter, headline, make, place, text_of, work_in }
 
 with test_tabs
 
@@ -49,4 +49,14 @@ test "a reload keeps the light that's showing while the description is half type
   expect tab.value("Light description") == "Oc G 6s 80m 30M (occ"
   expect tab.is_visible("Still showing Oc G 6s 80m 30M.")
   expect text_of(tab, ".fix") == "045° · 22 M" and headline(tab) == "You see green"
+}
+
+test "whatever she has done, a reload changes nothing" (moves: Moves) {
+  set_time_limit(120s)
+  tab = open_tab("/")
+  for move in moves { make(tab, move) }
+  before = work_in(tab)
+  wait(1s)
+  tab.reload()
+  expect work_in(tab) == before
 }

@@ -1,4 +1,5 @@
 import test_tabs { BrowserTab, css }
+import ./rules/examples { Example }
 
 pub fn enter(tab: BrowserTab, label: Str, text: Str) {
   tab.type(label, text)
@@ -16,4 +17,50 @@ pub fn headline(tab: BrowserTab) -> Text { text_of(tab, "#verdict") }
 
 pub fn number_in(tab: BrowserTab, target: Str, attribute: Str) -> F64 {
   (tab.attribute(target, attribute) else "").to_float() else panic("{attribute} isn't a number")
+}
+
+pub table Typing | text: Str {
+  far_green | "Oc G 6s 80m 30M"
+  near_sectored | "Fl(2+1) WRG 10s 4m 3M"
+  half_typed | "Iso WR 4s 12"
+  mistaken | "5% & ?=#"
+  emptied | ""
+}
+
+pub type Tenths = Int where 1 <= it <= 400
+
+// Something that a trainee does on the page.
+pub type Move =
+  | describe(Typing)
+  | pick(Example)
+  | add_sector(Typing)
+  | remove_sector
+  | clear_sectors
+  | sail(Tenths)
+
+pub type Moves = List<Move> where it.size <= 8
+
+pub fn make(tab: BrowserTab, move: Move) {
+  rows = tab.count(css(".outcome"))
+  match move {
+    :describe(typing) => tab.type("Light description", typing.text)
+    :pick(example) => tab.click("{example.title}: {example.text}")
+    :add_sector(typing) => {
+      tab.click("Add a sector")
+      tab.type("Sector {rows + 1} to", typing.text.first_chars(12))
+    }
+    :remove_sector => if rows > 0 { tab.click("Remove sector 1") }
+    :clear_sectors => if rows > 0 { tab.click("Clear all") }
+    :sail(tenths) => place(tab, "{tenths}", "{tenths / 10}.{tenths % 10}")
+  }
+}
+
+// All that she has typed, and what the page makes of it.
+pub fn work_in(tab: BrowserTab) -> List<Text> {
+  var work: List<Text> = [tab.value("Light description"), text_of(tab, "#complaint, .written")]
+  for number in 1..=tab.count(css(".outcome")) {
+    work.push("{tab.value("Sector {number} from")} to {tab.value("Sector {number} to")}")
+  }
+
+  work + [text_of(tab, ".fix, #verdict, #direction, #distance, .outcome")]
 }
