@@ -10,12 +10,17 @@ import ./voyage
 
 live wanted = current_link()
 
+// While what's typed can't be read, the link has both that and the light that's still showing.
 fn current_link() -> Href {
   sectors = pack_rows(state.rows)
   bearing = scaled_text(voyage.ship.bearing_to_light, 1)
   off = scaled_text(voyage.ship.distance, 1)
   eye = scaled_text(voyage.ship.eye, 2)
-  "?light={state.typed}&sectors={sectors}&bearing={bearing}&off={off}&eye={eye}"
+  if state.complaint is none {
+    "?light={state.typed}&sectors={sectors}&bearing={bearing}&off={off}&eye={eye}"
+  } else {
+    "?light={state.readable}&typed={state.typed}&sectors={sectors}&bearing={bearing}&off={off}&eye={eye}"
+  }
 }
 
 // The address is left alone until something changes, so the page's own address stays short.
@@ -37,6 +42,10 @@ task follow_changes {
 fn read_address() {
   light = router.query("light") else return
   state.set_description(light.first_chars(state.longest_description))
+  if router.query("typed") is some(typed) {
+    state.set_description(typed.first_chars(state.longest_description))
+  }
+
   state.set_rows(unpack_rows(router.query("sectors") else ""))
   if tenths_in("bearing") is some(bearing) { voyage.set_bearing(bearing) }
   if tenths_in("off") is some(distance) { voyage.set_distance(distance) }
