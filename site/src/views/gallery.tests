@@ -1,5 +1,5 @@
 import test_tabs { css, open_tab }
-import ../helpers { headline, place }
+import ../helpers { headline, place, text_of }
 
 with test_tabs
 
@@ -35,4 +35,32 @@ test "cleared sectors can be brought back" {
   expect headline(tab) == "Sector bearings needed" and tab.is_disabled("Clear all")
   tab.click("Undo")
   expect headline(tab) == "You see red"
+}
+
+test "undoing an example puts the ship back where she was" {
+  tab = open_tab("/")
+  tab.type("Light description", "Oc G 6s 80m 30M")
+  place(tab, "45", "31")
+  tab.click("Pier head: F.G.7m3M")
+  tab.click("Undo")
+  expect text_of(tab, ".fix") == "045° · 31 M"
+}
+
+test "a removed sector can be brought back" {
+  tab = open_tab("/")
+  tab.type("Sector 2 to", "015")
+  tab.click("Remove sector 2")
+  tab.click("Undo")
+  expect tab.value("Sector 2 from") == "340" and tab.value("Sector 2 to") == "015"
+}
+
+test "what she typed before pressing Undo can be brought back too" {
+  tab = open_tab("/")
+  tab.click("Clear all")
+  tab.click("Add a sector")
+  tab.type("Sector 1 from", "100")
+  tab.click("Undo")
+  expect tab.value("Sector 1 from") == "270"
+  tab.click("Undo")
+  expect tab.value("Sector 1 from") == "100" and not tab.is_visible("Undo")
 }
