@@ -1,5 +1,6 @@
-import test_tabs { css, open_tab }
-import ../helpers { headline, place, text_of }
+import test_tabs { BrowserTab, css, open_tab }
+import ../helpers { Move, Moves, Typing, headline, make, place, text_of, work_in }
+import ../rules/examples { Example }
 
 with test_tabs
 
@@ -63,4 +64,35 @@ test "what she typed before pressing Undo can be brought back too" {
   expect tab.value("Sector 1 from") == "270"
   tab.click("Undo")
   expect tab.value("Sector 1 from") == "100" and not tab.is_visible("Undo")
+}
+
+// F8 goes to the newest notice's button.
+fn undo(tab: BrowserTab) {
+  tab.press("f8")
+  tab.press("enter")
+}
+
+test "whatever throws her work away can be undone, even if that's an Undo" (
+  earlier: Moves,
+  example: Example,
+  later: Typing,
+) {
+  set_time_limit(120s)
+  tab = open_tab("/")
+  for move in earlier + [:add_sector(:half_typed)] { make(tab, move) }
+  before = work_in(tab)
+
+  loss = each(Move.pick(example), Move.remove_sector, Move.clear_sectors)
+  make(tab, loss)
+  undo(tab)
+  expect work_in(tab) == before
+
+  make(tab, loss)
+  make(tab, :describe(later))
+  make(tab, :add_sector(:mistaken))
+  since = work_in(tab)
+  undo(tab)
+  expect work_in(tab) == before
+  undo(tab)
+  expect work_in(tab) == since
 }
