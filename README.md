@@ -6,7 +6,7 @@ A web page that decodes a chart's light description, such as `Fl(3) WRG 15s 21m 
 2. Copy the bearings of its colored sectors.
 3. Drag the ship, or use the sliders, and set your height of eye.
 
-The address keeps the light and the ship, so you can reload the page or send the link.
+The address keeps the light and the ship, so you can reload the page or send the link. Picking an example, clearing the sectors or removing one can be undone for ten seconds.
 
 It reads F, Fl, LFl, FFl, Oc, Iso, Q, VQ, UQ, IQ, IVQ, IUQ, Mo and Al, with groups such as `Fl(2+1)` and `Q(6)+LFl`, eight colors, heights in meters or feet, and the remarks Dir, Aero, (occas), (priv) and (U). It refuses several lamps in one description (`2F.R(vert)`), and alternating groups (`Al.Fl(2)WR`), whose order of colors a chart doesn't give.
 

@@ -20,11 +20,11 @@ pub fn number_in(tab: BrowserTab, target: Str, attribute: Str) -> F64 {
 }
 
 pub table Typing | text: Str {
-  far_green | "Oc G 6s 80m 30M"
-  near_sectored | "Fl(2+1) WRG 10s 4m 3M"
-  half_typed | "Iso WR 4s 12"
-  mistaken | "5% & ?=#"
-  emptied | ""
+  far_green      | "Oc G 6s 80m 30M"
+  near_sectored  | "Fl(2+1) WRG 10s 4m 3M"
+  half_typed     | "Iso WR 4s 12"
+  mistaken       | "5% & ?=#"
+  emptied        | ""
 }
 
 pub type Tenths = Int where 1 <= it <= 400

@@ -1,31 +1,52 @@
 // The changes that throw away what the trainee has copied. Each offers to bring it back.
 import widgets/toasts
 import ./rules/examples { Example }
+import ./rules/sector_rows { Row }
 import ./state
 import ./voyage
 
-pub action show_example(example: Example) {
-  overlap if running
+data Work { readable: Text, typed: Text, rows: List<Row> }
 
-  (readable, typed, rows) = (state.readable, state.typed, state.rows)
+fn current_work() -> Work {
+  Work { readable: state.readable, typed: state.typed, rows: state.rows }
+}
+
+pub fn show_example(example: Example) {
+  (before, distance) = (current_work(), voyage.ship.distance)
   state.set_description(example.text)
   state.set_rows(example.rows())
   voyage.come_close()
   Window.scroll_to("top")
 
   // There's nothing to lose in going from one example to another.
-  if Example.all.any(other => other.text == typed and other.rows() == rows) { return }
-  if await toasts.show_with_button("The example replaced your light.", "Undo") {
-    state.set_description(readable)
-    state.set_description(typed)
-    state.set_rows(rows)
-  }
+  if Example.all.any(other => other.text == before.typed and other.rows() == before.rows) { return }
+  offer_undo("The example replaced your light.", before, distance)
 }
 
-pub action clear_sectors() {
+pub fn clear_sectors() {
+  before = current_work()
+  state.set_rows([])
+  offer_undo("The sectors were cleared.", before, none)
+}
+
+pub fn remove_sector(id: Int) {
+  before = current_work()
+  state.remove_row(id)
+  offer_undo("The sector was removed.", before, none)
+}
+
+// `distance` is where the ship was, if the change moved her.
+action offer_undo(message: Text, before: Work, distance: Int?) {
   overlap if running
 
-  rows = state.rows
-  state.set_rows([])
-  if await toasts.show_with_button("The sectors were cleared.", "Undo") { state.set_rows(rows) }
+  after = current_work()
+  if not await toasts.show_with_button(message, "Undo") { return }
+  (latest, latest_distance) = (current_work(), voyage.ship.distance)
+  state.set_description(before.readable)
+  state.set_description(before.typed)
+  state.set_rows(before.rows)
+  if distance is some(tenths) { voyage.set_distance(tenths) }
+  if latest != after {
+    offer_undo("That also undid your later changes.", latest, distance.map(_ => latest_distance))
+  }
 }

@@ -1,6 +1,5 @@
 import test_tabs { BrowserTab, css, open_tab }
 import ../helpers { Move, Moves, Typing, headline, make, place, text_of, work_in }
-import ../rules/examples { Example }
 
 with test_tabs
 
@@ -66,6 +65,8 @@ test "what she typed before pressing Undo can be brought back too" {
   expect tab.value("Sector 1 from") == "100" and not tab.is_visible("Undo")
 }
 
+type Loss = Move where it is :pick(_) | :remove_sector | :clear_sectors
+
 // F8 goes to the newest notice's button.
 fn undo(tab: BrowserTab) {
   tab.press("f8")
@@ -74,7 +75,7 @@ fn undo(tab: BrowserTab) {
 
 test "whatever throws her work away can be undone, even if that's an Undo" (
   earlier: Moves,
-  example: Example,
+  loss: Loss,
   later: Typing,
 ) {
   set_time_limit(120s)
@@ -82,7 +83,6 @@ test "whatever throws her work away can be undone, even if that's an Undo" (
   for move in earlier + [:add_sector(:half_typed)] { make(tab, move) }
   before = work_in(tab)
 
-  loss = each(Move.pick(example), Move.remove_sector, Move.clear_sectors)
   make(tab, loss)
   undo(tab)
   expect work_in(tab) == before

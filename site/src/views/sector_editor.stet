@@ -105,7 +105,7 @@ view SectorRow(row: Row, number: Int, outcome: Outcome) {
     <button
       class="ghost icon"
       aria-label="Remove sector {number}"
-      on.click={state.remove_row(row.id)}
+      on.click={replacing.remove_sector(row.id)}
     >
       <Icon name={icons.x}/>
     </button>
