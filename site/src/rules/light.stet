@@ -186,6 +186,7 @@ pub proof fn no_range_is_ignored(light: Light, distance: Distance) {
     prove light.range_of(light.palette()[index])?.least == distance
   } else if light.colors.min_by(color => Int(color)) is some(best)
       and light.colors.max_by(color => Int(color)) is some(worst) {
+    // The ends of a span go to the colors that carry best and worst.
     prove light.range_of(best)?.most == distance or light.range_of(worst)?.least == distance
   }
 }

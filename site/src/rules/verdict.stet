@@ -22,7 +22,7 @@ pub fn verdict(light: Light, sectors: Sectors, ship: Ship) -> Verdict {
     :needs_sectors => (
       Text("Sector bearings needed"),
       Text(
-        "Copy them from the chart for {names(unplaced(light, sectors))}, and the color can be worked out."
+        "Copy the bearings for {names(unplaced(light, sectors))} from the chart, and the color can be worked out."
       ),
     )
   }

@@ -76,7 +76,7 @@ test "no more sectors can be added than the chart can label" {
 test "a gap isn't called obscured while one of the light's colors has no sector" {
   tab = open_tab("/?light=Fl%20WR%205s%2030m%2015M&sectors=W-030-000&bearing=15&off=3")
   expect headline(tab) == "Sector bearings needed" and tab.count(css(".obscured")) == 0
-  expect text_of(tab, "#distance").starts_with("Copy them from the chart for red,")
+  expect text_of(tab, "#distance").starts_with("Copy the bearings for red from the chart,")
   expect tab.count(css(".beam-white")) == 1
 
   tab.click("Add a sector")
