@@ -17,6 +17,13 @@ It's written in Stet, whose pages are experimental, and has been tried only in C
     stet prove          # proves the claims
     stet release        # writes the site to site/dist
 
+## Questions for the owner
+
+1. **Should a range shared out by color be labeled as assumed?** For `Fl GR 10-8M` the page says that red carries 10 and green 8, by its own ranking of the colors, and the chart may mean the reverse. It could count on only the shortest for any color but white.
+2. **Should a sector that's left out hold back the answer?** A light of one color whose only sector has a typing mistake is shown all round, with a warning under the answer. The page could give no answer until it's mended.
+3. **Are the accepted periods right?** `Fl 1s` is shown, though it flashes as often as `Q`, while `Q(3) 3s` and `LFl 4s` are refused. No navigator has read `definition.stet`.
+4. **Should the fastest lights start paused?** `UQ 0.2s` flashes five times a second. Only someone who has asked their device for less motion gets a paused start.
+
 ## The rules that it keeps
 
 The proofs start once the description has been read, and stop at the values that are handed to the views.
@@ -50,7 +57,7 @@ The proofs start once the description has been read, and stop at the values that
 - Proved: every rhythm gets a label, except that of a steady light, or of an isophase light with a stated period, whose lengths follow from the chart. The label says so when the period is assumed too.
 - Only tested: that the page shows the label.
 
-Reading a description is only tested, on examples, on mistakes and on generated lights. A plain model checks the whole way from what's typed to the headline. The page tests read back the figures, the wording and the main drawings.
+Reading a description is only tested, on examples, on mistakes and on generated lights. A plain model checks the whole way from what's typed to the headline. The page tests read back the figures, the wording and the main drawings. Reloading, Undo and the warning about made-up sectors are only tested too.
 
 The proofs are about calls that return. An index or a sum that isn't proved safe is checked at run time.
 
