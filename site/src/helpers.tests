@@ -1,4 +1,4 @@
-import test_tabs { BrowserTab, css }
+import test_tabs { BrowserTab, css, open_tab }
 import ./rules/examples { Example }
 
 pub fn enter(tab: BrowserTab, label: Str, text: Str) {
@@ -9,6 +9,11 @@ pub fn enter(tab: BrowserTab, label: Str, text: Str) {
 pub fn place(tab: BrowserTab, bearing: Str, miles: Str) {
   enter(tab, "Bearing to the light", bearing)
   enter(tab, "Distance off", miles)
+}
+
+// `sectors` are packed as in the address, such as "W-350-010_R-010-050".
+pub fn open_light(description: Str, sectors: Str = "") -> BrowserTab {
+  open_tab("/?light={description.replace(" ", "%20")}&sectors={sectors}")
 }
 
 pub fn text_of(tab: BrowserTab, selector: Str) -> Text { tab.texts(css(selector)).join(" | ") }

@@ -1,5 +1,5 @@
 import test_tabs { css, open_tab, wait }
-import ../helpers { headline, place, text_of }
+import ../helpers { headline, open_light, place, text_of }
 import ../rules/examples { Example }
 
 with test_tabs
@@ -82,6 +82,60 @@ test "a gap isn't called obscured while one of the light's colors has no sector"
   tab.click("Add a sector")
   tab.type("Sector 2 to", "003")
   expect headline(tab) == "Obscured" and tab.count(css(".obscured")) == 1
+}
+
+test "a sector that overlaps by a degree holds back the answer outside the accepted ones" {
+  tab = open_light("Fl WR 5s 21m 15/11M", "W-350-010_R-010-050_R-300-351")
+  for bearing in ["320", "180"] {
+    place(tab, bearing, "3")
+    expect headline(tab) == "Mend the sectors first"
+    expect text_of(tab, "#distance").starts_with("Until sector 3 is mended,")
+    expect tab.count(css(".obscured")) == 0 and tab.count(css(".beam")) == 2
+    expect text_of(tab, ".caption") == "What shows here isn't known yet"
+  }
+
+  expect text_of(tab, "#direction") == "You're north of the light, so it bears 180°."
+  place(tab, "030", "3")
+  expect headline(tab) == "You see red"
+  expect text_of(tab, "#left-out") == "This leaves out 1 sector that needs mending."
+
+  tab.type("Sector 3 to", "350")
+  place(tab, "320", "3")
+  expect headline(tab) == "You see red"
+  place(tab, "180", "3")
+  expect headline(tab) == "Obscured" and tab.count(css(".obscured")) == 1
+}
+
+test "a light isn't shown all round once its only sector is begun" {
+  (text, all_round) =
+    each(("Fl 5s 21m 15M", "You see white"), ("Al.WR 5s 21m 15M", "You see white and red in turn"))
+
+  tab = open_light(text)
+  place(tab, "180", "3")
+  tab.click("Add a sector")
+  expect headline(tab) == all_round and tab.count(css(".beam")) == 1
+  expect tab.count(css(".lookout .tower")) == 1
+
+  for (field, limit) in [("Sector 1 from", "350"), ("Sector 1 to", "O10")] {
+    tab.type(field, limit)
+    expect headline(tab) == "Mend the sectors first"
+    expect text_of(tab, "#direction") == "You're north of the light, so it bears 180°."
+    expect text_of(tab, "#distance").starts_with("Until sector 1 is mended,")
+    expect tab.count(css(".beam, .obscured, #lamp, .lookout .tower")) == 0
+  }
+
+  tab.type("Sector 1 to", "010")
+  expect headline(tab) == "Obscured"
+}
+
+test "the sectors to mend are named by their places in the list, and a blank row isn't one" {
+  tab = open_light("Fl WR 5s 21m 15/11M", "W-350-010_G--_R--050_G-100-120")
+  place(tab, "180", "3")
+  expect headline(tab) == "Mend the sectors first"
+  expect text_of(tab, "#distance")
+    == "Until sectors 3 and 4 are mended, there's no telling what shows this way."
+  tab.click("Remove sector 1")
+  expect text_of(tab, "#distance").starts_with("Until sectors 2 and 3 are mended,")
 }
 
 test "an answer that rests on made-up sectors says so, until the last is typed over" {
