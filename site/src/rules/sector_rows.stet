@@ -4,6 +4,7 @@ import ./bearing { Arc, bearing_text, degree, full_circle, wrap }
 import ./color { Color }
 import ./light { Light }
 import ./numbers { read_scaled }
+import ./plot { beams, obscured_arcs }
 import ./sectors { Sector, Sectors }
 import ./ship { Ship }
 import ./sight { look }
@@ -69,6 +70,28 @@ pub fn survey(rows: [Row], light: Light) -> Survey {
 // Whatever is typed in the rows, the lookout is never shown a color that the description lacks.
 pub proof fn no_color_is_made_up(rows: [Row], light: Light, ship: Ship, color: Color) {
   claim if look(light, survey(rows, light).sectors, ship).shows(color) { light.colors.has(color) }
+}
+
+// Whether she has typed a limit in this row, and yet it adds no sector.
+spec fn holds_back(rows: [Row], light: Light, index: Int) -> Bool {
+  0 <= index < rows.size
+    and not (rows[index].from.is_blank() and rows[index].to.is_blank())
+    and sectors_of(rows[..index + 1], light) == sectors_of(rows[..index], light)
+}
+
+// A row that she has begun could be meant for any bearing. So while it's left out, she's told of
+// neither light nor dark outside the accepted sectors, and the chart draws neither.
+pub proof fn no_gap_is_guessed_at(rows: [Row], light: Light, ship: Ship, index: Int, turn: Int) {
+  require holds_back(rows, light, index) and 0 <= turn < light.colors.size
+
+  spec sectors = survey(rows, light).sectors
+  claim obscured_arcs(light, sectors).is_empty()
+  claim if sectors.at(ship.bearing_to_light) is none {
+    look(light, sectors, ship) is not :obscured | :seen(_) | :out_of_reach(_, _)
+      and every beam in beams(light, sectors, ship.eye, turn) {
+        not beam.arc.covers(ship.bearing_to_light)
+      }
+  }
 }
 
 pub fn Survey.left_out(self) -> Int { @outcomes.count(outcome => outcome is not :accepted(_)) }

@@ -74,6 +74,16 @@ type Octant = Int where 0 <= it < 8
 type Printed = no_range | from_to(Miles, Miles) | one_each(Miles, Miles, Miles)
 type Copied = List<(Hue, Octant, Octant)> where it.size <= 4
 
+// The row that she's still working on.
+table LastRow | from: Str | to: Str {
+  untouched   | ""        | " "
+  begun       | "350"     | ""
+  mistyped    | "350"     | "O10"
+}
+
+// `has_mistake` is true if a row that she has begun wasn't painted.
+data Compass { eighths: List<Hue?>, has_mistake: Bool }
+
 data Entry { hues: List<Hue>, is_alternating: Bool, lamp: Meters?, printed: Printed }
 
 fn Entry.text(self) -> Text {
@@ -107,24 +117,28 @@ fn Entry.carries(self, hue: Hue) -> (Int, Int) {
 }
 
 // Paints each row on the eighths of the compass, unless one of them has been painted already.
-fn Entry.painted(self, copied: Copied) -> List<Hue?> {
-  var compass: List<Hue?> = List.filled(8, none)
+fn Entry.painted(self, copied: Copied, last: LastRow?) -> Compass {
+  var compass: List<Hue?> = List.filled(8, none), has_mistake = last is some(:begun | :mistyped)
   for (hue, from, to) in copied {
     eighths = List.filled_by((to - from + 8) % 8, step => (from + step) % 8)
-    if (@is_alternating or @hues.has(hue)) and eighths.all(eighth => compass[eighth] is none) {
+    is_free = from != to and eighths.all(eighth => compass[eighth] is none)
+    if (@is_alternating or @hues.has(hue)) and is_free {
       for eighth in eighths { compass[eighth] = hue }
+    } else {
+      has_mistake = true
     }
   }
 
-  compass
+  Compass { eighths: compass, has_mistake }
 }
 
-fn Entry.headline(self, compass: [Hue?], ship: Ship) -> Text {
+fn Entry.headline(self, compass: Compass, ship: Ship) -> Text {
+  here = compass.eighths[ship.bearing_to_light / 450]
+  if here is none and compass.has_mistake { return "Mend the sectors first" }
   var shining = @hues
-  if compass.any(hue => hue is not none) {
-    is_complete = @is_alternating or @hues.all(hue => compass.has(hue))
-    hue = compass[ship.bearing_to_light / 450]
-      else return if is_complete { "Obscured" } else { "Sector bearings needed" }
+  if compass.eighths.any(hue => hue is not none) {
+    is_complete = @is_alternating or @hues.all(hue => compass.eighths.has(hue))
+    hue = here else return if is_complete { "Obscured" } else { "Sector bearings needed" }
     if not @is_alternating { shining = [hue] }
   } else if @hues.size > 1 and not @is_alternating {
     return "Sector bearings needed"
@@ -157,6 +171,7 @@ test "the headline agrees with a plain model, from all round and at every distan
   lamp: Meters?,
   printed: Printed,
   copied: Copied,
+  last: LastRow?,
   eye: Meters,
 ) {
   var hues = List<Hue>()
@@ -166,14 +181,18 @@ test "the headline agrees with a plain model, from all round and at every distan
 
   entry = Entry { hues, is_alternating: may_alternate and hues.size > 1, lamp, printed }
   light = read_description(entry.text()).light
-  rows = copied.map(((hue, from, to)) => Row {
+  var rows = copied.map(((hue, from, to)) => Row {
     id: 0,
     color: color_of(hue),
     from: "{from * 45}",
     to: "{to * 45}",
   })
 
-  (sectors, compass) = (survey(rows, light).sectors, entry.painted(copied))
+  if last is some(row) {
+    rows.push(Row { id: 0, color: :red, from: row.from, to: row.to })
+  }
+
+  (sectors, compass) = (survey(rows, light).sectors, entry.painted(copied, last))
 
   // She sails a spiral, which takes in both sides of each limit and each tenth of a mile.
   for distance in 1..=300 {
