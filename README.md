@@ -20,9 +20,8 @@ It's written in Stet, whose pages are experimental, and has been tried only in C
 ## Questions for the owner
 
 1. **Should a range shared out by color be labeled as assumed?** For `Fl GR 10-8M` the page says that red carries 10 and green 8, by its own ranking of the colors, and the chart may mean the reverse. It could count on only the shortest for any color but white.
-2. **Should a sector that's left out hold back the answer?** A light of one color whose only sector has a typing mistake is shown all round, with a warning under the answer. The page could give no answer until it's mended.
-3. **Are the accepted periods right?** `Fl 1s` is shown, though it flashes as often as `Q`, while `Q(3) 3s` and `LFl 4s` are refused. No navigator has read `definition.stet`.
-4. **Should the fastest lights start paused?** `UQ 0.2s` flashes five times a second. Only someone who has asked their device for less motion gets a paused start.
+2. **Are the accepted periods right?** `Fl 1s` is shown, though it flashes as often as `Q`, while `Q(3) 3s` and `LFl 4s` are refused. No navigator has read `definition.stet`.
+3. **Should the fastest lights start paused?** `UQ 0.2s` flashes five times a second. Only someone who has asked their device for less motion gets a paused start.
 
 ## The rules that it keeps
 
@@ -31,7 +30,8 @@ The proofs start once the description has been read, and stop at the values that
 **Sector bearings are read from the ship toward the light, including sectors that cross north.**
 - Proved: a sector covers just the bearings clockwise from its first limit to its second, wherever north falls. No bearing is in two sectors.
 - Proved: the sectors are just the accepted rows, each in its own color and with its limits in the order typed. A row is left out only if a limit is missing or unreadable, its limits are the same, the light lacks its color, or it overlaps an earlier sector. The count of those left out is right.
-- Proved: where no color is known to shine her way, the light is obscured if each of its colors has a sector, or if it alternates. Otherwise she's asked for sectors. The arcs that are handed to the chart as obscured are just those where it is.
+- Proved: the rows that she's asked to mend are just those that have a limit typed and were left out. While there's one, she's asked to mend it on every bearing outside the accepted sectors, and the chart is handed no beam there and no obscured arc.
+- Proved: where no color is known to shine her way and there's nothing to mend, the light is obscured if each of its colors has a sector, or if it alternates. Otherwise she's asked for sectors. The arcs that are handed to the chart as obscured are just those where it is.
 - Only tested: reading a typed bearing as a number, turning a place on the chart into a bearing, and drawing each sector on the side that it's seen from.
 
 **Light and dark intervals add up exactly to the period.**
@@ -67,6 +67,7 @@ The proofs are about calls that return. An index or a sum that isn't proved safe
 - **The horizon range** is 2.08 × (√lamp + √eye) miles, with heights in meters, rounded down to a tenth. A height in feet is first rounded down to a centimeter. Some books use 2.03 or 2.07. A light is in sight at exactly its limit.
 - **A shared limit** belongs to the sector that starts there, and the page warns that a real light is uncertain on it.
 - **A sector that overlaps an earlier one,** or has a color that the description lacks, is left out, and the answer says so.
+- **A sector that's left out holds back the answer.** Outside the accepted sectors the headline is "Mend the sectors first", with the rows' numbers, and neither the chart nor the view from the deck shows light or dark there. A row with both limits blank holds nothing back. A new row that carries on from the last one has its first limit filled in, so it does.
 - **With no sectors,** a light of one color, or an alternating one, shows all round. Any other asks for its bearings, and goes on asking in the gaps until each color has a sector.
 - **A missing height or range** isn't made up, and the answer becomes "if it reaches you". A missing period is assumed, and labeled.
 - **A period that a character can't keep to** is refused. `LFl 4s` is, since a two-second flash would leave it lit for half the time. Otherwise the period is taken at its word, so `Fl 1s` is shown, though it flashes as often as `Q`.

@@ -5,7 +5,7 @@ import ./light { Light, Range }
 import ./reach { Distance, Height, climbing_helps, mile }
 import ./sectors { Sector, Sectors }
 import ./ship { EyeHeight, Offing, Ship, highest_eye }
-import ./sight { look, needs_sectors }
+import ./sight { look, needs_sectors, shows_all_round }
 
 // Each of these divides into four rings at round distances.
 const radii: List<Offing> = [20, 40, 60, 80, 120, 160, 200, 240, 320, 400, 600, 800, 1200, 2000]
@@ -52,10 +52,9 @@ pub fn beams(light: Light, sectors: Sectors, eye: Height, color_turn: Int) -> Li
 
   claim every beam in result { beam.stated == light.range_of(beam.color) }
 
-  if sectors.all.is_empty() and needs_sectors(light, sectors) { return [] }
   turn_color = light.colors[color_turn]
   all_round = Sector { color: turn_color, arc: Arc { from: 0, to: 0 } }
-  drawn: List<Sector> = if sectors.all.is_empty() { [all_round] } else { sectors.all }
+  drawn: List<Sector> = if shows_all_round(light, sectors) { [all_round] } else { sectors.all }
   drawn.map(sector => {
     color = if light.is_alternating { turn_color } else { sector.color }
     Beam {
@@ -74,7 +73,7 @@ pub fn obscured_arcs(light: Light, sectors: Sectors) -> List<Arc> {
       == (look(light, sectors, ship) == :obscured)
   }
 
-  if needs_sectors(light, sectors) { [] } else { gaps(sectors) }
+  if sectors.need_mending() or needs_sectors(light, sectors) { [] } else { gaps(sectors) }
 }
 
 fn gaps(sectors: Sectors) -> List<Arc> {

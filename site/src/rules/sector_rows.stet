@@ -40,6 +40,13 @@ spec fn sectors_of(rows: [Row], light: Light) -> [Sector] {
   earlier + [Sector { color: row.color, arc }]
 }
 
+// Whether she has typed a limit in this row, and yet it adds no sector.
+spec fn holds_back(rows: [Row], light: Light, index: Int) -> Bool {
+  0 <= index < rows.size
+    and not (rows[index].from.is_blank() and rows[index].to.is_blank())
+    and sectors_of(rows[..index + 1], light) == sectors_of(rows[..index], light)
+}
+
 pub fn survey(rows: [Row], light: Light) -> Survey {
   claim result.outcomes.size == rows.size
   claim result.sectors.all == sectors_of(rows, light)
@@ -55,6 +62,11 @@ pub fn survey(rows: [Row], light: Light) -> Survey {
 
   claim result.left_out() == rows.size - result.sectors.all.size
 
+  // She's asked to mend just the rows that she has begun and that were left out.
+  claim every number: Int {
+    result.sectors.to_mend.has(number) == holds_back(rows, light, number - 1)
+  }
+
   // No sector is made up, or has a color that the light can't show.
   claim every sector in result.sectors.all {
     (light.is_alternating or light.colors.has(sector.color)) and any row in rows {
@@ -63,20 +75,19 @@ pub fn survey(rows: [Row], light: Light) -> Survey {
   }
 
   var sectors = Sectors(), outcomes = List<Outcome>()
-  for row in rows { outcomes.push(add_row(edit sectors, row, light)) }
+  for index, row in rows {
+    outcome = add_row(edit sectors, row, light)
+    is_begun = not row.from.is_blank() or not row.to.is_blank()
+    if is_begun and outcome is not :accepted(_) { sectors.leave_out(index + 1) }
+    outcomes.push(outcome)
+  }
+
   Survey { sectors, outcomes }
 }
 
 // Whatever is typed in the rows, the lookout is never shown a color that the description lacks.
 pub proof fn no_color_is_made_up(rows: [Row], light: Light, ship: Ship, color: Color) {
   claim if look(light, survey(rows, light).sectors, ship).shows(color) { light.colors.has(color) }
-}
-
-// Whether she has typed a limit in this row, and yet it adds no sector.
-spec fn holds_back(rows: [Row], light: Light, index: Int) -> Bool {
-  0 <= index < rows.size
-    and not (rows[index].from.is_blank() and rows[index].to.is_blank())
-    and sectors_of(rows[..index + 1], light) == sectors_of(rows[..index], light)
 }
 
 // A row that she has begun could be meant for any bearing. So while it's left out, she's told of
@@ -108,6 +119,8 @@ fn add_row(edit sectors: Sectors, row: Row, light: Light) -> Outcome {
   } else {
     sectors.all == old sectors.all
   }
+
+  claim sectors.to_mend == old sectors.to_mend
 
   if not light.is_alternating and not light.colors.has(row.color) {
     return :refused("The description has no {row.color.letters} for {row.color.name}.")

@@ -15,6 +15,8 @@ pub type Sight =
   | obscured
   // No sector covers her bearing, but a color that has none yet may show there.
   | needs_sectors
+  // No accepted sector covers her bearing, but one that was left out may.
+  | needs_mending
 
 // The colors that still need a sector before the gaps between sectors can be called dark.
 pub fn unplaced(light: Light, sectors: Sectors) -> List<Color> {
@@ -26,13 +28,14 @@ pub fn needs_sectors(light: Light, sectors: Sectors) -> Bool {
   not unplaced(light, sectors).is_empty()
 }
 
-// The colors that shine toward a ship that has the light on this bearing. A light with no sectors
-// shows all round, and the sectors of an alternating light only say where it shows at all.
-pub fn colors_toward(light: Light, sectors: Sectors, bearing: Bearing) -> List<Color> {
-  if sectors.all.is_empty() {
-    return if needs_sectors(light, sectors) { [] } else { light.colors }
-  }
+pub fn shows_all_round(light: Light, sectors: Sectors) -> Bool {
+  sectors.all.is_empty() and not sectors.need_mending() and not needs_sectors(light, sectors)
+}
 
+// The colors that are known to shine toward a ship that has the light on this bearing. The sectors
+// of an alternating light only say where it shows at all.
+pub fn colors_toward(light: Light, sectors: Sectors, bearing: Bearing) -> List<Color> {
+  if shows_all_round(light, sectors) { return light.colors }
   sector = sectors.at(bearing) else return []
   if light.is_alternating { light.colors } else { [sector.color] }
 }
@@ -43,10 +46,11 @@ pub spec fn is_within_reach(light: Light, color: Color, ship: Ship) -> Bool {
     and (if light.height is some(height) { ship.distance <= horizon_range(height, ship.eye) })
 }
 
-// Whether this color is sent the ship's way, however far off she is.
+// Whether this color is known to be sent the ship's way, however far off she is.
 pub spec fn shines(light: Light, sectors: Sectors, ship: Ship, color: Color) -> Bool {
   if sectors.all.is_empty() {
-    light.colors.has(color)
+    sectors.to_mend.is_empty()
+      and light.colors.has(color)
       and (light.is_alternating or every other in light.colors { other == color })
   } else {
     any sector in sectors.all {
@@ -104,8 +108,13 @@ pub fn look(light: Light, sectors: Sectors, ship: Ship) -> Sight {
   }
 
   // She gets neither a color nor a reason for losing it just when none shines her way.
-  claim (result is :obscured | :needs_sectors)
+  claim (result is :obscured | :needs_sectors | :needs_mending)
     == every color: Color { not shines(light, sectors, ship, color) }
+
+  // While a sector is left out, she's asked to mend it on just the bearings that no other covers.
+  claim (result == :needs_mending)
+    == (not sectors.to_mend.is_empty()
+      and every sector in sectors.all { not sector.arc.covers(ship.bearing_to_light) })
 
   // She's asked for sectors only while some color has none.
   claim if result == :needs_sectors {
@@ -122,6 +131,7 @@ pub fn look(light: Light, sectors: Sectors, ship: Ship) -> Sight {
   }
 
   shining = colors_toward(light, sectors, ship.bearing_to_light)
+  if shining.is_empty() and sectors.need_mending() { return :needs_mending }
   strongest = shining.max_by(color => light.range_of(color)?.least else 0)
     else return if needs_sectors(light, sectors) { :needs_sectors } else { :obscured }
   seen = shining.filter(color => visibility(light, color, ship) == :in_sight)

@@ -8,7 +8,7 @@ import ./reach { Distance, Height, Visibility, horizon_range }
 import ./sector_rows { arc_text }
 import ./sectors { Sectors }
 import ./ship { Ship, highest_eye, lowest_eye }
-import ./sight { look, needs_sectors, unplaced }
+import ./sight { look, shows_all_round, unplaced }
 import ./words { capitalized, listed }
 
 pub data Verdict { headline: Text, direction: Text, distance: Text }
@@ -25,6 +25,7 @@ pub fn verdict(light: Light, sectors: Sectors, ship: Ship) -> Verdict {
         "Copy the bearings for {names(unplaced(light, sectors))} from the chart, and the color can be worked out."
       ),
     )
+    :needs_mending => (Text("Mend the sectors first"), why_held_back(sectors.to_mend))
   }
 
   Verdict { headline, direction: direction(light, sectors, ship), distance }
@@ -34,8 +35,7 @@ fn direction(light: Light, sectors: Sectors, ship: Ship) -> Text {
   bearing = ship.bearing_to_light
   place =
     "You're {compass_point(reciprocal(bearing))} of the light, so it bears {bearing_text(bearing)}"
-  if sectors.all.is_empty() {
-    if needs_sectors(light, sectors) { return "{place}." }
+  if shows_all_round(light, sectors) {
     return "{place}. With no sectors, it's taken to show all round."
   }
 
@@ -48,9 +48,19 @@ fn direction(light: Light, sectors: Sectors, ship: Ship) -> Text {
     ""
   }
 
-  sector = sectors.at(bearing) else return "{place}, which is in no sector.{caution}"
+  sector = sectors.at(bearing) else {
+    if sectors.all.is_empty() or sectors.need_mending() { return "{place}.{caution}" }
+    return "{place}, which is in no sector.{caution}"
+  }
+
   name = if light.is_alternating { "lit" } else { sector.color.name }
   "{place}: the {name} sector, {arc_text(sector.arc)}.{caution}"
+}
+
+fn why_held_back(numbers: [Int]) -> Text {
+  which = listed(numbers.map(number => "{number}"))
+  subject = if numbers.size == 1 { "sector {which} is" } else { "sectors {which} are" }
+  "Until {subject} mended, there's no telling what shows this way."
 }
 
 fn names(colors: [Color]) -> Text { listed(colors.map(color => Text(color.name))) }

@@ -78,6 +78,7 @@ pub view Night() {
     match voyage.sight {
       :seen(_) => <Tower/>
       :needs_sectors => <Caption text="Its color here isn't known yet"/>
+      :needs_mending => <Caption text="What shows here isn't known yet"/>
       :obscured | :out_of_reach(_, _) => <Caption text="No light in sight"/>
     }
     if @shining is some(color) { <Lamp color={color}/> }
