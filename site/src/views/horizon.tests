@@ -1,5 +1,5 @@
 import test_tabs { css, open_tab }
-import ../helpers { enter, headline, number_in, place, text_of }
+import ../helpers { enter, headline, number_in, open_light, place, text_of }
 
 with test_tabs
 
@@ -16,6 +16,43 @@ test "each color shows to the shorter of its range and the horizon" {
   enter(tab, "Height of eye", "25")
   expect text_of(tab, "#formula") == "Horizon range: 2.08 × (√21 + √25) = 19.9 M"
   expect tab.texts(css(".reach"))[0] == "White shows to 15 M, limited by its range"
+}
+
+const green_and_red = "G-350-010_R-010-050"
+
+test "with no white, no color is counted on past the shortest range, or ruled out before the longest" {
+  tab = open_light("Fl GR 5s 21m 10-8M", green_and_red)
+  for (bearing, miles, expected) in [
+    ("020", "8", "You see red"),
+    ("020", "8.1", "Too faint to count on"),
+    ("020", "10", "Too faint to count on"),
+    ("020", "10.1", "Too faint"),
+    ("000", "9", "Too faint to count on"),
+  ] {
+    place(tab, bearing, miles)
+    expect headline(tab) == expected
+  }
+
+  expect text_of(tab, "#distance")
+    == "You're 9 M off, and the chart says only that green carries 8 to 10 M."
+  expect tab.texts(css(".stated-range")) == ["stated 8 to 10 M", "stated 8 to 10 M"]
+  expect tab.is_visible("Nautical miles in clear weather: green 8 to 10 M, red 8 to 10 M.")
+
+  // The chart has 12 miles to its rim, so 8 M is 186.7 of the drawing's units and 10 M is 233.3.
+  for color in ["green", "red"] {
+    for (part, radius) in [(".edge", "186.7"), (".edge + .stated", "233.3")] {
+      path = tab.attribute(css(".beam-{color} {part}"), "d") else ""
+      expect path.contains("A {radius} {radius}")
+    }
+  }
+}
+
+test "with no white, ranges that are listed still go one to each color" {
+  tab = open_light("Fl GR 5s 21m 10/8M", green_and_red)
+  place(tab, "000", "9")
+  expect headline(tab) == "You see green"
+  place(tab, "020", "9")
+  expect headline(tab) == "Too faint"
 }
 
 test "the bars are drawn to the chart's scale" {
