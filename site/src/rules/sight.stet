@@ -157,6 +157,13 @@ pub proof fn closing_in_helps(
   if light.height is some(height) { climbing_helps(height, ship.eye, nearer.eye) }
 }
 
+// Unless the chart gives a color its own range, only white is counted on past the shortest.
+pub proof fn only_white_is_seen_farther(light: Light, sectors: Sectors, ship: Ship, color: Color) {
+  claim if light.ranges is some(:span(span)) and look(light, sectors, ship).shows(color) {
+    color == :white or ship.distance <= span.least
+  }
+}
+
 fn visibility(light: Light, color: Color, ship: Ship) -> Visibility {
   light.reach(color, ship.eye).visibility(ship.distance)
 }

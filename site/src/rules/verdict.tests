@@ -109,8 +109,9 @@ fn Entry.carries(self, hue: Hue) -> (Int, Int) {
     :from_to(first, second) => {
       (least, most) = (min(first, second), max(first, second))
       ranked = Hue.all.filter(other => @hues.has(other))
-      if ranked.size > 1 and ranked.first() == hue { return (most, most) }
-      if ranked.size > 1 and ranked.last() == hue { return (least, least) }
+      if ranked.size == 1 or not ranked.has(:white) { return (least, most) }
+      if hue == :white { return (most, most) }
+      if ranked.last() == hue { return (least, least) }
       (least, most)
     }
   }
