@@ -19,9 +19,8 @@ It's written in Stet, whose pages are experimental, and has been tried only in C
 
 ## Questions for the owner
 
-1. **Should a range shared out by color be labeled as assumed?** For `Fl GR 10-8M` the page says that red carries 10 and green 8, by its own ranking of the colors, and the chart may mean the reverse. It could count on only the shortest for any color but white.
-2. **Are the accepted periods right?** `Fl 1s` is shown, though it flashes as often as `Q`, while `Q(3) 3s` and `LFl 4s` are refused. No navigator has read `definition.stet`.
-3. **Should the fastest lights start paused?** `UQ 0.2s` flashes five times a second. Only someone who has asked their device for less motion gets a paused start.
+1. **Are the accepted periods right?** `Fl 1s` is shown, though it flashes as often as `Q`, while `Q(3) 3s` and `LFl 4s` are refused. No navigator has read `definition.stet`.
+2. **Should the fastest lights start paused?** `UQ 0.2s` flashes five times a second. Only someone who has asked their device for less motion gets a paused start.
 
 ## The rules that it keeps
 
@@ -48,6 +47,7 @@ The proofs start once the description has been read, and stop at the values that
 **Visibility uses the shorter of the stated range and the horizon range.**
 - Proved: the horizon range is the formula below, rounded down to the tenth, at every height.
 - Proved: if the chart gives a range then each of the light's colors has one, shared out as below, and none is a figure that the chart doesn't print. No figure that was read is left unused.
+- Proved: where only the longest and the shortest range are given, she sees no color but white past the shortest.
 - Proved: for every kind of light, she sees just the colors that shine her way and that are within both ranges. She never sees one that the description lacks. Coming closer or climbing never loses her one.
 - Proved: when a color is out of reach, it's one that shines her way, and it's found to be too faint, below the horizon or both according to which ranges she's beyond. The height that she's advised to climb to clears the horizon, and half a meter less wouldn't.
 - Proved: a beam that's handed to the chart falls on the ship just when she sees its color. For an alternating light, that's the color whose turn it is.
@@ -63,7 +63,8 @@ The proofs are about calls that return. An index or a sum that isn't proved safe
 
 ## What the brief left open
 
-- **`15-11M` for three colors** gives only the longest and the shortest range. White gets 15 and green 11. Red is somewhere between, so it's counted on only to 11, and from there to 15 it's "too faint to count on". Other colors are ranked as in `color.stet`. With `15/12/11M`, the ranges follow the order of the colors. Three figures or more need slashes, and one for each color, or they're refused.
+- **`15-11M` for three colors** gives only the longest and the shortest range. White gets 15 and green 11. Red is somewhere between, so it's counted on only to 11, and from there to 15 it's "too faint to count on". Of the colors beside white, the last in `color.stet` gets the shortest. With `15/12/11M`, the ranges follow the order of the colors. Three figures or more need slashes, and one for each color, or they're refused.
+- **With no white,** as in `Fl GR 10-8M`, the chart doesn't say which color has which range. Each is somewhere between, so it's counted on to 8, and is "too faint to count on" from there to 10.
 - **The horizon range** is 2.08 × (√lamp + √eye) miles, with heights in meters, rounded down to a tenth. A height in feet is first rounded down to a centimeter. Some books use 2.03 or 2.07. A light is in sight at exactly its limit.
 - **A shared limit** belongs to the sector that starts there, and the page warns that a real light is uncertain on it.
 - **A sector that overlaps an earlier one,** or has a color that the description lacks, is left out, and the answer says so.

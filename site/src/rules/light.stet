@@ -137,14 +137,14 @@ pub fn Light.range_of(self, color: Color) -> Range? {
     }
   }
 
-  // Of a span, only the color that carries best is counted on for more than the shortest range, and
-  // only the one that carries worst is ruled out before the longest.
+  // Of a span, only white is counted on for more than the shortest range. Only the color that
+  // carries worst is ruled out before the longest, and only if the light has white.
   claim if @ranges is some(:span(span)) and @colors.has(color) {
     outshines = any other in @colors { carries_farther(color, other) }
-    is_outshone = any other in @colors { carries_farther(other, color) }
+    is_last = color != :white and @colors.has(:white) and not outshines
     result is some(range)
-      and range.least == (if outshines and not is_outshone { span.most } else { span.least })
-      and range.most == (if is_outshone and not outshines { span.least } else { span.most })
+      and range.least == (if color == :white and outshines { span.most } else { span.least })
+      and range.most == (if is_last { span.least } else { span.most })
   }
 
   palette = @palette()
@@ -199,16 +199,12 @@ spec fn is_printed(light: Light, distance: Distance) -> Bool {
   }
 }
 
-// The color that carries best has the longest range, and the one that carries worst has the
-// shortest. For any other, the chart says only that it's somewhere between.
+// White has the longest range, and beside it the color that carries worst has the shortest. For any
+// other, and for every color of a light with no white, the chart says only that it's between.
 fn share_of_span(span: Range, color: Color, palette: [Color]) -> Range {
-  is_best = palette.all(other => Int(color) <= Int(other))
-  is_worst = palette.all(other => Int(color) >= Int(other))
-  if is_best == is_worst {
-    span
-  } else {
-    exactly(if is_best { span.most } else { span.least })
-  }
+  if palette.size == 1 or not palette.has(:white) { return span }
+  if color == :white { return exactly(span.most) }
+  if palette.all(other => Int(color) >= Int(other)) { exactly(span.least) } else { span }
 }
 
 fn exactly(distance: Distance) -> Range { Range { least: distance, most: distance } }

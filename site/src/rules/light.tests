@@ -13,6 +13,8 @@ test "a span gives white the longest range and green the shortest, and leaves re
 }
 
 expect ranges_of([:white, :red], from_15_to_11) == [(150, 150), (110, 110)]
+expect ranges_of([:green, :red], from_15_to_11) == [(110, 150), (110, 150)]
+expect ranges_of([:yellow, :red, :blue], :listed([150, 110])).all(range => range == (110, 150))
 expect ranges_of([:white], from_15_to_11) == [(110, 150)]
 expect ranges_of([:red, :white], :listed([90, 120])) == [(90, 90), (120, 120)]
 expect ranges_of([:white, :red], none).is_empty()
