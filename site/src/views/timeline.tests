@@ -1,9 +1,21 @@
 import test_tabs { css, open_blank_tab, open_tab, wait }
-import ../helpers { place, text_of }
+import ../helpers { open_light, place, text_of }
 
 with test_tabs
 
 fn is_lit(tab: test_tabs.BrowserTab) -> Bool { tab.count(css("#chart.eclipsed")) == 0 }
+
+// How many times the light goes out in this many twentieths of a second.
+fn eclipses(tab: test_tabs.BrowserTab, twentieths: Int) -> Int {
+  var count = 0, was_lit = true
+  for _ in 0..twentieths {
+    wait(50ms)
+    if was_lit and not is_lit(tab) { count += 1 }
+    was_lit = is_lit(tab)
+  }
+
+  count
+}
 
 test "the intervals are listed and drawn to scale, and their lengths are labeled as assumed" {
   tab = open_tab("/")
@@ -66,6 +78,43 @@ test "it starts paused for someone who wants less motion" {
   tab.visit("/")
   wait(5s)
   expect tab.is_visible("Play") and is_lit(tab)
+}
+
+const why_paused = "It starts paused, since it flashes more than three times a second. That can harm someone who's sensitive to flashing."
+
+test "a light that flashes over three times a second waits for Play, even after a reload" {
+  (text, in_two_seconds) = each(("UQ 0.2s", 10), ("UQ 0.33s", 6))
+  tab = open_light(text)
+  expect eclipses(tab, 20) == 0 and tab.is_visible(why_paused)
+  tab.click("Play")
+  expect eclipses(tab, 40) == in_two_seconds and not tab.is_visible(why_paused)
+  tab.reload()
+  expect eclipses(tab, 20) == 0 and tab.is_visible(why_paused)
+}
+
+test "a light that's just slow enough blinks by itself" {
+  tab = open_light(each("UQ 0.34s", "UQ", "VQ"))
+  expect eclipses(tab, 20) >= 2 and not tab.is_visible(why_paused)
+}
+
+test "a slower light that follows a fast one blinks, unless she had pressed Pause" {
+  had_paused = each(false, true)
+  tab = open_tab("/")
+  if had_paused { tab.click("Pause") }
+  tab.type("Light description", "UQ 0.2s")
+  expect eclipses(tab, 20) == 0
+  tab.type("Light description", "Fl 5s")
+  expect eclipses(tab, 20) == (if had_paused { 0 } else { 1 })
+}
+
+test "Play holds while she types the rest of a fast light, but not once Undo brings it back" {
+  tab = open_light("UQ 0.2s")
+  tab.click("Play")
+  for text in ["UQ 0.2s 9", "UQ 0.2s 9m"] { tab.type("Light description", text) }
+  expect eclipses(tab, 20) > 3
+  tab.click("Pier head: F.G.7m3M")
+  tab.click("Undo")
+  expect eclipses(tab, 20) == 0 and tab.is_visible(why_paused)
 }
 
 test "the strip has the color of the ship's sector, and the playhead keeps pace along it" {
