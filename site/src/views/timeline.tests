@@ -117,6 +117,54 @@ test "Play holds while she types the rest of a fast light, but not once Undo bri
   expect eclipses(tab, 20) == 0 and tab.is_visible(why_paused)
 }
 
+// `span` is the shortest time from the start of a flash to the start of the third after it, worked
+// out by hand. Those of a group may run on into the next period.
+table Blinker | text: Str    | span: Duration {
+  fastest     | "UQ 0.2s"    | 600ms
+  just_fast   | "UQ 0.33s"   | 990ms
+  just_slow   | "UQ 0.34s"   | 1020ms
+  four        | "Fl(4) 1.5s" | 900ms
+  three       | "Fl(3) 1.2s" | 1200ms
+  running_on  | "UQ(3) 0.8s" | 800ms
+}
+
+type Step = describe(Blinker) | press_button | reload | undo_an_example
+type Steps = List<Step> where it.size <= 5
+
+test "however a light is reached, it blinks unless she paused it or it's fast and unasked for" (
+  first: Blinker,
+  steps: Steps,
+) {
+  set_time_limit(120s)
+  tab = open_light(first.text)
+  var light = first, is_paused = false, is_asked_for = false, blinks = first.span >= 1s
+  for step in [Step.describe(first)] + steps {
+    match step {
+      :describe(next) => {
+        tab.type("Light description", next.text)
+        if next != light { is_asked_for = false }
+        light = next
+      }
+      :press_button => {
+        tab.click(if blinks { "Pause" } else { "Play" })
+        (is_paused, is_asked_for) = (blinks, not blinks)
+      }
+      :reload => {
+        tab.reload()
+        (is_paused, is_asked_for) = (false, false)
+      }
+      :undo_an_example => {
+        tab.click("Pier head: F.G.7m3M")
+        tab.click("Undo")
+        is_asked_for = false
+      }
+    }
+
+    blinks = not is_paused and (light.span >= 1s or is_asked_for)
+    expect (eclipses(tab, 8) > 0) == blinks
+  }
+}
+
 test "the strip has the color of the ship's sector, and the playhead keeps pace along it" {
   tab = open_tab("/")
   first_flash = css(".period .interval:first-child")
