@@ -20,7 +20,6 @@ It's written in Stet, whose pages are experimental, and has been tried only in C
 ## Questions for the owner
 
 1. **Are the accepted periods right?** `Fl 1s` is shown, though it flashes as often as `Q`, while `Q(3) 3s` and `LFl 4s` are refused. No navigator has read `definition.stet`.
-2. **Should the fastest lights start paused?** `UQ 0.2s` flashes five times a second. Only someone who has asked their device for less motion gets a paused start.
 
 ## The rules that it keeps
 
@@ -57,6 +56,9 @@ The proofs start once the description has been read, and stop at the values that
 - Proved: every rhythm gets a label, except that of a steady light, or of an isophase light with a stated period, whose lengths follow from the chart. The label says so when the period is assumed too.
 - Only tested: that the page shows the label.
 
+**Nothing flashes more than three times a second until she asks it to.**
+- Only tested: which rhythms are that fast, against a stopwatch on generated lights, and that they start paused however they're reached.
+
 Reading a description is only tested, on examples, on mistakes and on generated lights. A plain model checks the whole way from what's typed to the headline. The page tests read back the figures, the wording and the main drawings. Reloading, Undo and the warning about made-up sectors are only tested too.
 
 The proofs are about calls that return. An index or a sum that isn't proved safe is checked at run time.
@@ -72,6 +74,7 @@ The proofs are about calls that return. An index or a sum that isn't proved safe
 - **With no sectors,** a light of one color, or an alternating one, shows all round. Any other asks for its bearings, and goes on asking in the gaps until each color has a sector.
 - **A missing height or range** isn't made up, and the answer becomes "if it reaches you". A missing period is assumed, and labeled.
 - **A period that a character can't keep to** is refused. `LFl 4s` is, since a two-second flash would leave it lit for half the time. Otherwise the period is taken at its word, so `Fl 1s` is shown, though it flashes as often as `Q`.
+- **A rhythm that starts four flashes in less than a second** begins paused, with a note by Play. That's `UQ 0.33s` or `Fl(4) 1.5s`, but not `UQ 0.34s`. Play holds until the rhythm changes, and a slower light that follows blinks unless she has pressed Pause. A light that stays lit and changes color, as `Al.WR` does, isn't counted as flashing, and changes at most four times a second.
 - **A point or a comma** in a number is a decimal point, as in `7,5s`. It's refused where it could be something else: with no figure before it, with too many after it (`1.200ft`, `15,10M`), or as a comma in the only range of a light with several colors (`WR 15,9M`).
 - **An example's sectors** step aside when a light of other colors is typed. Once you've edited them they stay. Any sector that's still just as an example has it is called made up, beside the answer too.
 - **Limits:** periods up to 120 s, ranges up to 99 M, eyes from 1 to 50 m, and 16 sectors. The ship stays on the chart, which extends a little past the light's range.

@@ -1,12 +1,19 @@
 // The clock that blinks the light.
+import ./rules/pausing { flashes_too_fast }
+import ./rules/rhythm { Rhythm }
 import ./state
 
 // Someone who has asked their device for less motion starts the blinking themselves.
-pub var is_playing = not Window.matches_media("(prefers-reduced-motion: reduce)")
+var is_paused = Window.matches_media("(prefers-reduced-motion: reduce)")
+
+// The rhythm that she pressed Play for. One that's too fast blinks only while it's this one.
+var asked_for: Rhythm? = none
 
 var elapsed = 0
 
 live rhythm = state.light.rhythm
+pub live is_too_fast = flashes_too_fast(@rhythm)
+pub live is_playing = not @is_paused and (not @is_too_fast or @asked_for == @rhythm)
 
 // While it's paused, the clock is held at the first light, so that there's something to look at.
 live first_light = @rhythm.start_of(@rhythm.intervals.find_where(it => it.lamp == :bright) else 0)
@@ -33,4 +40,14 @@ task keep_time {
   }
 }
 
-pub fn toggle() { @is_playing = not @is_playing }
+// A fast rhythm that she has left has to be asked for again if it comes back.
+task forget_request {
+  restart on @rhythm
+
+  @asked_for = none
+}
+
+pub fn toggle() {
+  @is_paused = @is_playing
+  @asked_for = @rhythm
+}

@@ -13,3 +13,6 @@
 
 p { margin: 0.6rem 0 0 }
 small { display: block; color: var(--muted-foreground) }
+
+#why-paused { margin: 0; color: var(--caution) }
+#why-paused:not(:empty) { margin-bottom: 0.7rem }

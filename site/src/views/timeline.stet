@@ -28,6 +28,12 @@ pub view Timeline() {
         </button>
       }
     </header>
+    <p id="why-paused" role="status">
+      if playback.is_too_fast and not playback.is_playing {
+        "It starts paused, since it flashes more than three times a second. "
+        "That can harm someone who's sensitive to flashing."
+      }
+    </p>
     <div class="period">
       <Strip light={state.light} color={@color}/>
       if not state.light.is_steady() { <Playhead/> }

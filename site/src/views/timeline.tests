@@ -10,8 +10,9 @@ fn eclipses(tab: test_tabs.BrowserTab, twentieths: Int) -> Int {
   var count = 0, was_lit = true
   for _ in 0..twentieths {
     wait(50ms)
-    if was_lit and not is_lit(tab) { count += 1 }
-    was_lit = is_lit(tab)
+    is_lit_now = is_lit(tab)
+    if was_lit and not is_lit_now { count += 1 }
+    was_lit = is_lit_now
   }
 
   count
@@ -110,8 +111,8 @@ test "a slower light that follows a fast one blinks, unless she had pressed Paus
 test "Play holds while she types the rest of a fast light, but not once Undo brings it back" {
   tab = open_light("UQ 0.2s")
   tab.click("Play")
-  for text in ["UQ 0.2s 9", "UQ 0.2s 9m"] { tab.type("Light description", text) }
-  expect eclipses(tab, 20) > 3
+  for key in ["end", "9", "m"] { tab.press_in("Light description", key) }
+  expect tab.is_visible("9 m above the sea") and eclipses(tab, 20) > 3
   tab.click("Pier head: F.G.7m3M")
   tab.click("Undo")
   expect eclipses(tab, 20) == 0 and tab.is_visible(why_paused)
@@ -137,13 +138,15 @@ test "however a light is reached, it blinks unless she paused it or it's fast an
 ) {
   set_time_limit(120s)
   tab = open_light(first.text)
+  tab.set_frame_rate(20)
   var light = first, is_paused = false, is_asked_for = false, blinks = first.span >= 1s
   for step in [Step.describe(first)] + steps {
     match step {
       :describe(next) => {
         tab.type("Light description", next.text)
-        if next != light { is_asked_for = false }
-        light = next
+
+        // Even the same light is typed anew, by way of a slower one such as "UQ".
+        (light, is_asked_for) = (next, false)
       }
       :press_button => {
         tab.click(if blinks { "Pause" } else { "Play" })
