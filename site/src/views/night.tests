@@ -1,5 +1,5 @@
 import test_tabs { BrowserTab, css, open_tab, wait }
-import ../helpers { number_in, place }
+import ../helpers { headline, number_in, open_light, place }
 
 with test_tabs
 
@@ -43,6 +43,20 @@ test "an alternating light shows each color that reaches the ship" {
   expect watch(tab, 4) == ["white", "green", "white", "green"]
   place(tab, "45", "10")
   expect watch(tab, 2).sorted() == ["dark", "white"]
+}
+
+test "a paused light holds a color that she sees, and follows the ship" {
+  tab = open_light("Al.RW 10s 21m 8/15M")
+  tab.click("Pause")
+  for (miles, answer, held) in [("10", "white", "white"), ("5", "red and white in turn", "red")] {
+    place(tab, "45", miles)
+    expect headline(tab) == "You see {answer}"
+    expect lamp(tab) == held and tab.count(css(".beam-{held}")) == 1
+  }
+
+  // Where she sees neither, the chart holds the first.
+  place(tab, "45", "16")
+  expect lamp(tab) == "dark" and tab.count(css(".beam-red")) == 1
 }
 
 test "the compass has higher bearings to the right, across north too" {
