@@ -59,6 +59,20 @@ test "a paused light holds a color that she sees, and follows the ship" {
   expect lamp(tab) == "dark" and tab.count(css(".beam-red")) == 1
 }
 
+test "whichever colors reach her, a paused light holds the first of them" {
+  character = each("Al.", "Al.Fl.", "Al.Oc.")
+  ranges = each([4, 8, 12], [12, 4, 8], [4, 12, 8], [8, 4, 12])
+  tab = open_light("{character}RGW 12s 90m {ranges.map(miles => "{miles}").join("/")}M")
+  tab.click("Pause")
+  colors = ["red", "green", "white"]
+  for miles in [13, 10, 6, 2] {
+    tab.type("Distance off, slider", "{miles}")
+    first_seen = ranges.find_where(range => miles <= range)
+    expect lamp(tab) == (if first_seen is some(turn) { colors[turn] } else { "dark" })
+    expect tab.count(css("#chart:not(.eclipsed) .beam-{colors[first_seen else 0]}")) == 1
+  }
+}
+
 test "the compass has higher bearings to the right, across north too" {
   tab = open_tab("/")
   place(tab, "355", "5")
