@@ -50,6 +50,7 @@ The proofs start once the description has been read, and stop at the values that
 - Proved: for every kind of light, she sees just the colors that shine her way and that are within both ranges. She never sees one that the description lacks. Coming closer or climbing never loses her one.
 - Proved: when a color is out of reach, it's one that shines her way, and it's found to be too faint, below the horizon or both according to which ranges she's beyond. The height that she's advised to climb to clears the horizon, and half a meter less wouldn't.
 - Proved: a beam that's handed to the chart falls on the ship just when she sees its color. For an alternating light, that's the color whose turn it is.
+- Proved: a paused light is held lit, and if it alternates, in a color that she sees whenever she sees any. That it's the first such color is only tested.
 - Only tested: the sentences that report all this, and drawing the beams, the view from the deck and the side view.
 
 **Assumed flash lengths are labeled.**
@@ -75,6 +76,7 @@ The proofs are about calls that return. An index or a sum that isn't proved safe
 - **A missing height or range** isn't made up, and the answer becomes "if it reaches you". A missing period is assumed, and labeled.
 - **A period that a character can't keep to** is refused. `LFl 4s` is, since a two-second flash would leave it lit for half the time. Otherwise the period is taken at its word, so `Fl 1s` is shown, though it flashes as often as `Q`.
 - **A rhythm that starts four flashes in less than a second** begins paused, with a note by Play. That's `UQ 0.33s` or `Fl(4) 1.5s`, but not `UQ 0.34s`. Play holds until the rhythm changes, and a slower light that follows blinks unless she has pressed Pause. A light that stays lit and changes color, as `Al.WR` does, isn't counted as flashing, and changes at most four times a second.
+- **A paused light** holds the first light of its period whose color she sees, and follows the ship. If she sees none, it holds the first.
 - **A point or a comma** in a number is a decimal point, as in `7,5s`. It's refused where it could be something else: with no figure before it, with too many after it (`1.200ft`, `15,10M`), or as a comma in the only range of a light with several colors (`WR 15,9M`).
 - **An example's sectors** step aside when a light of other colors is typed. Once you've edited them they stay. Any sector that's still just as an example has it is called made up, beside the answer too.
 - **Limits:** periods up to 120 s, ranges up to 99 M, eyes from 1 to 50 m, and 16 sectors. The ship stays on the chart, which extends a little past the light's range.

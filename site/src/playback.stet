@@ -1,7 +1,8 @@
 // The clock that blinks the light.
-import ./rules/pausing { flashes_too_fast }
+import ./rules/pausing { flashes_too_fast, held_interval }
 import ./rules/rhythm { Rhythm }
 import ./state
+import ./voyage
 
 // Someone who has asked their device for less motion starts the blinking themselves.
 var is_paused = Window.matches_media("(prefers-reduced-motion: reduce)")
@@ -15,11 +16,10 @@ live rhythm = state.light.rhythm
 pub live is_too_fast = flashes_too_fast(@rhythm)
 pub live is_playing = not @is_paused and (not @is_too_fast or @asked_for == @rhythm)
 
-// While it's paused, the clock is held at the first light, so that there's something to look at.
-live first_light = @rhythm.start_of(@rhythm.intervals.find_where(it => it.lamp == :bright) else 0)
+live held_moment = @rhythm.start_of(held_interval(state.light, voyage.sight))
 
 // How far the light is through its period, in milliseconds.
-pub live moment = if @is_playing { @elapsed % @rhythm.period } else { @first_light }
+pub live moment = if @is_playing { @elapsed % @rhythm.period } else { @held_moment }
 pub live interval = @rhythm.intervals[@rhythm.index_at(@moment)]
 
 // The color whose turn it is, which only changes if the light alternates.

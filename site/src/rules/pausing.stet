@@ -1,5 +1,8 @@
-// Which lights start paused.
+// Which lights start paused, and what a paused light shows.
+import ./definition { in_turn }
+import ./light { Light }
 import ./rhythm { Rhythm }
+import ./sight { Sight }
 
 // Whether four flashes ever start in less than a second, which can harm someone who's sensitive to
 // flashing. They may be in one period, or run on over several.
@@ -23,4 +26,40 @@ fn flash_starts(rhythm: Rhythm) -> List<Int> {
   }
 
   starts
+}
+
+// The interval to hold, so that there's something to look at. It's the first light of the period
+// whose color she sees, or else the first of all.
+pub fn held_interval(light: Light, sight: Sight) -> Int {
+  claim 0 <= result < light.rhythm.intervals.size
+  claim light.rhythm.intervals[result].lamp == :bright
+
+  // She's never told that she sees an alternating light while it's held in a color that she can't.
+  claim if light.is_alternating and any color in light.colors { sight.shows(color) } {
+    sight.shows(light.colors[light.rhythm.intervals[result].turn])
+  }
+
+  intervals = light.rhythm.intervals
+  prove every turn in 0..light.colors.size {
+    if light.is_alternating {
+      any it in intervals { it.turn == turn and it.lamp == :bright }
+    }
+  } by {
+    is_lit_in_its_turn(light, turn)
+  }
+
+  first_seen = intervals.find_where(
+    it => it.lamp == :bright and sight is :seen(colors) and colors.has(light.colors[it.turn])
+  )
+  first_seen
+    else (intervals.find_where(it => it.lamp == :bright) else panic("every light is lit at times"))
+}
+
+// Every character opens with a light, or with an eclipse and then a light.
+proof fn is_lit_in_its_turn(light: Light, turn: Int) {
+  require light.is_alternating and 0 <= turn < light.colors.size
+  claim any it in light.rhythm.intervals { it.turn == turn and it.lamp == :bright }
+
+  spec cycle = in_turn(light.rhythm.intervals, turn)
+  prove cycle[if light.character is :occulting(_) { 1 } else { 0 }].lamp == :bright
 }
