@@ -1,5 +1,5 @@
 import test_tabs { BrowserTab, css, open_tab, wait }
-import ../helpers { number_in }
+import ../helpers { number_in, open_light, text_of }
 
 with test_tabs
 
@@ -123,6 +123,17 @@ test "a light with no known limit glows to the rim, with no edge drawn" {
   tab.type("Light description", "Fl G")
   expect (tab.attribute(css(".beam-green .glow"), "d") else "").contains("A 280.0 280.0")
   expect tab.count(css(".edge, .stated[d], .horizon")) == 0
+}
+
+test "the legend says that the glow may be in sight, if a height or a range is missing" {
+  (text, key) = each(
+    ("Q G", "May be in sight"),
+    ("Q G 9m", "May be in sight"),
+    ("Q G 4M", "May be in sight"),
+    ("Q G 9m 4M", "In sight"),
+  )
+
+  expect text_of(open_light(text), ".legend li:first-child") == key
 }
 
 test "a gap is labeled on the side that it's obscured from" {
