@@ -126,10 +126,10 @@ test "the page promises a sight of the light just when it has both a height and 
   var said = ""
   for miles in ["1", "5", "11", "19", "25"] {
     place(tab, "45", miles)
-    said.add(text_of(tab, "#verdict, #distance, .reach"))
+    said.add(text_of(tab, ".bench"))
   }
 
-  promises = ["You see", "shows to", "to raise it."]
+  promises = ["You see", "shows to", "to raise it.", "In sight"]
   expect promises.any(words => said.contains(words)) == (height != "" and range != "")
   if height != "" and range == "24-18M" { expect promises.all(words => said.contains(words)) }
 }
