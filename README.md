@@ -73,7 +73,7 @@ The proofs are about calls that return. An index or a sum that isn't proved safe
 - **A sector that overlaps an earlier one,** or has a color that the description lacks, is left out, and the answer says so.
 - **A sector that's left out holds back the answer.** Outside the accepted sectors the headline is "Mend the sectors first", with the rows' numbers, and neither the chart nor the view from the deck shows light or dark there. A row with both limits blank holds nothing back. A new row that carries on from the last one has its first limit filled in, so it does.
 - **With no sectors,** a light of one color, or an alternating one, shows all round. Any other asks for its bearings, and goes on asking in the gaps until each color has a sector.
-- **A missing height or range** isn't made up, and the answer becomes "if it reaches you". A missing period is assumed, and labeled.
+- **A missing height or range** isn't made up, so the answer becomes "if it reaches you", and the chart's legend "May be in sight". A missing period is assumed, and labeled.
 - **A period that a character can't keep to** is refused. `LFl 4s` is, since a two-second flash would leave it lit for half the time. Otherwise the period is taken at its word, so `Fl 1s` is shown, though it flashes as often as `Q`.
 - **A rhythm that starts four flashes in less than a second** begins paused, with a note by Play. That's `UQ 0.33s` or `Fl(4) 1.5s`, but not `UQ 0.34s`. Play holds until the rhythm changes, and a slower light that follows blinks unless she has pressed Pause. A light that stays lit and changes color, as `Al.WR` does, isn't counted as flashing, and changes at most four times a second.
 - **A paused light** holds the first light of its period whose color she sees, and follows the ship. If she sees none, it holds the first.

@@ -122,6 +122,9 @@ pub fn distinct(colors: [Color]) -> List<Color> {
 
 pub fn Light.is_steady(self) -> Bool { @character == :fixed and not @is_alternating }
 
+// Without both a height and a range, there's no telling that it's in sight from anywhere.
+pub fn Light.has_known_reach(self) -> Bool { @height is not none and @ranges is not none }
+
 pub fn Light.palette(self) -> List<Color> { distinct(@colors) }
 
 pub fn Light.range_of(self, color: Color) -> Range? {

@@ -68,11 +68,7 @@ fn names(colors: [Color]) -> Text { listed(colors.map(color => Text(color.name))
 fn seen_headline(light: Light, colors: [Color]) -> Text {
   seen = names(light.palette().filter(color => colors.has(color)))
   what = if colors.all(color => color == colors[0]) { seen } else { "{seen} in turn" }
-  if light.ranges is none or light.height is none {
-    "{capitalized(what)}, if it reaches you"
-  } else {
-    "You see {what}"
-  }
+  if light.has_known_reach() { "You see {what}" } else { "{capitalized(what)}, if it reaches you" }
 }
 
 fn why_seen(light: Light, colors: [Color], ship: Ship) -> Text {

@@ -58,7 +58,10 @@ pub view Chart() {
       <ShipMark/>
     </svg>
     <ul class="legend">
-      <li><i class="key-lit"></i>"In sight"</li>
+      <li>
+        <i class="key-lit"></i>
+        if state.light.has_known_reach() { "In sight" } else { "May be in sight" }
+      </li>
       <li><i class="key-stated"></i>"Stated range"</li>
       <li><i class="key-horizon"></i>"Horizon range"</li>
       <li>"Bearings are from the ship to the light"</li>
