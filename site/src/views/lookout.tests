@@ -72,3 +72,30 @@ test "a figure that's out of range is brought into it, and the field shows what 
   enter(tab, "Distance off", "far")
   expect tab.texts(css(".fix")) == ["010° · 20 M"]
 }
+
+test "the ship's fields take degree signs, minutes and decimal commas" {
+  tab = open_tab("/")
+  enter(tab, "Bearing to the light", "200°")
+  expect text_of(tab, ".fix") == "200° · 8 M"
+  place(tab, "347°30′", "2,5")
+  expect text_of(tab, ".fix") == "347.5° · 2.5 M" and tab.value("Bearing to the light") == "347.5"
+  enter(tab, "Height of eye", "2,5")
+  expect text_of(tab, "#formula") == "Horizon range: 2.08 × (√21 + √2.5) = 12.8 M"
+}
+
+test "what can't be read moves nothing, and the notice shows a form that works" {
+  (field, form, kept) = each(
+    ("Bearing to the light", "347°30′", "45"),
+    ("Distance off", "2,5", "8"),
+    ("Height of eye", "4,5", "4"),
+  )
+
+  tab = open_tab("/")
+  enter(tab, field, each("abc", ""))
+  expect text_of(tab, ".fix") == "045° · 8 M" and text_of(tab, "#formula").contains("√4)")
+  expect text_of(tab, "[data-kind=warning]").contains(form)
+  expect tab.value(field) == kept
+
+  enter(tab, field, form)
+  expect tab.value(field) != kept and tab.count(css("[data-kind=warning]")) == 1
+}
