@@ -1,5 +1,5 @@
 import test_tabs { css, open_tab }
-import ../helpers { enter, headline, place, text_of }
+import ../helpers { enter, headline, open_light, place, text_of }
 
 with test_tabs
 
@@ -81,6 +81,31 @@ test "the ship's fields take degree signs, minutes and decimal commas" {
   expect text_of(tab, ".fix") == "347.5° · 2.5 M" and tab.value("Bearing to the light") == "347.5"
   enter(tab, "Height of eye", "2,5")
   expect text_of(tab, "#formula") == "Horizon range: 2.08 × (√21 + √2.5) = 12.8 M"
+}
+
+test "the bearing field reads each form of a sector's limit as the sector does" {
+  whole = each("0", "045", "359")
+  tab = open_light("Fl 5s", "W-180-181")
+  for rest in ["", "°", ".5", ",5", ",500", ".5°", ",5 °", "°30", "°03'", "° 15′", "°59’"] {
+    enter(tab, "Bearing to the light", "180")
+    tab.type("Sector 1 from", "{whole}{rest}")
+    enter(tab, "Bearing to the light", "{whole}{rest}")
+    bearing = text_of(tab, ".ahead")
+    expect text_of(tab, "#direction").contains("the white sector, {bearing} to 181°.")
+  }
+}
+
+test "each field reads any plain way of writing a number" {
+  field = each("Bearing to the light", "Distance off", "Height of eye")
+  tab = open_tab("/")
+  for text in [
+    "12.5", " 012.50 ", "+12.5", "12.46", "1.25e1", "１２．５", "١٢٫٥", "12,5", "12,46",
+  ] {
+    enter(tab, field, "3")
+    expect not text_of(tab, ".fix, #formula").contains("12.5")
+    enter(tab, field, text)
+    expect text_of(tab, ".fix, #formula").contains("12.5")
+  }
 }
 
 test "what can't be read moves nothing, and the notice shows a form that works" {
