@@ -30,7 +30,7 @@ The proofs start once the description has been read, and stop at the values that
 - Proved: the sectors are just the accepted rows, each in its own color and with its limits in the order typed. A row is left out only if a limit is missing or unreadable, its limits are the same, the light lacks its color, or it overlaps an earlier sector. The count of those left out is right.
 - Proved: the rows that she's asked to mend are just those that have a limit typed and were left out. While there's one, she's asked to mend it on every bearing outside the accepted sectors, and the chart is handed no beam there and no obscured arc.
 - Proved: where no color is known to shine her way and there's nothing to mend, the light is obscured if each of its colors has a sector, or if it alternates. Otherwise she's asked for sectors. The arcs that are handed to the chart as obscured are just those where it is.
-- Only tested: reading a typed bearing as a number, turning a place on the chart into a bearing, and drawing each sector on the side that it's seen from.
+- Only tested: reading a typed bearing, distance or eye as a number, turning a place on the chart into a bearing, and drawing each sector on the side that it's seen from.
 
 **Light and dark intervals add up exactly to the period.**
 - Proved: every rhythm's intervals are longer than zero and add up to its period, which is the stated one if there is one. The interval that's looked up for a moment is the one that the moment falls in.
@@ -77,7 +77,8 @@ The proofs are about calls that return. An index or a sum that isn't proved safe
 - **A period that a character can't keep to** is refused. `LFl 4s` is, since a two-second flash would leave it lit for half the time. Otherwise the period is taken at its word, so `Fl 1s` is shown, though it flashes as often as `Q`.
 - **A rhythm that starts four flashes in less than a second** begins paused, with a note by Play. That's `UQ 0.33s` or `Fl(4) 1.5s`, but not `UQ 0.34s`. Play holds until the rhythm changes, and a slower light that follows blinks unless she has pressed Pause. A light that stays lit and changes color, as `Al.WR` does, isn't counted as flashing, and changes at most four times a second.
 - **A paused light** holds the first light of its period whose color she sees, and follows the ship. If she sees none, it holds the first.
-- **A point or a comma** in a number is a decimal point, as in `7,5s`. It's refused where it could be something else: with no figure before it, with too many after it (`1.200ft`, `15,10M`), or as a comma in the only range of a light with several colors (`WR 15,9M`).
+- **The ship's fields** take any plain number, with a decimal point or comma, and round it to a tenth. The bearing also takes every form that a sector's limit does, such as `200°` and `347°30′`. Anything else moves nothing, and a notice shows a form that works. So does a distance or an eye such as `1,200`, whose comma could part the thousands.
+- **A point or a comma** in a description's number is a decimal point, as in `7,5s`. It's refused where it could be something else: with no figure before it, with too many after it (`1.200ft`, `15,10M`), or as a comma in the only range of a light with several colors (`WR 15,9M`).
 - **An example's sectors** step aside when a light of other colors is typed. Once you've edited them they stay. Any sector that's still just as an example has it is called made up, beside the answer too.
 - **Limits:** periods up to 120 s, ranges up to 99 M, eyes from 1 to 50 m, and 16 sectors. The ship stays on the chart, which extends a little past the light's range.
 

@@ -146,7 +146,7 @@ pub fn arc_text(arc: Arc) -> Text {
 }
 
 // Reads degrees, with tenths or minutes. 360 isn't wrapped, so that it can be told from 000.
-fn read_limit(text: Str) -> Int? {
+pub fn read_limit(text: Str) -> Int? {
   claim never panics
   claim if result is some(tenths) { 0 <= tenths <= full_circle }
 

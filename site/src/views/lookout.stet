@@ -1,4 +1,7 @@
 // What the trainee sees from the ship, and the controls that place her.
+import widgets/toasts
+import ../rules/helm { read_bearing, read_figure, tenths_of }
+import ../rules/numbers { scaled_text }
 import ../rules/verdict { verdict }
 import ../state
 import ../voyage
@@ -33,6 +36,8 @@ pub view Lookout() {
         low={0.0}
         high={359.0}
         step={1.0}
+        forms="045, 347.5 or 347°30′"
+        read={read_bearing}
         on.set={voyage.set_bearing(value)}
       />
       <Dial
@@ -42,6 +47,8 @@ pub view Lookout() {
         low={0.1}
         high={F64(voyage.radius) / 10.0}
         step={0.1}
+        forms="2.5 or 2,5"
+        read={read_figure}
         on.set={voyage.set_distance(value)}
       />
       <Dial
@@ -51,6 +58,8 @@ pub view Lookout() {
         low={1.0}
         high={50.0}
         step={0.5}
+        forms="4.5 or 4,5"
+        read={read_figure}
         on.set={voyage.set_eye(value * 10)}
       />
     </div>
@@ -58,11 +67,24 @@ pub view Lookout() {
 }
 
 // A slider, with a field for an exact figure. Its value goes in and comes out as whole tenths.
-view Dial(label: Str, unit: Str, tenths: Int, low: F64, high: F64, step: F64, on.set: Int) {
-  live shown = F64(tenths) / 10.0
-
-  fn set(number: F64) {
-    on.set((number * 10.0).round().to_int_clamped(-1_000_000, 1_000_000))
+// `forms` has examples of what `read` takes.
+view Dial(
+  label: Str,
+  unit: Str,
+  tenths: Int,
+  low: F64,
+  high: F64,
+  step: F64,
+  forms: Str,
+  read: fn(Str) -> Int?,
+  on.set: Int,
+) {
+  fn enter(text: Str) {
+    if read(text) is some(figure) {
+      on.set(figure)
+    } else {
+      toasts.show("{label}: write it as in {forms}.", kind: :warning, duration: 10s)
+    }
   }
 
   <div class="dial">
@@ -72,8 +94,8 @@ view Dial(label: Str, unit: Str, tenths: Int, low: F64, high: F64, step: F64, on
         inputmode="decimal"
         autocomplete="off"
         aria-label={label}
-        value={@shown}
-        on.change={set(value)}
+        value={scaled_text(tenths, 1)}
+        on.change={enter(value)}
       />
       <span class="unit">{unit}</span>
     </label>
@@ -83,8 +105,8 @@ view Dial(label: Str, unit: Str, tenths: Int, low: F64, high: F64, step: F64, on
       min={low}
       max={high}
       step={step}
-      value={@shown}
-      on.input={set(value)}
+      value={F64(tenths) / 10.0}
+      on.input={on.set(tenths_of(value))}
     />
   </div>
 }
