@@ -19,9 +19,9 @@ It's written in Stet, whose pages are experimental, and has been tried only in C
 
 ## The owner's decisions
 
-- **A sector that's left out holds back the answer.** Outside the accepted sectors the headline is "Mend the sectors first", with the rows' numbers, and neither the chart nor the view from the deck shows light or dark there. A row with both limits blank holds nothing back. A new row that carries on from the last one has its first limit filled in, so it does.
+- **A sector that's left out holds back the answer.** Outside the accepted sectors the headline is "Mend the sectors first", with the rows' numbers, and neither the chart nor the view from the deck shows light or dark there. A row with both limits blank holds nothing back.
 - **With no white,** as in `Fl GR 10-8M`, the chart doesn't say which color has which range. Each is somewhere between, so it's counted on to 8, and is "too faint to count on" from there to 10.
-- **A rhythm that starts four flashes in less than a second** begins paused, with a note by Play. That's `UQ 0.33s` or `Fl(4) 1.5s`, but not `UQ 0.34s`. Play holds until the rhythm changes, and a slower light that follows blinks unless she has pressed Pause. A light that stays lit and changes color, as `Al.WR` does, isn't counted as flashing, and changes at most four times a second.
+- **A rhythm that starts four flashes in less than a second** begins paused, with a note by Play. That's `UQ 0.33s` or `Fl(4) 1.5s`, but not `UQ 0.34s`. Play holds until the rhythm changes, and a slower light that follows blinks unless she has pressed Pause.
 - **A period that a character can't keep to** is refused. `Q(3) 3s` is, and so is `LFl 4s`, since a two-second flash would leave it lit for half the time. Otherwise the period is taken at its word, so `Fl 1s` is shown, though it flashes as often as `Q`. No navigator has read `definition.stet`.
 
 ## The rules that it keeps
@@ -48,7 +48,7 @@ The proofs start once the description has been read, and stop at the values that
 
 **Visibility uses the shorter of the stated range and the horizon range.**
 - Proved: the horizon range is the formula below, rounded down to the tenth, at every height.
-- Proved: if the chart gives a range then each of the light's colors has one, shared out as below, and none is a figure that the chart doesn't print. No figure that was read is left unused.
+- Proved: if the chart gives a range then each of the light's colors has one, shared out as this page says, and none is a figure that the chart doesn't print. No figure that was read is left unused.
 - Proved: where only the longest and the shortest range are given, she sees no color but white past the shortest.
 - Proved: for every kind of light, she sees just the colors that shine her way and that are within both ranges. She never sees one that the description lacks. Coming closer or climbing never loses her one.
 - Proved: when a color is out of reach, it's one that shines her way, and it's found to be too faint, below the horizon or both according to which ranges she's beyond. The height that she's advised to climb to clears the horizon, and half a meter less wouldn't.
@@ -72,11 +72,12 @@ The proofs are about calls that return. An index or a sum that isn't proved safe
 - **`15-11M` for three colors** gives only the longest and the shortest range. White gets 15 and green 11. Red is somewhere between, so it's counted on only to 11, and from there to 15 it's "too faint to count on". Of the colors beside white, the last in `color.stet` gets the shortest. With `15/12/11M`, the ranges follow the order of the colors. Three figures or more need slashes, and one for each color, or they're refused.
 - **The horizon range** is 2.08 × (√lamp + √eye) miles, with heights in meters, rounded down to a tenth. A height in feet is first rounded down to a centimeter. Some books use 2.03 or 2.07. A light is in sight at exactly its limit.
 - **A shared limit** belongs to the sector that starts there, and the page warns that a real light is uncertain on it.
-- **A sector that overlaps an earlier one,** or has a color that the description lacks, is left out, and the answer says so.
+- **A sector that overlaps an earlier one,** or has a color that the description lacks, is left out, and the answer says so. A new row that carries on from the last one has its first limit filled in, so it holds back the answer from the start.
 - **With no sectors,** a light of one color, or an alternating one, shows all round. Any other asks for its bearings, and goes on asking in the gaps until each color has a sector.
 - **A missing height or range** isn't made up, so the answer becomes "if it reaches you", and the chart's legend "May be in sight". A missing period is assumed, and labeled.
+- **A flash** starts when the lamp brightens. So a light that stays lit and changes color, as `Al.WR` does, never begins paused for its speed. It changes at most four times a second.
 - **A paused light** holds the first light of its period whose color she sees, and follows the ship. If she sees none, it holds the first.
-- **The ship's fields** take any plain number, with a decimal point or comma, and round it to a tenth. The bearing also takes every form that a sector's limit does, such as `200°` and `347°30′`. Anything else moves nothing, and a notice shows a form that works. So does a distance or an eye such as `1,200`, whose comma could part the thousands.
+- **The ship's fields** take any plain number, with a decimal point or comma, and round it to a tenth. The bearing also takes every form that a sector's limit does, such as `200°` and `347°30′`. Anything else moves nothing, and a notice shows a form that works. That includes a distance or an eye such as `1,200`, whose comma could part the thousands.
 - **A point or a comma** in a description's number is a decimal point, as in `7,5s`. It's refused where it could be something else: with no figure before it, with too many after it (`1.200ft`, `15,10M`), or as a comma in the only range of a light with several colors (`WR 15,9M`). With one color, `15,9M` is 15.9 miles.
 - **An example's sectors** step aside when a light of other colors is typed. Once you've edited them they stay. Any sector that's still just as an example has it is called made up, beside the answer too.
 - **Limits:** periods up to 120 s, ranges up to 99 M, eyes from 1 to 50 m, and 16 sectors. The ship stays on the chart, which extends a little past the light's range.
