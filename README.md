@@ -6,9 +6,13 @@ A web page that decodes a chart's light description, such as `Fl(3) WRG 15s 21m 
 2. Copy the bearings of its colored sectors.
 3. Drag the ship, or use the sliders, and set your height of eye.
 
-The address keeps the light and the ship, so you can reload the page or send the link. Picking an example, clearing the sectors or removing one can be undone for ten seconds.
+The address keeps the entry, every list of sectors and the ship, so you can reload the page or send the link. Picking an example, clearing the sectors or removing one can be undone for ten seconds.
 
-It reads F, Fl, LFl, FFl, Oc, Iso, Q, VQ, UQ, IQ, IVQ, IUQ, Mo and Al, with groups such as `Fl(2+1)` and `Q(6)+LFl`, eight colors, heights in meters or feet, and the remarks Dir, Aero, (occas), (priv) and (U). It refuses several lamps in one description (`2F.R(vert)`), and alternating groups (`Al.Fl(2)WR`), whose order of colors a chart doesn't give.
+It reads F, Fl, LFl, FFl, Oc, Iso, Q, VQ, UQ, IQ, IVQ, IUQ, Mo and Al, with groups such as `Fl(2+1)` and `Q(6)+LFl`, eight colors, heights in meters or feet, and the remarks Dir, Ldg, Aero, (occas), (priv), (sync) and (U). It refuses alternating groups (`Al.Fl(2)WR`), whose order of colors a chart doesn't give. It also reads the rest of the entry beside a lighthouse:
+
+- **Up to three lights,** joined by `&` and numbered from 1. They stand at one spot, and borrow nothing from each other. If one can't be read, the entry is refused, naming that light.
+- **Two to four lamps,** as in `2F.R(vert)` or `3Fl.R.5s(hor)`. They keep time together, and count as one light. A count with several colors is refused, and so is an arrangement with no count.
+- **Signals that aren't lights,** after a light's own figures and in any order. They're a fog signal (Horn, Siren, Dia, Whis, Bell or Gong, as in `Horn(2)60s` or `Horn Mo(U)30s`), a racon (`Racon(T)(3&10cm)`) and `AIS`. Each is explained, and changes no answer or rhythm. An entry with no light is refused.
 
 It's written in Stet, whose pages are experimental, and has been tried only in Chromium. It needs Node 22.15 or later to build, and no server to run.
 
@@ -19,10 +23,14 @@ It's written in Stet, whose pages are experimental, and has been tried only in C
 
 ## The owner's decisions
 
-- **A sector that's left out holds back the answer.** Outside the accepted sectors the headline is "Mend the sectors first", with the rows' numbers, and neither the chart nor the view from the deck shows light or dark there. A row with both limits blank holds nothing back.
+- **A sector that's left out holds back the answer.** Outside the accepted sectors the headline is "Mend the sectors first", with the rows' numbers, and neither the chart nor the view from the deck shows light or dark there. A row with both limits blank holds nothing back, and doesn't count as one to mend.
+- **Each light has its own sectors,** which may overlap another light's. A list belongs to its light's number, and comes back if that light is deleted and typed again.
 - **With no white,** as in `Fl GR 10-8M`, the chart doesn't say which color has which range. Each is somewhere between, so it's counted on to 8, and is "too faint to count on" from there to 10.
-- **A rhythm that starts four flashes in less than a second** begins paused, with a note by Play. That's `UQ 0.33s` or `Fl(4) 1.5s`, but not `UQ 0.34s`. Play holds until the rhythm changes, and a slower light that follows blinks unless she has pressed Pause.
+- **A rhythm that starts four flashes in less than a second** begins paused, with a note by Play. That's `UQ 0.33s` or `Fl(4) 1.5s`, but not `UQ 0.34s`. With several lights, the most that each starts in less than a second are added up, so `VQ & VQ.R` begins paused and `VQ & Q.R` doesn't. One Pause holds them all. Play holds until a rhythm changes, and a slower light that follows blinks unless she has pressed Pause.
 - **A period that a character can't keep to** is refused. `Q(3) 3s` is, and so is `LFl 4s`, since a two-second flash would leave it lit for half the time. Otherwise the period is taken at its word, so `Fl 1s` is shown, though it flashes as often as `Q`. No navigator has read `definition.stet`.
+- **The view from the deck** shows every light that she sees, the higher above the lower. Where she sees none but one may still carry, it says "No light to count on".
+- **A typed distance past the chart's rim** puts the ship on the rim, and a notice says so.
+- **A figure is never parted from its unit** at the end of a line.
 
 ## The rules that it keeps
 
