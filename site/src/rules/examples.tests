@@ -6,7 +6,8 @@ test "every example can be read, and has the sectors that it needs" {
   for example in Example.all {
     light = read_description(example.text).light
     found = survey(example.rows(), light)
-    expect found.left_out() == 0 and not needs_sectors(light, found.sectors)
+    expect found.outcomes.all(outcome => outcome is :accepted(_))
+    expect not needs_sectors(light, found.sectors)
   }
 }
 

@@ -14,6 +14,8 @@ pub const most_rows = 16
 
 pub data Row { key id: Int, color: Color, from: Text = "", to: Text = "" }
 
+fn Row.is_blank(self) -> Bool { @from.is_blank() and @to.is_blank() }
+
 pub type Outcome = accepted(Arc) | unfinished | refused(Text)
 
 // There's one outcome for each row.
@@ -51,7 +53,7 @@ pub fn survey(rows: [Row], light: Light) -> Survey {
   claim result.outcomes.size == rows.size
   claim result.sectors.all == sectors_of(rows, light)
 
-  // What she's told of each row is true, and so is the number that were left out.
+  // What she's told of each row is true, and as many are accepted as there are sectors.
   claim every index, row in rows {
     if result.outcomes[index] is :accepted(arc) {
       typed_arc(row, light) == arc and result.sectors.all.has(Sector { color: row.color, arc })
@@ -60,11 +62,18 @@ pub fn survey(rows: [Row], light: Light) -> Survey {
     }
   }
 
-  claim result.left_out() == rows.size - result.sectors.all.size
+  claim result.outcomes.count(outcome => outcome is :accepted(_)) == result.sectors.all.size
 
   // She's asked to mend just the rows that she has begun and that were left out.
   claim every number: Int {
     result.sectors.to_mend.has(number) == holds_back(rows, light, number - 1)
+  }
+
+  // None of them is listed twice, so she's told the right number.
+  claim every later in 0..result.sectors.to_mend.size {
+    every earlier in 0..later {
+      result.sectors.to_mend[earlier] < result.sectors.to_mend[later]
+    }
   }
 
   // No sector is made up, or has a color that the light can't show.
@@ -77,8 +86,7 @@ pub fn survey(rows: [Row], light: Light) -> Survey {
   var sectors = Sectors(), outcomes = List<Outcome>()
   for index, row in rows {
     outcome = add_row(edit sectors, row, light)
-    is_begun = not row.from.is_blank() or not row.to.is_blank()
-    if is_begun and outcome is not :accepted(_) { sectors.leave_out(index + 1) }
+    if not row.is_blank() and outcome is not :accepted(_) { sectors.leave_out(index + 1) }
     outcomes.push(outcome)
   }
 
@@ -105,8 +113,6 @@ pub proof fn no_gap_is_guessed_at(rows: [Row], light: Light, ship: Ship, index: 
   }
 }
 
-pub fn Survey.left_out(self) -> Int { @outcomes.count(outcome => outcome is not :accepted(_)) }
-
 const not_a_bearing = "A bearing is from 0 to 360, such as 045, 347.5 or 347°30′."
 
 fn add_row(edit sectors: Sectors, row: Row, light: Light) -> Outcome {
@@ -122,6 +128,7 @@ fn add_row(edit sectors: Sectors, row: Row, light: Light) -> Outcome {
 
   claim sectors.to_mend == old sectors.to_mend
 
+  if row.is_blank() { return :unfinished }
   if not light.is_alternating and not light.colors.has(row.color) {
     return :refused("The description has no {row.color.letters} for {row.color.name}.")
   }

@@ -17,9 +17,9 @@ pub view Lookout() {
       <h2 id="verdict" aria-live="polite" style.color={@tint}>{@said.headline}</h2>
       <p id="direction">{@said.direction}</p>
       <p id="distance">{@said.distance}</p>
-      if state.survey.left_out() > 0 {
+      if state.sectors.need_mending() {
         <button id="left-out" class="link" on.click={Window.scroll_to("sectors")}>
-          "This leaves out {state.survey.left_out().with_noun("sector that needs", "sectors that need")} mending."
+          "This leaves out {state.sectors.to_mend.size.with_noun("sector that needs", "sectors that need")} mending."
         </button>
       }
       if not state.made_up.is_empty() {

@@ -60,6 +60,7 @@ view SectorRow(row: Row, number: Int, outcome: Outcome) {
   live is_here = outcome is :accepted(arc) and arc.covers(voyage.ship.bearing_to_light)
 
   <li class.here={@is_here} class.refused={outcome is :refused(_)}>
+    <span class="row-number">"{number}"</span>
     if state.light.is_alternating {
       <span class="color">"Lit"</span>
     } else {

@@ -176,3 +176,24 @@ test "whichever of an example's sectors she leaves alone are counted as made up"
   tab.reload()
   expect (text_of(tab, "#made-up").cut(' ').0.to_int() else 0) == untouched
 }
+
+test "each row shows the number that the answer knows it by" {
+  tab = open_tab("/")
+  expect tab.texts(css(".row-number")) == ["1", "2", "3", "4"]
+  tab.click("Remove sector 2")
+  expect tab.texts(css(".row-number")) == ["1", "2", "3"]
+}
+
+test "a row with both limits blank doesn't count as one to mend, whatever its color" {
+  tab = open_light("Fl 5s 21m 15M")
+  place(tab, "45", "3")
+  tab.click("Add a sector")
+  expect headline(tab) == "You see white" and tab.count(css("#left-out")) == 0
+
+  tab.type("Light description", "Fl R 5s 21m 15M")
+  expect headline(tab) == "You see red" and tab.count(css("#left-out, .refused")) == 0
+
+  tab.click("Add a sector")
+  tab.type("Sector 2 from", "350")
+  expect text_of(tab, "#left-out") == "This leaves out 1 sector that needs mending."
+}
