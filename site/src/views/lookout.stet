@@ -1,11 +1,22 @@
 // What the trainee sees from the ship, and the controls that place her.
 import widgets/toasts
 import ../rules/helm { read_bearing, read_figure, tenths_of }
-import ../rules/numbers { scaled_text }
+import ../rules/numbers { miles_text, scaled_text }
 import ../rules/verdict { verdict }
 import ../state
 import ../voyage
 import ./night { Night }
+
+fn stand_off(tenths: Int) {
+  voyage.set_distance(tenths)
+  if tenths > voyage.radius {
+    toasts.show(
+      "The chart ends at {miles_text(voyage.radius)}, so the ship stops there.",
+      kind: :warning,
+      duration: 10s,
+    )
+  }
+}
 
 pub view Lookout() {
   live said = verdict(state.light, state.sectors, voyage.ship)
@@ -49,7 +60,7 @@ pub view Lookout() {
         step={0.1}
         forms="2.5 or 2,5"
         read={read_figure}
-        on.set={voyage.set_distance(value)}
+        on.set={stand_off(value)}
       />
       <Dial
         label="Height of eye"

@@ -124,3 +124,12 @@ test "what can't be read moves nothing, and the notice shows a form that works" 
   enter(tab, field, form)
   expect tab.value(field) != kept and tab.count(css("[data-kind=warning]")) == 1
 }
+
+test "a distance past the chart's rim puts the ship on it, and a notice says so" {
+  tab = open_tab("/")
+  enter(tab, "Distance off", "20")
+  expect tab.count(css(".toast")) == 0
+  enter(tab, "Distance off", each("20.1", "30"))
+  expect text_of(tab, ".fix") == "045° · 20 M" and tab.value("Distance off") == "20"
+  expect tab.is_visible("The chart ends at 20 M, so the ship stops there.")
+}
