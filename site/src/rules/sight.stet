@@ -164,6 +164,12 @@ pub proof fn only_white_is_seen_farther(light: Light, sectors: Sectors, ship: Sh
   }
 }
 
+// Whether a color that can't be counted on this far out may yet get here, by the longest range that
+// the chart allows it.
+pub fn may_carry(light: Light, color: Color, ship: Ship) -> Bool {
+  light.range_of(color) is some(range) and ship.distance <= range.most
+}
+
 fn visibility(light: Light, color: Color, ship: Ship) -> Visibility {
   light.reach(color, ship.eye).visibility(ship.distance)
 }

@@ -8,7 +8,7 @@ import ./reach { Distance, Height, Visibility, horizon_range }
 import ./sector_rows { arc_text }
 import ./sectors { Sectors }
 import ./ship { Ship, highest_eye, lowest_eye }
-import ./sight { look, shows_all_round, unplaced }
+import ./sight { look, may_carry, shows_all_round, unplaced }
 import ./words { capitalized, listed }
 
 pub data Verdict { headline: Text, direction: Text, distance: Text }
@@ -112,13 +112,13 @@ fn is_uncertain(light: Light, color: Color) -> Bool {
 
 fn why_unseen(light: Light, color: Color, visibility: Visibility, ship: Ship) -> (Text, Text) {
   // Between the two ends of an uncertain range, it would be wrong to say that it is too faint.
-  may_carry = light.range_of(color) is some(range) and ship.distance <= range.most
+  is_in_doubt = may_carry(light, color, ship)
   match visibility {
     :too_faint =>
-      (if may_carry { "Too faint to count on" } else { "Too faint" }, fades(light, color, ship))
+      (if is_in_doubt { "Too faint to count on" } else { "Too faint" }, fades(light, color, ship))
     :below_horizon => ("Below the horizon", "{dips(light, ship)} {advice(light, ship)}")
     :too_faint_and_below_horizon => (
-      if may_carry {
+      if is_in_doubt {
         "Below the horizon, and may be too faint"
       } else {
         "Too faint, and below the horizon"

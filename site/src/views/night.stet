@@ -3,6 +3,7 @@ import random
 import ../playback
 import ../rules/bearing { bearing_text, degree, wrap }
 import ../rules/color { Color }
+import ../rules/sight { may_carry }
 import ../state
 import ../voyage
 
@@ -79,6 +80,8 @@ pub view Night() {
       :seen(_) => <Tower/>
       :needs_sectors => <Caption text="Its color here isn't known yet"/>
       :needs_mending => <Caption text="What shows here isn't known yet"/>
+      :out_of_reach(color, :too_faint)
+        if may_carry(state.light, color, voyage.ship) => <Caption text="No light to count on"/>
       :obscured | :out_of_reach(_, _) => <Caption text="No light in sight"/>
     }
     if @shining is some(color) { <Lamp color={color}/> }

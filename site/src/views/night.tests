@@ -1,5 +1,5 @@
 import test_tabs { BrowserTab, css, open_tab, wait }
-import ../helpers { headline, number_in, open_light, place }
+import ../helpers { headline, number_in, open_light, place, text_of }
 
 with test_tabs
 
@@ -88,4 +88,16 @@ test "a fixed and flashing light dims between its flashes, and never goes out" {
   expect lamp(tab) == "white" and tab.count(css("#lamp.dim")) == 0
   wait(1s)
   expect lamp(tab) == "white" and tab.count(css("#lamp.dim")) == 1
+}
+
+test "where a light may still carry, the deck doesn't say that none is in sight" {
+  tab = open_tab("/")
+  for (bearing, miles, answer, caption) in [
+    ("45", "12", "Too faint to count on", "No light to count on"),
+    ("300", "12", "Too faint", "No light in sight"),
+    ("45", "14", "Below the horizon, and may be too faint", "No light in sight"),
+  ] {
+    place(tab, bearing, miles)
+    expect headline(tab) == answer and text_of(tab, ".caption") == caption
+  }
 }
