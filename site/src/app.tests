@@ -1,4 +1,5 @@
 import test_tabs { css, open_tab }
+import ./helpers { place }
 
 with test_tabs
 
@@ -35,5 +36,38 @@ test "the page draws lights at the ends of every scale" {
     tab.type(label, figure)
     tab.press("enter")
     expect tab.count(css("svg[role=img]")) >= 2 and tab.count(css("#verdict")) == 1
+  }
+}
+
+// Whether a line could end between a figure and its unit.
+fn has_loose_unit(text: Str) -> Bool {
+  words = text.replace("\n", " ").split_text(" ")
+  for index in 1..words.size {
+    unit = words[index].trim_end_chars(ascii_set(".,:"))
+    is_unit = unit is "s" | "m" | "M" | "cm" | "seconds" | "flashes"
+    if is_unit and words[index - 1].bytes.last() is some('0'..='9') { return true }
+  }
+
+  false
+}
+
+expect has_loose_unit("dips at 13.6 M.") and not has_loose_unit("dips at 13.6\u{a0}M.")
+
+test "the page's own words never part a figure from its unit" {
+  tab = open_tab("/")
+  tab.type("Light description", each("Fl(3) WRG 15s 21m 15-11M", "VQ(3) 85ft", "Al.WR 9/4M"))
+  for miles in ["1", "12", "14", "99"] {
+    place(tab, "45", miles)
+    expect not has_loose_unit(tab.screen())
+  }
+}
+
+test "a measure that's quoted from the chart stays on one line, on any phone" {
+  tab = open_tab("/")
+  tab.type("Light description", "Dir Fl(3) WRG 15 sec 21 m 15-11 M (occas) x")
+  for width in 320..420 by 10 {
+    tab.resize(width, 700)
+    expect tab.count(css(".measure", text: "15-11 M")) == 2
+    expect tab.bounding_boxes(css(".measure")).all(box => box.height < 30.0)
   }
 }

@@ -83,7 +83,7 @@ fn explain_character(character: Character) -> (Text, Text) {
 }
 
 fn explain_quick(pace: Pace, burst: Burst) -> (Text, Text) {
-  rate = "{pace.slowest} to {pace.fastest} flashes a minute"
+  rate = "{pace.slowest} to {pace.fastest}\u{a0}flashes a minute"
   match burst {
     :continuous => ("{capitalized(pace.words)} flashing", "{rate}, without a pause.")
     :interrupted => ("Interrupted {pace.words}", "{rate}, then a pause. Their number is assumed.")
@@ -127,7 +127,12 @@ fn explain_colors(light: Light) -> (Text, Text) {
 }
 
 fn explain_period(period: Int) -> (Text, Text) {
-  title = if period == 1000 { "Every second" } else { "Every {scaled_text(period, 3)} seconds" }
+  title = if period == 1000 {
+    "Every second"
+  } else {
+    "Every {scaled_text(period, 3)}\u{a0}seconds"
+  }
+
   (title, "The period is one whole cycle, light and dark together.")
 }
 

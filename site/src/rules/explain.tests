@@ -28,17 +28,23 @@ test "each character has its name" {
 
 expect details("Mo(UA)")[0] == "It flashes short-short-long, then short-long."
 
-expect titles("Fl R 5s 100ft 8M")
-  == ["One flash", "Red", "Every 5 seconds", "30.48 m up, given in feet", "Carries 8 M"]
+expect titles("Fl R 5s 100ft 8M") == [
+  "One flash",
+  "Red",
+  "Every 5\u{a0}seconds",
+  "30.48\u{a0}m up, given in feet",
+  "Carries 8\u{a0}M",
+]
 
-expect details("Fl WR 12/9M")[2] == "Nautical miles in clear weather: white 12 M, red 9 M."
+expect details("Fl WR 12/9M")[2]
+  == "Nautical miles in clear weather: white 12\u{a0}M, red 9\u{a0}M."
 
 test "what the chart leaves out is said to be missing" {
   expect titles("Fl") == ["One flash", "White", "No period", "No height", "No range"]
-  expect details("Fl")[2] == "5 s is assumed, to show the rhythm."
-  expect titles("F R 9m 4M") == ["Fixed", "Red", "9 m above the sea", "Carries 4 M"]
+  expect details("Fl")[2] == "5\u{a0}s is assumed, to show the rhythm."
+  expect titles("F R 9m 4M") == ["Fixed", "Red", "9\u{a0}m above the sea", "Carries 4\u{a0}M"]
 }
 
 // A rhythm is proved to keep to these rates, so they're pinned to the published ones here.
-expect ["Q", "VQ", "UQ"].map(text => Text(details(text)[0].cut_text(" flashes").0))
+expect ["Q", "VQ", "UQ"].map(text => Text(details(text)[0].cut_text("\u{a0}flashes").0))
   == ["50 to 79", "80 to 159", "160 to 300"]

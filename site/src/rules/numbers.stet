@@ -19,15 +19,18 @@ pub fn scaled_text(number: Int, places: Int) -> Text {
   "{number / scale}.{(number % scale).zero_pad(places)}".without_trailing_zeros()
 }
 
-pub fn seconds_text(ms: Int) -> Text { "{scaled_text(ms, 3)} s" }
+// A no-break space keeps each figure on the same line as its unit.
+pub fn seconds_text(ms: Int) -> Text { "{scaled_text(ms, 3)}\u{a0}s" }
 
-pub fn miles_text(tenths: Int) -> Text { "{scaled_text(tenths, 1)} M" }
+pub fn miles_text(tenths: Int) -> Text { "{scaled_text(tenths, 1)}\u{a0}M" }
 
-pub fn meters_text(centimeters: Int) -> Text { "{scaled_text(centimeters, 2)} m" }
+pub fn meters_text(centimeters: Int) -> Text { "{scaled_text(centimeters, 2)}\u{a0}m" }
 
 expect ["15", "2.5", "2,50", "010"].map(text => read_scaled(text, 1)) == [150, 25, 25, 100]
 expect ["", ".", "2.55", "-1", "1.2.3", "1e3"].all(text => read_scaled(text, 1) is none)
-expect [seconds_text(11_500), miles_text(100), meters_text(5)] == ["11.5 s", "10 M", "0.05 m"]
+
+expect [seconds_text(11_500), miles_text(100), meters_text(5)]
+  == ["11.5\u{a0}s", "10\u{a0}M", "0.05\u{a0}m"]
 
 test "a number reads back as it was written" (number: u32) {
   expect read_scaled(scaled_text(number, 3), 3) == Int(number)

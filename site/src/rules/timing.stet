@@ -33,5 +33,5 @@ pub fn assumption_text(rhythm: Rhythm) -> Text? {
   if rhythm.are_lengths_assumed { "Flash lengths assumed" } else { none }
 }
 
-expect sequence_text(Rhythm(:fixed_and_flashing([1]), 5000)) == "0.5 + 4.5 dim = 5 s"
+expect sequence_text(Rhythm(:fixed_and_flashing([1]), 5000)) == "0.5 + 4.5 dim = 5\u{a0}s"
 expect totals_text(Rhythm(:fixed_and_flashing([1]), 5000)) == "It's never dark."

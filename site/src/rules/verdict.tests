@@ -16,19 +16,19 @@ test "nothing is promised about a limit that the chart leaves out" {
   expect all_round("Fl G 4M", 30)
     == (
       "Green, if it reaches you",
-      "At 3 M you're within green's stated range of 4 M, but with no height the horizon is unknown.",
+      "At 3\u{a0}M you're within green's stated range of 4\u{a0}M, but with no height the horizon is unknown.",
     )
   expect all_round("Fl G 9m", 30)
     == (
       "Green, if it reaches you",
-      "At 3 M you're within the horizon range of 10.4 M, but the chart gives no range for the lamp.",
+      "At 3\u{a0}M you're within the horizon range of 10.4\u{a0}M, but the chart gives no range for the lamp.",
     )
   expect all_round("Fl G 4M", 41).0 == "Too faint"
   expect all_round("Fl G 9m", 105).0 == "Below the horizon"
 }
 
 // 2.08 × (√9 + √50) is 20.9.
-expect all_round("Fl 9m 30M", 209).1.ends_with("Climb to 50 m to raise it.")
+expect all_round("Fl 9m 30M", 209).1.ends_with("Climb to 50\u{a0}m to raise it.")
 expect all_round("Fl 9m 30M", 210).1.ends_with("Even the masthead isn't high enough from here.")
 
 expect all_round("Al.WRWG 20s 50m 12/9/8M", 80).0 == "You see white, red and green in turn"
@@ -40,7 +40,7 @@ expect all_round("Al.WRWG 20s 50m 12/9/8M", 91).1
 expect all_round("Fl WR 9m 4M", 10).0 == "Sector bearings needed"
 
 expect all_round("Al.WG 20s 50m 12/9M", 80).1
-  == "At 8 M you're within green's stated range of 9 M, and the light is above the horizon."
+  == "At 8\u{a0}M you're within green's stated range of 9\u{a0}M, and the light is above the horizon."
 
 fn direction_in(text: Str, from: Str, to: Str, degrees: Int) -> Text {
   light = read_description(text).light

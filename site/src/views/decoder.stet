@@ -1,6 +1,7 @@
 // The field for a light's description, and what each part of it means.
 import ../rules/explain { explain }
 import ../state
+import ./unbroken { Unbroken }
 
 pub view Decoder() {
   live is_stale = state.complaint is not none
@@ -23,14 +24,14 @@ pub view Decoder() {
     </div>
     <p id="complaint" role="status">
       if state.complaint is some(complaint) {
-        "{complaint} "
-        <span class="muted">"Still showing {state.readable}."</span>
+        <Unbroken text="{complaint} "/>
+        <span class="muted"><Unbroken text="Still showing {state.readable}."/></span>
       }
     </p>
     <ol class="parts" class.stale={@is_stale}>
       for index, part in explain(state.description) key index {
         <li class.omitted={part.written is none}>
-          <span class="written">{part.written else "not given"}</span>
+          <span class="written"><Unbroken text={part.written else "not given"}/></span>
           <strong>{part.title}</strong>
           <small>{part.detail}</small>
         </li>

@@ -13,7 +13,9 @@ test "the trainee's light is explained part by part" {
     "21 m above the sea",
     "Carries 11 to 15 M",
   ]
-  expect tab.is_visible("Nautical miles in clear weather: white 15 M, red 11 to 15 M, green 11 M.")
+  expect tab.is_visible(
+    "Nautical miles in clear weather: white 15\u{a0}M, red 11 to 15\u{a0}M, green 11\u{a0}M."
+  )
 }
 
 test "a description is explained as it's typed, with what it leaves out" {
@@ -33,5 +35,5 @@ test "a mistake is pointed out until it's mended, and the page says which light 
 
   tab.type("Light description", "Iso R 4s 12m")
   expect not tab.has_text(css("main"), "Still showing")
-  expect tab.is_visible("12 m above the sea")
+  expect tab.is_visible("12\u{a0}m above the sea")
 }

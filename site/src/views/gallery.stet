@@ -5,6 +5,7 @@ import ../rules/light { Light }
 import ../rules/notation { read_description }
 import ../state
 import ./strip { Strip }
+import ./unbroken { Unbroken }
 
 fn light_of(example: Example) -> Light {
   description = read_description(example.text) catch _ { panic("every example can be read") }
@@ -27,7 +28,7 @@ pub view Gallery() {
             aria-current={if example.text == state.typed { "true" }}
             on.click={replacing.show_example(example)}
           >
-            <span class="notation">{example.text}</span>
+            <span class="notation"><Unbroken text={example.text}/></span>
             <small>{example.title}</small>
             <Strip light={light} color={light.colors[0]}/>
           </button>

@@ -36,7 +36,9 @@ test "with no white, no color is counted on past the shortest range, or ruled ou
   expect text_of(tab, "#distance")
     == "You're 9 M off, and the chart says only that green carries 8 to 10 M."
   expect tab.texts(css(".stated-range")) == ["stated 8 to 10 M", "stated 8 to 10 M"]
-  expect tab.is_visible("Nautical miles in clear weather: green 8 to 10 M, red 8 to 10 M.")
+  expect tab.is_visible(
+    "Nautical miles in clear weather: green 8 to 10\u{a0}M, red 8 to 10\u{a0}M."
+  )
 
   // The chart has 12 miles to its rim, so 8 M is 186.7 of the drawing's units and 10 M is 233.3.
   for color in ["green", "red"] {

@@ -131,5 +131,5 @@ test "a distance past the chart's rim puts the ship on it, and a notice says so"
   expect tab.count(css(".toast")) == 0
   enter(tab, "Distance off", each("20.1", "30"))
   expect text_of(tab, ".fix") == "045° · 20 M" and tab.value("Distance off") == "20"
-  expect tab.is_visible("The chart ends at 20 M, so the ship stops there.")
+  expect tab.is_visible("The chart ends at 20\u{a0}M, so the ship stops there.")
 }

@@ -112,7 +112,7 @@ test "Play holds while she types the rest of a fast light, but not once Undo bri
   tab = open_light("UQ 0.2s")
   tab.click("Play")
   for key in ["end", "9", "m"] { tab.press_in("Light description", key) }
-  expect tab.is_visible("9 m above the sea") and eclipses(tab, 20) > 3
+  expect tab.is_visible("9\u{a0}m above the sea") and eclipses(tab, 20) > 3
   tab.click("Pier head: F.G.7m3M")
   tab.click("Undo")
   expect eclipses(tab, 20) == 0 and tab.is_visible(why_paused)
