@@ -4,13 +4,19 @@ import ./light { Light, Range }
 import ./morse
 import ./notation { Description, Part }
 import ./numbers { meters_text, miles_text, scaled_text, seconds_text }
+import ./signal { FogSignal, Signal }
 import ./words { capitalized, in_words, listed }
 
 // `written` is none for something that the chart leaves out.
 pub data Explanation { written: Text?, title: Text, detail: Text }
 
 pub fn explain(description: Description) -> List<Explanation> {
-  description.parts.map(part => explain_part(part, description.light)) + omissions(description)
+  parts = description.parts
+  explained = parts.map(part => explain_part(part, description.light))
+
+  // "No period" is about the light, so it mustn't come after a horn's.
+  own = parts.find_where(part => part.topic is :signal(_)) else parts.size
+  explained[..own] + omissions(description) + explained[own..]
 }
 
 fn explain_part(part: Part, light: Light) -> Explanation {
@@ -21,6 +27,7 @@ fn explain_part(part: Part, light: Light) -> Explanation {
     :meters | :feet => explain_height(light, part.topic == :feet)
     :range => explain_ranges(light)
     :remark(remark) => (Text(remark.title), Text(remark.meaning))
+    :signal(signal) => explain_signal(signal)
   }
 
   Explanation { written: part.written, title, detail }
@@ -161,6 +168,31 @@ fn explain_ranges(light: Light) -> (Text, Text) {
   each = ranges.map(((color, range)) => "{color.name} {range_text(range)}").join(", ")
   (title, "Nautical miles in clear weather: {each}.")
 }
+
+fn explain_signal(signal: Signal) -> (Text, Text) {
+  match signal {
+    :fog(fog) => (fog.sounder.title, "It isn't a light. It sounds{sounded(fog)} in fog.")
+    :racon(letter, band) => {
+      code = letter.map(symbol => " with {in_morse(symbol)}") else ""
+      bands = band.map(given => " on the {given.words}") else ""
+      ("Radar beacon", "It isn't a light. It answers your radar{code}{bands}.")
+    }
+    :ais => ("AIS beacon", "It isn't a light. It sends its name and position to your AIS display.")
+  }
+}
+
+fn sounded(fog: FogSignal) -> Text {
+  what: Text = match fog.sounding {
+    some(:counted(1)) => " one {fog.sounder.sound}"
+    some(:counted(count)) => " {in_words(count)} {fog.sounder.sound}s"
+    some(:morse(letter)) => " {in_morse(letter)}"
+    none => ""
+  }
+
+  what + (fog.period.map(ms => " {explain_period(ms).0.lower_ascii()}") else "")
+}
+
+fn in_morse(letter: Str) -> Text { "Morse {letter} ({spelled(letter)})" }
 
 pub fn range_text(range: Range) -> Text {
   if range.least == range.most {

@@ -5,18 +5,30 @@ import ./light { Colors, Light, Mismatch, Ranges, distinct }
 import ./reach { Height }
 import ./read_character { read_character }
 import ./read_measure { read_measure }
+import ./read_signal { is_signal_next, read_signal }
 import ./rhythm { Misfit, Period }
 import ./scanner { Scanner, Unreadable }
+import ./signal { Signal }
 
 pub table Remark | written: Str | title: Str        | meaning: Str {
   aero           | "Aero"       | "Aeronautical"    | "It's meant for aircraft, and may change without notice to ships."
   directional    | "Dir"        | "Direction light" | "It shows over a narrow arc, to mark a line to follow."
+  leading        | "Ldg"        | "Leading light"   | "Keep it in line with another light, and you're on the track that they mark."
+  synchronized   | "(sync)"     | "Synchronized"    | "It keeps time with other lights nearby."
   occasional     | "(occas)"    | "Occasional"      | "It's lit only when it's needed."
   private        | "(priv)"     | "Private"         | "It isn't kept by the lighthouse authority."
   unwatched      | "(U)"        | "Unwatched"       | "Nobody is on hand if it goes out."
 }
 
-pub type Topic = character | colors | period | meters | feet | range | remark(Remark)
+pub type Topic =
+  | character
+  | colors
+  | period
+  | meters
+  | feet
+  | range
+  | remark(Remark)
+  | signal(Signal)
 
 // One piece of a description, as it was written.
 pub data Part { topic: Topic, written: Text }
@@ -40,16 +52,19 @@ pub fn read_description(text: Str) -> Description fails Unreadable {
     scanner.skip_separators()
     if scanner.peek() is none { return draft.finish() }
     start = scanner.at
-    topic =
-      draft.read_part(edit scanner) else fail unknown(scanner.word_at(start), draft.has_character())
+    topic = draft.read_part(edit scanner) else fail draft.unknown(scanner.word_at(start))
     draft.parts.push(Part { topic, written: scanner.since(start) })
   }
 }
 
 const how_to_start = "A description starts with its rhythm: F, Fl, LFl, Oc, Iso, Q, VQ, Mo or Al."
 
-fn unknown(word: Str, has_character: Bool) -> Unreadable {
-  hint = if has_character {
+const no_light = "There's no light here for the signal to follow. A fog signal, a racon or AIS goes after a light, as in Fl 5s Horn(1)30s."
+
+fn Draft.unknown(self, word: Str) -> Unreadable {
+  hint = if @has_signal() {
+    "A light's own parts go before its signals, which are written as in Horn(2)60s, Horn Mo(U)30s or Racon(T)(3cm)."
+  } else if @has_character() {
     "After the rhythm come the colors, period, height and range."
   } else {
     how_to_start
@@ -60,11 +75,22 @@ fn unknown(word: Str, has_character: Bool) -> Unreadable {
 
 fn Draft.has_character(self) -> Bool { @parts.any(part => part.topic == :character) }
 
+fn Draft.has_signal(self) -> Bool { @parts.any(part => part.topic is :signal(_)) }
+
 fn Draft.read_part(edit self, edit scanner: Scanner) -> Topic? {
   for remark in Remark.all {
+    // After a signal, these two could be its Morse letter, or say when it sounds.
+    if @has_signal() and remark is :unwatched | :occasional { continue }
     if scanner.accept(remark.written) { return :remark(remark) }
   }
 
+  if read_signal(edit scanner) is some(signal) {
+    if not @has_character() { fail Unreadable { message: no_light } }
+    return :signal(signal)
+  }
+
+  // The light's own figures end where its signals begin.
+  if @has_signal() { return none }
   if not @has_character() { return @read_rhythm(edit scanner) }
   if scanner.peek() is some('0'..='9') { return @read_figures(edit scanner) }
   if not @colors.is_empty() { return none }
@@ -81,6 +107,7 @@ fn Draft.read_rhythm(edit self, edit scanner: Scanner) -> Topic? {
 }
 
 fn read_color(edit scanner: Scanner) -> Color? {
+  if is_signal_next(scanner) { return none }
   for color in Color.all {
     if scanner.accept(".{color.letters}") { return color }
   }

@@ -45,6 +45,13 @@ expect light_in("Al.Oc.BuY.3s").rhythm.intervals.map(interval => interval.turn) 
 expect light_in("Al WRWG 20s").rhythm.intervals.map(interval => interval.ms)
   == [5000, 5000, 5000, 5000]
 
+test "Ldg and (sync) are remarks, which leave the light as it was" {
+  leading = read_description("Ldg Oc.R.4s12m8M(sync)")
+  expect leading.light == light_in("Oc.R.4s12m8M")
+  expect leading.parts[0].topic == :remark(:leading)
+  expect leading.parts.last()?.topic == :remark(:synchronized)
+}
+
 test "a mistake gets a sentence that says what's wrong" {
   (text, expected) = each(
     ("", "starts with its rhythm"),
@@ -217,6 +224,7 @@ test "a point or a comma is read as a decimal one just where it can be nothing e
 const pieces: List<Text> = [
   "Fl", "F", "Oc", "Iso", "Q", "VQ", "IUQ", "LFl", "Mo", "Al", "(", ")", "(3)", "(30+30)", "(A0)",
   "+", "W", "RG", ".", " ", "-", "/", "0", "1", "120", "999999999999", "s", "m", "M", "ft", "é",
+  "Horn", "Racon", "AIS", "(3&10cm)",
 ]
 
 test "any jumble of pieces is read or refused, without a panic" (picks: List<u8>, tail: Text) {

@@ -2,6 +2,7 @@
 import ./light { Ranges, span_of }
 import ./numbers { read_scaled }
 import ./reach { Distance, Height, mile }
+import ./read_signal { is_signal_next }
 import ./rhythm { Period }
 import ./scanner { Scanner, Unreadable }
 
@@ -12,11 +13,7 @@ const between_ranges = ascii_set("-/")
 const longest_range = 99 * mile
 
 pub fn read_measure(edit scanner: Scanner) -> Measure {
-  if scanner.follows_bare_point() {
-    fail Unreadable { message: "Put a zero before a decimal point, as in 0.5s." }
-  }
-
-  figures = scanner.take_run(in_figures).trim()
+  figures = take_figures(edit scanner)
 
   // Case matters here alone, since m is meters and M is miles.
   is_capital = scanner.peek() == 'M'
@@ -32,6 +29,33 @@ pub fn read_measure(edit scanner: Scanner) -> Measure {
   }
 
   fail needs_unit(figures)
+}
+
+// Reads a fog signal's period, which a light's limits don't apply to. Returns none, and reads
+// nothing, if no period comes next.
+pub fn read_any_period(edit scanner: Scanner) -> Int? {
+  var ahead = copy scanner
+  ahead.skip_separators()
+  if ahead.peek() is not some('0'..='9') { return none }
+  figures = take_figures(edit ahead)
+  if not (ahead.accept("sec") or ahead.accept("s")) { return none }
+  ms = read_number(figures, 2) * 10
+  if ms == 0 {
+    fail Unreadable { message: "A fog signal's period can't be zero." }
+  }
+
+  scanner = ahead
+  ms
+}
+
+fn take_figures(edit scanner: Scanner) -> Text {
+  if scanner.follows_bare_point() {
+    fail Unreadable { message: "Put a zero before a decimal point, as in 0.5s." }
+  }
+
+  figures = scanner.take_run(in_figures).trim()
+  if is_signal_next(scanner) { fail needs_unit(figures) }
+  figures
 }
 
 fn needs_unit(figures: Str) -> Unreadable {
