@@ -8,6 +8,7 @@ pub table Example | title: Str                | text: Str {
   danger          | "Red over a reef"         | "Oc(2) WR 10s 28m 16/12M"
   direction       | "Harbor approach"         | "Dir Iso WRG 4s 14m 12/9/8M"
   pier            | "Pier head"               | "F.G.7m3M"
+  jetty           | "Two lamps on a jetty"    | "2F.R(vert)8m4M"
   alternating     | "Alternating light"       | "Al.WR 8s 36m 18/14M"
   south_cardinal  | "South cardinal beacon"   | "Q(6)+LFl 15s 6m 5M"
   east_cardinal   | "East cardinal buoy"      | "VQ(3) 5s"

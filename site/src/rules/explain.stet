@@ -12,15 +12,21 @@ pub data Explanation { written: Text?, title: Text, detail: Text }
 
 pub fn explain(description: Description) -> List<Explanation> {
   parts = description.parts
-  explained = parts.map(part => explain_part(part, description.light))
+  explained = parts.map(part => explain_part(part, description))
 
   // "No period" is about the light, so it mustn't come after a horn's.
   own = parts.find_where(part => part.topic is :signal(_)) else parts.size
   explained[..own] + omissions(description) + explained[own..]
 }
 
-fn explain_part(part: Part, light: Light) -> Explanation {
+fn explain_part(part: Part, description: Description) -> Explanation {
+  light = description.light
   (title, detail) = match part.topic {
+    :count => (
+      capitalized("{in_words(description.lamps.count)} lamps"),
+      Text("They keep time together, and count as one light."),
+    )
+    :arrangement(arrangement) => (Text(arrangement.title), Text(arrangement.meaning))
     :character => explain_rhythm(light)
     :colors => explain_colors(light)
     :period => explain_period(light.rhythm.period)
@@ -38,6 +44,10 @@ fn omissions(description: Description) -> List<Explanation> {
   var missing = List<Explanation>()
   if not description.parts.any(part => part.topic == :colors) {
     missing.push(omitted("White", "A light with no color letter is white."))
+  }
+
+  if description.lamps.count > 1 and description.lamps.arrangement is none {
+    missing.push(omitted("No arrangement", "So the lamps are drawn on a slant, which is made up."))
   }
 
   if light.rhythm.is_period_assumed {

@@ -1,6 +1,7 @@
 // Reads a whole description, such as "Fl(3) WRG 15s 21m 15-11M".
 import ./character { Character }
 import ./color { Color }
+import ./lamps { Arrangement, LampCount, Lamps, most_lamps }
 import ./light { Colors, Light, Mismatch, Ranges, distinct }
 import ./reach { Height }
 import ./read_character { read_character }
@@ -21,7 +22,9 @@ pub table Remark | written: Str | title: Str        | meaning: Str {
 }
 
 pub type Topic =
+  | count
   | character
+  | arrangement(Arrangement)
   | colors
   | period
   | meters
@@ -33,10 +36,12 @@ pub type Topic =
 // One piece of a description, as it was written.
 pub data Part { topic: Topic, written: Text }
 
-pub data Description { light: Light, parts: List<Part> }
+pub data Description { light: Light, lamps: Lamps, parts: List<Part> }
 
 // What has been read so far.
 type Draft {
+  count: LampCount = 1,
+  arrangement: Arrangement? = none,
   character: Character = :fixed,
   is_alternating: Bool = false,
   colors: List<Color> = [],
@@ -89,13 +94,51 @@ fn Draft.read_part(edit self, edit scanner: Scanner) -> Topic? {
     return :signal(signal)
   }
 
+  for arrangement in Arrangement.all {
+    if scanner.accept(arrangement.written) { return @arrange(arrangement) }
+  }
+
   // The light's own figures end where its signals begin.
   if @has_signal() { return none }
+  if scanner.peek() is some('0'..='9') {
+    return if @has_character() { @read_figures(edit scanner) } else { @read_count(edit scanner) }
+  }
+
   if not @has_character() { return @read_rhythm(edit scanner) }
-  if scanner.peek() is some('0'..='9') { return @read_figures(edit scanner) }
   if not @colors.is_empty() { return none }
   while read_color(edit scanner) is some(color) { @colors.push(color) }
   if @colors.is_empty() { none } else { :colors }
+}
+
+const digits = ascii_set("0123456789")
+
+fn Draft.read_count(edit self, edit scanner: Scanner) -> Topic? {
+  if @count > 1 { return none }
+  number = scanner.take_run(digits).parse_digits(10) else 0
+
+  // Figures that lead to no rhythm or remark, as in "15s Fl", weren't meant as a count.
+  var ahead = copy scanner, rest = Draft { count: most_lamps }
+  ahead.skip_separators()
+  if rest.read_part(edit ahead) is none { return none }
+  if not (2 <= number <= most_lamps) {
+    fail Unreadable { message: "A count of lamps is from 2 to {most_lamps}, as in 2F.R(vert)." }
+  }
+
+  @count = number
+  :count
+}
+
+fn Draft.arrange(edit self, arrangement: Arrangement) -> Topic {
+  if not @has_character() {
+    fail Unreadable { message: "{arrangement.written} goes after the rhythm, as in 2F.R(vert)." }
+  }
+
+  if @arrangement is not none {
+    fail Unreadable { message: "There are two arrangements here." }
+  }
+
+  @arrangement = arrangement
+  :arrangement(arrangement)
 }
 
 fn Draft.read_rhythm(edit self, edit scanner: Scanner) -> Topic? {
@@ -160,7 +203,23 @@ fn Draft.finish(self) -> Description {
     fail Unreadable { message }
   }
 
-  Description { light, parts: @parts }
+  Description { light, lamps: @checked_lamps(colors), parts: @parts }
+}
+
+fn Draft.checked_lamps(self, colors: Colors) -> Lamps {
+  if @count == 1 and @arrangement is some(arrangement) {
+    fail Unreadable {
+      message: "{arrangement.written} needs a count of lamps before the rhythm, as in 2F.R{arrangement.written}.",
+    }
+  }
+
+  if @count > 1 and colors.size > 1 {
+    fail Unreadable {
+      message: "A count of lamps takes just one color, since the chart wouldn't say which lamp has which.",
+    }
+  }
+
+  Lamps { count: @count, arrangement: @arrangement }
 }
 
 // "15,9M" could be 15.9 miles, or 15 for one color and 9 for another.

@@ -224,7 +224,7 @@ test "a point or a comma is read as a decimal one just where it can be nothing e
 const pieces: List<Text> = [
   "Fl", "F", "Oc", "Iso", "Q", "VQ", "IUQ", "LFl", "Mo", "Al", "(", ")", "(3)", "(30+30)", "(A0)",
   "+", "W", "RG", ".", " ", "-", "/", "0", "1", "120", "999999999999", "s", "m", "M", "ft", "é",
-  "Horn", "Racon", "AIS", "(3&10cm)",
+  "Horn", "Racon", "AIS", "(3&10cm)", "2", "(vert)",
 ]
 
 test "any jumble of pieces is read or refused, without a panic" (picks: List<u8>, tail: Text) {

@@ -3,6 +3,7 @@ import random
 import ../playback
 import ../rules/bearing { bearing_text, degree, wrap }
 import ../rules/color { Color }
+import ../rules/lamps { Lamps }
 import ../rules/sight { may_carry }
 import ../state
 import ../voyage
@@ -84,7 +85,7 @@ pub view Night() {
         if may_carry(state.light, color, voyage.ship) => <Caption text="No light to count on"/>
       :obscured | :out_of_reach(_, _) => <Caption text="No light in sight"/>
     }
-    if @shining is some(color) { <Lamp color={color}/> }
+    if @shining is some(color) { <Glow color={color} lamps={state.description.lamps}/> }
     <Rigging/>
     <Compass/>
   </svg>
@@ -95,8 +96,18 @@ view Caption(text: Str) {
   <text class="caption" x={middle} y={sea_level + 40.0}>{text}</text>
 }
 
-// The tower sinks and shrinks as the ship draws away.
-live tower_scale = 0.05 + @nearness * 1.6
+// From one lamp to the next. Real ones would merge at a few miles, but these are kept apart.
+live spacing = 12.0 + 10.0 * @nearness
+
+// The tower sinks and shrinks as the ship draws away, so long as every lamp stays above the sea.
+live tower_scale = max(0.05 + @nearness * 1.6, room_for(state.description.lamps.rows()) / lantern)
+
+fn room_for(rows: Int) -> F64 {
+  if rows > 1 { (F64(rows) - 0.5) * @spacing } else { 0.0 }
+}
+
+// How far up the tower its lantern is.
+const lantern = 52.0
 
 view Tower() {
   <path
@@ -106,8 +117,9 @@ view Tower() {
   />
 }
 
-view Lamp(color: Color) {
-  y = sea_level - 52.0 * @tower_scale
+view Glow(color: Color, lamps: Lamps) {
+  top = sea_level - lantern * @tower_scale
+  y = top + F64(lamps.rows() - 1) / 2.0 * @spacing
 
   <g
     id="lamp"
@@ -122,7 +134,15 @@ view Lamp(color: Color) {
     </radialGradient>
     <circle cx={middle} cy={y} r={28.0 + 70.0 * @nearness} fill="url(#halo)"/>
     <ellipse cx={middle} cy={y} rx={40.0 + 130.0 * @nearness} ry="2.5" fill="url(#halo)"/>
-    <circle cx={middle} cy={y} r={2.4 + 3.0 * @nearness}/>
+    for index in 0..lamps.count {
+      across = F64(index % lamps.columns()) - F64(lamps.columns() - 1) / 2.0
+      <circle
+        class="bulb"
+        cx={middle + across * @spacing}
+        cy={top + F64(index % lamps.rows()) * @spacing}
+        r={2.4 + 3.0 * @nearness}
+      />
+    }
     for ripple in 1..=9 {
       depth = F64(ripple)
       <ellipse

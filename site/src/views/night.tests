@@ -101,3 +101,42 @@ test "where a light may still carry, the deck doesn't say that none is in sight"
     expect headline(tab) == answer and text_of(tab, ".caption") == caption
   }
 }
+
+// Where each lamp that's lit is drawn, as (x, y).
+fn bulbs(tab: BrowserTab) -> List<(F64, F64)> {
+  List.filled_by(tab.count(css(".bulb")), index => {
+    bulb = css(".bulb:nth-child({index + 4})")
+    (number_in(tab, bulb, "cx"), number_in(tab, bulb, "cy"))
+  })
+}
+
+test "two steady lamps are one above the other, and are lost together" {
+  tab = open_light("2F.G(vert)7m4M")
+  place(tab, "45", "4")
+  expect headline(tab) == "You see green" and watch(tab, 2) == ["green", "green"]
+  expect bulbs(tab) is [upper, lower] and upper.0 == lower.0 and upper.1 + 10.0 < lower.1 < 172.0
+  place(tab, "45", "4.1")
+  expect headline(tab) == "Too faint" and bulbs(tab).is_empty()
+}
+
+test "three lamps side by side flash together, once in a period" {
+  tab = open_light("3Fl.R.5s(hor)")
+  expect bulbs(tab) is [left, center, right]
+    and left.1 == center.1 == right.1
+    and left.0 + 10.0 < center.0 < right.0 - 10.0
+
+  var lit = List<Int>()
+  wait(250ms)
+  for _ in 0..11 {
+    lit.push(bulbs(tab).size)
+    wait(500ms)
+  }
+
+  expect lit == [3, 0, 0, 0, 0, 0, 0, 0, 0, 0, 3]
+}
+
+test "lamps whose arrangement isn't given are drawn as neither" {
+  tab = open_light("2F.R")
+  expect tab.is_visible("No arrangement")
+  expect bulbs(tab) is [first, second] and first.0 != second.0 and first.1 != second.1
+}
