@@ -13,7 +13,7 @@ pub fn place(tab: BrowserTab, bearing: Str, miles: Str) {
 
 // `sectors` are packed as in the address, such as "W-350-010_R-010-050".
 pub fn open_light(description: Str, sectors: Str = "") -> BrowserTab {
-  open_tab("/?light={description.replace(" ", "%20")}&sectors={sectors}")
+  open_tab("/?light={description.percent_encode()}&sectors={sectors}")
 }
 
 pub fn text_of(tab: BrowserTab, selector: Str) -> Text { tab.texts(css(selector)).join(" | ") }

@@ -1,9 +1,9 @@
 // What the trainee has copied from the chart.
+import ./rules/entry { most_lights, read_entry }
 import ./rules/examples { Example }
-import ./rules/notation { read_description }
 import ./rules/sector_rows { Row, next_row, suit }
 
-pub const longest_description = 80
+pub const longest_description = 80 * most_lights
 
 pub var typed: Text = Example.sector_light.text
 
@@ -23,14 +23,16 @@ pub live rows: List<Row> = if @are_rows_an_example and not suit(@kept_rows, @lig
 }
 
 pub live complaint = complaint_about(@typed)
-pub live description = read_description(@readable) catch _ { panic("only readable text is kept") }
+pub live descriptions = read_entry(@readable) catch _ { panic("only readable text is kept") }
+pub live has_several = @descriptions.size > 1
+pub live description = @descriptions[0]
 pub live light = @description.light
 pub live survey = sector_rows.survey(@rows, @light)
 pub live sectors = @survey.sectors
 pub live made_up = examples.made_up(@rows)
 
 fn complaint_about(text: Str) -> Text? {
-  _ = read_description(text) catch problem { return problem.message }
+  _ = read_entry(text) catch problem { return problem.message }
   none
 }
 

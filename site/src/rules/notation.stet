@@ -36,10 +36,12 @@ pub type Topic =
 // One piece of a description, as it was written.
 pub data Part { topic: Topic, written: Text }
 
-pub data Description { light: Light, lamps: Lamps, parts: List<Part> }
+// `written` is the light's own text, without the signals that follow it.
+pub data Description { written: Text, light: Light, lamps: Lamps, parts: List<Part> }
 
 // What has been read so far.
 type Draft {
+  written: Text = "",
   count: LampCount = 1,
   arrangement: Arrangement? = none,
   character: Character = :fixed,
@@ -59,6 +61,7 @@ pub fn read_description(text: Str) -> Description fails Unreadable {
     start = scanner.at
     topic = draft.read_part(edit scanner) else fail draft.unknown(scanner.word_at(start))
     draft.parts.push(Part { topic, written: scanner.since(start) })
+    if not draft.has_signal() { draft.written = scanner.since(0) }
   }
 }
 
@@ -203,7 +206,7 @@ fn Draft.finish(self) -> Description {
     fail Unreadable { message }
   }
 
-  Description { light, lamps: @checked_lamps(colors), parts: @parts }
+  Description { written: @written, light, lamps: @checked_lamps(colors), parts: @parts }
 }
 
 fn Draft.checked_lamps(self, colors: Colors) -> Lamps {

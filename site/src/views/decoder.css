@@ -36,19 +36,20 @@
 
 .entry input::placeholder { color: #6d6753 }
 
-#complaint { margin: 0; color: var(--caution) }
+#complaint { margin: 0; color: var(--caution); overflow-wrap: anywhere }
 #complaint:not(:empty) { margin-top: 0.6rem }
+
+.explained { display: grid; gap: 0.5rem; margin-top: 0.8rem }
+.stale { opacity: 0.55 }
 
 .parts {
   display: grid;
   grid-template-columns: repeat(auto-fit, minmax(9.5rem, 1fr));
   gap: 0.75rem 1.25rem;
-  margin: 0.8rem 0 0;
+  margin: 0;
   padding: 0;
   list-style: none;
 }
-
-.parts.stale { opacity: 0.55 }
 
 .parts li {
   display: flex;

@@ -1,6 +1,8 @@
 // The field for a light's description, and what each part of it means.
 import ../rules/explain { explain }
+import ../rules/notation { Description }
 import ../state
+import ./light_name { LightName }
 import ./unbroken { Unbroken }
 
 pub view Decoder() {
@@ -28,14 +30,23 @@ pub view Decoder() {
         <span class="muted"><Unbroken text="Still showing {state.readable}."/></span>
       }
     </p>
-    <ol class="parts" class.stale={@is_stale}>
-      for index, part in explain(state.description) key index {
-        <li class.omitted={part.written is none}>
-          <span class="written"><Unbroken text={part.written else "not given"}/></span>
-          <strong>{part.title}</strong>
-          <small>{part.detail}</small>
-        </li>
-      }
-    </ol>
+    for index, description in state.descriptions key index {
+      <div class="explained" class.stale={@is_stale}>
+        <LightName number={index + 1} description={description}/>
+        <Parts description={description}/>
+      </div>
+    }
   </section>
+}
+
+view Parts(description: Description) {
+  <ol class="parts">
+    for index, part in explain(description) key index {
+      <li class.omitted={part.written is none}>
+        <span class="written"><Unbroken text={part.written else "not given"}/></span>
+        <strong>{part.title}</strong>
+        <small>{part.detail}</small>
+      </li>
+    }
+  </ol>
 }

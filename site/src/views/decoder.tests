@@ -1,4 +1,5 @@
 import test_tabs { css, open_tab }
+import ../helpers { open_light, text_of }
 
 with test_tabs
 
@@ -36,4 +37,27 @@ test "a mistake is pointed out until it's mended, and the page says which light 
   tab.type("Light description", "Iso R 4s 12m")
   expect not tab.has_text(css("main"), "Still showing")
   expect tab.is_visible("12\u{a0}m above the sea")
+}
+
+test "each light has its own parts, and borrows none" {
+  tab = open_light("Fl(2)10s41m17M & Iso.R.4s Horn(1)30s Racon(T)(3&10cm) AIS")
+  expect text_of(tab, ".decoder h3") == "Light 1 Fl(2)10s41m17M | Light 2 Iso.R.4s"
+  expect tab.texts(css(".explained:not(:last-child) .written"))
+    == ["Fl(2)", "10s", "41m", "17M", "not given"]
+  expect tab.texts(css(".explained:last-child strong")) == [
+    "Isophase", "Red", "Every 4 seconds", "No height", "No range", "Fog horn", "Radar beacon",
+    "AIS beacon",
+  ]
+
+  tab.type("Light description", "Fl 5s & F.R.21x")
+  expect text_of(tab, "#complaint").starts_with("Light 2: “21” needs a unit")
+  tab.type("Light description", "Fl 5s")
+  expect tab.count(css(".explained")) == 1 and tab.count(css(".light-name")) == 0
+}
+
+test "there's room to type three long descriptions" {
+  long = "Aero Dir Fl(2+1) WRG 15s 21m 15/12/11M (occas) Horn Mo(U)30s Racon(T)(3&10cm)"
+  tab = open_light([long, long, long].join(" & "))
+  expect tab.count(css(".explained:not(.stale)")) == 3 and tab.count(css(".written")) == 30
+  expect tab.attribute("Light description", "maxlength") == "240"
 }

@@ -1,0 +1,14 @@
+h3 { min-width: 0; margin: 0; font-size: 1rem; font-weight: 400; line-height: 1.4; letter-spacing: 0 }
+
+.light-number {
+  margin-right: 0.3rem;
+  padding: 0.1rem 0.45rem;
+  border-radius: 5px;
+  background: var(--paper);
+  color: var(--paper-ink);
+  font-size: 0.8rem;
+  font-weight: 700;
+  white-space: nowrap;
+}
+
+.light-notation { font: italic 1rem var(--font-heading); color: var(--muted-foreground); overflow-wrap: anywhere }
