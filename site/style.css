@@ -50,6 +50,7 @@ main {
 .panel > header h2 { margin: 0; font: 400 1.25rem var(--font-heading); letter-spacing: 0 }
 .panel > header .end { margin-inline-start: auto }
 .panel :is(input:not([type="range"]), select) { background-color: var(--night) }
+.one-of-several { margin-top: 0.75rem; padding-top: 0.75rem; border-top: 1px solid #1a2c46 }
 .figures { font-variant-numeric: tabular-nums }
 
 @media (max-width: 56rem) {

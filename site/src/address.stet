@@ -3,7 +3,7 @@
 import browser
 import router
 import widgets/toasts
-import ./rules/link { pack_rows, unpack_rows }
+import ./rules/link { pack_lists, unpack_lists }
 import ./rules/numbers { read_scaled, scaled_text }
 import ./state
 import ./voyage
@@ -12,7 +12,7 @@ live wanted = current_link()
 
 // While what's typed can't be read, the link has both that and the light that's still showing.
 fn current_link() -> Href {
-  sectors = pack_rows(state.rows)
+  sectors = pack_lists(state.lists)
   bearing = scaled_text(voyage.ship.bearing_to_light, 1)
   off = scaled_text(voyage.ship.distance, 1)
   eye = scaled_text(voyage.ship.eye, 2)
@@ -46,7 +46,7 @@ fn read_address() {
     state.set_description(typed.first_chars(state.longest_description))
   }
 
-  state.set_rows(unpack_rows(router.query("sectors") else ""))
+  state.set_lists(unpack_lists(router.query("sectors") else ""))
   if tenths_in("bearing") is some(bearing) { voyage.set_bearing(bearing) }
   if tenths_in("off") is some(distance) { voyage.set_distance(distance) }
   if tenths_in("eye") is some(tenths) { voyage.set_eye(tenths * 10) }

@@ -11,7 +11,8 @@ pub fn place(tab: BrowserTab, bearing: Str, miles: Str) {
   enter(tab, "Distance off", miles)
 }
 
-// `sectors` are packed as in the address, such as "W-350-010_R-010-050".
+// `sectors` are packed as in the address, such as "W-350-010_R-010-050", with a "~" before each
+// later light's.
 pub fn open_light(description: Str, sectors: Str = "") -> BrowserTab {
   open_tab("/?light={description.percent_encode()}&sectors={sectors}")
 }
@@ -22,6 +23,12 @@ pub fn headline(tab: BrowserTab) -> Text { text_of(tab, "#verdict") }
 
 pub fn number_in(tab: BrowserTab, target: Str, attribute: Str) -> F64 {
   (tab.attribute(target, attribute) else "").to_float() else panic("{attribute} isn't a number")
+}
+
+// F8 goes to the newest notice's button.
+pub fn undo(tab: BrowserTab) {
+  tab.press("f8")
+  tab.press("enter")
 }
 
 pub table Typing | text: Str {
@@ -69,3 +76,8 @@ pub fn work_in(tab: BrowserTab) -> List<Text> {
 
   work + [text_of(tab, ".fix, #verdict, #direction, #distance, .outcome")]
 }
+
+// A big white light, with a red one lower down that shows over a shoal.
+pub const with_shoal = "Fl(4)20s43m25M & F.R.19m13M"
+
+pub fn open_shoal() -> BrowserTab { open_light(with_shoal, "W-221-141~R-271-291") }

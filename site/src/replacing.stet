@@ -1,37 +1,40 @@
 // The changes that throw away what the trainee has copied. Each offers to bring it back.
 import widgets/toasts
 import ./rules/examples { Example }
-import ./rules/sector_rows { Row }
+import ./rules/station { Lists }
 import ./state
 import ./voyage
 
-data Work { readable: Text, typed: Text, rows: List<Row> }
+data Work { readable: Text, typed: Text, lists: Lists }
 
 fn current_work() -> Work {
-  Work { readable: state.readable, typed: state.typed, rows: state.rows }
+  Work { readable: state.readable, typed: state.typed, lists: state.lists }
 }
 
 pub fn show_example(example: Example) {
   (before, distance) = (current_work(), voyage.ship.distance)
   state.set_description(example.text)
-  state.set_rows(example.rows())
+  state.set_lists(example.lists())
   voyage.come_close()
   Window.scroll_to("top")
 
   // There's nothing to lose in going from one example to another.
-  if Example.all.any(other => other.text == before.typed and other.rows() == before.rows) { return }
+  if Example.all.any(other => other.text == before.typed and other.lists() == before.lists) {
+    return
+  }
+
   offer_undo("The example replaced your light.", before, distance)
 }
 
-pub fn clear_sectors() {
+pub fn clear_sectors(number: Int) {
   before = current_work()
-  state.set_rows([])
+  state.clear_rows(number)
   offer_undo("The sectors were cleared.", before, none)
 }
 
-pub fn remove_sector(id: Int) {
+pub fn remove_sector(number: Int, id: Int) {
   before = current_work()
-  state.remove_row(id)
+  state.remove_row(number, id)
   offer_undo("The sector was removed.", before, none)
 }
 
@@ -44,7 +47,7 @@ action offer_undo(message: Text, before: Work, distance: Int?) {
   (latest, latest_distance) = (current_work(), voyage.ship.distance)
   state.set_description(before.readable)
   state.set_description(before.typed)
-  state.set_rows(before.rows)
+  state.set_lists(before.lists)
   if distance is some(tenths) { voyage.set_distance(tenths) }
   if latest != after {
     offer_undo("That also undid your later changes.", latest, distance.map(_ => latest_distance))

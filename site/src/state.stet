@@ -2,6 +2,7 @@
 import ./rules/entry { most_lights, read_entry }
 import ./rules/examples { Example }
 import ./rules/sector_rows { Row, next_row, suit }
+import ./rules/station { Lists, chart_lights }
 
 pub const longest_description = 80 * most_lights
 
@@ -10,26 +11,30 @@ pub var typed: Text = Example.sector_light.text
 // While what's typed can't be read, the page goes on showing the last description that could.
 pub var readable: Text = Example.sector_light.text
 
-var kept_rows = Example.sector_light.rows()
-
 // An example's sectors are made up, so they step aside for a light of other colors. Once the
 // trainee has changed them they're hers, and they stay whatever she types.
-var are_rows_an_example = true
+data Kept { rows: List<Row>, is_an_example: Bool }
 
-pub live rows: List<Row> = if @are_rows_an_example and not suit(@kept_rows, @light) {
-  []
-} else {
-  @kept_rows
-}
+// A list belongs to its light's number, and waits here while no light has that number.
+var kept = Example.sector_light.lists().map(rows => as_given(rows))
 
 pub live complaint = complaint_about(@typed)
-pub live descriptions = read_entry(@readable) catch _ { panic("only readable text is kept") }
-pub live has_several = @descriptions.size > 1
-pub live description = @descriptions[0]
+live entry = read_entry(@readable) catch _ { panic("only readable text is kept") }
+
+pub live lists: Lists = List.filled_by(most_lights, index => {
+  list = @kept[index]
+  steps_aside =
+    list.is_an_example and @entry.get(index) is some(it) and not suit(list.rows, it.light)
+  if steps_aside { [] } else { list.rows }
+})
+
+pub live lights = chart_lights(@entry, @lists)
+pub live has_several = @lights.size > 1
+
+pub live description = @lights[0].description
 pub live light = @description.light
-pub live survey = sector_rows.survey(@rows, @light)
-pub live sectors = @survey.sectors
-pub live made_up = examples.made_up(@rows)
+pub live sectors = @lights[0].survey.sectors
+pub live made_up = examples.made_up(@lists[0])
 
 fn complaint_about(text: Str) -> Text? {
   _ = read_entry(text) catch problem { return problem.message }
@@ -41,26 +46,36 @@ pub fn set_description(text: Str) {
   if complaint_about(text) is none { @readable = text.trim() }
 }
 
-pub fn set_rows(take replacement: List<Row>) {
-  @are_rows_an_example = Example.all.any(example => example.rows() == replacement)
-  @kept_rows = replacement
+fn as_given(take rows: List<Row>) -> Kept {
+  Kept { is_an_example: Example.all.any(example => example.lists().has(rows)), rows }
 }
 
-fn keep_as_own(take changed: List<Row>) {
-  @kept_rows = changed
-  @are_rows_an_example = false
+pub fn set_lists(replacement: Lists) { @kept = replacement.map(rows => as_given(rows)) }
+
+// Below, `number` is the light's.
+fn keep_as_own(number: Int, take rows: List<Row>) {
+  @kept[number - 1] = Kept { rows, is_an_example: false }
 }
 
 // Returns the new row.
-pub fn add_row() -> Row {
-  id = (@rows.map(row => row.id).max() else 0) + 1
-  row = next_row(@rows, @light, id)
-  keep_as_own(@rows + [row])
+pub fn add_row(number: Int) -> Row {
+  rows = @lists[number - 1]
+  id = (rows.map(row => row.id).max() else 0) + 1
+  row = next_row(rows, @entry[number - 1].light, id)
+  keep_as_own(number, rows + [row])
   row
 }
 
-pub fn change_row(changed: Row) {
-  keep_as_own(@rows.map(row => if row.id == changed.id { changed } else { row }))
+pub fn change_row(number: Int, changed: Row) {
+  keep_as_own(number, @lists[number - 1].map(row => if row.id == changed.id {
+    changed
+  } else {
+    row
+  }))
 }
 
-pub fn remove_row(id: Int) { keep_as_own(@rows.filter(row => row.id != id)) }
+pub fn remove_row(number: Int, id: Int) {
+  keep_as_own(number, @lists[number - 1].filter(row => row.id != id))
+}
+
+pub fn clear_rows(number: Int) { keep_as_own(number, []) }

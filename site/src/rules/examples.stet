@@ -1,6 +1,7 @@
 // Lights to start from. They're typical of their kinds, and their sectors are made up.
 import ./color { Color }
 import ./sector_rows { Row }
+import ./station { Lists }
 
 pub table Example | title: Str                | text: Str {
   sector_light    | "Sector light"            | "Fl(3) WRG 15s 21m 15-11M"
@@ -29,9 +30,11 @@ pub fn Example.rows(self) -> List<Row> {
   }
 }
 
+pub fn Example.lists(self) -> Lists { [@rows(), [], []] }
+
 // The numbers, counting from 1, of the rows that are still just as an example has them.
 pub fn made_up(rows: [Row]) -> List<Int> {
-  invented = Example.all.flat_map(example => example.rows())
+  invented = Example.all.flat_map(example => example.lists()).flat_map(list => list)
   var numbers = List<Int>()
   for index, row in rows {
     if invented.any(other => Row { ..other, id: row.id } == row) { numbers.push(index + 1) }

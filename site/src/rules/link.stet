@@ -1,18 +1,32 @@
-// Packs sector rows into a short piece of an address, such as "G-270-340_W-340-020".
+// Packs sector rows into a short piece of an address, such as "G-270-340_W-340-020". A "~" goes
+// before each later light's list, so a link from before there were several is one for light 1.
 import ./color { Color }
+import ./entry { most_lights }
 import ./sector_rows { Row, most_rows }
+import ./station { Lists }
 
 // A limit may be half typed, so anything in it but a plain number is escaped.
 const plain = ascii_set("0123456789.")
 
-pub fn pack_rows(rows: [Row]) -> Text {
+const between_lists = ascii_set("~")
+
+pub fn pack_lists(lists: Lists) -> Text {
+  lists.map(rows => pack_rows(rows)).join("~").trim_end_chars(between_lists)
+}
+
+pub fn unpack_lists(packed: Str) -> Lists {
+  pieces = packed.split_text("~")
+  List.filled_by(most_lights, index => unpack_rows(pieces.get(index) else ""))
+}
+
+fn pack_rows(rows: [Row]) -> Text {
   rows.map(row => "{row.color.letters}-{escape(row.from)}-{escape(row.to)}").join("_")
 }
 
 fn escape(limit: Str) -> Text { limit.percent_encode(keep: plain) }
 
 // A piece that isn't a row is dropped, since anyone can edit an address.
-pub fn unpack_rows(packed: Str) -> List<Row> {
+fn unpack_rows(packed: Str) -> List<Row> {
   var rows = List<Row>()
   for piece in packed.split('_') {
     if rows.size < most_rows and unpack_row(piece, rows.size) is some(row) { rows.push(row) }
@@ -35,4 +49,18 @@ test "rows come back as they were typed" (limits: List<(Color, Text, Text)>) {
   var rows = List<Row>()
   for id, (color, from, to) in limits { rows.push(Row { id, color, from, to }) }
   expect unpack_rows(pack_rows(rows)) == rows[..min(rows.size, most_rows)]
+}
+
+expect ["W-1-2", "~R-3-4", "W-1-2~~G-5-%7E"].all(
+  packed => pack_lists(unpack_lists(packed)) == packed
+)
+
+test "each list comes back under its own number" (limits: (Text?, Text?, Text?)) {
+  lists: Lists = [limits.0, limits.1, limits.2].map(limit => if limit is some(from) {
+    [Row { id: 0, color: :red, from, to: "~" }]
+  } else {
+    List<Row>()
+  })
+
+  expect unpack_lists(pack_lists(lists)) == lists
 }

@@ -30,10 +30,10 @@ pub view Decoder() {
         <span class="muted"><Unbroken text="Still showing {state.readable}."/></span>
       }
     </p>
-    for index, description in state.descriptions key index {
+    for charted in state.lights {
       <div class="explained" class.stale={@is_stale}>
-        <LightName number={index + 1} description={description}/>
-        <Parts description={description}/>
+        <LightName charted={charted}/>
+        <Parts description={charted.description}/>
       </div>
     }
   </section>

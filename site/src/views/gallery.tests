@@ -1,5 +1,5 @@
-import test_tabs { BrowserTab, css, open_tab }
-import ../helpers { Move, Moves, Typing, headline, make, place, text_of, work_in }
+import test_tabs { css, open_tab }
+import ../helpers { Move, Moves, Typing, headline, make, place, text_of, undo, work_in }
 
 with test_tabs
 
@@ -66,12 +66,6 @@ test "what she typed before pressing Undo can be brought back too" {
 }
 
 type Loss = Move where it is :pick(_) | :remove_sector | :clear_sectors
-
-// F8 goes to the newest notice's button.
-fn undo(tab: BrowserTab) {
-  tab.press("f8")
-  tab.press("enter")
-}
 
 test "whatever throws her work away can be undone, even if that's an Undo" (
   earlier: Moves,

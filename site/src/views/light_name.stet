@@ -1,14 +1,14 @@
 // Says which light a part of the page is about. A light that stands alone needs no name.
-import ../rules/notation { Description }
+import ../rules/station { Charted }
 import ../state
 import ./unbroken { Unbroken }
 
-pub view LightName(number: Int, description: Description) {
+pub view LightName(charted: Charted) {
   if state.has_several {
     <h3 class="light-name">
-      <span class="light-number">"Light {number}"</span>
+      <span class="light-number">"Light {charted.number}"</span>
       " "
-      <span class="light-notation"><Unbroken text={description.written}/></span>
+      <span class="light-notation"><Unbroken text={charted.description.written}/></span>
     </h3>
   }
 }

@@ -3,46 +3,85 @@ import icons { Icon }
 import ../replacing
 import ../rules/bearing { Arc }
 import ../rules/color { Color }
+import ../rules/examples { made_up }
 import ../rules/numbers { scaled_text }
 import ../rules/sector_rows { Outcome, Row, most_rows }
+import ../rules/station { Charted }
 import ../rules/words { listed }
 import ../state
 import ../voyage
+import ./light_name { LightName }
 
-fn add_sector() {
-  row = state.add_row()
-  Window.focus(if row.from.is_blank() { "from-{row.id}" } else { "to-{row.id}" })
+fn add_sector(number: Int) {
+  row = state.add_row(number)
+  Window.focus(if row.from.is_blank() { "from-{number}-{row.id}" } else { "to-{number}-{row.id}" })
+}
+
+// With several lists, each control's label says whose it is.
+fn labeled(charted: Charted, label: Str) -> Text {
+  if state.has_several { "{label}, light {charted.number}" } else { label }
 }
 
 pub view SectorEditor() {
   <section id="sectors" class="panel" aria-label="Sectors" tabindex="-1">
     <header>
       <h2>"Sectors"</h2>
-      <button
-        class="ghost small end"
-        disabled={state.rows.is_empty()}
-        on.click={replacing.clear_sectors()}
-      >
-        "Clear all"
-      </button>
-      <button class="small" disabled={state.rows.size >= most_rows} on.click={add_sector()}>
-        <Icon name={icons.plus}/>"Add a sector"
-      </button>
+      if state.lights is [only] { <Buttons charted={only}/> }
     </header>
     <p class="muted">
       "Copy the true bearings as they're printed. They run clockwise, from the ship toward the light, "
       "so a sector from 340° to 020° lies to the south of it."
     </p>
-    if state.rows.is_empty() { <p class="none">"There are no sectors yet."</p> }
+    for charted in state.lights { <SectorList charted={charted}/> }
+  </section>
+}
+
+view Buttons(charted: Charted) {
+  <div class="buttons">
+    <button
+      class="ghost small"
+      aria-label={labeled(charted, "Clear all")}
+      disabled={charted.rows.is_empty()}
+      on.click={replacing.clear_sectors(charted.number)}
+    >
+      "Clear all"
+    </button>
+    <button
+      class="small"
+      aria-label={labeled(charted, "Add a sector")}
+      disabled={charted.rows.size >= most_rows}
+      on.click={add_sector(charted.number)}
+    >
+      <Icon name={icons.plus}/>"Add a sector"
+    </button>
+  </div>
+}
+
+view SectorList(charted: Charted) {
+  live invented = made_up(charted.rows)
+
+  <div
+    id="sectors-{charted.number}"
+    class="light-{charted.number}"
+    class.one-of-several={state.has_several}
+    tabindex="-1"
+  >
+    if state.has_several {
+      <header><LightName charted={charted}/><Buttons charted={charted}/></header>
+    }
+    if charted.rows.is_empty() { <p class="none">"There are no sectors yet."</p> }
     <ol>
-      for index, row in state.rows {
-        <SectorRow row={row} number={index + 1} outcome={state.survey.outcomes[index]}/>
+      for index, row in charted.rows {
+        <SectorRow
+          charted={charted}
+          row={row}
+          number={index + 1}
+          outcome={charted.survey.outcomes[index]}
+        />
       }
     </ol>
-    if not state.made_up.is_empty() {
-      <small class="made-up">{made_up_text(state.made_up)}</small>
-    }
-  </section>
+    if not @invented.is_empty() { <small class="made-up">{made_up_text(@invented)}</small> }
+  </div>
 }
 
 fn made_up_text(numbers: [Int]) -> Text {
@@ -54,47 +93,47 @@ fn made_up_text(numbers: [Int]) -> Text {
   }
 }
 
-view SectorRow(row: Row, number: Int, outcome: Outcome) {
+view SectorRow(charted: Charted, row: Row, number: Int, outcome: Outcome) {
   // The row's own color stays on the list even if the description has dropped it.
-  live choices = Color.all.filter(color => color == row.color or state.light.colors.has(color))
+  live choices = Color.all.filter(color => color == row.color or charted.light().colors.has(color))
   live is_here = outcome is :accepted(arc) and arc.covers(voyage.ship.bearing_to_light)
 
   <li class.here={@is_here} class.refused={outcome is :refused(_)}>
     <span class="row-number">"{number}"</span>
-    if state.light.is_alternating {
+    if charted.light().is_alternating {
       <span class="color">"Lit"</span>
     } else {
       <span class="color">
         <i style.background-color={row.color.paint}></i>
         <select
-          aria-label="Color of sector {number}"
+          aria-label={labeled(charted, "Color of sector {number}")}
           value={row.color}
-          on.change={state.change_row(Row { ..row, color: value })}
+          on.change={state.change_row(charted.number, Row { ..row, color: value })}
         >
           for color in @choices { <option value={color.name}>{color.title}</option> }
         </select>
       </span>
     }
     <input
-      id="from-{row.id}"
-      aria-label="Sector {number} from"
+      id="from-{charted.number}-{row.id}"
+      aria-label={labeled(charted, "Sector {number} from")}
       placeholder="from"
       inputmode="decimal"
       autocomplete="off"
       maxlength="12"
       value={row.from}
-      on.input={state.change_row(Row { ..row, from: value })}
+      on.input={state.change_row(charted.number, Row { ..row, from: value })}
     />
     <span class="muted">"to"</span>
     <input
-      id="to-{row.id}"
-      aria-label="Sector {number} to"
+      id="to-{charted.number}-{row.id}"
+      aria-label={labeled(charted, "Sector {number} to")}
       placeholder="to"
       inputmode="decimal"
       autocomplete="off"
       maxlength="12"
       value={row.to}
-      on.input={state.change_row(Row { ..row, to: value })}
+      on.input={state.change_row(charted.number, Row { ..row, to: value })}
     />
     <small class="outcome">
       match outcome {
@@ -105,8 +144,8 @@ view SectorRow(row: Row, number: Int, outcome: Outcome) {
     </small>
     <button
       class="ghost icon"
-      aria-label="Remove sector {number}"
-      on.click={replacing.remove_sector(row.id)}
+      aria-label={labeled(charted, "Remove sector {number}")}
+      on.click={replacing.remove_sector(charted.number, row.id)}
     >
       <Icon name={icons.x}/>
     </button>

@@ -1,0 +1,47 @@
+// The lights that stand at one spot, each with its own list of sectors.
+import ./entry { Entry, most_lights }
+import ./light { Light }
+import ./notation { Description }
+import ./sector_rows { Row, Survey, survey }
+import ./sectors { Sectors }
+import ./ship { Ship }
+import ./sight { Sight, look }
+
+// There's a list for each number, whether or not a light has that number at present.
+pub type Lists = List<List<Row>> where it.size == most_lights
+
+// One of the lights, with all that has been copied for it.
+pub data Charted { key number: Int, description: Description, rows: List<Row>, survey: Survey }
+
+pub fn Charted.light(self) -> read Light { @description.light }
+
+pub fn Charted.sectors(self) -> read Sectors { @survey.sectors }
+
+pub fn Charted.sight(self, ship: Ship) -> Sight { look(@light(), @sectors(), ship) }
+
+pub fn chart_lights(entry: Entry, lists: Lists) -> List<Charted> {
+  claim result.size == entry.size
+  claim every index, charted in result {
+    charted.number == index + 1
+      and identical(charted.description, entry[index])
+      and identical(charted.rows, lists[index])
+      and identical(charted.survey, survey(lists[index], entry[index].light))
+  }
+
+  List.filled_by(entry.size, index => Charted {
+    number: index + 1,
+    description: entry[index],
+    rows: lists[index],
+    survey: survey(lists[index], entry[index].light),
+  })
+}
+
+// Whatever stands beside a light, and whatever is in the other lists, she sees of it just what she
+// would if it stood alone with its own sectors.
+pub proof fn each_light_stands_alone(entry: Entry, lists: Lists, ship: Ship, index: Int) {
+  require 0 <= index < entry.size
+
+  spec light = entry[index].light
+  claim chart_lights(entry, lists)[index].sight(ship)
+    == look(light, survey(lists[index], light).sectors, ship)
+}
