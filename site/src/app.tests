@@ -35,7 +35,7 @@ test "the page draws lights at the ends of every scale" {
   for (label, figure) in [("Distance off", "0"), ("Distance off", "999"), ("Height of eye", "50")] {
     tab.type(label, figure)
     tab.press("enter")
-    expect tab.count(css("svg[role=img]")) >= 2 and tab.count(css("#verdict")) == 1
+    expect tab.count(css("svg[role=img]")) >= 2 and tab.count(css(".headline")) == 1
   }
 }
 

@@ -19,7 +19,7 @@ pub fn open_light(description: Str, sectors: Str = "") -> BrowserTab {
 
 pub fn text_of(tab: BrowserTab, selector: Str) -> Text { tab.texts(css(selector)).join(" | ") }
 
-pub fn headline(tab: BrowserTab) -> Text { text_of(tab, "#verdict") }
+pub fn headline(tab: BrowserTab) -> Text { text_of(tab, ".headline") }
 
 pub fn number_in(tab: BrowserTab, target: Str, attribute: Str) -> F64 {
   (tab.attribute(target, attribute) else "").to_float() else panic("{attribute} isn't a number")
@@ -70,11 +70,17 @@ pub fn make(tab: BrowserTab, move: Move) {
 // All that she has typed, and what the page makes of it.
 pub fn work_in(tab: BrowserTab) -> List<Text> {
   var work: List<Text> = [tab.value("Light description"), text_of(tab, "#complaint, .written")]
-  for number in 1..=tab.count(css(".outcome")) {
-    work.push("{tab.value("Sector {number} from")} to {tab.value("Sector {number} to")}")
+  for light in 1..=tab.count(css("#sectors ol")) {
+    for number in 1..=tab.count(css("#sectors-{light} li")) {
+      limits = ["from", "to"].map(end => {
+        tab.value(css("#sectors-{light} li:nth-child({number}) [placeholder={end}]"))
+      })
+
+      work.push("{light}: {limits.join(" to ")}")
+    }
   }
 
-  work + [text_of(tab, ".fix, #verdict, #direction, #distance, .outcome")]
+  work + [text_of(tab, ".fix, .headline, .direction, .distance, .outcome")]
 }
 
 // A big white light, with a red one lower down that shows over a shoal.

@@ -34,7 +34,6 @@ pub live has_several = @lights.size > 1
 pub live description = @lights[0].description
 pub live light = @description.light
 pub live sectors = @lights[0].survey.sectors
-pub live made_up = examples.made_up(@lists[0])
 
 fn complaint_about(text: Str) -> Text? {
   _ = read_entry(text) catch problem { return problem.message }

@@ -1,10 +1,13 @@
 // The lights that stand at one spot, each with its own list of sectors.
+import ./color { Color }
 import ./entry { Entry, most_lights }
 import ./light { Light }
 import ./notation { Description }
+import ./plot { chart_radius, has_room_beyond }
+import ./reach { mile }
 import ./sector_rows { Row, Survey, survey }
 import ./sectors { Sectors }
-import ./ship { Ship }
+import ./ship { EyeHeight, Offing, Ship }
 import ./sight { Sight, look }
 
 // There's a list for each number, whether or not a light has that number at present.
@@ -44,4 +47,27 @@ pub proof fn each_light_stands_alone(entry: Entry, lists: Lists, ship: Ship, ind
   spec light = entry[index].light
   claim chart_lights(entry, lists)[index].sight(ship)
     == look(light, survey(lists[index], light).sectors, ship)
+}
+
+pub fn radius_for_all(lights: [Charted]) -> Offing {
+  claim every charted in lights { result >= chart_radius(charted.light()) }
+  claim any charted in lights { result == chart_radius(charted.light()) }
+
+  lights.map(charted => chart_radius(charted.light())).max() else panic("an entry has a light")
+}
+
+// She can sail out of sight of every light, unless it shows for 200 miles, and be on the chart.
+pub proof fn has_room_beyond_all(
+  lights: [Charted],
+  charted: Charted,
+  color: Color,
+  eye: EyeHeight,
+) {
+  require any other in lights { identical(other, charted) }
+  require charted.light().colors.has(color)
+  claim if charted.light().reach(color, eye).limit() is some(limit) and limit < 200 * mile {
+    limit < radius_for_all(lights)
+  }
+
+  has_room_beyond(charted.light(), color, eye)
 }

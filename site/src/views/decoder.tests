@@ -41,7 +41,7 @@ test "a mistake is pointed out until it's mended, and the page says which light 
 
 test "each light has its own parts, and borrows none" {
   tab = open_light("Fl(2)10s41m17M & Iso.R.4s Horn(1)30s Racon(T)(3&10cm) AIS")
-  expect text_of(tab, ".decoder h3") == "Light 1 Fl(2)10s41m17M | Light 2 Iso.R.4s"
+  expect text_of(tab, ".decoder .light-name") == "Light 1 Fl(2)10s41m17M | Light 2 Iso.R.4s"
   expect tab.texts(css(".explained:not(:last-child) .written"))
     == ["Fl(2)", "10s", "41m", "17M", "not given"]
   expect tab.texts(css(".explained:last-child strong")) == [

@@ -33,7 +33,7 @@ test "with no white, no color is counted on past the shortest range, or ruled ou
     expect headline(tab) == expected
   }
 
-  expect text_of(tab, "#distance")
+  expect text_of(tab, ".distance")
     == "You're 9 M off, and the chart says only that green carries 8 to 10 M."
   expect tab.texts(css(".stated-range")) == ["stated 8 to 10 M", "stated 8 to 10 M"]
   expect tab.is_visible(
@@ -113,7 +113,7 @@ test "a buoy with no stated range isn't said to show as far as its horizon" {
   tab.type("Light description", "Q G 9m")
   expect text_of(tab, ".reach") == "Green may show to 10.4 M, but its range is unknown"
   place(tab, "0", "11")
-  expect text_of(tab, "#distance").ends_with("Climb to 5.5 m to raise it, if it reaches you.")
+  expect text_of(tab, ".distance").ends_with("Climb to 5.5 m to raise it, if it reaches you.")
 
   tab.type("Light description", "Fl 24M")
   expect text_of(tab, ".reach") == "White may show to 24 M, but its horizon is unknown"

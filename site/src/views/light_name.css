@@ -1,4 +1,4 @@
-h3 { min-width: 0; margin: 0; font-size: 1rem; font-weight: 400; line-height: 1.4; letter-spacing: 0 }
+p { min-width: 0; margin: 0; line-height: 1.4 }
 
 .light-number {
   margin-right: 0.3rem;

@@ -5,10 +5,10 @@ import ./unbroken { Unbroken }
 
 pub view LightName(charted: Charted) {
   if state.has_several {
-    <h3 class="light-name">
+    <p class="light-name">
       <span class="light-number">"Light {charted.number}"</span>
       " "
       <span class="light-notation"><Unbroken text={charted.description.written}/></span>
-    </h3>
+    </p>
   }
 }

@@ -3,9 +3,11 @@
 /* The height is held, so that the sliders don't move under the pointer as the words change. */
 .verdict { flex: 1; min-height: 9.6rem; padding: 0.7rem 1rem 0 }
 .verdict h2 { margin: 0 0 0.2rem; font: 400 1.7rem / 1.25 var(--font-heading); letter-spacing: 0 }
+.verdict.one-of-several { margin-top: 0 }
+.one-of-several h2 { font-size: 1.45rem }
 .verdict p { display: inline; margin: 0 0.3em 0 0 }
-#left-out { color: var(--caution) }
-#made-up { display: block; font-size: 0.85rem; color: var(--lamplight) }
+.left-out { color: var(--caution) }
+.made-up { display: block; font-size: 0.85rem; color: var(--lamplight) }
 
 .helm {
   display: grid;

@@ -1,10 +1,13 @@
 // What the trainee sees from the ship, and the controls that place her.
 import widgets/toasts
+import ../rules/examples { made_up }
 import ../rules/helm { read_bearing, read_figure, tenths_of }
 import ../rules/numbers { miles_text, scaled_text }
+import ../rules/station { Charted }
 import ../rules/verdict { verdict }
 import ../state
 import ../voyage
+import ./light_name { LightName }
 import ./night { Night }
 
 fn stand_off(tenths: Int) {
@@ -19,26 +22,9 @@ fn stand_off(tenths: Int) {
 }
 
 pub view Lookout() {
-  live said = verdict(state.light, state.sectors, voyage.ship)
-  live tint = if voyage.sight is :seen(colors) { colors[0].paint } else { "#a9b8cf" }
-
   <section class="panel lookout" aria-label="From the ship">
     <Night/>
-    <div class="verdict">
-      <h2 id="verdict" aria-live="polite" style.color={@tint}>{@said.headline}</h2>
-      <p id="direction">{@said.direction}</p>
-      <p id="distance">{@said.distance}</p>
-      if state.sectors.need_mending() {
-        <button id="left-out" class="link" on.click={Window.scroll_to("sectors")}>
-          "This leaves out {state.sectors.to_mend.size.with_noun("sector that needs", "sectors that need")} mending."
-        </button>
-      }
-      if not state.made_up.is_empty() {
-        <button id="made-up" class="link" on.click={Window.scroll_to("sectors")}>
-          "{state.made_up.size.with_noun("sector is", "sectors are")} made up, and not from your chart."
-        </button>
-      }
-    </div>
+    for charted in state.lights { <Answer charted={charted}/> }
     <div class="helm">
       <Dial
         label="Bearing to the light"
@@ -75,6 +61,36 @@ pub view Lookout() {
       />
     </div>
   </section>
+}
+
+view Answer(charted: Charted) {
+  live said = verdict(charted.light(), charted.sectors(), voyage.ship)
+  live tint = if charted.sight(voyage.ship) is :seen(colors) { colors[0].paint } else { "#a9b8cf" }
+  live to_mend = charted.sectors().to_mend.size
+  live invented = made_up(charted.rows).size
+
+  fn go_to_sectors() {
+    Window.scroll_to(if state.has_several { "sectors-{charted.number}" } else { "sectors" })
+  }
+
+  <div class="verdict light-{charted.number}" class.one-of-several={state.has_several}>
+    <div aria-live="polite" aria-atomic="true">
+      <LightName charted={charted}/>
+      <h2 class="headline" style.color={@tint}>{@said.headline}</h2>
+    </div>
+    <p class="direction">{@said.direction}</p>
+    <p class="distance">{@said.distance}</p>
+    if @to_mend > 0 {
+      <button class="link left-out" on.click={go_to_sectors()}>
+        "This leaves out {@to_mend.with_noun("sector that needs", "sectors that need")} mending."
+      </button>
+    }
+    if @invented > 0 {
+      <button class="link made-up" on.click={go_to_sectors()}>
+        "{@invented.with_noun("sector is", "sectors are")} made up, and not from your chart."
+      </button>
+    }
+  </div>
 }
 
 // A slider, with a field for an exact figure. Its value goes in and comes out as whole tenths.

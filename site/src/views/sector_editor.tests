@@ -22,9 +22,9 @@ test "a trainee copies the sectors of her own light" {
   tab.type("Sector 1 to", "2.5")
   tab.click("Add a sector")
   expect tab.is_focused("Sector 2 to") and tab.value("Sector 2 from") == "2.5"
-  expect text_of(tab, "#left-out") == "This leaves out 1 sector that needs mending."
+  expect text_of(tab, ".left-out") == "This leaves out 1 sector that needs mending."
   tab.type("Sector 2 to", "90")
-  expect tab.count(css("#left-out")) == 0
+  expect tab.count(css(".left-out")) == 0
   expect tab.texts(css(".limit-label")) == ["002.5°", "090°", "355.5°"]
 
   expect headline(tab) == "You see green"
@@ -46,7 +46,7 @@ test "a sector that overlaps is left out until the other gives way" {
 
 test "the example's sectors step aside for a light of other colors" {
   tab = open_tab("/")
-  expect tab.count(css(".made-up")) == 1
+  expect tab.count(css("#sectors .made-up")) == 1
   tab.type("Light description", "Fl 10s 30m 20M")
   expect headline(tab) == "You see white" and tab.is_visible("There are no sectors yet.")
   tab.type("Light description", "Fl WRG 10s 30m 20M")
@@ -54,7 +54,7 @@ test "the example's sectors step aside for a light of other colors" {
 
   tab.type("Light description", "Fl WR 10s 30m 20M")
   tab.click("Add a sector")
-  expect tab.count(css(".outcome")) == 1 and tab.count(css(".made-up")) == 0
+  expect tab.count(css(".outcome")) == 1 and tab.count(css("#sectors .made-up")) == 0
 }
 
 test "her own sectors are kept while the description lacks their colors" {
@@ -76,7 +76,7 @@ test "no more sectors can be added than the chart can label" {
 test "a gap isn't called obscured while one of the light's colors has no sector" {
   tab = open_tab("/?light=Fl%20WR%205s%2030m%2015M&sectors=W-030-000&bearing=15&off=3")
   expect headline(tab) == "Sector bearings needed" and tab.count(css(".obscured")) == 0
-  expect text_of(tab, "#distance").starts_with("Copy the bearings for red from the chart,")
+  expect text_of(tab, ".distance").starts_with("Copy the bearings for red from the chart,")
   expect tab.count(css(".beam-white")) == 1
 
   tab.click("Add a sector")
@@ -89,15 +89,15 @@ test "a sector that overlaps by a degree holds back the answer outside the accep
   for bearing in ["320", "180"] {
     place(tab, bearing, "3")
     expect headline(tab) == "Mend the sectors first"
-    expect text_of(tab, "#distance").starts_with("Until sector 3 is mended,")
+    expect text_of(tab, ".distance").starts_with("Until sector 3 is mended,")
     expect tab.count(css(".obscured")) == 0 and tab.count(css(".beam")) == 2
     expect text_of(tab, ".caption") == "What shows here isn't known yet"
   }
 
-  expect text_of(tab, "#direction") == "You're north of the light, so it bears 180°."
+  expect text_of(tab, ".direction") == "You're north of the light, so it bears 180°."
   place(tab, "030", "3")
   expect headline(tab) == "You see red"
-  expect text_of(tab, "#left-out") == "This leaves out 1 sector that needs mending."
+  expect text_of(tab, ".left-out") == "This leaves out 1 sector that needs mending."
 
   tab.type("Sector 3 to", "350")
   place(tab, "320", "3")
@@ -119,8 +119,8 @@ test "a light isn't shown all round once its only sector is begun" {
   for (field, limit) in [("Sector 1 from", "350"), ("Sector 1 to", "O10")] {
     tab.type(field, limit)
     expect headline(tab) == "Mend the sectors first"
-    expect text_of(tab, "#direction") == "You're north of the light, so it bears 180°."
-    expect text_of(tab, "#distance").starts_with("Until sector 1 is mended,")
+    expect text_of(tab, ".direction") == "You're north of the light, so it bears 180°."
+    expect text_of(tab, ".distance").starts_with("Until sector 1 is mended,")
     expect tab.count(css(".beam, .obscured, #lamp, .lookout .tower")) == 0
   }
 
@@ -132,27 +132,28 @@ test "the sectors to mend are named by their places in the list, and a blank row
   tab = open_light("Fl WR 5s 21m 15/11M", "W-350-010_G--_R--050_G-100-120")
   place(tab, "180", "3")
   expect headline(tab) == "Mend the sectors first"
-  expect text_of(tab, "#distance")
+  expect text_of(tab, ".distance")
     == "Until sectors 3 and 4 are mended, there's no telling what shows this way."
   tab.click("Remove sector 1")
-  expect text_of(tab, "#distance").starts_with("Until sectors 2 and 3 are mended,")
+  expect text_of(tab, ".distance").starts_with("Until sectors 2 and 3 are mended,")
 }
 
 test "an answer that rests on made-up sectors says so, until the last is typed over" {
   tab = open_tab("/")
   tab.type("Light description", "Oc WRG 6s 12m 9M")
   expect headline(tab) == "You see red"
-  expect text_of(tab, "#made-up") == "4 sectors are made up, and not from your chart."
+  expect text_of(tab, ".verdict .made-up") == "4 sectors are made up, and not from your chart."
 
   for number in 1..=3 {
     tab.type("Sector {number} from", ["280", "345", "025"][number - 1])
   }
 
-  expect text_of(tab, "#made-up") == "1 sector is made up, and not from your chart."
-  expect text_of(tab, ".made-up") == "Sector 4 is made up. Type your chart's over it, or remove it."
+  expect text_of(tab, ".verdict .made-up") == "1 sector is made up, and not from your chart."
+  expect text_of(tab, "#sectors .made-up")
+    == "Sector 4 is made up. Type your chart's over it, or remove it."
 
   tab.click("Remove sector 4")
-  expect tab.count(css("#made-up, .made-up")) == 0
+  expect tab.count(css(".made-up")) == 0
 }
 
 test "whichever of an example's sectors she leaves alone are counted as made up" {
@@ -171,10 +172,10 @@ test "whichever of an example's sectors she leaves alone are counted as made up"
     }
   }
 
-  expect (text_of(tab, "#made-up").cut(' ').0.to_int() else 0) == untouched
+  expect (text_of(tab, ".verdict .made-up").cut(' ').0.to_int() else 0) == untouched
   wait(1s)
   tab.reload()
-  expect (text_of(tab, "#made-up").cut(' ').0.to_int() else 0) == untouched
+  expect (text_of(tab, ".verdict .made-up").cut(' ').0.to_int() else 0) == untouched
 }
 
 test "each row shows the number that the answer knows it by" {
@@ -188,12 +189,12 @@ test "a row with both limits blank doesn't count as one to mend, whatever its co
   tab = open_light("Fl 5s 21m 15M")
   place(tab, "45", "3")
   tab.click("Add a sector")
-  expect headline(tab) == "You see white" and tab.count(css("#left-out")) == 0
+  expect headline(tab) == "You see white" and tab.count(css(".left-out")) == 0
 
   tab.type("Light description", "Fl R 5s 21m 15M")
-  expect headline(tab) == "You see red" and tab.count(css("#left-out, .refused")) == 0
+  expect headline(tab) == "You see red" and tab.count(css(".left-out, .refused")) == 0
 
   tab.click("Add a sector")
   tab.type("Sector 2 from", "350")
-  expect text_of(tab, "#left-out") == "This leaves out 1 sector that needs mending."
+  expect text_of(tab, ".left-out") == "This leaves out 1 sector that needs mending."
 }
