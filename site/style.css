@@ -51,6 +51,7 @@ main {
 .panel > header .end { margin-inline-start: auto }
 .panel :is(input:not([type="range"]), select) { background-color: var(--night) }
 .one-of-several { margin-top: 0.75rem; padding-top: 0.75rem; border-top: 1px solid #1a2c46 }
+.one-of-several > header { display: flex; flex-wrap: wrap; align-items: center; gap: 0.4rem 0.75rem; margin-bottom: 0.6rem }
 .figures { font-variant-numeric: tabular-nums }
 
 @media (max-width: 56rem) {

@@ -1,34 +1,43 @@
-// The clock that blinks the light.
+// The clock that blinks the lights.
 import ./rules/pausing { flashes_too_fast, held_interval }
-import ./rules/rhythm { Rhythm }
+import ./rules/rhythm { Interval, Rhythm }
+import ./rules/station { Charted }
 import ./state
 import ./voyage
 
 // Someone who has asked their device for less motion starts the blinking themselves.
 var is_paused = Window.matches_media("(prefers-reduced-motion: reduce)")
 
-// The rhythm that she pressed Play for. One that's too fast blinks only while it's this one.
-var asked_for: Rhythm? = none
+// The rhythms that she pressed Play for. If they're too fast, they blink only while they're these.
+var asked_for: List<Rhythm> = []
 
+// The lights share one clock, and each keeps its own period by it.
 var elapsed = 0
 
-live rhythm = state.light.rhythm
-pub live is_too_fast = flashes_too_fast(@rhythm)
-pub live is_playing = not @is_paused and (not @is_too_fast or @asked_for == @rhythm)
+live rhythms = state.lights.map(charted => charted.light().rhythm)
+pub live is_too_fast = flashes_too_fast(@rhythms)
+pub live is_playing = not @is_paused and (not @is_too_fast or @asked_for == @rhythms)
 
-live held_moment = @rhythm.start_of(held_interval(state.light, voyage.sight))
+// How far a light is through its period, in milliseconds. This changes at every frame, so a view
+// keeps what it needs of it in a live value.
+pub fn moment_of(charted: Charted) -> Int {
+  rhythm = charted.light().rhythm
+  if @is_playing { return @elapsed % rhythm.period }
+  rhythm.start_of(held_interval(charted.light(), charted.sight(voyage.ship)))
+}
 
-// How far the light is through its period, in milliseconds.
-pub live moment = if @is_playing { @elapsed % @rhythm.period } else { @held_moment }
-pub live interval = @rhythm.intervals[@rhythm.index_at(@moment)]
+pub fn interval_of(charted: Charted) -> Interval {
+  rhythm = charted.light().rhythm
+  rhythm.intervals[rhythm.index_at(moment_of(charted))]
+}
 
-// The color whose turn it is, which only changes if the light alternates.
+pub live interval = interval_of(state.lights[0])
 pub live turn = @interval.turn
 pub live turn_color = state.light.colors[@turn]
 
 task keep_time {
   run while @is_playing
-  restart on @rhythm
+  restart on @rhythms
 
   @elapsed = 0
 
@@ -42,12 +51,12 @@ task keep_time {
 
 // A fast rhythm that she has left has to be asked for again if it comes back.
 task forget_request {
-  restart on @rhythm
+  restart on @rhythms
 
-  @asked_for = none
+  @asked_for = []
 }
 
 pub fn toggle() {
   @is_paused = @is_playing
-  @asked_for = @rhythm
+  @asked_for = @rhythms
 }

@@ -4,17 +4,25 @@ import ./light { Light }
 import ./rhythm { Rhythm }
 import ./sight { Sight }
 
-// Whether four flashes ever start in less than a second, which can harm someone who's sensitive to
-// flashing. They may be in one period, or run on over several.
-pub fn flashes_too_fast(rhythm: Rhythm) -> Bool {
+// Whether four flashes could start in less than a second, which can harm someone who's sensitive to
+// flashing. Lights drift in and out of step, so each is counted at its busiest.
+pub fn flashes_too_fast(rhythms: [Rhythm]) -> Bool { rhythms.sum(most_in_a_second) >= 4 }
+
+// The most flashes that start in less than a second. They may be in one period, or run on over
+// several.
+fn most_in_a_second(rhythm: Rhythm) -> Int {
   starts = flash_starts(rhythm)
+  var most = 0
   for index, start in starts {
-    fourth = index + 3
-    fourth_start = starts[fourth % starts.size] + fourth / starts.size * rhythm.period
-    if fourth_start - start < 1000 { return true }
+    var next = index
+    while starts[next % starts.size] + next / starts.size * rhythm.period < start + 1000 {
+      next += 1
+    }
+
+    most = max(most, next - index)
   }
 
-  false
+  most
 }
 
 // A flash starts when the lamp brightens, and not when it stays lit and changes color.

@@ -1,29 +1,41 @@
 import ./character { Character }
-import ./notation { read_description }
+import ./entry { read_entry }
 import ./rhythm { Turns }
 
-fn is_too_fast(text: Str) -> Bool { flashes_too_fast(read_description(text).light.rhythm) }
+fn is_too_fast(text: Str) -> Bool {
+  flashes_too_fast(read_entry(text).map(description => description.light.rhythm))
+}
 
 test is_too_fast {
-  "UQ 0.33s"        => true
-  "UQ 0.34s"        => false
-  "Al.UQ WRG 0.99s" => true
-  "Al.UQ WRG 1s"    => false
-  "UQ(3) 0.99s"     => true
-  "UQ(3) 1s"        => false
-  "UQ(4) 10s"       => false
-  "IUQ 10s"         => false
-  "Fl(4) 1.5s"      => true
-  "FFl(4) 1.5s"     => true
-  "Mo(H) 1.2s"      => true
-  "Fl 0.4s"         => false
-  "Iso 0.5s"        => false
-  "Al.WR 0.5s"      => false
-  "F"               => false
+  "UQ 0.33s"                          => true
+  "UQ 0.34s"                          => false
+  "Al.UQ WRG 0.99s"                   => true
+  "Al.UQ WRG 1s"                      => false
+  "UQ(3) 0.99s"                       => true
+  "UQ(3) 1s"                          => false
+  "UQ(4) 10s"                         => false
+  "IUQ 10s"                           => false
+  "Fl(4) 1.5s"                        => true
+  "FFl(4) 1.5s"                       => true
+  "Mo(H) 1.2s"                        => true
+  "Fl 0.4s"                           => false
+  "Iso 0.5s"                          => false
+  "Al.WR 0.5s"                        => false
+  "F"                                 => false
+  "VQ & Q.R"                          => false
+  "2VQ(vert)"                         => false
+  "VQ & VQ.R"                         => true
+  "Fl 5s & UQ 0.2s"                   => true
+  "Q & Q & Q"                         => false
+  "Q & Q & VQ"                        => true
+  "UQ 0.34s & Fl 120s"                => true
+  "UQ 0.34s & F & Al.WR 0.5s"         => false
+  "VQ(3) 5s & VQ(9) 10s"              => true
+  "Fl(2) 10s & Fl(2) 10s & Fl(2) 10s" => false
 }
 
 // Watches the lamp at every millisecond, for a period and a second more.
-fn seems_too_fast(rhythm: Rhythm) -> Bool {
+fn most_counted(rhythm: Rhythm) -> Int {
   var flashes = List<Int>(), was_bright = true
   for ms in 0..=rhythm.period + 1000 {
     is_bright = rhythm.intervals[rhythm.index_at(ms)].lamp == :bright
@@ -31,7 +43,7 @@ fn seems_too_fast(rhythm: Rhythm) -> Bool {
     was_bright = is_bright
   }
 
-  flashes.any(first => flashes.count(flash => first <= flash < first + 1000) > 3)
+  flashes.map(first => flashes.count(flash => first <= flash < first + 1000)).max() else 0
 }
 
 test "a lookout with a stopwatch agrees on which lights are too fast" (
@@ -42,7 +54,10 @@ test "a lookout with a stopwatch agrees on which lights are too fast" (
   var tried = 0
   for period in 100..=20_000 by 70 {
     rhythm = Rhythm(character, period, turns) catch _ { continue }
-    expect flashes_too_fast(rhythm) == seems_too_fast(rhythm)
+    counted = most_counted(rhythm)
+    expect most_in_a_second(rhythm) == counted
+    expect flashes_too_fast([rhythm]) == (counted > 3)
+    expect flashes_too_fast([rhythm, rhythm]) == (counted > 1)
     tried += 1
     if tried == 4 { return }
   }

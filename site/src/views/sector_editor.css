@@ -1,7 +1,6 @@
 section { container-type: inline-size }
 [tabindex] { outline: 0 }
 .buttons { display: flex; gap: 0.75rem; margin-inline-start: auto }
-.one-of-several header { display: flex; flex-wrap: wrap; align-items: center; gap: 0.4rem 0.75rem; margin-bottom: 0.5rem }
 .one-of-several .none { margin: 0; padding: 0.5rem }
 p { margin: 0 0 0.6rem }
 ol { display: grid; gap: 0.15rem; margin: 0 -0.5rem; padding: 0; list-style: none }

@@ -1,24 +1,19 @@
-// One period of the light, laid out from left to right.
+// One period of each light, laid out from left to right.
 import icons { Icon }
 import ../playback
+import ../rules/station { Charted }
 import ../rules/timing { assumption_text, sequence_text, totals_text }
 import ../state
 import ../voyage
+import ./light_name { LightName }
 import ./strip { Strip, percent_of_period }
-
-live rhythm = state.light.rhythm
-
-// A sector light is shown in the color that shines toward the ship, or else in its first.
-live color = state.sectors.at(voyage.ship.bearing_to_light)?.color else state.light.colors[0]
 
 pub view Timeline() {
   <section class="panel timeline" aria-label="Rhythm">
     <header>
       <h2>"Rhythm"</h2>
-      if assumption_text(@rhythm) is some(assumption) {
-        <span class="badge warning" id="assumed">{assumption}</span>
-      }
-      if not state.light.is_steady() {
+      if state.lights is [only] { <Assumption charted={only}/> }
+      if not state.lights.all(charted => charted.light().is_steady()) {
         <button class="ghost small end" on.click={playback.toggle()}>
           if playback.is_playing {
             <Icon name={icons.pause}/>"Pause"
@@ -30,26 +25,52 @@ pub view Timeline() {
     </header>
     <p id="why-paused" role="status">
       if playback.is_too_fast and not playback.is_playing {
-        "It starts paused, since it flashes more than three times a second. "
+        if state.has_several {
+          "They start paused, since together they can flash more than three times a second. "
+        } else {
+          "It starts paused, since it flashes more than three times a second. "
+        }
         "That can harm someone who's sensitive to flashing."
       }
     </p>
-    <div class="period">
-      <Strip light={state.light} color={@color}/>
-      if not state.light.is_steady() { <Playhead/> }
-    </div>
-    if state.light.is_steady() {
-      <p id="sequence">"A fixed light is lit all the time, so it has no period."</p>
-    } else {
-      <p>
-        <span id="sequence" class="figures">{sequence_text(@rhythm)}</span>
-        <small id="totals">{totals_text(@rhythm)}</small>
-      </p>
-    }
+    for charted in state.lights { <Period charted={charted}/> }
   </section>
 }
 
+view Assumption(charted: Charted) {
+  if assumption_text(charted.light().rhythm) is some(assumption) {
+    <span class="badge warning assumed">{assumption}</span>
+  }
+}
+
+view Period(charted: Charted) {
+  light = charted.light()
+
+  // A sector light is shown in the color that shines toward the ship, or else in its first.
+  color = charted.sectors().at(voyage.ship.bearing_to_light)?.color else light.colors[0]
+
+  <div class="light-{charted.number}" class.one-of-several={state.has_several}>
+    if state.has_several {
+      <header><LightName charted={charted}/><Assumption charted={charted}/></header>
+    }
+    <div class="period">
+      <Strip light={light} color={color}/>
+      if not light.is_steady() { <Playhead charted={charted}/> }
+    </div>
+    if light.is_steady() {
+      <p class="sequence">"A fixed light is lit all the time, so it has no period."</p>
+    } else {
+      <p>
+        <span class="sequence figures">{sequence_text(light.rhythm)}</span>
+        <small class="totals">{totals_text(light.rhythm)}</small>
+      </p>
+    }
+  </div>
+}
+
 // This is a view of its own because it's the only thing that changes at every frame.
-view Playhead() {
-  <span class="playhead" style.left="{percent_of_period(playback.moment, @rhythm)}%"></span>
+view Playhead(charted: Charted) {
+  percent = percent_of_period(playback.moment_of(charted), charted.light().rhythm)
+
+  <span class="playhead" style.left="{percent}%"></span>
 }

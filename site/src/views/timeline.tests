@@ -20,10 +20,10 @@ fn eclipses(tab: test_tabs.BrowserTab, twentieths: Int) -> Int {
 
 test "the intervals are listed and drawn to scale, and their lengths are labeled as assumed" {
   tab = open_tab("/")
-  expect text_of(tab, "#sequence") == "0.5 + (1) + 0.5 + (1) + 0.5 + (11.5) = 15 s"
-  expect text_of(tab, "#totals")
+  expect text_of(tab, ".sequence") == "0.5 + (1) + 0.5 + (1) + 0.5 + (11.5) = 15 s"
+  expect text_of(tab, ".totals")
     == "That's 1.5 s of light and 13.5 s of dark, which is in brackets."
-  expect text_of(tab, "#assumed") == "Flash lengths assumed"
+  expect text_of(tab, ".assumed") == "Flash lengths assumed"
   expect tab.count(css(".period .is-bright")) == 3
   expect tab.attribute(css(".period .interval:nth-child(6)"), "style") is some(style)
     and style.contains("76.67%")
@@ -41,7 +41,7 @@ test "only what the chart doesn't give is labeled as assumed" {
 
   tab = open_tab("/")
   tab.type("Light description", text)
-  expect text_of(tab, "#assumed") == label
+  expect text_of(tab, ".assumed") == label
 }
 
 test "the light blinks three times in each period, and keeps time" {
@@ -188,4 +188,56 @@ test "an alternating light's strip has each color in its turn" {
     style = tab.attribute(css(".period .interval:nth-child({nth})"), "style") else ""
     expect style.contains(paint) and style.contains("50%")
   }
+}
+
+test "each light has its own rhythm and its own label" {
+  tab = open_light("Fl(2)10s41m17M & Iso.R.4s & Q.G")
+  expect tab.texts(css(".sequence"))
+    == ["0.5 + (1) + 0.5 + (8) = 10 s", "2 + (2) = 4 s", "0.4 + (0.6) = 1 s"]
+  expect [1, 2, 3].map(number => text_of(tab, ".light-{number} .assumed"))
+    == ["Flash lengths assumed", "", "Period and flash lengths assumed"]
+}
+
+// How far along its strip each playhead is, to the nearest tenth.
+fn playheads(tab: test_tabs.BrowserTab) -> List<Text> {
+  strips = tab.bounding_boxes(css(".period:has(.playhead)"))
+  heads = tab.bounding_boxes(css(".playhead"))
+  List.filled_by(
+    heads.size,
+    at => ((heads[at].x + 1.0 - strips[at].x) / strips[at].width).abs().to_fixed(1),
+  )
+}
+
+test "each light keeps its own period, and one Pause holds them all" {
+  tab = open_light("F & Fl 10s & Iso.R.5s")
+  wait(7s)
+  expect playheads(tab) == ["0.7", "0.4"]
+  tab.click("Pause")
+  wait(3s)
+  expect playheads(tab) == ["0.0", "0.0"]
+  tab.click("Play")
+  wait(1s)
+  expect playheads(tab) == ["0.1", "0.2"]
+
+  tab.type("Light description", "F & F.R")
+  expect not tab.is_visible("Pause") and not tab.is_visible("Play")
+}
+
+const why_all_paused = "They start paused, since together they can flash more than three times a second. That can harm someone who's sensitive to flashing."
+
+test "lights begin paused just when their flashes add up to four in a second" {
+  (text, is_too_fast) =
+    each(("VQ & Q.R", false), ("2VQ(vert)", false), ("VQ & VQ.R", true), ("Fl 5s & UQ 0.2s", true))
+
+  tab = open_light(text)
+  expect tab.is_visible(why_all_paused) == is_too_fast
+  expect (eclipses(tab, 20) == 0) == is_too_fast
+}
+
+test "Play doesn't hold once another light joins in" {
+  tab = open_light("VQ & VQ.R")
+  tab.click("Play")
+  expect eclipses(tab, 20) == 2 and not tab.is_visible(why_all_paused)
+  for key in ["end", "&", "Q"] { tab.press_in("Light description", key) }
+  expect eclipses(tab, 20) == 0 and tab.is_visible(why_all_paused)
 }
