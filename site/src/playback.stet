@@ -33,7 +33,6 @@ pub fn interval_of(charted: Charted) -> Interval {
 
 pub live interval = interval_of(state.lights[0])
 pub live turn = @interval.turn
-pub live turn_color = state.light.colors[@turn]
 
 task keep_time {
   run while @is_playing

@@ -1,8 +1,7 @@
-// Where the ship is, and what she sees from there.
+// Where the ship is.
 import ./rules/bearing { wrap }
 import ./rules/reach { meter }
 import ./rules/ship { Offset, Ship, highest_eye, lowest_eye }
-import ./rules/sight { Sight, look }
 import ./rules/station { radius_for_all }
 import ./state
 
@@ -12,7 +11,6 @@ var placed = Ship { bearing_to_light: 450, distance: 80, eye: 4 * meter }
 
 pub live radius = radius_for_all(state.lights)
 pub live ship = Ship { ..@placed, distance: min(@placed.distance, @radius) }
-pub live sight = look(state.light, state.sectors, @ship)
 
 pub fn sail_to(place: Offset) { @placed = @placed.moved_to(place, @radius) }
 

@@ -2,7 +2,7 @@ svg { display: block; width: 100%; user-select: none; font-size: 11px }
 
 .star { fill: #cfdcf5; opacity: 0.6 }
 .tower { fill: #02050b; stroke: #2c4468; stroke-width: 0.5 }
-.caption { fill: var(--muted-foreground); text-anchor: middle; font: italic 1.4em var(--font-heading) }
+.caption { fill: var(--muted-foreground); text-anchor: middle; font: italic 1.4em var(--font-heading); stroke: #040d19; stroke-width: 4; paint-order: stroke }
 .dim { opacity: 0.35 }
 
 .rigging { fill: none; stroke: #010307; stroke-width: 3 }

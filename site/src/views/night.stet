@@ -1,10 +1,12 @@
-// The view from the deck at night, looking toward the light.
+// The view from the deck at night, looking toward the lights.
 import random
 import ../playback
 import ../rules/bearing { bearing_text, degree, wrap }
 import ../rules/color { Color }
-import ../rules/lamps { Lamps }
-import ../rules/sight { may_carry }
+import ../rules/deck { in_view, outlook }
+import ../rules/rhythm { Interval }
+import ../rules/station { Charted }
+import ../rules/words { listed }
 import ../state
 import ../voyage
 
@@ -39,22 +41,37 @@ fn x_of(bearing: Int) -> F64 {
   middle + F64(to_right) / F64(degree) * units_per_degree
 }
 
-// The color that reaches the ship at this instant.
-live shining: Color? = shining_now()
+live showing = in_view(state.lights, voyage.ship)
 
-fn shining_now() -> Color? {
-  :seen(colors) = voyage.sight else return none
-  if playback.interval.lamp == :dark { return none }
-  if not state.light.is_alternating { return colors[0] }
-  if colors.has(playback.turn_color) { playback.turn_color } else { none }
+// The color of a light that reaches the ship during one of its intervals.
+fn shining(charted: Charted, interval: Interval) -> Color? {
+  :seen(colors) = charted.sight(voyage.ship) else return none
+  if interval.lamp == :dark { return none }
+  if not charted.light().is_alternating { return colors[0] }
+  turn_color = charted.light().colors[interval.turn]
+  if colors.has(turn_color) { turn_color } else { none }
 }
 
-// This runs from 1 alongside the light to 0 where it's lost. It only sets how big things look.
-live nearness = 1.0 - min(1.0, F64(voyage.ship.distance) / F64(farthest_seen()))
+// This runs from 1 alongside a light to 0 where it's lost. It only sets how big things look.
+fn nearness_of(charted: Charted) -> F64 {
+  :seen(colors) = charted.sight(voyage.ship) else return 0.0
+  farthest = charted.light().reach(colors[0], voyage.ship.eye).limit() else voyage.radius
+  1.0 - min(1.0, F64(voyage.ship.distance) / F64(farthest))
+}
 
-fn farthest_seen() -> Int {
-  :seen(colors) = voyage.sight else return voyage.radius
-  state.light.reach(colors[0], voyage.ship.eye).limit() else voyage.radius
+fn caption() -> Text? {
+  match outlook(state.lights, voyage.ship) {
+    :some_seen => none
+    :none_to_count_on => "No light to count on"
+    :none_in_sight => "No light in sight"
+    :unknown(numbers) if state.has_several => {
+      which = listed(numbers.map(number => "{number}"))
+      subject = if numbers.size == 1 { "light {which} shows" } else { "lights {which} show" }
+      "What {subject} here isn't known yet"
+    }
+    :unknown(_) if state.lights[0].sectors().need_mending() => "What shows here isn't known yet"
+    :unknown(_) => "Its color here isn't known yet"
+  }
 }
 
 pub view Night() {
@@ -77,15 +94,14 @@ pub view Night() {
       }
     }
     <rect y={sea_level} width={width} height={height - sea_level} fill="url(#water)"/>
-    match voyage.sight {
-      :seen(_) => <Tower/>
-      :needs_sectors => <Caption text="Its color here isn't known yet"/>
-      :needs_mending => <Caption text="What shows here isn't known yet"/>
-      :out_of_reach(color, :too_faint)
-        if may_carry(state.light, color, voyage.ship) => <Caption text="No light to count on"/>
-      :obscured | :out_of_reach(_, _) => <Caption text="No light in sight"/>
+    if not @showing.is_empty() { <Tower/> }
+    for index, charted in @showing {
+      <Glow
+        charted={charted}
+        top={sea_level - lantern * @tower_scale + drop_past(@showing[..index]) * @spacing}
+      />
     }
-    if @shining is some(color) { <Glow color={color} lamps={state.description.lamps}/> }
+    if caption() is some(text) { <Caption text={text}/> }
     <Rigging/>
     <Compass/>
   </svg>
@@ -96,15 +112,26 @@ view Caption(text: Str) {
   <text class="caption" x={middle} y={sea_level + 40.0}>{text}</text>
 }
 
-// From one lamp to the next. Real ones would merge at a few miles, but these are kept apart.
-live spacing = 12.0 + 10.0 * @nearness
+// Two lights are this much farther apart than two lamps of one light.
+const between_lights = 1.75
+
+// How far below the top lamp the next light starts, in spaces between lamps.
+fn drop_past(lights: [Charted]) -> F64 {
+  F64(lights.sum(charted => charted.description.lamps.rows() - 1))
+    + F64(lights.size) * between_lights
+}
+
+// From the top lamp to the bottom one.
+live stack = max(0.0, drop_past(@showing) - between_lights)
+live nearest = @showing.map(nearness_of).max() else 0.0
+
+// From one lamp to the next. Real ones would merge at a few miles, but these are kept apart, as far
+// as the sky has room.
+live spacing = min(12.0 + 10.0 * @nearest, 120.0 / (@stack + 1.0))
 
 // The tower sinks and shrinks as the ship draws away, so long as every lamp stays above the sea.
-live tower_scale = max(0.05 + @nearness * 1.6, room_for(state.description.lamps.rows()) / lantern)
-
-fn room_for(rows: Int) -> F64 {
-  if rows > 1 { (F64(rows) - 0.5) * @spacing } else { 0.0 }
-}
+live tower_scale =
+  max(0.05 + @nearest * 1.6, if @stack > 0.0 { (@stack + 0.75) * @spacing / lantern } else { 0.0 })
 
 // How far up the tower its lantern is.
 const lantern = 52.0
@@ -117,40 +144,53 @@ view Tower() {
   />
 }
 
-view Glow(color: Color, lamps: Lamps) {
-  top = sea_level - lantern * @tower_scale
+// `top` is where its first lamp goes.
+view Glow(charted: Charted, top: F64) {
+  live interval = playback.interval_of(charted)
+
+  color = shining(charted, @interval) else return
+  (lamps, nearness) = (charted.description.lamps, nearness_of(charted))
   y = top + F64(lamps.rows() - 1) / 2.0 * @spacing
 
+  // A halo is kept small beside another light, whose color it would hide.
+  halo = (28.0 + 70.0 * nearness) * (if @showing.size > 1 { 0.55 } else { 1.0 })
+
   <g
-    id="lamp"
-    class="lamp-{color.name}"
-    class.dim={playback.interval.lamp == :dim}
+    class="lamp lamp-{color.name} light-{charted.number}"
+    class.dim={@interval.lamp == :dim}
     fill={color.paint}
   >
-    <radialGradient id="halo">
+    <radialGradient id="halo-{charted.number}">
       <stop offset="0" stop-color={color.paint} stop-opacity="0.95"/>
       <stop offset="0.2" stop-color={color.paint} stop-opacity="0.4"/>
       <stop offset="1" stop-color={color.paint} stop-opacity="0"/>
     </radialGradient>
-    <circle cx={middle} cy={y} r={28.0 + 70.0 * @nearness} fill="url(#halo)"/>
-    <ellipse cx={middle} cy={y} rx={40.0 + 130.0 * @nearness} ry="2.5" fill="url(#halo)"/>
+    <circle cx={middle} cy={y} r={halo} fill="url(#halo-{charted.number})"/>
+    <ellipse
+      cx={middle}
+      cy={y}
+      rx={40.0 + 130.0 * nearness}
+      ry="2.5"
+      fill="url(#halo-{charted.number})"
+    />
     for index in 0..lamps.count {
       across = F64(index % lamps.columns()) - F64(lamps.columns() - 1) / 2.0
       <circle
         class="bulb"
         cx={middle + across * @spacing}
         cy={top + F64(index % lamps.rows()) * @spacing}
-        r={2.4 + 3.0 * @nearness}
+        r={min(2.4 + 3.0 * nearness, @spacing / 3.0)}
       />
     }
     for ripple in 1..=9 {
-      depth = F64(ripple)
+      // Each light's reflection falls between the others'.
+      depth = F64(ripple) + F64(charted.number - 1) / 3.0
       <ellipse
         cx={middle + 3.0 * (depth * 2.4).sin()}
         cy={sea_level + depth * depth * 0.55 + depth * 2.0}
-        rx={3.0 + depth * (0.7 + 2.0 * @nearness)}
+        rx={3.0 + depth * (0.7 + 2.0 * nearness)}
         ry="0.7"
-        opacity={(0.55 - depth * 0.05) * (0.4 + @nearness)}
+        opacity={(0.55 - depth * 0.05) * (0.4 + nearness)}
       />
     }
   </g>

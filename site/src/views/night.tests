@@ -1,11 +1,12 @@
 import test_tabs { BrowserTab, css, open_tab, wait }
-import ../helpers { headline, number_in, open_light, place, text_of }
+import ../helpers { headline, number_in, open_light, open_shoal, place, text_of }
 
 with test_tabs
 
 fn lamp(tab: BrowserTab) -> Text {
-  if tab.count(css("#lamp")) == 0 { return "dark" }
-  (tab.attribute(css("#lamp"), "class") else "").cut(' ').0.trim_prefix("lamp-")
+  if tab.count(css(".lamp")) == 0 { return "dark" }
+  classes = (tab.attribute(css(".lamp"), "class") else "").split_text(" ")
+  classes.filter_map(name => name.strip_prefix("lamp-")).join(" ")
 }
 
 // What shows in the middle of each of the next few seconds.
@@ -85,9 +86,9 @@ test "a fixed and flashing light dims between its flashes, and never goes out" {
   tab = open_tab("/")
   tab.type("Light description", "FFl 5s 20m 15M")
   wait(250ms)
-  expect lamp(tab) == "white" and tab.count(css("#lamp.dim")) == 0
+  expect lamp(tab) == "white" and tab.count(css(".lamp.dim")) == 0
   wait(1s)
-  expect lamp(tab) == "white" and tab.count(css("#lamp.dim")) == 1
+  expect lamp(tab) == "white" and tab.count(css(".lamp.dim")) == 1
 }
 
 test "where a light may still carry, the deck doesn't say that none is in sight" {
@@ -139,4 +140,95 @@ test "lamps whose arrangement isn't given are drawn as neither" {
   tab = open_light("2F.R")
   expect tab.is_visible("No arrangement")
   expect bulbs(tab) is [first, second] and first.0 != second.0 and first.1 != second.1
+}
+
+// The colors that are lit at this instant, from the top down.
+fn stacked(tab: BrowserTab) -> Text {
+  var lit = List<(Int, Text)>()
+  for color in ["white", "red", "green"] {
+    top = css(".lamp-{color} .bulb:nth-child(4)")
+    if tab.count(top) > 0 {
+      lit.push((number_in(tab, top, "cy").to_int_clamped(0), color))
+    }
+  }
+
+  lit.sorted().map(((_, color)) => color).join(" over ")
+}
+
+test "a flashing white shows above a steady red, until the red is too faint" {
+  tab = open_shoal()
+  tab.click("Pause")
+  for (miles, in_flash, between) in [("13", "white over red", "red"), ("13.1", "white", "")] {
+    place(tab, "280", miles)
+    tab.click("Play")
+    wait(250ms)
+    expect stacked(tab) == in_flash and tab.count(css(".caption")) == 0
+    wait(750ms)
+    expect stacked(tab) == between
+    tab.click("Pause")
+  }
+}
+
+test "the higher light is above the lower, whatever their numbers" {
+  (text, expected) = each(
+    ("F.9m & F.R.30m & F.G.20m", "red over green over white"),
+    ("F.G.100ft & F.R.31m", "red over green"),
+    ("F & F.R.0m", "red over white"),
+    ("F.G.9m & F.9m", "green over white"),
+  )
+
+  tab = open_light(text)
+  place(tab, "45", each("0.1", "4"))
+  expect stacked(tab) == expected
+}
+
+test "each light blinks to its own period" {
+  tab = open_light("Iso 2s 30m & Iso.R.6s 20m")
+  var seen = List<Text>()
+  for _ in 0..7 {
+    wait(500ms)
+    seen.push(stacked(tab))
+    wait(500ms)
+  }
+
+  expect seen == ["white over red", "red", "white over red", "", "white", "", "white over red"]
+}
+
+test "Play starts both of two lights that began paused" {
+  tab = open_light("VQ & VQ.R")
+  wait(400ms)
+  expect stacked(tab) == "white over red"
+  tab.click("Play")
+  wait(400ms)
+  expect stacked(tab) == ""
+}
+
+test "twelve lamps are all drawn apart, between the compass and the sea" {
+  tab = open_light("4F(vert)30m9M & 4F.R(vert)20m9M & 4F.G(vert)10m9M")
+  place(tab, "45", each("0.1", "9"))
+  var above = 24.0
+  for number in 1..=3 {
+    for nth in 4..8 {
+      bulb = css(".lamp.light-{number} .bulb:nth-child({nth})")
+      (y, radius) = (number_in(tab, bulb, "cy"), number_in(tab, bulb, "r"))
+      expect above < y - radius
+      above = y + radius
+    }
+  }
+
+  expect above < 172.0
+}
+
+test "the deck speaks for every light, and doesn't pass one off as dark that isn't known" {
+  (text, sectors, caption) = each(
+    ("F 2M & F.R.4M", "", "No light in sight"),
+    ("F 2M & F.R.6-4M", "", "No light to count on"),
+    ("F 6M & F.R.6-4M", "", ""),
+    ("F 6M & F.R", "~R-100-", "What light 2 shows here isn't known yet"),
+    ("F.WR & F 6-4M & F.RG", "", "What lights 1 and 3 show here isn't known yet"),
+  )
+
+  tab = open_light(text, sectors)
+  place(tab, "45", "4.5")
+  expect text_of(tab, ".caption") == caption
 }

@@ -121,7 +121,7 @@ test "a light isn't shown all round once its only sector is begun" {
     expect headline(tab) == "Mend the sectors first"
     expect text_of(tab, ".direction") == "You're north of the light, so it bears 180°."
     expect text_of(tab, ".distance").starts_with("Until sector 1 is mended,")
-    expect tab.count(css(".beam, .obscured, #lamp, .lookout .tower")) == 0
+    expect tab.count(css(".beam, .obscured, .lamp, .lookout .tower")) == 0
   }
 
   tab.type("Sector 1 to", "010")
