@@ -31,9 +31,6 @@ pub fn interval_of(charted: Charted) -> Interval {
   rhythm.intervals[rhythm.index_at(moment_of(charted))]
 }
 
-pub live interval = interval_of(state.lights[0])
-pub live turn = @interval.turn
-
 task keep_time {
   run while @is_playing
   restart on @rhythms

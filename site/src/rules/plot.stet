@@ -124,10 +124,13 @@ pub data Limit { bearing: Bearing, label_at: Bearing }
 
 const label_width = 11 * degree
 
+// Any more than this would overlap, however they're nudged.
+pub const most_labels = full_circle / label_width
+
 // A sector may be only a degree wide, so labels that would touch are nudged apart.
-pub fn limits(sectors: Sectors) -> List<Limit> {
+pub fn limits(sectors: [Sector]) -> List<Limit> {
   var ends = Set<Bearing>()
-  for sector in sectors.all {
+  for sector in sectors {
     if sector.arc.from == sector.arc.to { continue }
     ends.add(sector.arc.from)
     ends.add(sector.arc.to)

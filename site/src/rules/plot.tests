@@ -19,9 +19,9 @@ test "the gaps between sectors are obscured, across north too" {
 }
 
 test "only the labels of a narrow sector are moved" {
-  found = limits(sectors_of([(3590, 10), (900, 1800)]))
+  found = limits(sectors_of([(3590, 10), (900, 1800)]).all)
   expect found.map(limit => (limit.bearing, limit.label_at))
     == [(10, 55), (900, 900), (1800, 1800), (3590, 3545)]
 }
 
-expect limits(sectors_of([(0, 0)])).is_empty()
+expect limits(sectors_of([(0, 0)]).all).is_empty()

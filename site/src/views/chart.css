@@ -19,10 +19,14 @@ text { fill: var(--muted-foreground); text-anchor: middle; dominant-baseline: ce
 .ring { fill: none; stroke: #8fb3e8; stroke-opacity: 0.17 }
 .ring-label { font-size: 0.85em; fill: #c6d2e6; stroke: #050d1a; stroke-width: 2.5; stroke-linejoin: round; paint-order: stroke }
 .horizon { fill: none; stroke: var(--horizon); stroke-width: 1.5; stroke-dasharray: 9 6 }
+.horizon-label { fill: var(--horizon); font-weight: 700; stroke: #050d1a; stroke-width: 7; stroke-linejoin: round; paint-order: stroke }
 
 /* The sectors only dim between flashes, which keeps them readable and the blinking gentle. */
 .glow { stroke: none; transition: opacity 90ms }
 .eclipsed .glow { opacity: 0.7 }
+/* A narrow beam could fall between two stripes or dots, so these have outlines too. */
+:is(.light-2, .light-3) .glow { stroke: inherit; stroke-width: 1.5; stroke-linejoin: round }
+.texture { stroke: #050d1a; stroke-width: 1.2; fill-opacity: 0.85 }
 .edge { fill: none; stroke-width: 3.5 }
 .stated { fill: none; stroke-width: 2.5; stroke-dasharray: 0.1 7; stroke-linecap: round }
 .obscured { font: italic 1.1em var(--font-heading); stroke: #050d1a; stroke-width: 6; paint-order: stroke }
@@ -65,6 +69,8 @@ text { fill: var(--muted-foreground); text-anchor: middle; dominant-baseline: ce
 .legend li { display: flex; align-items: center; gap: 0.4rem; margin: 0 }
 .legend i { width: 1.3rem }
 .key-lit { height: 0.7rem; background: #fff4d655; border-right: 3px solid #fff4d6 }
+.key-2 { background: repeating-linear-gradient(135deg, #fff4d6 0 2px, transparent 2px 5px) }
+.key-3 { background: radial-gradient(#fff4d6 35%, transparent 45%) 0 0 / 5.6px 5.6px }
 .key-stated { border-top: 3px dotted #fff4d6 }
 .key-horizon { border-top: 2px dashed var(--horizon) }
 

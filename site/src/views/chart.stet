@@ -1,11 +1,12 @@
-// The chart, with the light in the middle and a ship to drag round it.
+// The chart, with the lights in the middle and a ship to drag round it.
 import ../playback
 import ../rules/bearing { Arc, bearing_text, degree }
 import ../rules/color { Color }
 import ../rules/numbers { miles_text }
-import ../rules/plot { Beam, Limit, beams, limits, obscured_arcs }
+import ../rules/plot { Beam, Limit, beams, limits, most_labels, obscured_arcs }
 import ../rules/reach { mile }
 import ../rules/ship { Offset }
+import ../rules/station { Charted }
 import ../state
 import ../voyage
 import ./paths { arc_path, point_seeing, wedge_path }
@@ -27,8 +28,7 @@ fn steer(event: PointerEvent) {
 pub view Chart() {
   // The pointer that has hold of the ship. A second finger is ignored.
   var helmsman: Int? = none
-  live lit = beams(state.light, state.sectors, voyage.ship.eye, playback.turn)
-  live marks = limits(state.sectors)
+  live marks = limits(state.lights.flat_map(charted => charted.sectors().all))
 
   <section class="panel chart" aria-label="The chart">
     <svg
@@ -36,7 +36,6 @@ pub view Chart() {
       viewBox="{-size / 2.0} {-size / 2.0} {size} {size}"
       role="img"
       aria-label="A chart of the light's sectors, with a ship to drag"
-      class.eclipsed={playback.interval.lamp != :bright}
       class.dragging={@helmsman is not none}
       on.pointerdown={
         if event.button != 0 or event.ctrl or (event.touch and @helmsman is not none) { return }
@@ -48,20 +47,27 @@ pub view Chart() {
       on.pointercancel={if @helmsman == event.id { @helmsman = none }}
     >
       <Sea/>
-      for index, beam in @lit key index { <Wedge beam={beam}/> }
-      for index, arc in obscured_arcs(state.light, state.sectors) key index {
-        <Obscured arc={arc}/>
+      for charted in state.lights { <Beams charted={charted}/> }
+      for charted in state.lights {
+        for index, arc in obscured_arcs(charted.light(), charted.sectors()) key index {
+          <Obscured arc={arc} number={charted.number}/>
+        }
       }
-      for limit in @marks key limit.bearing { <LimitLine limit={limit}/> }
+      for limit in @marks key limit.bearing {
+        <LimitLine limit={limit} is_labeled={@marks.size <= most_labels}/>
+      }
       <Rings/>
       <Lighthouse/>
       <ShipMark/>
     </svg>
     <ul class="legend">
-      <li>
-        <i class="key-lit"></i>
-        if state.light.has_known_reach() { "In sight" } else { "May be in sight" }
-      </li>
+      for charted in state.lights {
+        <li>
+          <i class="key-lit key-{charted.number}"></i>
+          if state.has_several { "Light {charted.number}: " }
+          if charted.light().has_known_reach() { "In sight" } else { "May be in sight" }
+        </li>
+      }
       <li><i class="key-stated"></i>"Stated range"</li>
       <li><i class="key-horizon"></i>"Horizon range"</li>
       <li>"Bearings are from the ship to the light"</li>
@@ -88,11 +94,52 @@ view Sea() {
   <text class="hint" x="-324" y="-314">"Drag the ship"</text>
 }
 
-view Wedge(beam: Beam) {
+view Beams(charted: Charted) {
+  live interval = playback.interval_of(charted)
+  live turn = @interval.turn
+  live lit = beams(charted.light(), charted.sectors(), voyage.ship.eye, @turn)
+
+  <g class="beams light-{charted.number}" class.eclipsed={@interval.lamp != :bright}>
+    if charted.number > 1 {
+      for color in charted.light().palette() { <Texture number={charted.number} color={color}/> }
+    }
+    for index, beam in @lit key index { <Wedge beam={beam} number={charted.number}/> }
+  </g>
+}
+
+// Light 2 is striped and light 3 is dotted, so the beams beneath show through. The dark edges keep
+// them apart even where their colors are the same.
+view Texture(number: Int, color: Color) {
+  <pattern
+    id="texture-{number}-{Int(color)}"
+    width="16"
+    height="16"
+    patternUnits="userSpaceOnUse"
+    patternTransform="rotate(45)"
+  >
+    if number == 2 {
+      <rect class="texture" x="1" y="-2" width="5" height="20" fill={color.paint}/>
+    } else {
+      <circle class="texture" cx="11.5" cy="8" r="3.2" fill={color.paint}/>
+    }
+  </pattern>
+}
+
+view Wedge(beam: Beam, number: Int) {
   seen_to = scaled(beam.seen_to else voyage.radius)
 
   <g class="beam beam-{beam.color.name}" stroke={beam.color.paint}>
-    <path class="glow" d={wedge_path(beam.arc, seen_to)} fill="url(#glow-{Int(beam.color)})"/>
+    <path
+      class="glow"
+      d={wedge_path(beam.arc, seen_to)}
+      fill={
+        if number == 1 {
+          "url(#glow-{Int(beam.color)})"
+        } else {
+          "url(#texture-{number}-{Int(beam.color)})"
+        }
+      }
+    />
     if beam.seen_to is not none { <path class="edge" d={arc_path(beam.arc, seen_to)}/> }
     if beam.stated is some(stated) {
       <path class="stated" d={arc_path(beam.arc, scaled(stated.most))}/>
@@ -103,18 +150,30 @@ view Wedge(beam: Beam) {
   </g>
 }
 
-view Obscured(arc: Arc) {
-  place = point_seeing(arc.middle(), rim * 0.86)
-
-  if arc.width() >= 25 * degree {
+view Obscured(arc: Arc, number: Int) {
+  if arc.width() < 25 * degree { return }
+  if state.has_several {
+    // Each light's labels lie along a ring of their own, so they can't run into another's.
+    place = point_seeing(arc.middle(), rim * (1.0 - 0.09 * F64(number)))
+    slant = F64((arc.middle() + 90 * degree) % (180 * degree)) / F64(degree) - 90.0
+    <text class="obscured" transform="translate({place.text()}) rotate({slant})">
+      "light {number} obscured"
+    </text>
+  } else {
+    place = point_seeing(arc.middle(), rim * 0.86)
     <text class="obscured" x={place.x} y={place.y}>"obscured"</text>
   }
 }
 
-view LimitLine(limit: Limit) {
+view LimitLine(limit: Limit, is_labeled: Bool) {
   end = point_seeing(limit.bearing, rim)
   leader = point_seeing(limit.label_at, rim + 9.0)
   label = point_seeing(limit.label_at, rim + 22.0)
+
+  if not is_labeled {
+    <path class="limit" d="M 0 0 L {end.text()}"/>
+    return
+  }
 
   <path class="limit" d="M 0 0 L {end.text()} L {leader.text()}"/>
 
@@ -129,8 +188,14 @@ view Rings() {
     <text class="ring-label" y={-scaled(distance) + 12.0}>{miles_text(distance)}</text>
   }
 
-  if state.light.horizon(voyage.ship.eye) is some(horizon) and horizon <= voyage.radius {
-    <circle class="horizon" r={scaled(horizon)}/>
+  for charted in state.lights {
+    if charted.light().horizon(voyage.ship.eye) is some(horizon) and horizon <= voyage.radius {
+      <circle class="horizon" r={scaled(horizon)}/>
+      if state.has_several {
+        place = point_seeing((205 + 15 * charted.number) * degree, scaled(horizon))
+        <text class="horizon-label" x={place.x} y={place.y}>"{charted.number}"</text>
+      }
+    }
   }
 }
 

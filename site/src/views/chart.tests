@@ -1,5 +1,5 @@
 import test_tabs { BrowserTab, css, open_tab, wait }
-import ../helpers { number_in, open_light, text_of }
+import ../helpers { number_in, open_light, open_shoal, text_of }
 
 with test_tabs
 
@@ -143,4 +143,46 @@ test "a gap is labeled on the side that it's obscured from" {
   // northeast.
   label = css(".obscured")
   expect number_in(tab, label, "x") == 146.6 and number_in(tab, label, "y") == -191.0
+}
+
+test "each light's beams are drawn to its own range, on one scale" {
+  tab = open_shoal()
+
+  // The chart has 32 miles to its rim, so 17.7 M is 154.9 units and 13 M is 113.8.
+  expect tab.texts(css(".ring-label")) == ["8 M", "16 M", "24 M"]
+  expect (tab.attribute(css(".light-1 .beam-white .edge"), "d") else "").contains("A 154.9 154.9")
+  expect (tab.attribute(css(".light-2 .beam-red .edge"), "d") else "").starts_with(
+    "M 113.7 2.0 A 113.8"
+  )
+  expect tab.texts(css(".limit-label")) == ["141°", "221°", "271°", "291°"]
+  expect tab.texts(css(".obscured")) == ["light 1 obscured", "light 2 obscured"]
+  expect tab.count(css(".horizon")) == 2 and tab.texts(css(".horizon-label")) == ["1", "2"]
+}
+
+test "beams that lie on each other have different textures, which the legend names" {
+  tab = open_light("F 9m 4M & F 9m 4M & F 4M")
+  fills = [1, 2, 3].map(number => tab.attribute(css(".light-{number} .glow"), "fill") else "")
+  expect fills == ["url(#glow-0)", "url(#texture-2-0)", "url(#texture-3-0)"]
+  expect tab.count(css("#texture-2-0 rect, #texture-3-0 circle")) == 2
+  expect tab.texts(css(".legend li"))[..3]
+    == ["Light 1: In sight", "Light 2: In sight", "Light 3: May be in sight"]
+}
+
+test "each light's beams dim and change color in its own time" {
+  tab = open_light("Iso 2s & Al.RG 6s")
+  for (dimmed, color) in [(0, "red"), (1, "red"), (0, "red"), (1, "green")] {
+    wait(500ms)
+    expect tab.count(css(".light-1.eclipsed")) == dimmed
+      and tab.count(css(".light-2.eclipsed")) == 0
+    expect tab.count(css(".light-2 .beam-{color}")) == 1
+    wait(500ms)
+  }
+}
+
+test "limits lose their labels, but not their lines, once the rim has no room for them" {
+  sixteen = List.filled_by(16, row => "W-{row * 20}-{row * 20 + 10}").join("_")
+  for (second, lines, labels) in [("W-000-010", 32, 32), ("W-000-005", 33, 0)] {
+    tab = open_light("F & F", "{sixteen}~{second}")
+    expect tab.count(css(".limit")) == lines and tab.count(css(".limit-label")) == labels
+  }
 }

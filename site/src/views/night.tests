@@ -70,7 +70,7 @@ test "whichever colors reach her, a paused light holds the first of them" {
     tab.type("Distance off, slider", "{miles}")
     first_seen = ranges.find_where(range => miles <= range)
     expect lamp(tab) == (if first_seen is some(turn) { colors[turn] } else { "dark" })
-    expect tab.count(css("#chart:not(.eclipsed) .beam-{colors[first_seen else 0]}")) == 1
+    expect tab.count(css(".beams:not(.eclipsed) .beam-{colors[first_seen else 0]}")) == 1
   }
 }
 

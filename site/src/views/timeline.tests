@@ -3,7 +3,7 @@ import ../helpers { open_light, place, text_of }
 
 with test_tabs
 
-fn is_lit(tab: test_tabs.BrowserTab) -> Bool { tab.count(css("#chart.eclipsed")) == 0 }
+fn is_lit(tab: test_tabs.BrowserTab) -> Bool { tab.count(css("#chart .eclipsed")) == 0 }
 
 // How many times the light goes out in this many twentieths of a second.
 fn eclipses(tab: test_tabs.BrowserTab, twentieths: Int) -> Int {
