@@ -31,10 +31,6 @@ pub live lists: Lists = List.filled_by(most_lights, index => {
 pub live lights = chart_lights(@entry, @lists)
 pub live has_several = @lights.size > 1
 
-pub live description = @lights[0].description
-pub live light = @description.light
-pub live sectors = @lights[0].survey.sectors
-
 fn complaint_about(text: Str) -> Text? {
   _ = read_entry(text) catch problem { return problem.message }
   none

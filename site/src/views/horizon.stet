@@ -1,21 +1,36 @@
-// Why the light reaches as far as it does: the curve of the sea, and each color's two limits.
+// Why each light reaches as far as it does: the curve of the sea, and each color's two limits.
 import ../rules/color { Color }
 import ../rules/explain { range_text }
+import ../rules/light { Light }
 import ../rules/numbers { meters_text, miles_text, scaled_text }
 import ../rules/reach { Reach }
+import ../rules/station { Charted }
 import ../state
 import ../voyage
+import ./light_name { LightName }
 import ./side_view { SideView }
 
 pub view Horizon() {
-  live eye = voyage.ship.eye
-
   <section class="panel" aria-label="Reach">
     <header><h2>"Reach"</h2></header>
-    if state.light.height is some(height) and state.light.horizon(@eye) is some(horizon) {
+    for charted in state.lights { <LightReach charted={charted}/> }
+    <small class="key">
+      "On each bar, the ring is your ship and the blue dashes are the horizon."
+    </small>
+  </section>
+}
+
+view LightReach(charted: Charted) {
+  live eye = voyage.ship.eye
+
+  light = charted.light()
+
+  <div class="light-{charted.number}" class.one-of-several={state.has_several}>
+    if state.has_several { <header><LightName charted={charted}/></header> }
+    if light.height is some(height) and light.horizon(@eye) is some(horizon) {
       <SideView lamp={height}/>
       <p>
-        <span id="formula" class="figures">
+        <span class="formula figures">
           "Horizon range: 2.08 × (√{scaled_text(height, 2)} + √{scaled_text(@eye, 2)}) = {miles_text(horizon)}"
         </span>
         <small>
@@ -23,26 +38,23 @@ pub view Horizon() {
         </small>
       </p>
     } else {
-      <p id="formula">
+      <p class="formula">
         "The description gives no height, so there's no horizon range to work out."
       </p>
     }
     <ul>
-      for color in state.light.palette() { <ColorReach color={color}/> }
+      for color in light.palette() { <ColorReach light={light} color={color}/> }
     </ul>
-    <small class="key">
-      "On each bar, the ring is your ship and the blue dashes are the horizon."
-    </small>
-  </section>
+  </div>
 }
 
 fn percent(distance: Int) -> F64 {
   (100.0 * F64(min(distance, voyage.radius)) / F64(voyage.radius)).round_to(2)
 }
 
-view ColorReach(color: Color) {
-  live reach = state.light.reach(color, voyage.ship.eye)
-  live stated = state.light.range_of(color)
+view ColorReach(light: Light, color: Color) {
+  live reach = light.reach(color, voyage.ship.eye)
+  live stated = light.range_of(color)
 
   <li>
     <span class="reach">

@@ -1,11 +1,11 @@
 import test_tabs { css, open_tab }
-import ../helpers { enter, headline, number_in, open_light, place, text_of }
+import ../helpers { enter, headline, number_in, open_light, open_shoal, place, text_of }
 
 with test_tabs
 
 test "each color shows to the shorter of its range and the horizon" {
   tab = open_tab("/")
-  expect text_of(tab, "#formula") == "Horizon range: 2.08 × (√21 + √4) = 13.6 M"
+  expect text_of(tab, ".formula") == "Horizon range: 2.08 × (√21 + √4) = 13.6 M"
   expect tab.texts(css(".stated-range")) == ["stated 15 M", "stated 11 to 15 M", "stated 11 M"]
   expect tab.texts(css(".reach")) == [
     "White shows to 13.6 M, limited by the horizon",
@@ -14,7 +14,7 @@ test "each color shows to the shorter of its range and the horizon" {
   ]
 
   enter(tab, "Height of eye", "25")
-  expect text_of(tab, "#formula") == "Horizon range: 2.08 × (√21 + √25) = 19.9 M"
+  expect text_of(tab, ".formula") == "Horizon range: 2.08 × (√21 + √25) = 19.9 M"
   expect tab.texts(css(".reach"))[0] == "White shows to 15 M, limited by its range"
 }
 
@@ -69,16 +69,16 @@ test "the bars are drawn to the chart's scale" {
 test "the line of sight is blocked just beyond the horizon range" {
   tab = open_tab("/")
   place(tab, "0", "13.6")
-  expect tab.count(css("#line-of-sight.blocked")) == 0
+  expect tab.count(css(".line-of-sight.blocked")) == 0
   place(tab, "0", "13.7")
-  expect tab.count(css("#line-of-sight.blocked")) == 1
+  expect tab.count(css(".line-of-sight.blocked")) == 1
 }
 
 test "a light is in sight at a range that the formula only just reaches" {
   tab = open_tab("/")
   tab.type("Light description", "Fl 5s 26m 20M")
   enter(tab, "Height of eye", "6")
-  expect text_of(tab, "#formula") == "Horizon range: 2.08 × (√26 + √6) = 15.7 M"
+  expect text_of(tab, ".formula") == "Horizon range: 2.08 × (√26 + √6) = 15.7 M"
   place(tab, "0", "15.7")
   expect headline(tab) == "You see white"
   place(tab, "0", "15.8")
@@ -89,13 +89,13 @@ test "the tallest lamp has its horizon worked out, though the sums pass 2^53" {
   tab = open_tab("/")
   tab.type("Light description", "Fl 5s 5000m")
   enter(tab, "Height of eye", "50")
-  expect text_of(tab, "#formula") == "Horizon range: 2.08 × (√5000 + √50) = 161.7 M"
+  expect text_of(tab, ".formula") == "Horizon range: 2.08 × (√5000 + √50) = 161.7 M"
 }
 
 test "a light with no height or range has no limits made up for it" {
   tab = open_tab("/")
   tab.type("Light description", "Fl R")
-  expect text_of(tab, "#formula").starts_with("The description gives no height")
+  expect text_of(tab, ".formula").starts_with("The description gives no height")
   expect tab.texts(css(".reach")) == ["Red has no known limit"]
 }
 
@@ -134,4 +134,19 @@ test "the page promises a sight of the light just when it has both a height and 
   promises = ["You see", "shows to", "to raise it.", "In sight"]
   expect promises.any(words => said.contains(words)) == (height != "" and range != "")
   if height != "" and range == "24-18M" { expect promises.all(words => said.contains(words)) }
+}
+
+test "each light has its own horizon, side view and bars" {
+  tab = open_shoal()
+  expect tab.texts(css(".formula"))
+    == ["Horizon range: 2.08 × (√43 + √4) = 17.7 M", "Horizon range: 2.08 × (√19 + √4) = 13.2 M"]
+  expect tab.texts(css(".reach"))
+    == ["White shows to 17.7 M, limited by the horizon", "Red shows to 13 M, limited by its range"]
+
+  place(tab, "280", "13.3")
+  expect tab.count(css(".light-1 .blocked")) == 0 and tab.count(css(".light-2 .blocked")) == 1
+
+  tab.type("Light description", "Fl(2)10s41m17M & Iso.R.4s")
+  expect text_of(tab, ".light-2 .formula").starts_with("The description gives no height")
+  expect text_of(tab, ".light-2 .reach") == "Red has no known limit"
 }

@@ -80,7 +80,7 @@ test "the ship's fields take degree signs, minutes and decimal commas" {
   place(tab, "347°30′", "2,5")
   expect text_of(tab, ".fix") == "347.5° · 2.5 M" and tab.value("Bearing to the light") == "347.5"
   enter(tab, "Height of eye", "2,5")
-  expect text_of(tab, "#formula") == "Horizon range: 2.08 × (√21 + √2.5) = 12.8 M"
+  expect text_of(tab, ".formula") == "Horizon range: 2.08 × (√21 + √2.5) = 12.8 M"
 }
 
 test "the bearing field reads each form of a sector's limit as the sector does" {
@@ -102,9 +102,9 @@ test "each field reads any plain way of writing a number" {
     "12.5", " 012.50 ", "+12.5", "12.46", "1.25e1", "１２．５", "١٢٫٥", "12,5", "12,46",
   ] {
     enter(tab, field, "3")
-    expect not text_of(tab, ".fix, #formula").contains("12.5")
+    expect not text_of(tab, ".fix, .formula").contains("12.5")
     enter(tab, field, text)
-    expect text_of(tab, ".fix, #formula").contains("12.5")
+    expect text_of(tab, ".fix, .formula").contains("12.5")
   }
 }
 
@@ -117,7 +117,7 @@ test "what can't be read moves nothing, and the notice shows a form that works" 
 
   tab = open_tab("/")
   enter(tab, field, each("abc", ""))
-  expect text_of(tab, ".fix") == "045° · 8 M" and text_of(tab, "#formula").contains("√4)")
+  expect text_of(tab, ".fix") == "045° · 8 M" and text_of(tab, ".formula").contains("√4)")
   expect text_of(tab, "[data-kind=warning]").contains(form)
   expect tab.value(field) == kept
 

@@ -8,5 +8,5 @@ svg { display: block; width: 100%; border-radius: 6px; background: #1a2e4e; over
 .lantern { fill: var(--lamplight); filter: drop-shadow(0 0 5px var(--lamplight)) }
 .eye { fill: #0a1830; stroke: #fff; stroke-width: 2 }
 
-#line-of-sight { stroke: var(--lamplight); stroke-width: 1.8 }
-#line-of-sight.blocked { stroke: var(--caution); stroke-dasharray: 2 4 }
+.line-of-sight { stroke: var(--lamplight); stroke-width: 1.8 }
+.line-of-sight.blocked { stroke: var(--caution); stroke-dasharray: 2 4 }

@@ -1,7 +1,6 @@
 // The light, the ship and the bulge of the sea between them.
 import ../rules/profile { Profile }
-import ../rules/reach { Height, meter, mile }
-import ../state
+import ../rules/reach { Height, horizon_range, meter, mile }
 import ../voyage
 import ./paths { Point }
 import ./tall_ship { TallShip }
@@ -42,8 +41,7 @@ pub view SideView(lamp: Height) {
   live lantern = at(@profile, 0.0, @profile.sea_at(0.0) + @profile.lamp)
   live waterline = at(@profile, @offing, @profile.sea_at(@offing))
   live eye = at(@profile, @offing, @profile.sea_at(@offing) + F64(voyage.ship.eye) / F64(meter))
-  live is_hidden =
-    state.light.horizon(voyage.ship.eye) is some(horizon) and voyage.ship.distance > horizon
+  live is_hidden = voyage.ship.distance > horizon_range(lamp, voyage.ship.eye)
 
   <svg
     viewBox="0 0 {width} {height}"
@@ -58,7 +56,7 @@ pub view SideView(lamp: Height) {
     />
     <path class="mast" d="M {@waterline.text()} L {@eye.text()}"/>
     <g transform="translate({@waterline.text()}) scale(-1 1)"><TallShip/></g>
-    <path id="line-of-sight" class.blocked={@is_hidden} d="M {@lantern.text()} L {@eye.text()}"/>
+    <path class="line-of-sight" class.blocked={@is_hidden} d="M {@lantern.text()} L {@eye.text()}"/>
     <circle class="lantern" cx={@lantern.x} cy={@lantern.y} r="5"/>
     <circle class="eye" cx={@eye.x} cy={@eye.y} r="4"/>
   </svg>
