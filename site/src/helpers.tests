@@ -34,6 +34,7 @@ pub fn undo(tab: BrowserTab) {
 pub table Typing | text: Str {
   far_green      | "Oc G 6s 80m 30M"
   near_sectored  | "Fl(2+1) WRG 10s 4m 3M"
+  three_lights   | "Q&2F.R&F.G AIS"
   half_typed     | "Iso WR 4s 12"
   mistaken       | "5% & ?=#"
   emptied        | ""
@@ -52,17 +53,20 @@ pub type Move =
 
 pub type Moves = List<Move> where it.size <= 8
 
+// She works on the sectors of the last light.
 pub fn make(tab: BrowserTab, move: Move) {
-  rows = tab.count(css(".outcome"))
+  light = tab.count(css("#sectors ol"))
+  whose: Text = if light > 1 { ", light {light}" } else { "" }
+  rows = tab.count(css("#sectors-{light} li"))
   match move {
     :describe(typing) => tab.type("Light description", typing.text)
     :pick(example) => tab.click("{example.title}: {example.text}")
     :add_sector(typing) => {
-      tab.click("Add a sector")
-      tab.type("Sector {rows + 1} to", typing.text.first_chars(12))
+      tab.click("Add a sector{whose}")
+      tab.type("Sector {rows + 1} to{whose}", typing.text.first_chars(12))
     }
-    :remove_sector => if rows > 0 { tab.click("Remove sector 1") }
-    :clear_sectors => if rows > 0 { tab.click("Clear all") }
+    :remove_sector => if rows > 0 { tab.click("Remove sector 1{whose}") }
+    :clear_sectors => if rows > 0 { tab.click("Clear all{whose}") }
     :sail(tenths) => place(tab, "{tenths}", "{tenths / 10}.{tenths % 10}")
   }
 }

@@ -6,6 +6,7 @@ import ./station { Lists }
 pub table Example | title: Str                | text: Str {
   sector_light    | "Sector light"            | "Fl(3) WRG 15s 21m 15-11M"
   landfall        | "Landfall light"          | "Fl(2) 10s 49m 24M"
+  shoal           | "Two lights and a horn"   | "Fl(2)15s40m20M & F.R.24m12M Horn(2)60s"
   danger          | "Red over a reef"         | "Oc(2) WR 10s 28m 16/12M"
   direction       | "Harbor approach"         | "Dir Iso WRG 4s 14m 12/9/8M"
   pier            | "Pier head"               | "F.G.7m3M"
@@ -19,6 +20,7 @@ pub table Example | title: Str                | text: Str {
   lovers          | "The “I love you” light"  | "Fl(1+4+3) 45s 85ft 10M"
 }
 
+// The sectors of its first light.
 pub fn Example.rows(self) -> List<Row> {
   match self {
     :sector_light =>
@@ -30,7 +32,9 @@ pub fn Example.rows(self) -> List<Row> {
   }
 }
 
-pub fn Example.lists(self) -> Lists { [@rows(), [], []] }
+pub fn Example.lists(self) -> Lists {
+  [@rows(), if self == :shoal { in_turn("028", [(:red, "064")]) } else { [] }, []]
+}
 
 // The numbers, counting from 1, of the rows that are still just as an example has them.
 pub fn made_up(rows: [Row]) -> List<Int> {

@@ -1,13 +1,13 @@
-import ./notation { read_description }
-import ./sector_rows { survey }
+import ./entry { read_entry }
 import ./sight { needs_sectors }
+import ./station { chart_lights }
 
 test "every example can be read, and has the sectors that it needs" {
   for example in Example.all {
-    light = read_description(example.text).light
-    found = survey(example.rows(), light)
-    expect found.outcomes.all(outcome => outcome is :accepted(_))
-    expect not needs_sectors(light, found.sectors)
+    for charted in chart_lights(read_entry(example.text), example.lists()) {
+      expect charted.survey.outcomes.all(outcome => outcome is :accepted(_))
+      expect not needs_sectors(charted.light(), charted.sectors())
+    }
   }
 }
 

@@ -17,6 +17,7 @@ li { margin: 0 }
 button {
   display: grid;
   grid-template-columns: minmax(0, 1fr);
+  align-content: space-between;
   justify-items: stretch;
   gap: 0;
   width: 100%;
@@ -30,11 +31,12 @@ button {
 
 button:hover { background: #172a45 }
 button[aria-current] { border-color: var(--lamplight) }
-.notation { font: italic 1.1rem / 1.4 var(--font-heading) }
+.notation { font: italic 1.1rem / 1.4 var(--font-heading); overflow-wrap: anywhere }
+.strips { display: grid; gap: 0.3rem }
 small { margin-bottom: 0.5rem; color: var(--muted-foreground) }
 
 @media (max-width: 34rem) {
   ul { grid-template-columns: repeat(2, minmax(0, 1fr)) }
-  button { align-content: space-between; padding-inline: 0.7rem }
+  button { padding-inline: 0.7rem }
   .notation { font-size: 0.95rem }
 }

@@ -1,15 +1,15 @@
 // Other lights to try.
 import ../replacing
+import ../rules/entry { read_entry }
 import ../rules/examples { Example }
 import ../rules/light { Light }
-import ../rules/notation { read_description }
 import ../state
 import ./strip { Strip }
 import ./unbroken { Unbroken }
 
-fn light_of(example: Example) -> Light {
-  description = read_description(example.text) catch _ { panic("every example can be read") }
-  description.light
+fn lights_of(example: Example) -> List<Light> {
+  entry = read_entry(example.text) catch _ { panic("every example can be read") }
+  entry.map(description => description.light)
 }
 
 pub view Gallery() {
@@ -20,7 +20,6 @@ pub view Gallery() {
     </header>
     <ul>
       for example in Example.all {
-        light = light_of(example)
         <li>
           <button
             class="plain"
@@ -30,7 +29,11 @@ pub view Gallery() {
           >
             <span class="notation"><Unbroken text={example.text}/></span>
             <small>{example.title}</small>
-            <Strip light={light} color={light.colors[0]}/>
+            <span class="strips">
+              for index, light in lights_of(example) key index {
+                <Strip light={light} color={light.colors[0]}/>
+              }
+            </span>
           </button>
         </li>
       }
