@@ -54,6 +54,14 @@ main {
 .one-of-several > header { display: flex; flex-wrap: wrap; align-items: center; gap: 0.4rem 0.75rem; margin-bottom: 0.6rem }
 .figures { font-variant-numeric: tabular-nums }
 
+/* Several answers are much taller than the chart, so the sectors move up beside them, and the
+   lights' reaches go side by side below. */
+@media (width > 56rem) {
+  .several { grid-template-rows: auto 1fr auto }
+  .several > :nth-child(2) { grid-row: span 2; grid-template-rows: auto 1fr }
+  .several > :last-child { grid-column: span 2 }
+}
+
 @media (max-width: 56rem) {
   .bench { grid-template-columns: minmax(0, 1fr) }
 }

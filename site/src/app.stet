@@ -2,6 +2,7 @@ import icons { Icon }
 import site
 import widgets/toasts
 import ./address
+import ./state
 import ./views/chart { Chart }
 import ./views/decoder { Decoder }
 import ./views/gallery { Gallery }
@@ -28,7 +29,7 @@ view Page() {
       </div>
     </header>
     <Decoder/>
-    <div class="bench">
+    <div class="bench" class.several={state.has_several}>
       <Chart/>
       <div class="side">
         <Lookout/>

@@ -1,5 +1,5 @@
 import test_tabs { css, open_tab }
-import ./helpers { place }
+import ./helpers { open_light, place }
 
 with test_tabs
 
@@ -55,7 +55,10 @@ expect has_loose_unit("dips at 13.6 M.") and not has_loose_unit("dips at 13.6\u{
 
 test "the page's own words never part a figure from its unit" {
   tab = open_tab("/")
-  tab.type("Light description", each("Fl(3) WRG 15s 21m 15-11M", "VQ(3) 85ft", "Al.WR 9/4M"))
+  tab.type(
+    "Light description",
+    each("Fl(3) WRG 15s 21m 15-11M", "VQ(3) 85ft", "Al.WR 9/4M", "Q&F.R.9m Horn(2)60s Racon(3cm)"),
+  )
   for miles in ["1", "12", "14", "99"] {
     place(tab, "45", miles)
     expect not has_loose_unit(tab.screen())
@@ -70,4 +73,38 @@ test "a measure that's quoted from the chart stays on one line, on any phone" {
     expect tab.count(css(".measure", text: "15-11 M")) == 2
     expect tab.bounding_boxes(css(".measure")).all(box => box.height < 30.0)
   }
+}
+
+test "the largest entry fits a small phone, and can be sailed round" {
+  long = "Ldg Dir Fl(30+30+30+30)WRGY.120s1234.5ft99/50/20/10.5M Horn(2)60s Racon(3&10cm)"
+  sixteen = List.filled_by(16, row => "{["W", "R", "G", "Y"][row % 4]}-{row * 22}-{row * 22 + 20}")
+  tab = open_light(List.filled(3, long).join("&"), List.filled(3, sixteen.join("_")).join("~"))
+  tab.resize(340, 700)
+  place(tab, "25", "30")
+  expect tab.texts(css(".headline")) == ["You see red", "You see red", "You see red"]
+  expect tab.count(css(".outcome")) == 48
+  expect not tab.overflows_horizontally(css("html, .panel:not(.chart), .parts li"))
+}
+
+test "three answers don't move the sliders as their words change" {
+  tab = open_light(
+    "Fl(3)WRG15s21m15-11M & 2F.R(vert)9m8M & Iso.4s14m",
+    "G-270-340_W-340-020_R-020-095~R-000-120",
+  )
+  tab.resize(each(360, 1280), 800)
+  var gaps = List<F64>()
+  for (bearing, miles) in [("45", "1"), ("20", "10"), ("45", "14"), ("200", "20")] {
+    place(tab, bearing, miles)
+    answers = tab.bounding_boxes(css(".verdict"))
+    gaps.push((tab.bounding_box(css(".helm")).y - answers[0].y).round())
+  }
+
+  expect gaps.all(gap => gap == gaps[0])
+}
+
+test "the page survives being used at random with three lights" {
+  set_time_limit(120s)
+  tab = open_light("Fl WR 5s 21m 15M & 2F.R(vert) & Al.WG 4s Bell", "W-350-010~R-0-90~W-10-20")
+  tab.set_frame_rate(2)
+  tab.run_random_steps(60)
 }

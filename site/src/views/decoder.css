@@ -34,6 +34,7 @@
   font: italic clamp(1.3rem, 5.6vw, 2rem) / 1.3 var(--font-heading);
 }
 
+.entry input.long { font-size: clamp(1rem, 1.8vw, 1.4rem); line-height: 1.85 }
 .entry input::placeholder { color: #6d6753 }
 
 #complaint { margin: 0; color: var(--caution); overflow-wrap: anywhere }
@@ -58,6 +59,10 @@
   padding-left: 0.8rem;
   border-left: 2px solid var(--lamplight);
   line-height: 1.35;
+}
+
+@media (min-width: 22rem) {
+  .parts .long { grid-column: span 2 }
 }
 
 .parts small { color: var(--muted-foreground) }

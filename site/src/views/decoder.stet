@@ -13,6 +13,7 @@ pub view Decoder() {
       <label for="description">"Light description"</label>
       <input
         id="description"
+        class.long={state.typed.size > 40}
         maxlength={state.longest_description}
         autocomplete="off"
         autocapitalize="off"
@@ -42,7 +43,7 @@ pub view Decoder() {
 view Parts(description: Description) {
   <ol class="parts">
     for index, part in explain(description) key index {
-      <li class.omitted={part.written is none}>
+      <li class.omitted={part.written is none} class.long={(part.written else "").size > 14}>
         <span class="written"><Unbroken text={part.written else "not given"}/></span>
         <strong>{part.title}</strong>
         <small>{part.detail}</small>

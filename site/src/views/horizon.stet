@@ -13,7 +13,9 @@ import ./side_view { SideView }
 pub view Horizon() {
   <section class="panel" aria-label="Reach">
     <header><h2>"Reach"</h2></header>
-    for charted in state.lights { <LightReach charted={charted}/> }
+    <div class="lights">
+      for charted in state.lights { <LightReach charted={charted}/> }
+    </div>
     <small class="key">
       "On each bar, the ring is your ship and the blue dashes are the horizon."
     </small>

@@ -3,7 +3,7 @@
 /* The height is held, so that the sliders don't move under the pointer as the words change. */
 .verdict { flex: 1; min-height: 9.6rem; padding: 0.7rem 1rem 0 }
 .verdict h2 { margin: 0 0 0.2rem; font: 400 1.7rem / 1.25 var(--font-heading); letter-spacing: 0 }
-.verdict.one-of-several { margin-top: 0 }
+.verdict.one-of-several { min-height: 10.6rem; margin-top: 0 }
 .one-of-several h2 { font-size: 1.45rem }
 .verdict p { display: inline; margin: 0 0.3em 0 0 }
 .left-out { color: var(--caution) }
@@ -35,5 +35,6 @@
 @media (max-width: 34rem) {
   .helm { grid-template-columns: minmax(0, 1fr) }
   .verdict { min-height: 12.5rem }
+  .verdict.one-of-several { min-height: 13.9rem }
   .verdict h2 { font-size: 1.45rem }
 }

@@ -30,6 +30,6 @@ input { text-align: center; padding-inline: 0.3rem; font-variant-numeric: tabula
 .none { padding: 1.2rem; border: 1px dashed var(--line); border-radius: var(--radius); text-align: center }
 
 @container (max-width: 32rem) {
-  li { grid-template-columns: 1.1rem 7rem minmax(0, 1fr) auto minmax(0, 1fr) auto; column-gap: 0.35rem }
+  li { grid-template-columns: 1.1rem 6.6rem minmax(0, 1fr) auto minmax(0, 1fr) auto; column-gap: 0.35rem }
   .outcome { order: 1; grid-column: 1 / -1; padding-left: 1.45rem }
 }
