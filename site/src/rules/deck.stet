@@ -1,7 +1,8 @@
 // What the view from the deck has in it.
+import ./color { Color }
 import ./reach { horizon_range }
 import ./ship { Ship }
-import ./sight { may_carry }
+import ./sight { may_carry, shines }
 import ./station { Charted }
 
 // The lights that she sees, from the top down. One whose height isn't given goes below the rest.
@@ -31,12 +32,16 @@ spec fn is_unknown(charted: Charted, ship: Ship) -> Bool {
   charted.sight(ship) is :needs_sectors | :needs_mending
 }
 
-// It's obscured, or she's beyond its horizon or the longest range that the chart allows its color.
+// For any color that shines her way, she's beyond the horizon or the longest range that the chart
+// allows it.
 spec fn is_surely_lost(charted: Charted, ship: Ship) -> Bool {
   light = charted.light()
-  :out_of_reach(color, _) = charted.sight(ship) else return charted.sight(ship) == :obscured
-  (light.range_of(color) is some(range) and ship.distance > range.most)
-    or (light.height is some(height) and ship.distance > horizon_range(height, ship.eye))
+  not is_unknown(charted, ship) and every color: Color {
+    if shines(light, charted.sectors(), ship, color) {
+      (light.range_of(color) is some(range) and ship.distance > range.most)
+        or (light.height is some(height) and ship.distance > horizon_range(height, ship.eye))
+    }
+  }
 }
 
 pub fn outlook(lights: [Charted], ship: Ship) -> Outlook {

@@ -50,6 +50,8 @@ pub proof fn each_light_stands_alone(entry: Entry, lists: Lists, ship: Ship, ind
 }
 
 pub fn radius_for_all(lights: [Charted]) -> Offing {
+  require not lights.is_empty()
+  claim never panics
   claim every charted in lights { result >= chart_radius(charted.light()) }
   claim any charted in lights { result == chart_radius(charted.light()) }
 
