@@ -64,8 +64,7 @@ pub view Chart() {
       for charted in state.lights {
         <li>
           <i class="key-lit key-{charted.number}"></i>
-          if state.has_several { "Light {charted.number}: " }
-          if charted.light().has_known_reach() { "In sight" } else { "May be in sight" }
+          {key_text(charted)}
         </li>
       }
       <li><i class="key-stated"></i>"Stated range"</li>
@@ -73,6 +72,15 @@ pub view Chart() {
       <li>"Bearings are from the ship to the light"</li>
     </ul>
   </section>
+}
+
+fn key_text(charted: Charted) -> Text {
+  is_sure = charted.light().has_known_reach()
+  if not state.has_several {
+    return if is_sure { "In sight" } else { "May be in sight" }
+  }
+
+  "Where light {charted.number} {if is_sure { "is" } else { "may be" }} in sight"
 }
 
 view Sea() {

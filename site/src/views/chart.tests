@@ -165,7 +165,7 @@ test "beams that lie on each other have different textures, which the legend nam
   expect fills == ["url(#glow-0)", "url(#texture-2-0)", "url(#texture-3-0)"]
   expect tab.count(css("#texture-2-0 rect, #texture-3-0 circle")) == 2
   expect tab.texts(css(".legend li"))[..3]
-    == ["Light 1: In sight", "Light 2: In sight", "Light 3: May be in sight"]
+    == ["Where light 1 is in sight", "Where light 2 is in sight", "Where light 3 may be in sight"]
 }
 
 test "each light's beams dim and change color in its own time" {
