@@ -24,8 +24,8 @@ text { fill: var(--muted-foreground); text-anchor: middle; dominant-baseline: ce
 /* The sectors only dim between flashes, which keeps them readable and the blinking gentle. */
 .glow { stroke: none; transition: opacity 90ms }
 .eclipsed .glow { opacity: 0.7 }
-/* A narrow beam could fall between two stripes or dots, so these have outlines too. */
-:is(.light-2, .light-3) .glow { stroke: inherit; stroke-width: 1.5; stroke-linejoin: round }
+/* A narrow beam could fall between two stripes or dots, so it has an outline too. */
+.outlined { stroke: inherit; stroke-width: 1.5; stroke-linejoin: round }
 .texture { stroke: #050d1a; stroke-width: 1.2; fill-opacity: 0.85 }
 .edge { fill: none; stroke-width: 3.5 }
 .stated { fill: none; stroke-width: 2.5; stroke-dasharray: 0.1 7; stroke-linecap: round }

@@ -139,6 +139,7 @@ view Wedge(beam: Beam, number: Int) {
   <g class="beam beam-{beam.color.name}" stroke={beam.color.paint}>
     <path
       class="glow"
+      class.outlined={number > 1 and beam.arc.from != beam.arc.to}
       d={wedge_path(beam.arc, seen_to)}
       fill={
         if number == 1 {

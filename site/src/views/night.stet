@@ -150,10 +150,9 @@ view Glow(charted: Charted, top: F64) {
 
   color = shining(charted, @interval) else return
   (lamps, nearness) = (charted.description.lamps, nearness_of(charted))
-  y = top + F64(lamps.rows() - 1) / 2.0 * @spacing
 
-  // A halo is kept small beside another light, whose color it would hide.
-  halo = (28.0 + 70.0 * nearness) * (if @showing.size > 1 { 0.55 } else { 1.0 })
+  // A glow is kept small beside another lamp, which it would hide.
+  spread = if lamps.count > 1 { 0.4 } else if @showing.size > 1 { 0.55 } else { 1.0 }
 
   <g
     class="lamp lamp-{color.name} light-{charted.number}"
@@ -165,22 +164,25 @@ view Glow(charted: Charted, top: F64) {
       <stop offset="0.2" stop-color={color.paint} stop-opacity="0.4"/>
       <stop offset="1" stop-color={color.paint} stop-opacity="0"/>
     </radialGradient>
-    <circle cx={middle} cy={y} r={halo} fill="url(#halo-{charted.number})"/>
-    <ellipse
-      cx={middle}
-      cy={y}
-      rx={40.0 + 130.0 * nearness}
-      ry="2.5"
-      fill="url(#halo-{charted.number})"
-    />
     for index in 0..lamps.count {
-      across = F64(index % lamps.columns()) - F64(lamps.columns() - 1) / 2.0
-      <circle
-        class="bulb"
-        cx={middle + across * @spacing}
-        cy={top + F64(index % lamps.rows()) * @spacing}
-        r={min(2.4 + 3.0 * nearness, @spacing / 3.0)}
-      />
+      x = middle + (F64(index % lamps.columns()) - F64(lamps.columns() - 1) / 2.0) * @spacing
+      y = top + F64(index % lamps.rows()) * @spacing
+      <g>
+        <circle
+          cx={x}
+          cy={y}
+          r={(28.0 + 70.0 * nearness) * spread}
+          fill="url(#halo-{charted.number})"
+        />
+        <ellipse
+          cx={x}
+          cy={y}
+          rx={(40.0 + 130.0 * nearness) * spread}
+          ry="2.5"
+          fill="url(#halo-{charted.number})"
+        />
+        <circle class="bulb" cx={x} cy={y} r={min(2.4 + 3.0 * nearness, @spacing / 3.0)}/>
+      </g>
     }
     for ripple in 1..=9 {
       // Each light's reflection falls between the others'.

@@ -106,7 +106,7 @@ test "where a light may still carry, the deck doesn't say that none is in sight"
 // Where each lamp that's lit is drawn, as (x, y).
 fn bulbs(tab: BrowserTab) -> List<(F64, F64)> {
   List.filled_by(tab.count(css(".bulb")), index => {
-    bulb = css(".bulb:nth-child({index + 4})")
+    bulb = css(".lamp g:nth-of-type({index + 1}) .bulb")
     (number_in(tab, bulb, "cx"), number_in(tab, bulb, "cy"))
   })
 }
@@ -146,7 +146,7 @@ test "lamps whose arrangement isn't given are drawn as neither" {
 fn stacked(tab: BrowserTab) -> Text {
   var lit = List<(Int, Text)>()
   for color in ["white", "red", "green"] {
-    top = css(".lamp-{color} .bulb:nth-child(4)")
+    top = css(".lamp-{color} g:first-of-type .bulb")
     if tab.count(top) > 0 {
       lit.push((number_in(tab, top, "cy").to_int_clamped(0), color))
     }
@@ -208,8 +208,8 @@ test "twelve lamps are all drawn apart, between the compass and the sea" {
   place(tab, "45", each("0.1", "9"))
   var above = 24.0
   for number in 1..=3 {
-    for nth in 4..8 {
-      bulb = css(".lamp.light-{number} .bulb:nth-child({nth})")
+    for nth in 1..=4 {
+      bulb = css(".lamp.light-{number} g:nth-of-type({nth}) .bulb")
       (y, radius) = (number_in(tab, bulb, "cy"), number_in(tab, bulb, "r"))
       expect above < y - radius
       above = y + radius
