@@ -3,7 +3,7 @@
 A web page that decodes a chart's light description, such as `Fl(3) WRG 15s 21m 15-11M`. It explains each part, blinks the rhythm, and says what you'd see from a ship that you drag round the light. It's for learning, and not for navigation.
 
 1. Type the description as the chart has it, or pick an example.
-2. Copy the bearings of its colored sectors.
+2. Copy the bearings of each light's colored sectors.
 3. Drag the ship, or use the sliders, and set your height of eye.
 
 The address keeps the entry, every list of sectors and the ship, so you can reload the page or send the link. Picking an example, clearing the sectors or removing one can be undone for ten seconds.
@@ -34,12 +34,12 @@ It's written in Stet, whose pages are experimental, and has been tried only in C
 
 ## The rules that it keeps
 
-The proofs start once the description has been read, and stop at the values that are handed to the views.
+The proofs start once the entry has been read, and stop at the values that are handed to the views. The first four rules hold for each of its lights.
 
 **Sector bearings are read from the ship toward the light, including sectors that cross north.**
 - Proved: a sector covers just the bearings clockwise from its first limit to its second, wherever north falls. No bearing is in two sectors.
-- Proved: the sectors are just the accepted rows, each in its own color and with its limits in the order typed. A row is left out only if a limit is missing or unreadable, its limits are the same, the light lacks its color, or it overlaps an earlier sector. The count of those left out is right.
-- Proved: the rows that she's asked to mend are just those that have a limit typed and were left out. While there's one, she's asked to mend it on every bearing outside the accepted sectors, and the chart is handed no beam there and no obscured arc.
+- Proved: the sectors are just the accepted rows, each in its own color and with its limits in the order typed. A row is left out only if a limit is missing or unreadable, its limits are the same, the light lacks its color, or it overlaps an earlier sector.
+- Proved: the rows that she's asked to mend are just those that have a limit typed and were left out, each counted once. While there's one, she's asked to mend it on every bearing outside the accepted sectors, and the chart is handed no beam there and no obscured arc.
 - Proved: where no color is known to shine her way and there's nothing to mend, the light is obscured if each of its colors has a sector, or if it alternates. Otherwise she's asked for sectors. The arcs that are handed to the chart as obscured are just those where it is.
 - Only tested: reading a typed bearing, distance or eye as a number, turning a place on the chart into a bearing, and drawing each sector on the side that it's seen from.
 
@@ -68,8 +68,17 @@ The proofs start once the description has been read, and stop at the values that
 - Proved: every rhythm gets a label, except that of a steady light, or of an isophase light with a stated period, whose lengths follow from the chart. The label says so when the period is assumed too.
 - Only tested: that the page shows the label.
 
+**Each light gets just the answer that it would get alone.**
+- Proved: each light is paired with the list that has its number, and from the same ship she sees of it just what she would if it stood alone with that list.
+- Proved: the chart extends past every light's reach, unless that's 200 miles or more.
+- Proved: the view from the deck is handed just the lights that she sees, the higher before the lower. It's told that no light is in sight just when no light needs sectors or mending there, and every color that shines her way is below the horizon or past its longest range.
+- Only tested: that each list is kept through deleting, reloading and Undo, that each panel shows the right light's figures, and drawing the lamps and the overlapping beams.
+
+**All that's typed is explained or refused, and nothing of a signal is taken for a light's.**
+- Only tested: on examples, on mistakes, and on generated runs of signals, which have to leave each of a dozen lights just as it was.
+
 **Nothing flashes more than three times a second until she asks it to.**
-- Only tested: which rhythms are that fast, against a stopwatch on generated lights, and that they start paused however they're reached.
+- Only tested: how many flashes a rhythm starts in a second, against a stopwatch on generated lights, adding those up, and that they start paused however they're reached.
 
 Reading a description is only tested, on examples, on mistakes and on generated lights. A plain model checks the whole way from what's typed to the headline. The page tests read back the figures, the wording and the main drawings. Reloading, Undo and the warning about made-up sectors are only tested too.
 
@@ -88,12 +97,17 @@ The proofs are about calls that return. An index or a sum that isn't proved safe
 - **The ship's fields** take any plain number, with a decimal point or comma, and round it to a tenth. The bearing also takes every form that a sector's limit does, such as `200°` and `347°30′`. Anything else moves nothing, and a notice shows a form that works. That includes a distance or an eye such as `1,200`, whose comma could part the thousands.
 - **A point or a comma** in a description's number is a decimal point, as in `7,5s`. It's refused where it could be something else: with no figure before it, with too many after it (`1.200ft`, `15,10M`), or as a comma in the only range of a light with several colors (`WR 15,9M`). With one color, `15,9M` is 15.9 miles.
 - **An example's sectors** step aside when a light of other colors is typed. Once you've edited them they stay. Any sector that's still just as an example has it is called made up, beside the answer too.
-- **Limits:** periods up to 120 s, ranges up to 99 M, eyes from 1 to 50 m, and 16 sectors. The ship stays on the chart, which extends a little past the light's range.
+- **After a signal,** a light's color, period, height or range is refused. So are `(U)` and `(occas)`, which could be the signal's. The other remarks and the arrangement may still follow. A signal's Morse code is one letter, and a fog signal's count and period have no upper limit.
+- **Lamps with no arrangement** are drawn on a slant, and the explanation says that it's made up. Lamps and lights are always drawn apart, though real ones merge at a distance.
+- **From the deck,** a light with no height goes below the rest, and lights of one height go in the order of their numbers. While a light needs sectors or mending on her bearing, the caption names it, even if she sees another. A light that's below the horizon is "No light in sight", whatever its range.
+- **On the chart,** light 1 glows, light 2 is striped and light 3 is dotted. If they have more than 32 different limits between them, the limits keep their lines but lose their labels.
+- **Picking an example** replaces all three lists of sectors, including any whose light has been deleted.
+- **Limits:** an entry of 240 characters, a light's period up to 120 s, ranges up to 99 M, eyes from 1 to 50 m, and 16 sectors for each light. The ship stays on the chart, which extends a little past the farthest light's range.
 
 ## The code
 
-- `site/src/rules/` has the rules, with no vars or views. Start with `sight.stet`, `rhythm.stet` and `notation.stet`. `definition.stet` says what each character means, and `proofs/pattern.stet` why the rhythms meet that.
+- `site/src/rules/` has the rules, with no vars or views. Start with `sight.stet`, `rhythm.stet` and `notation.stet`, which are about one light. `entry.stet` and `station.stet` put several together. `definition.stet` says what each character means, and `proofs/pattern.stet` why the rhythms meet that.
 - `site/src/` has the state: what was typed, the ship, the clock and the address.
 - `site/src/views/` has a file for each part of the page, with its styles and page tests beside it.
 
-It uses Stet's look, icons and toasts. It leaves out extra/zoomable, since dragging the chart moves the ship and the scale follows the light, and extra/data_table, since the sectors are a short form and not a table to sort or search.
+It uses Stet's look, icons and toasts. It leaves out extra/zoomable, since dragging the chart moves the ship and the scale follows the light, and extra/data_table, since the sectors are a short form and not a table to sort or search. It leaves out widgets/tabs for the lights, since the point is to compare them, and a tab would hide a row that needs mending.
