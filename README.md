@@ -5,8 +5,9 @@ A web page that decodes a chart's light description, such as `Fl(3) WRG 15s 21m 
 1. Type the description as the chart has it, or pick an example.
 2. Copy the bearings of each light's colored sectors.
 3. Drag the ship, or use the sliders, and set your height of eye.
+4. If you have the list of lights, type a light's real lengths under Rhythm.
 
-The address keeps the entry, every list of sectors and the ship, so you can reload the page or send the link. Picking an example, clearing the sectors or removing one can be undone for ten seconds.
+The address keeps the entry, every list of sectors, the lengths and the ship, so you can reload the page or send the link. Picking an example, clearing the sectors or removing one can be undone for ten seconds.
 
 It reads F, Fl, LFl, FFl, Oc, Iso, Q, VQ, UQ, IQ, IVQ, IUQ, Mo and Al, with groups such as `Fl(2+1)` and `Q(6)+LFl`, eight colors, heights in meters or feet, and the remarks Dir, Ldg, Aero, (occas), (priv), (sync) and (U). It refuses alternating groups (`Al.Fl(2)WR`), whose order of colors a chart doesn't give. It also reads the rest of the entry beside a lighthouse:
 
@@ -31,6 +32,10 @@ It's written in Stet, whose pages are experimental, and has been tried only in C
 - **The view from the deck** shows every light that she sees, the higher above the lower. Where she sees none but one may still carry, it says "No light to count on".
 - **A typed distance past the chart's rim** puts the ship on the rim, and a notice says so.
 - **A figure is never parted from its unit** at the end of a line.
+- **Lengths from the list of lights** can be typed for Fl, LFl and Oc, single or grouped, if the light has a stated period and doesn't alternate. They're written as in `0.3+(2.2)+0.3+(7.2)`, in seconds with up to two decimals, and with light and dark as in the page's own line. The light then blinks them, under "Lengths from your list". They never change a headline, a range or another light's rhythm.
+- **Lengths that can't be used** stay in the field, beside the reason, and the light blinks as it would with the field empty.
+- **The lengths belong to their light's number,** and wait unused while that light has no field. Picking an example empties all three fields.
+- **The beam shows through the ship's disc** on the chart.
 
 ## The rules that it keeps
 
@@ -93,6 +98,7 @@ The proofs are about calls that return. An index or a sum that isn't proved safe
 - **With no sectors,** a light of one color, or an alternating one, shows all round. Any other asks for its bearings, and goes on asking in the gaps until each color has a sector.
 - **A missing height or range** isn't made up, so the answer becomes "if it reaches you", and the chart's legend "May be in sight". A missing period is assumed, and labeled.
 - **A flash** starts when the lamp brightens. So a light that stays lit and changes color, as `Al.WR` does, never begins paused for its speed. It changes at most four times a second.
+- **Her lengths have to keep the rules above,** so each is longer than zero, they add up to the stated period, and they keep to the character's definition. `3+(2)` is refused for `Fl 5s`. **For the owner:** a real list may have a light that `definition.stet` is too strict for, such as `0.5+(1.5)+0.5+(2.5)` for `Fl(2) 5s`, whose pause is under twice its gap, or one with unequal flashes or gaps. Those are refused too. Should the definition be eased?
 - **A paused light** holds the first light of its period whose color she sees, and follows the ship. If she sees none, it holds the first.
 - **The ship's fields** take any plain number, with a decimal point or comma, and round it to a tenth. The bearing also takes every form that a sector's limit does, such as `200°` and `347°30′`. Anything else moves nothing, and a notice shows a form that works. That includes a distance or an eye such as `1,200`, whose comma could part the thousands.
 - **A point or a comma** in a description's number is a decimal point, as in `7,5s`. It's refused where it could be something else: with no figure before it, with too many after it (`1.200ft`, `15,10M`), or as a comma in the only range of a light with several colors (`WR 15,9M`). With one color, `15,9M` is 15.9 miles.
