@@ -39,7 +39,7 @@ const flash_units: List<Int> = [500, 400, 300, 250, 200, 150, 100]
 const eclipse_units: List<Int> = [1000, 750, 500, 400, 300, 250]
 
 // A long flash lasts two seconds or more, by definition.
-const long_flash_ms = 2000
+pub const long_flash_ms = 2000
 
 // No real isophase or alternating light changes faster than this, and one that did would strobe.
 const briefest_half = 250

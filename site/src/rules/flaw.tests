@@ -1,0 +1,48 @@
+import ./notation { read_description }
+import ./read_lengths { read_lengths }
+import ./rhythm { Rhythm }
+
+fn flaw(description: Str, lengths: Str) -> Flaw? {
+  light = read_description(description).light
+  flaw_in(read_lengths(lengths), light.character, light.rhythm.period)
+}
+
+test flaw {
+  "Fl(3) 15s", "0.3+(2.2)+0.3+(2.2)+0.3+(9.7)"   => none
+  "Fl(3) 15s", "0.3+(14.7)"                      => :wrong_count(2, 6)
+  "Fl(3) 15s", "(9.7)+0.3+(2.2)+0.3+(2.2)+0.3"   => :wrong_lamp(0, :bright)
+  "Fl(3) 15s", "0.3+(2.2)+0.3+(2.3)+0.3+(9.6)"   => :gaps_differ
+  "Fl 5s", "0.5+(2)+0.5+(2)"                     => :wrong_count(4, 2)
+  "Fl 5s", "0.5+4.5"                             => :wrong_lamp(1, :dark)
+  "Fl 5s", "0+(5)"                               => :zero_length
+  "Fl 5s", "0.01+(4.99)"                         => none
+  "Fl 5s", "0.3+(4.69)"                          => :wrong_total(4990)
+  "Fl 5s", "0.3+(4.71)"                          => :wrong_total(5010)
+  "Fl 5s", "1.99+(3.01)"                         => none
+  "Fl 5s", "2+(3)"                               => :flash_too_long
+  "Fl 3s", "1.49+(1.51)"                         => none
+  "Fl 3s", "1.5+(1.5)"                           => :marks_outlast_gaps
+  "LFl 10s", "2+(8)"                             => none
+  "LFl 10s", "1.99+(8.01)"                       => :long_flash_too_short
+  "LFl 10s", "5+(5)"                             => :marks_outlast_gaps
+  "Oc 4s", "(1.5)+2.5"                           => none
+  "Oc 4s", "2.5+(1.5)"                           => :wrong_lamp(0, :dark)
+  "Oc 4s", "(2)+2"                               => :marks_outlast_gaps
+  "Oc(2) 20s", "(3)+3+(3)+11"                    => none
+  "Fl(2) 7s", "0.5+(2)+0.5+(4)"                  => none
+  "Fl(2) 7s", "0.5+(2.01)+0.5+(3.99)"            => :pause_too_short
+  "Fl(2) 7s", "0.5+(3)+0.5+(3)"                  => :last_gap_not_longest
+  "Fl(2) 7s", "0.4+(1)+0.6+(5)"                  => :marks_differ
+  "Fl(2+1) 10s", "0.5+(0.7)+0.5+(2.1)+0.5+(5.7)" => none
+  "Fl(2+1) 10s", "0.5+(2.1)+0.5+(0.7)+0.5+(5.7)" => :pause_too_short
+  "Fl(1+2) 10s", "0.5+(2.1)+0.5+(0.7)+0.5+(5.7)" => none
+  "Fl(2+1) 10s", "0.5+(0.7)+0.5+(5.7)+0.5+(2.1)" => :last_gap_not_longest
+  "Fl(1+1) 10s", "0.5+(4)+0.5+(5)"               => none
+}
+
+test "the page's own lengths have no flaw" (groups: Groups, period: Period) {
+  for character in [Character.flashing(groups), :long_flashing(groups), :occulting(groups)] {
+    rhythm = Rhythm(character, period) catch _ { continue }
+    expect flaw_in(rhythm.intervals, character, period) is none
+  }
+}
