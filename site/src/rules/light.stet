@@ -2,8 +2,9 @@
 import ./character { Character }
 import ./color { Color }
 import ./definition { plays }
+import ./flaw { fits }
 import ./reach { Distance, Height, Reach, horizon_range }
-import ./rhythm { Period, Rhythm }
+import ./rhythm { Interval, Period, Rhythm }
 
 pub type Colors = List<Color> where 1 <= it.size <= 8
 
@@ -65,8 +66,9 @@ pub fn Light.new(
   }
 
   // Lengths count as given only for a steady light, or an isophase one whose period is stated.
-  claim if succeeds and not result.rhythm.are_lengths_assumed {
-    (not is_alternating or named.size == 1)
+  claim if succeeds and result.rhythm.source != :assumed {
+    result.rhythm.source == :charted
+      and (not is_alternating or named.size == 1)
       and (character == :fixed or (character == :isophase and period is not none))
   }
 
@@ -121,6 +123,37 @@ pub fn distinct(colors: [Color]) -> List<Color> {
 }
 
 pub fn Light.is_steady(self) -> Bool { @character == :fixed and not @is_alternating }
+
+// Whether it can be given its lengths from the list of lights.
+pub fn Light.takes_lengths(self) -> Bool {
+  @character is :flashing(_) | :long_flashing(_) | :occulting(_)
+    and not @rhythm.is_period_assumed
+    and not @is_alternating
+}
+
+pub fn Light.with_lengths(self, lengths: [Interval]) -> Light {
+  require @takes_lengths()
+  proved require every interval in lengths { interval.turn == 0 }
+  claim succeeds == fits(lengths, @character, @rhythm.period)
+  claim if succeeds {
+    result.rhythm.intervals == lengths and result.rhythm.source == :listed
+  }
+
+  claim if succeeds { result.is_but_for_lengths(self) }
+
+  Light { ..self, rhythm: Rhythm.listed(@character, @rhythm.period, lengths) }
+}
+
+// A chart would describe the two lights alike.
+pub spec fn Light.is_but_for_lengths(self, other: Light) -> Bool {
+  identical(@character, other.character)
+    and @is_alternating == other.is_alternating
+    and identical(@colors, other.colors)
+    and @rhythm.period == other.rhythm.period
+    and @rhythm.is_period_assumed == other.rhythm.is_period_assumed
+    and @height == other.height
+    and identical(@ranges, other.ranges)
+}
 
 // Without both a height and a range, there's no telling that it's in sight from anywhere.
 pub fn Light.has_known_reach(self) -> Bool { @height is not none and @ranges is not none }

@@ -2,6 +2,7 @@
 // milliseconds, so nothing is lost to rounding.
 import ./character { Character }
 import ./definition { in_turn, keeps_definition, length_of, plays }
+import ./flaw { fits, flaw_in }
 import ./pattern {
   Lamp, Pattern, is_allowed, keeps_its_definition, pattern_of, shortest_period, usual_beat,
 }
@@ -15,15 +16,20 @@ pub type Turns = Int where 1 <= it <= 8
 
 pub data Interval { lamp: Lamp, ms: Int, turn: Int = 0 }
 
+// The lengths follow from the chart, or are assumed, or were copied from the list of lights.
+pub type Source = charted | assumed | listed
+
 pub type Rhythm {
   pub readonly period: Period,
   pub readonly intervals: List<Interval>,
   pub readonly is_period_assumed: Bool,
-  pub readonly are_lengths_assumed: Bool,
+  pub readonly source: Source,
 }
   // Light and dark add up exactly to the period, and none of them is squeezed out to make it so.
   claim @intervals.sum(interval => interval.ms) == @period
   claim every interval in @intervals { interval.ms > 0 }
+  // The label on her lengths never hides an assumed period.
+  claim if @source == :listed { not @is_period_assumed }
 
 pub type Misfit = period_too_short | period_too_long | period_on_fixed_light
 
@@ -34,8 +40,10 @@ pub fn Rhythm.new(character: Character, stated: Period?, turns: Turns = 1) -> Rh
   }
 
   // Only a steady light, or an isophase one with a period, has lengths that follow from the chart.
-  claim if succeeds and not result.are_lengths_assumed {
-    turns == 1 and (character == :fixed or (character == :isophase and stated is not none))
+  claim if succeeds and result.source != :assumed {
+    result.source == :charted
+      and turns == 1
+      and (character == :fixed or (character == :isophase and stated is not none))
   }
 
   // Every character keeps to its own definition, in each color, at every period that's accepted.
@@ -55,8 +63,17 @@ pub fn Rhythm.new(character: Character, stated: Period?, turns: Turns = 1) -> Rh
     period,
     intervals: take_turns(character, period, turns),
     is_period_assumed: is_guess,
-    are_lengths_assumed: is_guess or not is_exact,
+    source: if is_guess or not is_exact { :assumed } else { :charted },
   }
+}
+
+// Fails with the first flaw in the lengths.
+pub fn Rhythm.listed(character: Character, period: Period, lengths: [Interval]) -> Rhythm {
+  require character is :flashing(_) | :long_flashing(_) | :occulting(_)
+  claim succeeds == fits(lengths, character, period)
+
+  if flaw_in(lengths, character, period) is some(flaw) { fail flaw }
+  Rhythm { period, intervals: lengths, is_period_assumed: false, source: :listed }
 }
 
 fn is_steady(character: Character, turns: Turns) -> Bool { character == :fixed and turns == 1 }

@@ -23,14 +23,16 @@ pub fn totals_text(rhythm: Rhythm) -> Text {
   "That's {seconds_text(lit)} of light and {seconds_text(dark)} of dark, which is in brackets."
 }
 
-pub fn assumption_text(rhythm: Rhythm) -> Text? {
-  claim (result is not none) == (rhythm.are_lengths_assumed or rhythm.is_period_assumed)
-  claim if result is some(label) {
+pub fn source_text(rhythm: Rhythm) -> Text? {
+  claim (result is not none) == (rhythm.source != :charted or rhythm.is_period_assumed)
+  claim (result == "Lengths from your list") == (rhythm.source == :listed)
+  claim if result is some(label) and rhythm.source != :listed {
     label.ends_with("lengths assumed") and label.starts_with("Period") == rhythm.is_period_assumed
   }
 
+  if rhythm.source == :listed { return "Lengths from your list" }
   if rhythm.is_period_assumed { return "Period and flash lengths assumed" }
-  if rhythm.are_lengths_assumed { "Flash lengths assumed" } else { none }
+  if rhythm.source == :assumed { "Flash lengths assumed" } else { none }
 }
 
 expect sequence_text(Rhythm(:fixed_and_flashing([1]), 5000)) == "0.5 + 4.5 dim = 5\u{a0}s"

@@ -2,7 +2,7 @@
 import icons { Icon }
 import ../playback
 import ../rules/station { Charted }
-import ../rules/timing { assumption_text, sequence_text, totals_text }
+import ../rules/timing { sequence_text, source_text, totals_text }
 import ../state
 import ../voyage
 import ./light_name { LightName }
@@ -12,7 +12,7 @@ pub view Timeline() {
   <section class="panel timeline" aria-label="Rhythm">
     <header>
       <h2>"Rhythm"</h2>
-      if state.lights is [only] { <Assumption charted={only}/> }
+      if state.lights is [only] { <SourceLabel charted={only}/> }
       if not state.lights.all(charted => charted.light().is_steady()) {
         <button class="ghost small end" on.click={playback.toggle()}>
           if playback.is_playing {
@@ -37,10 +37,15 @@ pub view Timeline() {
   </section>
 }
 
-view Assumption(charted: Charted) {
-  if assumption_text(charted.light().rhythm) is some(assumption) {
-    <span class="badge warning assumed">{assumption}</span>
-  }
+view SourceLabel(charted: Charted) {
+  rhythm = charted.light().rhythm
+  label = source_text(rhythm) else return
+
+  <span
+    class={if rhythm.source == :listed { "badge success listed" } else { "badge warning assumed" }}
+  >
+    {label}
+  </span>
 }
 
 view Period(charted: Charted) {
@@ -51,7 +56,7 @@ view Period(charted: Charted) {
 
   <div class="light-{charted.number}" class.one-of-several={state.has_several}>
     if state.has_several {
-      <header><LightName charted={charted}/><Assumption charted={charted}/></header>
+      <header><LightName charted={charted}/><SourceLabel charted={charted}/></header>
     }
     <div class="period">
       <Strip light={light} color={color}/>

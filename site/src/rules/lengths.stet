@@ -1,0 +1,57 @@
+// Gives a light the lengths that were typed for it, or says why they can't be used.
+import ./flaw { Flaw }
+import ./light { Light }
+import ./numbers { seconds_text }
+import ./read_lengths { read_lengths }
+import ./scanner { Unreadable }
+
+// `light` is the one to show.
+pub data Timed { light: Light, refusal: Text? = none }
+
+pub fn time_light(light: Light, typed: Str) -> Timed {
+  claim result.light.is_but_for_lengths(light)
+
+  // Her lengths are never passed over without a reason, and never partly used.
+  spec is_offered = light.takes_lengths() and not typed.is_blank()
+  claim if is_offered and result.refusal is none {
+    result.light.rhythm.source == :listed and result.light.rhythm.intervals == read_lengths(typed)
+  } else {
+    identical(result.light, light)
+  }
+
+  claim is_offered or result.refusal is none
+
+  if typed.is_blank() or not light.takes_lengths() { return Timed { light } }
+  timed = light.with_lengths(read_lengths(typed)) catch problem {
+    refusal = match problem {
+      Unreadable(unreadable) => unreadable.message
+      Flaw(flaw) => flaw_message(flaw, light)
+    }
+
+    return Timed { light, refusal }
+  }
+
+  Timed { light: timed }
+}
+
+fn flaw_message(flaw: Flaw, light: Light) -> Text {
+  is_occulting = light.character is :occulting(_)
+  (marks, gap) = if is_occulting { ("eclipses", "light") } else { ("flashes", "dark") }
+  match flaw {
+    :wrong_count(given, wanted) => "There are too {if given < wanted { "few" } else { "many" }} lengths. This light has {wanted}, and you've typed {given}."
+    :wrong_lamp(index, :dark) => "Length {index + 1} has to be a dark one, in brackets."
+    :wrong_lamp(index, _) =>
+      "Length {index + 1} is dark, but has to be a light one, with no brackets."
+    :zero_length => "A length can't be zero."
+    :wrong_total(ms) =>
+      "They add up to {seconds_text(ms)}, but the period is {seconds_text(light.rhythm.period)}."
+    :flash_too_long => "A flash (Fl) lasts less than two seconds. Is this a long flash (LFl)?"
+    :long_flash_too_short => "A long flash (LFl) lasts two seconds or more."
+    :marks_outlast_gaps if is_occulting => "An occulting light is lit for longer than it's dark."
+    :marks_outlast_gaps => "A flashing light is dark for longer than it's lit."
+    :marks_differ => "The {marks} all have to be the same length."
+    :last_gap_not_longest => "The last {gap} has to be the longest, since it ends the period."
+    :gaps_differ => "Every {gap} within a group has to be the same length."
+    :pause_too_short => "The {gap} after a group has to be at least twice as long as one within it."
+  }
+}
