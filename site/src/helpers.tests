@@ -91,3 +91,8 @@ pub fn work_in(tab: BrowserTab) -> List<Text> {
 pub const with_shoal = "Fl(4)20s43m25M & F.R.19m13M"
 
 pub fn open_shoal() -> BrowserTab { open_light(with_shoal, "W-221-141~R-271-291") }
+
+pub const lengths_field = "Lengths from the list of lights"
+
+// These suit the first example.
+pub const real_lengths = "0.3+(2.2)+0.3+(2.2)+0.3+(9.7)"

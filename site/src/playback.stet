@@ -31,9 +31,13 @@ pub fn interval_of(charted: Charted) -> Interval {
   rhythm.intervals[rhythm.index_at(moment_of(charted))]
 }
 
+// A new rhythm starts from its beginning. But with several lights the clock ignores typed lengths,
+// since starting over for one light's would break into the others' rhythms.
+live clocked = if state.has_several { state.entry.map(it => it.light.rhythm) } else { @rhythms }
+
 task keep_time {
   run while @is_playing
-  restart on @rhythms
+  restart on @clocked
 
   @elapsed = 0
 

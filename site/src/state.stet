@@ -1,8 +1,8 @@
-// What the trainee has copied from the chart.
+// What the trainee has copied from the chart and the list of lights.
 import ./rules/entry { most_lights, read_entry }
 import ./rules/examples { Example }
 import ./rules/sector_rows { Row, next_row, suit }
-import ./rules/station { Lists, chart_lights }
+import ./rules/station { Lengths, Lists, chart_lights, no_lengths }
 
 pub const longest_description = 80 * most_lights
 
@@ -18,8 +18,11 @@ data Kept { rows: List<Row>, is_an_example: Bool }
 // A list belongs to its light's number, and waits here while no light has that number.
 var kept = Example.sector_light.lists().map(rows => as_given(rows))
 
+// The lengths belong to a number too, and wait while its light has no field for them.
+pub var lengths: Lengths = no_lengths
+
 pub live complaint = complaint_about(@typed)
-live entry = read_entry(@readable) catch _ { panic("only readable text is kept") }
+pub live entry = read_entry(@readable) catch _ { panic("only readable text is kept") }
 
 pub live lists: Lists = List.filled_by(most_lights, index => {
   list = @kept[index]
@@ -28,7 +31,7 @@ pub live lists: Lists = List.filled_by(most_lights, index => {
   if steps_aside { [] } else { list.rows }
 })
 
-pub live lights = chart_lights(@entry, @lists)
+pub live lights = chart_lights(@entry, @lists, @lengths)
 pub live has_several = @lights.size > 1
 
 fn complaint_about(text: Str) -> Text? {
@@ -48,6 +51,8 @@ fn as_given(take rows: List<Row>) -> Kept {
 pub fn set_lists(replacement: Lists) { @kept = replacement.map(rows => as_given(rows)) }
 
 // Below, `number` is the light's.
+pub fn change_lengths(number: Int, text: Str) { @lengths[number - 1] = text }
+
 fn keep_as_own(number: Int, take rows: List<Row>) {
   @kept[number - 1] = Kept { rows, is_an_example: false }
 }

@@ -1,6 +1,6 @@
 import ./character { Groups }
 import ./rhythm { Period, Rhythm }
-import ./timing { sequence_text }
+import ./timing { lengths_text }
 
 // Light is positive and dark is negative.
 fn signed(text: Str) -> List<Int> {
@@ -54,5 +54,5 @@ test "any text is refused, or read with no length left out" (text: Text) {
 
 test "the page's own line reads back" (groups: Groups, period: Period) {
   rhythm = Rhythm(:flashing(groups), period / 10 * 10) catch _ { return }
-  expect read_lengths(sequence_text(rhythm).cut('=').0) == rhythm.intervals
+  expect read_lengths(lengths_text(rhythm)) == rhythm.intervals
 }

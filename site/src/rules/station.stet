@@ -1,6 +1,7 @@
-// The lights that stand at one spot, each with its own list of sectors.
+// The lights that stand at one spot, each with its own sectors and lengths.
 import ./color { Color }
 import ./entry { Entry, most_lights }
+import ./lengths { time_light }
 import ./light { Light }
 import ./notation { Description }
 import ./plot { chart_radius, has_room_beyond }
@@ -13,8 +14,20 @@ import ./sight { Sight, look }
 // There's a list for each number, whether or not a light has that number at present.
 pub type Lists = List<List<Row>> where it.size == most_lights
 
+// The same goes for the lengths that are typed from the list of lights.
+pub type Lengths = List<Text> where it.size == most_lights
+
+pub const no_lengths: Lengths = List.filled(most_lights, "")
+
 // One of the lights, with all that has been copied for it.
-pub data Charted { key number: Int, description: Description, rows: List<Row>, survey: Survey }
+pub data Charted {
+  key number: Int,
+  // Its light has the typed lengths, if they can be used.
+  description: Description,
+  lengths_refusal: Text?,
+  rows: List<Row>,
+  survey: Survey,
+}
 
 pub fn Charted.light(self) -> read Light { @description.light }
 
@@ -22,30 +35,42 @@ pub fn Charted.sectors(self) -> read Sectors { @survey.sectors }
 
 pub fn Charted.sight(self, ship: Ship) -> Sight { look(@light(), @sectors(), ship) }
 
-pub fn chart_lights(entry: Entry, lists: Lists) -> List<Charted> {
+pub fn chart_lights(entry: Entry, lists: Lists, lengths: Lengths) -> List<Charted> {
   claim result.size == entry.size
   claim every index, charted in result {
+    timed = time_light(entry[index].light, lengths[index])
     charted.number == index + 1
-      and identical(charted.description, entry[index])
+      and identical(charted.description, Description { ..entry[index], light: timed.light })
+      and charted.lengths_refusal == timed.refusal
       and identical(charted.rows, lists[index])
       and identical(charted.survey, survey(lists[index], entry[index].light))
   }
 
-  List.filled_by(entry.size, index => Charted {
-    number: index + 1,
-    description: entry[index],
-    rows: lists[index],
-    survey: survey(lists[index], entry[index].light),
+  List.filled_by(entry.size, index => {
+    timed = time_light(entry[index].light, lengths[index])
+    Charted {
+      number: index + 1,
+      description: Description { ..entry[index], light: timed.light },
+      lengths_refusal: timed.refusal,
+      rows: lists[index],
+      survey: survey(lists[index], entry[index].light),
+    }
   })
 }
 
-// Whatever stands beside a light, and whatever is in the other lists, she sees of it just what she
-// would if it stood alone with its own sectors.
-pub proof fn each_light_stands_alone(entry: Entry, lists: Lists, ship: Ship, index: Int) {
+// Whatever stands beside a light, whatever is in the other lists and whatever lengths are typed,
+// she sees of it just what she would if it stood alone with its own sectors.
+pub proof fn each_light_stands_alone(
+  entry: Entry,
+  lists: Lists,
+  lengths: Lengths,
+  ship: Ship,
+  index: Int,
+) {
   require 0 <= index < entry.size
 
   spec light = entry[index].light
-  claim chart_lights(entry, lists)[index].sight(ship)
+  claim chart_lights(entry, lists, lengths)[index].sight(ship)
     == look(light, survey(lists[index], light).sectors, ship)
 }
 

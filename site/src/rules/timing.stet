@@ -4,6 +4,10 @@ import ./rhythm { Rhythm }
 
 // Gives "0.5 + (4.5) = 5 s". The dark intervals are in brackets, as in a list of lights.
 pub fn sequence_text(rhythm: Rhythm) -> Text {
+  "{lengths_text(rhythm)} = {seconds_text(rhythm.period)}"
+}
+
+pub fn lengths_text(rhythm: Rhythm) -> Text {
   terms = rhythm.intervals.map(interval => {
     seconds = scaled_text(interval.ms, 3)
     match interval.lamp {
@@ -13,7 +17,7 @@ pub fn sequence_text(rhythm: Rhythm) -> Text {
     }
   })
 
-  "{terms.join(" + ")} = {seconds_text(rhythm.period)}"
+  terms.join(" + ")
 }
 
 pub fn totals_text(rhythm: Rhythm) -> Text {

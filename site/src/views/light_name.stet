@@ -12,3 +12,8 @@ pub view LightName(charted: Charted) {
     </p>
   }
 }
+
+// With several lights, each control's label says whose it is.
+pub fn labeled(charted: Charted, label: Str) -> Text {
+  if state.has_several { "{label}, light {charted.number}" } else { label }
+}

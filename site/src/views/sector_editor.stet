@@ -10,16 +10,11 @@ import ../rules/station { Charted }
 import ../rules/words { listed }
 import ../state
 import ../voyage
-import ./light_name { LightName }
+import ./light_name { LightName, labeled }
 
 fn add_sector(number: Int) {
   row = state.add_row(number)
   Window.focus(if row.from.is_blank() { "from-{number}-{row.id}" } else { "to-{number}-{row.id}" })
-}
-
-// With several lists, each control's label says whose it is.
-fn labeled(charted: Charted, label: Str) -> Text {
-  if state.has_several { "{label}, light {charted.number}" } else { label }
 }
 
 pub view SectorEditor() {

@@ -5,6 +5,7 @@ import ../rules/station { Charted }
 import ../rules/timing { sequence_text, source_text, totals_text }
 import ../state
 import ../voyage
+import ./lengths_field { LengthsField }
 import ./light_name { LightName }
 import ./strip { Strip, percent_of_period }
 
@@ -70,6 +71,7 @@ view Period(charted: Charted) {
         <small class="totals">{totals_text(light.rhythm)}</small>
       </p>
     }
+    if light.takes_lengths() { <LengthsField charted={charted}/> }
   </div>
 }
 
