@@ -3,7 +3,7 @@
 import browser
 import router
 import widgets/toasts
-import ./rules/link { pack_lists, unpack_lists }
+import ./rules/link { pack_lengths, pack_lists, unpack_lengths, unpack_lists }
 import ./rules/numbers { read_scaled, scaled_text }
 import ./state
 import ./voyage
@@ -13,13 +13,14 @@ live wanted = current_link()
 // While what's typed can't be read, the link has both that and the light that's still showing.
 fn current_link() -> Href {
   sectors = pack_lists(state.lists)
+  lengths = pack_lengths(state.lengths)
   bearing = scaled_text(voyage.ship.bearing_to_light, 1)
   off = scaled_text(voyage.ship.distance, 1)
   eye = scaled_text(voyage.ship.eye, 2)
   if state.complaint is none {
-    "?light={state.typed}&sectors={sectors}&bearing={bearing}&off={off}&eye={eye}"
+    "?light={state.typed}&sectors={sectors}&bearing={bearing}&off={off}&eye={eye}&lengths={lengths}"
   } else {
-    "?light={state.readable}&typed={state.typed}&sectors={sectors}&bearing={bearing}&off={off}&eye={eye}"
+    "?light={state.readable}&typed={state.typed}&sectors={sectors}&bearing={bearing}&off={off}&eye={eye}&lengths={lengths}"
   }
 }
 
@@ -47,6 +48,7 @@ fn read_address() {
   }
 
   state.set_lists(unpack_lists(router.query("sectors") else ""))
+  state.set_lengths(unpack_lengths(router.query("lengths") else ""))
   if tenths_in("bearing") is some(bearing) { voyage.set_bearing(bearing) }
   if tenths_in("off") is some(distance) { voyage.set_distance(distance) }
   if tenths_in("eye") is some(tenths) { voyage.set_eye(tenths * 10) }

@@ -1,5 +1,7 @@
 import test_tabs { css, open_tab, wait }
-import ./helpers { Moves, enter, headline, make, place, text_of, work_in }
+import ./helpers {
+  Moves, enter, headline, lengths_field, make, place, real_lengths, text_of, work_in,
+}
 
 with test_tabs
 
@@ -28,6 +30,16 @@ test "a copied link has the very latest change" {
   expect link.starts_with("http")
   shipmate = open_tab("/?{link.cut('?').1 else ""}", browser: "phone")
   expect headline(shipmate) == "Below the horizon"
+}
+
+test "a link has her lengths, and one from before there were any opens with none" {
+  tab = open_tab("/?light=Fl(3)%2015s&sectors=&bearing=20&off=3&eye=4")
+  expect tab.value(lengths_field) == "" and tab.is_visible("Flash lengths assumed")
+  tab.type(lengths_field, real_lengths)
+  tab.click("Copy link")
+  shipmate = open_tab("/?{(tab.copied() else "").cut('?').1 else ""}", browser: "phone")
+  expect shipmate.value(lengths_field) == real_lengths
+  expect shipmate.is_visible("Lengths from your list")
 }
 
 test "a damaged link gives what it can" {

@@ -49,11 +49,12 @@ pub type Move =
   | add_sector(Typing)
   | remove_sector
   | clear_sectors
+  | type_lengths(is_mistaken: Bool)
   | sail(Tenths)
 
 pub type Moves = List<Move> where it.size <= 8
 
-// She works on the sectors of the last light.
+// She works on the sectors and lengths of the last light.
 pub fn make(tab: BrowserTab, move: Move) {
   light = tab.count(css("#sectors ol"))
   whose: Text = if light > 1 { ", light {light}" } else { "" }
@@ -67,6 +68,9 @@ pub fn make(tab: BrowserTab, move: Move) {
     }
     :remove_sector => if rows > 0 { tab.click("Remove sector 1{whose}") }
     :clear_sectors => if rows > 0 { tab.click("Clear all{whose}") }
+    :type_lengths(is_mistaken) => if tab.count(lengths_of(light)) > 0 {
+      tab.type(lengths_of(light), if is_mistaken { " 1 + ~%41&" } else { real_lengths })
+    }
     :sail(tenths) => place(tab, "{tenths}", "{tenths / 10}.{tenths % 10}")
   }
 }
@@ -75,6 +79,7 @@ pub fn make(tab: BrowserTab, move: Move) {
 pub fn work_in(tab: BrowserTab) -> List<Text> {
   var work: List<Text> = [tab.value("Light description"), text_of(tab, "#complaint, .written")]
   for light in 1..=tab.count(css("#sectors ol")) {
+    if tab.count(lengths_of(light)) > 0 { work.push(tab.value(lengths_of(light))) }
     for number in 1..=tab.count(css("#sectors-{light} li")) {
       limits = ["from", "to"].map(end => {
         tab.value(css("#sectors-{light} li:nth-child({number}) [placeholder={end}]"))
@@ -84,7 +89,7 @@ pub fn work_in(tab: BrowserTab) -> List<Text> {
     }
   }
 
-  work + [text_of(tab, ".fix, .headline, .direction, .distance, .outcome")]
+  work + [text_of(tab, ".fix, .headline, .direction, .distance, .outcome, .sequence")]
 }
 
 // A big white light, with a red one lower down that shows over a shoal.
@@ -93,6 +98,8 @@ pub const with_shoal = "Fl(4)20s43m25M & F.R.19m13M"
 pub fn open_shoal() -> BrowserTab { open_light(with_shoal, "W-221-141~R-271-291") }
 
 pub const lengths_field = "Lengths from the list of lights"
+
+fn lengths_of(light: Int) -> Text { css(".light-{light} .lengths input") }
 
 // These suit the first example.
 pub const real_lengths = "0.3+(2.2)+0.3+(2.2)+0.3+(9.7)"

@@ -50,6 +50,8 @@ fn as_given(take rows: List<Row>) -> Kept {
 
 pub fn set_lists(replacement: Lists) { @kept = replacement.map(rows => as_given(rows)) }
 
+pub fn set_lengths(replacement: Lengths) { @lengths = replacement }
+
 // Below, `number` is the light's.
 pub fn change_lengths(number: Int, text: Str) { @lengths[number - 1] = text }
 

@@ -1,5 +1,5 @@
 import test_tabs { BrowserTab, css, open_tab, wait }
-import ./helpers { open_light, open_shoal, text_of, undo, with_shoal }
+import ./helpers { lengths_field, open_light, open_shoal, text_of, undo, with_shoal }
 
 with test_tabs
 
@@ -46,6 +46,26 @@ test "an example replaces every list, and Undo brings back even one whose light 
   tab.click("Undo")
   tab.type("Light description", with_shoal)
   expect lists_in(tab) == [["221"], ["271"]]
+}
+
+test "lengths stay with their light's number through an edit, a reload and deleting the light" {
+  (white, field) = ("Fl(2)10s41m17M", "{lengths_field}, light 2")
+  tab = open_light("{white} & Oc.R.4s12m8M")
+  for step in ["type", "edit", "reload", "delete", "delete and reload"] {
+    if step == "type" { tab.type(field, "(1.5)+2.5") }
+    if step.contains("delete") { tab.type("Light description", white) }
+    if step.contains("reload") {
+      wait(1s)
+      tab.reload()
+    }
+
+    if step == "edit" or step.contains("delete") {
+      tab.type("Light description", "{white} & Oc.R.4s14m8M")
+    }
+
+    expect tab.texts(css(".sequence")) == ["0.5 + (1) + 0.5 + (8) = 10 s", "(1.5) + 2.5 = 4 s"]
+    expect tab.value(field) == "(1.5)+2.5" and tab.value("{lengths_field}, light 1") == ""
+  }
 }
 
 type Number = Int where 1 <= it <= 3

@@ -1,9 +1,10 @@
 // Packs sector rows into a short piece of an address, such as "G-270-340_W-340-020". A "~" goes
 // before each later light's list, so a link from before there were several is one for light 1.
+// The lights' lengths are packed in the same way.
 import ./color { Color }
 import ./entry { most_lights }
 import ./sector_rows { Row, most_rows }
-import ./station { Lists }
+import ./station { Lengths, Lists, no_lengths }
 
 // A limit may be half typed, so anything in it but a plain number is escaped.
 const plain = ascii_set("0123456789.")
@@ -40,6 +41,28 @@ fn unpack_row(piece: Str, id: Int) -> Row? {
   [letters, from, to] = fields else return none
   color = try Color.all.first_where(color => color.letters == letters)
   Row { id, color, from: try from.percent_decode(), to: try to.percent_decode() }
+}
+
+const plain_in_lengths = ascii_set("0123456789.,+() ")
+
+pub fn pack_lengths(lengths: Lengths) -> Text {
+  lengths
+    .map(text => text.percent_encode(keep: plain_in_lengths))
+    .join("~")
+    .trim_end_chars(between_lists)
+}
+
+pub fn unpack_lengths(packed: Str) -> Lengths {
+  pieces = packed.split_text("~")
+  List.filled_by(most_lights, index => (pieces.get(index) else "").percent_decode() else "")
+}
+
+expect unpack_lengths("") == no_lengths and pack_lengths(["", "(1.5)+2.5", ""]) == "~(1.5)+2.5"
+expect unpack_lengths("%~1+(4)~~2") == ["", "1+(4)", ""]
+
+test "lengths come back as they were typed" (first: Text, second: Text, third: Text) {
+  lengths: Lengths = [first, "{second}~%41", third]
+  expect unpack_lengths(pack_lengths(lengths)) == lengths
 }
 
 expect unpack_rows("X-1-2_G-270-340_W-3_R-%-1")
