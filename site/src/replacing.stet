@@ -1,27 +1,28 @@
 // The changes that throw away what the trainee has copied. Each offers to bring it back.
 import widgets/toasts
 import ./rules/examples { Example }
-import ./rules/station { Lists }
+import ./rules/station { Lengths, Lists, no_lengths }
 import ./state
 import ./voyage
 
-data Work { readable: Text, typed: Text, lists: Lists }
+data Work { readable: Text, typed: Text, lists: Lists, lengths: Lengths }
 
 fn current_work() -> Work {
-  Work { readable: state.readable, typed: state.typed, lists: state.lists }
+  Work { readable: state.readable, typed: state.typed, lists: state.lists, lengths: state.lengths }
 }
 
 pub fn show_example(example: Example) {
   (before, distance) = (current_work(), voyage.ship.distance)
   state.set_description(example.text)
   state.set_lists(example.lists())
+  state.set_lengths(no_lengths)
   voyage.come_close()
   Window.scroll_to("top")
 
   // There's nothing to lose in going from one example to another.
-  if Example.all.any(other => other.text == before.typed and other.lists() == before.lists) {
-    return
-  }
+  was_an_example =
+    Example.all.any(other => other.text == before.typed and other.lists() == before.lists)
+  if was_an_example and before.lengths == no_lengths { return }
 
   offer_undo("The example replaced your light.", before, distance)
 }
@@ -48,6 +49,7 @@ action offer_undo(message: Text, before: Work, distance: Int?) {
   state.set_description(before.readable)
   state.set_description(before.typed)
   state.set_lists(before.lists)
+  state.set_lengths(before.lengths)
   if distance is some(tenths) { voyage.set_distance(tenths) }
   if latest != after {
     offer_undo("That also undid your later changes.", latest, distance.map(_ => latest_distance))

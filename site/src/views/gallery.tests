@@ -1,5 +1,8 @@
 import test_tabs { css, open_tab }
-import ../helpers { Move, Moves, Typing, headline, make, place, text_of, undo, work_in }
+import ../helpers {
+  Move, Moves, Typing, headline, lengths_field, make, open_light, place, real_lengths, text_of,
+  undo, work_in,
+}
 
 with test_tabs
 
@@ -45,6 +48,29 @@ test "the trainee's own light can be brought back, even if it was half typed" {
   expect tab.value("Light description") == "Oc WRG 6s 1"
     and tab.is_visible("Still showing Oc WRG 6s.")
   expect tab.value("Sector 1 from") == "280" and tab.count(css(".outcome")) == 4
+}
+
+test "an example empties the lengths, even those typed on an example, and Undo brings them back" {
+  tab = open_tab("/")
+  tab.type(lengths_field, real_lengths)
+  tab.click(each("Landfall light: Fl(2) 10s 49m 24M", "Sector light: Fl(3) WRG 15s 21m 15-11M"))
+  expect tab.value(lengths_field) == "" and tab.is_visible("Flash lengths assumed")
+  tab.click("Undo")
+  expect tab.value("Light description") == "Fl(3) WRG 15s 21m 15-11M"
+  expect tab.value(lengths_field) == real_lengths and tab.is_visible("Lengths from your list")
+}
+
+test "an example empties even the lengths of a light that was deleted, and Undo brings them back" {
+  (entry, field) = ("F & F & Oc 4s", "{lengths_field}, light 3")
+  tab = open_light(entry)
+  tab.type(field, "(1.5)+2.5")
+  tab.type("Light description", "F.G.7m3M")
+  tab.click(approach)
+  tab.type("Light description", entry)
+  expect tab.value(field) == ""
+  tab.click("Undo")
+  tab.type("Light description", entry)
+  expect tab.value(field) == "(1.5)+2.5"
 }
 
 test "cleared sectors can be brought back" {
