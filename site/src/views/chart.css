@@ -41,7 +41,9 @@ text { fill: var(--muted-foreground); text-anchor: middle; dominant-baseline: ce
 .arrowhead { fill: #fff; stroke: #050d1a; stroke-width: 1.5 }
 .ship { cursor: grab }
 .dragging, .dragging .ship { cursor: grabbing }
-.halo { fill: #0a1830; fill-opacity: 0.88; stroke: #fff; stroke-width: 1.5 }
+.halo { fill: #0a1830; stroke: #fff; stroke-width: 1.5 }
+/* The dark edge keeps her sails apart from a white beam. */
+.afloat { stroke: #050d1a; stroke-width: 3.5; stroke-linejoin: round; paint-order: stroke }
 .ship:hover .halo, .dragging .halo { stroke: var(--lamplight); stroke-width: 3 }
 
 .fix {

@@ -232,8 +232,9 @@ view ShipMark() {
   }
 
   <g class="ship" transform="translate({place.text()})">
-    <circle class="halo" r="28"/>
-    <g transform="translate(-2 13) scale(0.82)"><TallShip/></g>
+    // The disc is nearly clear and she floats just above its middle, so a narrow beam shows there.
+    <circle class="halo" r="28" fill-opacity="0.15"/>
+    <g class="afloat" transform="translate(-1.5 -4.5) scale(0.6)"><TallShip/></g>
     <text
       class="fix"
       y={if place.y < 0.0 and offing < 200.0 or place.y > 200.0 { -42 } else { 44 }}

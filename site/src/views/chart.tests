@@ -1,5 +1,5 @@
 import test_tabs { BrowserTab, css, open_tab, wait }
-import ../helpers { number_in, open_light, open_shoal, text_of }
+import ../helpers { number_in, open_light, open_shoal, place, text_of, with_shoal }
 
 with test_tabs
 
@@ -185,4 +185,15 @@ test "limits lose their labels, but not their lines, once the rim has no room fo
     tab = open_light("F & F", "{sixteen}~{second}")
     expect tab.count(css(".limit")) == lines and tab.count(css(".limit-label")) == labels
   }
+}
+
+test "neither the ship nor her disc hides a narrow beam that she's in" {
+  tab = open_light(with_shoal, "~R-278-282")
+  place(tab, "280", "10")
+  (disc, beam) = (tab.bounding_box(css(".halo")), tab.bounding_box(css(".beam-red .glow")))
+  (x, y) = (disc.x + disc.width / 2.0, disc.y + disc.height / 2.0)
+  expect beam.x < x < beam.x + beam.width and beam.y < y < beam.y + beam.height
+
+  ship = tab.bounding_box(css("#chart .tall-ship"))
+  expect ship.y + ship.height < y and number_in(tab, css(".halo"), "fill-opacity") < 0.25
 }
