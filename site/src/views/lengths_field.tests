@@ -123,3 +123,23 @@ test "her lengths count toward the flashes of several lights" {
   tab.type("{lengths_field}, light 1", "0.2+(0.6)+0.2+(9)")
   expect tab.has_text(css("#why-paused"), "They start paused") and tab.is_visible("Play")
 }
+
+test "the briefest flash still shows on a phone's strip" {
+  tab = open_light("Fl(2) 120s")
+  tab.resize(340, 700)
+  tab.type(lengths_field, "0.01+(9.99)+0.01+(109.99)")
+  expect tab.bounding_boxes(css(".period .is-bright")).count(box => box.width >= 1.0) == 2
+}
+
+test "the most lengths that three lights can have fit a small phone, and outlast a reload" {
+  set_time_limit(120s)
+  group = List.filled(30, "0.25").join(" + (0.55) + ")
+  typed = "{List.filled(4, group).join(" + (3.15) + ")} + (16.75)"
+  tab = open_light(List.filled(3, "Fl(30+30+30+30) 120s").join(" & "))
+  tab.resize(340, 700)
+  for number in 1..=3 { tab.paste("{lengths_field}, light {number}", typed) }
+  wait(1s)
+  tab.reload()
+  expect tab.texts(css(".sequence")) == List.filled(3, "{typed} = 120 s")
+  expect not tab.overflows_horizontally(css("html, .timeline, .period .strip"))
+}
