@@ -1,6 +1,6 @@
 // Checks lengths from the list of lights against what the chart says of that light.
 import ./character { Character, Groups }
-import ./definition { keeps_definition, length_of }
+import ./definition { ends_group, gap_after, is_spaced_by, keeps_definition, length_of, time_spent }
 import ./pattern { Lamp, long_flash_ms }
 import ./rhythm { Interval, Period }
 
@@ -61,17 +61,29 @@ fn flaw_in_order(cycle: [Interval], groups: Groups, mark: Lamp, gap: Lamp) -> Fl
 }
 
 fn time_in(cycle: [Interval], lamp: Lamp) -> Int {
+  claim result == time_spent(cycle, lamp)
+
   cycle.filter(interval => interval.lamp == lamp).sum(interval => interval.ms)
 }
 
 // The gaps are what tell a lookout where a group ends, and where the period does.
 fn flaw_in_gaps(cycle: [Interval], groups: Groups) -> Flaw? {
+  require cycle.size == 2 * groups.sum()
+  claim (result is none) == every nth in 1..groups.sum() {
+    gap_after(cycle, nth) < gap_after(cycle, groups.sum())
+      and (ends_group(groups, nth) or is_spaced_by(cycle, groups, gap_after(cycle, nth)))
+  }
+
   gaps = List.filled_by(groups.sum(), index => cycle[2 * index + 1].ms)
   last = gaps.size - 1
   if gaps[..last].any(gap => gap >= gaps[last]) { return :last_gap_not_longest }
 
   ends = List.filled_by(groups.size, index => groups[..index + 1].sum())
   is_pause = List.filled_by(gaps.size, index => ends.has(index + 1))
+  prove every nth in 1..=gaps.size {
+    is_pause[nth - 1] == ends_group(groups, nth) and gaps[nth - 1] == gap_after(cycle, nth)
+  }
+
   within = gaps[try is_pause.find(false)]
   for index, gap in gaps {
     if is_pause[index] and gap < 2 * within { return :pause_too_short }

@@ -1,5 +1,5 @@
 // Gives a light the lengths that were typed for it, or says why they can't be used.
-import ./flaw { Flaw }
+import ./flaw { Flaw, fits }
 import ./light { Light }
 import ./numbers { seconds_text }
 import ./read_lengths { read_lengths }
@@ -9,7 +9,7 @@ import ./scanner { Unreadable }
 pub data Timed { light: Light, refusal: Text? = none }
 
 pub fn time_light(light: Light, typed: Str) -> Timed {
-  claim result.light.is_but_for_lengths(light)
+  claim result.light.is_charted_like(light)
 
   // Her lengths are never passed over without a reason, and never partly used.
   spec is_offered = light.takes_lengths() and not typed.is_blank()
@@ -19,7 +19,11 @@ pub fn time_light(light: Light, typed: Str) -> Timed {
     identical(result.light, light)
   }
 
-  claim is_offered or result.refusal is none
+  // She's given a reason just when they can't be read, or don't fit the light.
+  claim (result.refusal is none)
+    == (not is_offered
+      or (read_lengths(typed) returns lengths
+        and fits(lengths, light.character, light.rhythm.period)))
 
   if typed.is_blank() or not light.takes_lengths() { return Timed { light } }
   timed = light.with_lengths(read_lengths(typed)) catch problem {

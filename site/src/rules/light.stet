@@ -139,13 +139,13 @@ pub fn Light.with_lengths(self, lengths: [Interval]) -> Light {
     result.rhythm.intervals == lengths and result.rhythm.source == :listed
   }
 
-  claim if succeeds { result.is_but_for_lengths(self) }
+  claim if succeeds { result.is_charted_like(self) }
 
   Light { ..self, rhythm: Rhythm.listed(@character, @rhythm.period, lengths) }
 }
 
 // A chart would describe the two lights alike.
-pub spec fn Light.is_but_for_lengths(self, other: Light) -> Bool {
+pub spec fn Light.is_charted_like(self, other: Light) -> Bool {
   identical(@character, other.character)
     and @is_alternating == other.is_alternating
     and identical(@colors, other.colors)

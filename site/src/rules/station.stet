@@ -10,6 +10,7 @@ import ./sector_rows { Row, Survey, survey }
 import ./sectors { Sectors }
 import ./ship { EyeHeight, Offing, Ship }
 import ./sight { Sight, look }
+import ./verdict { verdict }
 
 // There's a list for each number, whether or not a light has that number at present.
 pub type Lists = List<List<Row>> where it.size == most_lights
@@ -72,6 +73,32 @@ pub proof fn each_light_stands_alone(
   spec light = entry[index].light
   claim chart_lights(entry, lists, lengths)[index].sight(ship)
     == look(light, survey(lists[index], light).sectors, ship)
+}
+
+// Whatever is typed for its lengths, a light has the same headline, ranges and chart.
+pub proof fn lengths_change_no_answer(
+  light: Light,
+  typed: Str,
+  sectors: Sectors,
+  ship: Ship,
+  color: Color,
+) {
+  spec timed = time_light(light, typed).light
+  claim verdict(timed, sectors, ship).headline == verdict(light, sectors, ship).headline
+  claim timed.range_of(color) == light.range_of(color)
+  claim timed.horizon(ship.eye) == light.horizon(ship.eye)
+  claim chart_radius(timed) == chart_radius(light)
+}
+
+// A light whose own field is empty is just as it was described, whatever is in the other fields.
+pub proof fn lengths_reach_no_other_light(
+  entry: Entry,
+  lists: Lists,
+  lengths: Lengths,
+  index: Int,
+) {
+  require 0 <= index < entry.size and lengths[index].is_blank()
+  claim identical(chart_lights(entry, lists, lengths)[index].description, entry[index])
 }
 
 pub fn radius_for_all(lights: [Charted]) -> Offing {
