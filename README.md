@@ -22,6 +22,10 @@ It's written in Stet, whose pages are experimental, and has been tried only in C
     stet prove          # proves the claims
     stet release        # writes the site to site/dist
 
+## A question for the owner
+
+**Should typed lengths be allowed to bend a character's definition?** For now they aren't, since the page promises that each character keeps to it. But a real list may have lights that `definition.stet` is too strict for. It refuses `0.5+(1.5)+0.5+(2.5)` for `Fl(2) 5s`, whose pause is under twice its gap. It also refuses unequal flashes, unequal gaps within a group, and a last gap that isn't the longest.
+
 ## The owner's decisions
 
 - **A sector that's left out holds back the answer.** Outside the accepted sectors the headline is "Mend the sectors first", with the rows' numbers, and neither the chart nor the view from the deck shows light or dark there. A row with both limits blank holds nothing back, and doesn't count as one to mend.
@@ -67,11 +71,18 @@ The proofs start once the entry has been read, and stop at the values that are h
 - Proved: when a color is out of reach, it's one that shines her way, and it's found to be too faint, below the horizon or both according to which ranges she's beyond. The height that she's advised to climb to clears the horizon, and half a meter less wouldn't.
 - Proved: a beam that's handed to the chart falls on the ship just when she sees its color. For an alternating light, that's the color whose turn it is.
 - Proved: a paused light is held lit, and if it alternates, in a color that she sees whenever she sees any. That it's the first such color is only tested.
-- Only tested: the sentences that report all this, and drawing the beams, the view from the deck and the side view.
+- Only tested: the sentences that report all this, and drawing the beams, the ship's disc, the view from the deck and the side view.
 
 **Assumed flash lengths are labeled.**
 - Proved: every rhythm gets a label, except that of a steady light, or of an isophase light with a stated period, whose lengths follow from the chart. The label says so when the period is assumed too.
+- Proved: the label is "Lengths from your list" just when her lengths are in use.
 - Only tested: that the page shows the label.
+
+**Her lengths change only their own light's rhythm.**
+- Proved: for a light that has the field, lengths that can be read are used just when each is longer than zero, they add up to the period and they keep to the character's definition. The intervals are then just the ones that were read. Otherwise there's a reason, and the light is unchanged.
+- Proved: whatever is typed, the light has the same headline, stated ranges and horizon range, and needs the same size of chart.
+- Proved: each light gets only the text that has its number. If that's empty, or the light has no field, it's just as it was described.
+- Only tested: reading the text as lengths, which lights have the field, which reason is given, that the views follow the lengths, and that the text is kept through edits, reloading and Undo.
 
 **Each light gets just the answer that it would get alone.**
 - Proved: each light is paired with the list that has its number, and from the same ship she sees of it just what she would if it stood alone with that list.
@@ -98,7 +109,9 @@ The proofs are about calls that return. An index or a sum that isn't proved safe
 - **With no sectors,** a light of one color, or an alternating one, shows all round. Any other asks for its bearings, and goes on asking in the gaps until each color has a sector.
 - **A missing height or range** isn't made up, so the answer becomes "if it reaches you", and the chart's legend "May be in sight". A missing period is assumed, and labeled.
 - **A flash** starts when the lamp brightens. So a light that stays lit and changes color, as `Al.WR` does, never begins paused for its speed. It changes at most four times a second.
-- **Her lengths have to keep the rules above,** so each is longer than zero, they add up to the stated period, and they keep to the character's definition. `3+(2)` is refused for `Fl 5s`. **For the owner:** a real list may have a light that `definition.stet` is too strict for, such as `0.5+(1.5)+0.5+(2.5)` for `Fl(2) 5s`, whose pause is under twice its gap, or one with unequal flashes or gaps. Those are refused too. Should the definition be eased?
+- **Her lengths have to keep the rules above,** so each is longer than zero, they add up to the stated period, and they keep to the character's definition. `3+(2)` is refused for `Fl 5s`. She's told of one fault at a time. A length needs a figure before its point, and a third decimal is refused even if it's a zero. A field with only spaces is empty.
+- **New lengths** start a lone light from the beginning of its period. With several lights the clock runs on, so the others aren't interrupted. Her lengths count toward four flashes in a second, and then every light waits for Play. A length of 0.01 s may fall between two of the screen's frames, but the strip gives each at least a pixel.
+- **The ship on the chart** floats just above the middle of her disc, which is her position, so that she doesn't hide the beam there either.
 - **A paused light** holds the first light of its period whose color she sees, and follows the ship. If she sees none, it holds the first.
 - **The ship's fields** take any plain number, with a decimal point or comma, and round it to a tenth. The bearing also takes every form that a sector's limit does, such as `200°` and `347°30′`. Anything else moves nothing, and a notice shows a form that works. That includes a distance or an eye such as `1,200`, whose comma could part the thousands.
 - **A point or a comma** in a description's number is a decimal point, as in `7,5s`. It's refused where it could be something else: with no figure before it, with too many after it (`1.200ft`, `15,10M`), or as a comma in the only range of a light with several colors (`WR 15,9M`). With one color, `15,9M` is 15.9 miles.
@@ -112,7 +125,7 @@ The proofs are about calls that return. An index or a sum that isn't proved safe
 
 ## The code
 
-- `site/src/rules/` has the rules, with no vars or views. Start with `sight.stet`, `rhythm.stet` and `notation.stet`, which are about one light. `entry.stet` and `station.stet` put several together. `definition.stet` says what each character means, and `proofs/pattern.stet` why the rhythms meet that.
+- `site/src/rules/` has the rules, with no vars or views. Start with `sight.stet`, `rhythm.stet` and `notation.stet`, which are about one light. `entry.stet` and `station.stet` put several together. `definition.stet` says what each character means, and `proofs/pattern.stet` why the rhythms meet that. `lengths.stet` gives a light its typed lengths, once `flaw.stet` has checked them.
 - `site/src/` has the state: what was typed, the ship, the clock and the address.
 - `site/src/views/` has a file for each part of the page, with its styles and page tests beside it.
 
