@@ -9,7 +9,7 @@ pub fn percent_of_period(ms: Int, rhythm: Rhythm) -> F64 {
 
 // `color` is for a light that doesn't alternate.
 pub view Strip(light: Light, color: Color) {
-  <span class="strip" aria-hidden="true">
+  <span class="strip" class.from-list={light.rhythm.source == :listed} aria-hidden="true">
     for index, interval in light.rhythm.intervals key index {
       <span
         class="interval is-{interval.lamp.name}"
