@@ -79,7 +79,6 @@ pub fn make(tab: BrowserTab, move: Move) {
 pub fn work_in(tab: BrowserTab) -> List<Text> {
   var work: List<Text> = [tab.value("Light description"), text_of(tab, "#complaint, .written")]
   for light in 1..=tab.count(css("#sectors ol")) {
-    if tab.count(lengths_of(light)) > 0 { work.push(tab.value(lengths_of(light))) }
     for number in 1..=tab.count(css("#sectors-{light} li")) {
       limits = ["from", "to"].map(end => {
         tab.value(css("#sectors-{light} li:nth-child({number}) [placeholder={end}]"))
@@ -87,6 +86,10 @@ pub fn work_in(tab: BrowserTab) -> List<Text> {
 
       work.push("{light}: {limits.join(" to ")}")
     }
+  }
+
+  for light in 1..=tab.count(css("#sectors ol")) {
+    if tab.count(lengths_of(light)) > 0 { work.push(tab.value(lengths_of(light))) }
   }
 
   work + [text_of(tab, ".fix, .headline, .direction, .distance, .outcome, .sequence")]
