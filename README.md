@@ -43,14 +43,14 @@ It's written in Stet, whose pages are experimental, and has been tried only in C
 
 ## The rules that it keeps
 
-The proofs start once the entry has been read, and stop at the values that are handed to the views. The first four rules hold for each of its lights.
+The proofs cover how the answers are worked out. **Reading what's typed, and all that the page then says, draws and blinks, are only tested.** So are the link, reloading and Undo. The first four rules hold for each light of an entry.
 
 **Sector bearings are read from the ship toward the light, including sectors that cross north.**
 - Proved: a sector covers just the bearings clockwise from its first limit to its second, wherever north falls. No bearing is in two sectors.
 - Proved: the sectors are just the accepted rows, each in its own color and with its limits in the order typed. A row is left out only if a limit is missing or unreadable, its limits are the same, the light lacks its color, or it overlaps an earlier sector.
-- Proved: the rows that she's asked to mend are just those that have a limit typed and were left out, each counted once. While there's one, she's asked to mend it on every bearing outside the accepted sectors, and the chart is handed no beam there and no obscured arc.
-- Proved: where no color is known to shine her way and there's nothing to mend, the light is obscured if each of its colors has a sector, or if it alternates. Otherwise she's asked for sectors. The arcs that are handed to the chart as obscured are just those where it is.
-- Only tested: reading a typed bearing, distance or eye as a number, turning a place on the chart into a bearing, and drawing each sector on the side that it's seen from.
+- Proved: the rows that she's asked to mend are just those that have a limit typed and were left out, each counted once. While there's one, she's asked to mend it on every bearing outside the accepted sectors, and those bearings count as neither lit nor obscured.
+- Proved: where no color is known to shine her way and there's nothing to mend, the light is obscured if each of its colors has a sector, or if it alternates. Otherwise she's asked for sectors. The obscured arcs that are worked out for the chart agree with this.
+- Only tested: turning a place on the chart into a bearing, and drawing each sector on the side that it's seen from.
 
 **Light and dark intervals add up exactly to the period.**
 - Proved: every rhythm's intervals are longer than zero and add up to its period, which is the stated one if there is one. The interval that's looked up for a moment is the one that the moment falls in.
@@ -59,46 +59,47 @@ The proofs start once the entry has been read, and stop at the values that are h
   - A group has the stated number of flashes or eclipses, all alike, and the pause after it is at least twice the gaps within it.
   - A long flash lasts two seconds or more, and a plain one less. Quick flashes keep to their rate.
   - Morse spells its letters, with a dash three dots long.
-  - The two halves of Iso are equal if the period is an even number of milliseconds, as a typed one is. If it alternates, rounding may part them by 2 ms.
+  - The two halves of Iso are equal for any period with up to two decimals, or within 2 ms if it alternates.
   - An alternating light goes through its character once in each color, and they share the period equally, to the millisecond.
-- Only tested: which periods are accepted, the tables of Morse codes and quick rates, and that the page keeps time.
+- Only tested: which periods are accepted, and the tables of Morse codes and quick rates.
 
 **Visibility uses the shorter of the stated range and the horizon range.**
 - Proved: the horizon range is the formula below, rounded down to the tenth, at every height.
-- Proved: if the chart gives a range then each of the light's colors has one, shared out as this page says, and none is a figure that the chart doesn't print. No figure that was read is left unused.
+- Proved: if the chart gives a range then each of the light's colors has one, shared out as under "What the brief left open", and none is a figure that the chart doesn't print. No figure that was read is left unused.
 - Proved: where only the longest and the shortest range are given, she sees no color but white past the shortest.
-- Proved: for every kind of light, she sees just the colors that shine her way and that are within both ranges. She never sees one that the description lacks. Coming closer or climbing never loses her one.
+- Proved: for every kind of light, she sees just the colors that shine her way and that are within both ranges. A height or range that the chart leaves out sets no limit. She never sees a color that the description lacks. Coming closer or climbing never loses her one.
 - Proved: when a color is out of reach, it's one that shines her way, and it's found to be too faint, below the horizon or both according to which ranges she's beyond. The height that she's advised to climb to clears the horizon, and half a meter less wouldn't.
-- Proved: a beam that's handed to the chart falls on the ship just when she sees its color. For an alternating light, that's the color whose turn it is.
-- Proved: a paused light is held lit, and if it alternates, in a color that she sees whenever she sees any. That it's the first such color is only tested.
-- Only tested: the sentences that report all this, and drawing the beams, the ship's disc, the view from the deck and the side view.
+- Proved: a beam that's worked out for the chart falls on the ship just when she sees its color. For an alternating light, that's the color whose turn it is.
+- Proved: the interval that's chosen for a paused light is a lit one. If the light alternates and she sees any of its colors, it's in one of those.
+- Only tested: that it's the first such interval, and that the clock stops on it.
 
 **Assumed flash lengths are labeled.**
 - Proved: every rhythm gets a label, except that of a steady light, or of an isophase light with a stated period, whose lengths follow from the chart. The label says so when the period is assumed too.
 - Proved: the label is "Lengths from your list" just when her lengths are in use.
-- Only tested: that the page shows the label.
 
 **Her lengths change only their own light's rhythm.**
 - Proved: for a light that has the field, lengths that can be read are used just when each is longer than zero, they add up to the period and they keep to the character's definition. The intervals are then just the ones that were read. Otherwise there's a reason, and the light is unchanged.
 - Proved: whatever is typed, the light has the same headline, stated ranges and horizon range, and needs the same size of chart.
 - Proved: each light gets only the text that has its number. If that's empty, or the light has no field, it's just as it was described.
-- Only tested: reading the text as lengths, which lights have the field, which reason is given, that the views follow the lengths, and that the text is kept through edits, reloading and Undo.
+- Only tested: which lights have the field, which reason is given, and that the text is kept through edits.
+- Not covered by the proofs: the lights share one clock, so one light's lengths can pause them all. That happens if together they then start four flashes in less than a second, even if she had pressed Play before.
 
 **Each light gets just the answer that it would get alone.**
 - Proved: each light is paired with the list that has its number, and from the same ship she sees of it just what she would if it stood alone with that list.
-- Proved: the chart extends past every light's reach, unless that's 200 miles or more.
-- Proved: the view from the deck is handed just the lights that she sees, the higher before the lower. It's told that no light is in sight just when no light needs sectors or mending there, and every color that shines her way is below the horizon or past its longest range.
-- Only tested: that each list is kept through deleting, reloading and Undo, that each panel shows the right light's figures, and drawing the lamps and the overlapping beams.
+- Proved: the chart extends past the distance that each light can be counted on to, if that's known and under 200 miles.
+- Proved: the lights that are chosen for the view from the deck are just those that she sees, the higher before the lower. Its answer is that no light is in sight just when no light needs sectors or mending there, and every color that shines her way is below the horizon or past its longest range.
+- Only tested: that each list is kept when its light is deleted, and that each panel shows the right light's figures.
 
 **All that's typed is explained or refused, and nothing of a signal is taken for a light's.**
 - Only tested: on examples, on mistakes, and on generated runs of signals, which have to leave each of a dozen lights just as it was.
 
 **Nothing flashes more than three times a second until she asks it to.**
 - Only tested: how many flashes a rhythm starts in a second, against a stopwatch on generated lights, adding those up, and that they start paused however they're reached.
+- An exception: a change of color isn't counted as a flash, though it looks like one from the deck if a color doesn't reach her. So `Al.WR 0.5s 30m 15/5M & VQ.G` shows four flashes a second at 8 M, without waiting for Play.
 
-Reading a description is only tested, on examples, on mistakes and on generated lights. A plain model checks the whole way from what's typed to the headline. The page tests read back the figures, the wording and the main drawings. Reloading, Undo and the warning about made-up sectors are only tested too.
+Reading a description is tested on examples, on mistakes and on generated lights. A plain model checks the whole way from what's typed to the headline. The page tests read back the figures, the wording, the warning about made-up sectors and the main drawings.
 
-The proofs are about calls that return. An index or a sum that isn't proved safe is checked at run time.
+The proofs cover the answers that are given, and don't promise that there always is one. An index or a sum that isn't proved safe is checked as the page runs.
 
 ## What the brief left open
 
