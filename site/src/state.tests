@@ -1,5 +1,7 @@
 import test_tabs { BrowserTab, css, open_tab, wait }
-import ./helpers { lengths_field, open_light, open_shoal, text_of, undo, with_shoal }
+import ./helpers {
+  headline, lengths_field, open_light, open_shoal, place, text_of, undo, with_shoal,
+}
 
 with test_tabs
 
@@ -117,4 +119,80 @@ test "whatever she does, each list stays with its light's number" (edits: Edits)
 
     expect lists_in(tab) == model[..count]
   }
+}
+
+// The ways in which the page gives her work back.
+type Return = by_reload | by_link | by_undoing_clear | by_undoing_removal | by_undoing_example
+
+// Returns the tab that she carries on in.
+fn come_back(tab: BrowserTab, way: Return) -> BrowserTab {
+  wait(1s)
+  match way {
+    :by_reload => tab.reload()
+    :by_link => return open_tab(tab.address(), browser: "phone")
+    :by_undoing_clear => tab.click("Clear all")
+    :by_undoing_removal => tab.click("Remove sector 1")
+    :by_undoing_example => tab.click("Pier head: F.G.7m3M")
+  }
+
+  if way != :by_reload { undo(tab) }
+  tab
+}
+
+const landfall = "Landfall light: Fl(2) 10s 49m 24M"
+
+test "a sector that she changed and changed back is still hers" {
+  first = open_tab("/")
+  first.click(landfall)
+  for limit in ["121", "120"] { first.type("Sector 1 to", limit) }
+  first.type("Light description", "Al.WR 8s 36m 18/14M")
+  place(first, "180", "8")
+  expect headline(first) == "Obscured"
+
+  tab = come_back(first, each(Return.all))
+  expect headline(tab) == "Obscured"
+  expect tab.value("Sector 1 from") == "250" and tab.value("Sector 1 to") == "120"
+  expect text_of(tab, ".verdict .made-up") == "1 sector is made up, and not from your chart."
+}
+
+test "an example's list is hers once she has added a sector and removed it" {
+  tab = open_tab("/")
+  tab.click("Add a sector")
+  tab.click("Remove sector 5")
+  tab.type("Light description", "Fl WRGY 15s 21m 15-11M")
+  _ = come_back(tab, :by_reload)
+  expect lists_in(tab) == [["270", "340", "020", "095"]] and headline(tab) == "You see red"
+}
+
+test "a sector that she typed is hers, though an example has the same one" {
+  tab = open_light("F.R 10m 9M")
+  place(tab, "45", "1")
+  tab.click("Add a sector")
+  tab.type("Sector 1 from", "028")
+  tab.type("Sector 1 to", "064")
+  _ = come_back(tab, :by_reload)
+  tab.type("Light description", "F.WR 10m 9M")
+  expect lists_in(tab) == [["028"]] and headline(tab) == "You see red"
+}
+
+test "an example's untouched sector still steps aside after a reload" {
+  tab = open_tab("/")
+  tab.click(landfall)
+  place(tab, "45", "1")
+  _ = come_back(tab, :by_reload)
+  expect lists_in(tab) == [["250"]]
+  tab.type("Light description", "F.R 10m 9M")
+  expect lists_in(tab) == [[]] and headline(tab) == "You see red"
+}
+
+test "an old link gives back a sector that was showing, though an example has the same one" {
+  tab = open_tab("/?light=Al.WR%208s%2036m%2018%2F14M&sectors=W-250-120&bearing=180&off=8&eye=4")
+  expect lists_in(tab) == [["250"]] and headline(tab) == "Obscured"
+}
+
+test "an old link to an example has sectors that step aside" {
+  tab = open_tab("/?light=Fl(2)%2010s%2049m%2024M&sectors=W-250-120&bearing=180&off=8&eye=4")
+  expect lists_in(tab) == [["250"]]
+  tab.type("Light description", "F.R 10m 9M")
+  expect lists_in(tab) == [[]]
 }
