@@ -1,7 +1,8 @@
 import test_tabs { BrowserTab, css, open_tab, wait }
 import ./helpers {
-  headline, lengths_field, open_light, open_shoal, place, text_of, undo, with_shoal,
+  headline, lengths_field, open_light, open_shoal, place, text_of, undo, with_shoal, work_in,
 }
+import ./rules/examples { Example }
 
 with test_tabs
 
@@ -124,14 +125,14 @@ test "whatever she does, each list stays with its light's number" (edits: Edits)
 // The ways in which the page gives her work back.
 type Return = by_reload | by_link | by_undoing_clear | by_undoing_removal | by_undoing_example
 
-// Returns the tab that she carries on in.
-fn come_back(tab: BrowserTab, way: Return) -> BrowserTab {
+// Returns the tab that she carries on in. `whose` names the light, if there are several.
+fn come_back(tab: BrowserTab, way: Return, whose: Str = "") -> BrowserTab {
   wait(1s)
   match way {
     :by_reload => tab.reload()
     :by_link => return open_tab(tab.address(), browser: "phone")
-    :by_undoing_clear => tab.click("Clear all")
-    :by_undoing_removal => tab.click("Remove sector 1")
+    :by_undoing_clear => tab.click("Clear all{whose}")
+    :by_undoing_removal => tab.click("Remove sector 1{whose}")
     :by_undoing_example => tab.click("Pier head: F.G.7m3M")
   }
 
@@ -195,4 +196,58 @@ test "an old link to an example has sectors that step aside" {
   expect lists_in(tab) == [["250"]]
   tab.type("Light description", "F.R 10m 9M")
   expect lists_in(tab) == [[]]
+}
+
+type Sectored = Example where it is :sector_light | :landfall | :shoal | :danger | :direction
+
+// Each of these leaves the list holding just what the example gave.
+type Touch = untouched | retyped | added_and_removed | copied_by_hand
+
+test "whose a list is depends only on what she did to it, however it comes back" (
+  example: Sectored,
+  touch: Touch,
+  is_light_changed_first: Bool,
+  way: Return,
+) {
+  set_time_limit(120s)
+  (number, whose, other_light) = if example == :shoal {
+    (2, ", light 2", "F & Al.BuY")
+  } else {
+    (1, "", "Al.BuY")
+  }
+
+  rows = example.lists()[number - 1]
+  first = open_tab("/")
+  first.set_frame_rate(1)
+  first.click("{example.title}: {example.text}")
+  match touch {
+    :untouched => {}
+    :retyped => for limit in ["1", rows[0].to] { first.type("Sector 1 to{whose}", limit) }
+    :added_and_removed => {
+      first.click("Add a sector{whose}")
+      first.click("Remove sector {rows.size + 1}{whose}")
+    }
+    :copied_by_hand => {
+      first.click("Clear all{whose}")
+      for index, row in rows {
+        first.click("Add a sector{whose}")
+        first.type("Color of sector {index + 1}{whose}", row.color.title)
+        first.type("Sector {index + 1} from{whose}", row.from)
+        first.type("Sector {index + 1} to{whose}", row.to)
+      }
+    }
+  }
+
+  // Her earlier notices run out, so that Undo can only be for what follows.
+  wait(11s)
+  is_hers = touch != :untouched
+  if is_hers and is_light_changed_first { first.type("Light description", other_light) }
+
+  // Going from one untouched example to another would have nothing to undo.
+  if not is_hers { first.type("Light description", "{example.text} AIS") }
+  before = work_in(first)
+  tab = come_back(first, way, whose)
+  expect work_in(tab) == before
+  tab.type("Light description", other_light)
+  expect lists_in(tab)[number - 1].size == (if is_hers { rows.size } else { 0 })
 }
