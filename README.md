@@ -7,7 +7,7 @@ A web page that decodes a chart's light description, such as `Fl(3) WRG 15s 21m 
 3. Drag the ship, or use the sliders, and set your height of eye.
 4. If you have the list of lights, type a light's real lengths under Rhythm.
 
-The address keeps the entry, every list of sectors, the lengths and the ship, so you can reload the page or send the link. Picking an example, clearing the sectors or removing one can be undone for ten seconds.
+The address keeps the entry, every list of sectors and whether it's yours, the lengths and the ship, so you can reload the page or send the link. Picking an example, clearing the sectors or removing one can be undone for ten seconds.
 
 It reads F, Fl, LFl, FFl, Oc, Iso, Q, VQ, UQ, IQ, IVQ, IUQ, Mo and Al, with groups such as `Fl(2+1)` and `Q(6)+LFl`, eight colors, heights in meters or feet, and the remarks Dir, Ldg, Aero, (occas), (priv), (sync) and (U). It refuses alternating groups (`Al.Fl(2)WR`), whose order of colors a chart doesn't give. It also reads the rest of the entry beside a lighthouse:
 
@@ -29,6 +29,7 @@ It's written in Stet, whose pages are experimental, and has been tried only in C
 ## The owner's decisions
 
 - **A sector that's left out holds back the answer.** Outside the accepted sectors the headline is "Mend the sectors first", with the rows' numbers, and neither the chart nor the view from the deck shows light or dark there. A row with both limits blank holds nothing back, and doesn't count as one to mend.
+- **A list that she has typed or changed stays hers,** whatever it holds, through a reload, a link and an Undo. Only an example's untouched list steps aside for a light of other colors.
 - **Each light has its own sectors,** which may overlap another light's. A list belongs to its light's number, and comes back if that light is deleted and typed again.
 - **With no white,** as in `Fl GR 10-8M`, the chart doesn't say which color has which range. Each is somewhere between, so it's counted on to 8, and is "too faint to count on" from there to 10.
 - **A rhythm that starts four flashes in less than a second** begins paused, with a note by Play. That's `UQ 0.33s` or `Fl(4) 1.5s`, but not `UQ 0.34s`. With several lights, the most that each starts in less than a second are added up, so `VQ & VQ.R` begins paused and `VQ & Q.R` doesn't. One Pause holds them all. Play holds until a rhythm changes, and a slower light that follows blinks unless she has pressed Pause.
@@ -116,7 +117,8 @@ The proofs cover the answers that are given, and don't promise that there always
 - **A paused light** holds the first light of its period whose color she sees, and follows the ship. If she sees none, it holds the first.
 - **The ship's fields** take any plain number, with a decimal point or comma, and round it to a tenth. The bearing also takes every form that a sector's limit does, such as `200°` and `347°30′`. Anything else moves nothing, and a notice shows a form that works. That includes a distance or an eye such as `1,200`, whose comma could part the thousands.
 - **A point or a comma** in a description's number is a decimal point, as in `7,5s`. It's refused where it could be something else: with no figure before it, with too many after it (`1.200ft`, `15,10M`), or as a comma in the only range of a light with several colors (`WR 15,9M`). With one color, `15,9M` is 15.9 miles.
-- **An example's sectors** step aside when a light of other colors is typed. Once you've edited them they stay. Any sector that's still just as an example has it is called made up, beside the answer too.
+- **Any sector that's just as an example has it** is called made up, beside the answer too, even in a list of her own.
+- **An old link** doesn't say whose its lists are. They all show, and one is taken for an example's if it's the same as one and suits its light.
 - **After a signal,** a light's color, period, height or range is refused. So are `(U)` and `(occas)`, which could be the signal's. The other remarks and the arrangement may still follow. A signal's Morse code is one letter, and a fog signal's count and period have no upper limit.
 - **Lamps with no arrangement** are drawn on a slant, and the explanation says that it's made up. Lamps and lights are always drawn apart, though real ones merge at a distance.
 - **From the deck,** a light with no height goes below the rest, and lights of one height go in the order of their numbers. While a light needs sectors or mending on her bearing, the caption names it, even if she sees another. A light that's below the horizon is "No light in sight", whatever its range.

@@ -3,7 +3,9 @@
 import browser
 import router
 import widgets/toasts
-import ./rules/link { pack_lengths, pack_lists, unpack_lengths, unpack_lists }
+import ./rules/link {
+  pack_lengths, pack_lists, pack_numbers, unpack_lengths, unpack_lists, unpack_numbers,
+}
 import ./rules/numbers { read_scaled, scaled_text }
 import ./state
 import ./voyage
@@ -13,14 +15,15 @@ live wanted = current_link()
 // While what's typed can't be read, the link has both that and the light that's still showing.
 fn current_link() -> Href {
   sectors = pack_lists(state.lists)
+  own = pack_numbers(state.own_lists)
   lengths = pack_lengths(state.lengths)
   bearing = scaled_text(voyage.ship.bearing_to_light, 1)
   off = scaled_text(voyage.ship.distance, 1)
   eye = scaled_text(voyage.ship.eye, 2)
   if state.complaint is none {
-    "?light={state.typed}&sectors={sectors}&bearing={bearing}&off={off}&eye={eye}&lengths={lengths}"
+    "?light={state.typed}&sectors={sectors}&bearing={bearing}&off={off}&eye={eye}&lengths={lengths}&own={own}"
   } else {
-    "?light={state.readable}&typed={state.typed}&sectors={sectors}&bearing={bearing}&off={off}&eye={eye}&lengths={lengths}"
+    "?light={state.readable}&typed={state.typed}&sectors={sectors}&bearing={bearing}&off={off}&eye={eye}&lengths={lengths}&own={own}"
   }
 }
 
@@ -47,7 +50,8 @@ fn read_address() {
     state.set_description(typed.first_chars(state.longest_description))
   }
 
-  state.set_lists(unpack_lists(router.query("sectors") else ""))
+  own = unpack_numbers(router.query("own") else "")
+  state.set_lists(unpack_lists(router.query("sectors") else ""), own)
   state.set_lengths(unpack_lengths(router.query("lengths") else ""))
   if tenths_in("bearing") is some(bearing) { voyage.set_bearing(bearing) }
   if tenths_in("off") is some(distance) { voyage.set_distance(distance) }

@@ -5,16 +5,22 @@ import ./rules/station { Lengths, Lists, no_lengths }
 import ./state
 import ./voyage
 
-data Work { readable: Text, typed: Text, lists: Lists, lengths: Lengths }
+data Work { readable: Text, typed: Text, lists: Lists, own_lists: List<Int>, lengths: Lengths }
 
 fn current_work() -> Work {
-  Work { readable: state.readable, typed: state.typed, lists: state.lists, lengths: state.lengths }
+  Work {
+    readable: state.readable,
+    typed: state.typed,
+    lists: state.lists,
+    own_lists: state.own_lists,
+    lengths: state.lengths,
+  }
 }
 
 pub fn show_example(example: Example) {
   (before, distance) = (current_work(), voyage.ship.distance)
   state.set_description(example.text)
-  state.set_lists(example.lists())
+  state.set_lists(example.lists(), [])
   state.set_lengths(no_lengths)
   voyage.come_close()
   Window.scroll_to("top")
@@ -22,7 +28,7 @@ pub fn show_example(example: Example) {
   // There's nothing to lose in going from one example to another.
   was_an_example =
     Example.all.any(other => other.text == before.typed and other.lists() == before.lists)
-  if was_an_example and before.lengths == no_lengths { return }
+  if was_an_example and before.own_lists.is_empty() and before.lengths == no_lengths { return }
 
   offer_undo("The example replaced your light.", before, distance)
 }
@@ -48,7 +54,7 @@ action offer_undo(message: Text, before: Work, distance: Int?) {
   (latest, latest_distance) = (current_work(), voyage.ship.distance)
   state.set_description(before.readable)
   state.set_description(before.typed)
-  state.set_lists(before.lists)
+  state.set_lists(before.lists, before.own_lists)
   state.set_lengths(before.lengths)
   if distance is some(tenths) { voyage.set_distance(tenths) }
   if latest != after {

@@ -16,7 +16,7 @@ pub var readable: Text = Example.sector_light.text
 data Kept { rows: List<Row>, is_an_example: Bool }
 
 // A list belongs to its light's number, and waits here while no light has that number.
-var kept = Example.sector_light.lists().map(rows => as_given(rows))
+var kept = Example.sector_light.lists().map(rows => Kept { rows, is_an_example: true })
 
 // The lengths belong to a number too, and wait while its light has no field for them.
 pub var lengths: Lengths = no_lengths
@@ -26,10 +26,13 @@ pub live entry = read_entry(@readable) catch _ { panic("only readable text is ke
 
 pub live lists: Lists = List.filled_by(most_lights, index => {
   list = @kept[index]
-  steps_aside =
-    list.is_an_example and @entry.get(index) is some(it) and not suit(list.rows, it.light)
-  if steps_aside { [] } else { list.rows }
+  if list.is_an_example and is_for_another_light(list.rows, index) { [] } else { list.rows }
 })
+
+// The numbers of the lights that have sectors of her own.
+pub live own_lists: List<Int> = List
+  .filled_by(most_lights, index => index + 1)
+  .filter(number => not @kept[number - 1].is_an_example and not @kept[number - 1].rows.is_empty())
 
 pub live lights = chart_lights(@entry, @lists, @lengths)
 pub live has_several = @lights.size > 1
@@ -44,11 +47,21 @@ pub fn set_description(text: Str) {
   if complaint_about(text) is none { @readable = text.trim() }
 }
 
-fn as_given(take rows: List<Row>) -> Kept {
-  Kept { is_an_example: Example.all.any(example => example.lists().has(rows)), rows }
+fn is_for_another_light(rows: [Row], index: Int) -> Bool {
+  @entry.get(index) is some(it) and not suit(rows, it.light)
 }
 
-pub fn set_lists(replacement: Lists) { @kept = replacement.map(rows => as_given(rows)) }
+// Brings in the lists that go with the present description. `own` numbers those that are hers. An
+// old link numbers none, but a list has to be hers if no example could be showing it here.
+pub fn set_lists(replacement: Lists, own: [Int]) {
+  @kept = List.filled_by(most_lights, index => {
+    rows = replacement[index]
+    is_an_example = not own.has(index + 1)
+      and Example.all.any(example => example.lists().has(rows))
+      and not is_for_another_light(rows, index)
+    Kept { rows, is_an_example }
+  })
+}
 
 pub fn set_lengths(replacement: Lengths) { @lengths = replacement }
 

@@ -43,6 +43,15 @@ fn unpack_row(piece: Str, id: Int) -> Row? {
   Row { id, color, from: try from.percent_decode(), to: try to.percent_decode() }
 }
 
+// Lights 1 and 3 are "13".
+pub fn pack_numbers(numbers: [Int]) -> Text { numbers.map(number => "{number}").join("") }
+
+pub fn unpack_numbers(packed: Str) -> List<Int> {
+  packed.bytes.filter_map(byte => byte.to_digit(10))
+}
+
+expect unpack_numbers(pack_numbers([1, 3])) == [1, 3] and unpack_numbers("x").is_empty()
+
 const plain_in_lengths = ascii_set("0123456789.,+() ")
 
 pub fn pack_lengths(lengths: Lengths) -> Text {
