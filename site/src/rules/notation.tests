@@ -56,7 +56,7 @@ test "a mistake gets a sentence that says what's wrong" {
   (text, expected) = each(
     ("", "starts with its rhythm"),
     ("WRG 15s", "“WRG” isn't understood"),
-    ("Fl(3) WXG 15s", "“XG” isn't understood"),
+    ("Fl(3) WXG 15s", "“WXG” isn't understood"),
     ("Fl é", "“é” isn't understood"),
     ("Fl 15", "“15” needs a unit"),
     ("Fl 3 15s", "“3” needs a unit"),
@@ -75,7 +75,6 @@ test "a mistake gets a sentence that says what's wrong" {
     ("Fl WR 15s 15-11m", "Ranges take a capital M"),
     ("Fl 9999m", "5,000 meters"),
     ("Fl 150M", "from 0.1 to 99 miles"),
-    ("Fl 15-M", "should be one number"),
     ("Fl WR 12/15/11M", "3 ranges here for 2 colors"),
     ("Fl RWG 10-15-12M", "A dash goes between"),
     ("Fl(9) 2s", "doesn't fit"),
@@ -86,6 +85,29 @@ test "a mistake gets a sentence that says what's wrong" {
     ("Al.Fl(2)WR 10s", "which color"),
     ("Al.Mo(A)WR 10s", "which color"),
     ("Al.WRWRWRWRW", "up to eight colors"),
+  )
+
+  expect complaint(text).contains(expected)
+}
+
+test "a refusal names the mistake that was made" {
+  (text, expected) = each(
+    ("Qk.Fl.R", "“Qk.Fl.R” isn't understood"),
+    ("Fl 5s Reed", "“Reed” isn't understood"),
+    ("VQ(6)+LFl 10s YB", "“YB” isn't understood"),
+    ("Fl 5s Unterbrochenesfeuer", "“Unterbrochenesfeuer” isn't understood"),
+    ("Fl Rød 5s", "“Rød” isn't understood"),
+    ("Fl 5s 10 St M", "“St” isn't understood"),
+    ("Fl 5s 9m 10 miles", "“miles” isn't understood"),
+    ("Diamond Fl 5s", "“Diamond” isn't understood"),
+    ("Fl 5s 6sHorn", "two periods"),
+    ("MoA", "letters in brackets"),
+    ("Fl 5s 15-M", "“15-M” lacks a figure"),
+    ("Fl WRG 15//9 NM", "“15//9 NM” lacks a figure"),
+    ("LFl(30)", "So many flashes don't fit in 120\u{a0}s"),
+    ("LFl(15+15) 60s", "So many flashes don't fit in 120\u{a0}s"),
+    ("LFl(29) 60s", "so short a period"),
+    ("LFl 4s", "so short a period"),
   )
 
   expect complaint(text).contains(expected)
@@ -148,7 +170,7 @@ test "any character, with any colors and ranges, is read as it was written" (
   text = [written(character), letters, height, "{ranges}M"].join(if is_dotted { "." } else { " " })
   light = light_in(text) catch problem {
     // Only this many long flashes can be too many for the longest period.
-    expect problem.message.contains("doesn't fit")
+    expect problem.message.starts_with("So many flashes don't fit")
     expect character is :long_flashing(groups) and groups.sum() > 26
     return
   }

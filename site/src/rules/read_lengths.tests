@@ -39,6 +39,7 @@ test "a length that can't be read is quoted" {
     "2s",
     "(4.5) = 5 s",
     "9999999999999999",
+    "0.3 seconds of darkness",
   )
   expect complaint("0.3 + {term}").starts_with("“{term}” can't be read.")
 }

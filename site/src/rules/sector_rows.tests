@@ -68,3 +68,16 @@ test "a new row starts where the last one ends, in the next color" {
   expect next_row([Row { id: 1, color: :white, from: "350", to: "010" }], light, 2)
     == Row { id: 2, color: :red, from: "010" }
 }
+
+test "a limit with too many decimals has to be rounded" {
+  expect outcomes([
+    (:white, "044.75", "090"), (:white, "010", " 44,125° "), (:white, "400.25", "9"),
+  ])
+    == [
+      :refused("Round 044.75 to a tenth of a degree."),
+      :refused("Round 44,125° to a tenth of a degree."),
+      :refused(not_a_bearing),
+    ]
+
+  expect outcomes([(:white, "347.5", "044°45′")]) == [:accepted(Arc { from: 3475, to: 448 })]
+}
