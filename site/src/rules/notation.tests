@@ -1,3 +1,4 @@
+import unicode
 import ./character { Groups }
 import ./light { Range }
 
@@ -252,4 +253,73 @@ const pieces: List<Text> = [
 test "any jumble of pieces is read or refused, without a panic" (picks: List<u8>, tail: Text) {
   text = picks.map(pick => pieces[Int(pick) % pieces.size]).join("")
   expect not complaint(text).is_empty() and not complaint("Fl {text}{tail}").is_empty()
+}
+
+fn joins_letters(before: Str, after: Str) -> Bool {
+  not unicode.split_suffix_where(before, unicode.is_letter).1.is_empty()
+    and not unicode.split_prefix_where(after, unicode.is_letter).0.is_empty()
+}
+
+// A chart may run a range straight into the next abbreviation, as in "15MHorn".
+fn stands_whole_in(text: Str, quote: Str) -> Bool {
+  is_range = quote.bytes.first() is some('0'..='9') and quote.ends_with("M")
+  text.bytes.size >= quote.size and List.filled_by(text.size - quote.size + 1, at => at).any(at => {
+    text.bytes[at..].starts_with(quote)
+      and not joins_letters(text[..at], quote)
+      and (is_range or not joins_letters(quote, text[at + quote.size..]))
+  })
+}
+
+const strays: List<Text> = [
+  "k",
+  "eed",
+  "ø",
+  "St",
+  "15-",
+  "/M",
+  "\u{2009}",
+  "\n",
+  "Unterbrochenesfeuer",
+]
+
+test "what a refusal quotes is in the text, and is never blank or part of a word" (
+  picks: List<u8>,
+) {
+  choices = pieces + strays
+  jumble = picks.map(pick => choices[Int(pick) % choices.size]).join("")
+  for text in [jumble, "Fl {jumble}", "Fl 5s 15{jumble}"] {
+    quoted = complaint(text).cut_text("“").1 else continue
+    quote = quoted.cut_text("”").0
+    expect not unicode.trim(quote).is_empty()
+    expect stands_whole_in(text.replace("\u{2009}", " ").replace("\n", " "), quote)
+  }
+}
+
+test "an unknown word is what's refused, whichever abbreviation it starts like" {
+  parts: List<Text> = ["Dir", "Fl(3)", "WRG", "15s", "21m", "15-11M", "Horn"]
+  for stem in ["", "F", "Fl", "Q", "Al", "Oc", "Ldg", "R", "Bu", "WG", "Dia", "AIS", "S", "m"] {
+    for at in 0..=parts.size {
+      text = (parts[..at] + ["{stem}xø"] + parts[at..]).join(" ")
+      expect complaint(text).starts_with("“{stem}xø” isn't understood")
+    }
+  }
+
+  for figures in ["10", "0", "200 ", "15-11 ", "15-", "1.234"] {
+    for unit in ["s", "Sec", "m", "M", "NM", "ft", "sW"] {
+      for at in 2..parts.size {
+        text = (parts[..at] + ["{figures}{unit}xø"] + parts[at..]).join(" ")
+        expect complaint(text).starts_with("“{unit}xø” isn't understood")
+      }
+    }
+  }
+}
+
+test "a period is called too short only if she gave one, and a longer one would do" (
+  character: Character,
+  seconds: Whole?,
+) {
+  reason = complaint(written(character) + (seconds.map(given => " {given}s") else ""))
+  fits_longest = not complaint("{written(character)} 120s").contains("n't fit")
+  expect reason.starts_with("So many flashes") == not fits_longest
+  if reason.contains("so short a period") { expect seconds is not none and fits_longest }
 }

@@ -81,3 +81,19 @@ test "a limit with too many decimals has to be rounded" {
 
   expect outcomes([(:white, "347.5", "044°45′")]) == [:accepted(Arc { from: 3475, to: 448 })]
 }
+
+type Thousandths = Int where 0 <= it < 400_000
+
+test "a limit that's a number is accepted, or is out of range, or only needs rounding" (
+  number: Thousandths,
+) {
+  limit = "{number / 1000}{each(".", ",")}{(number % 1000).zero_pad(3)}{each("", "°")}"
+  outcome = outcomes([(:white, limit, if number % 360_000 == 0 { "1" } else { "0" })])[0]
+  if number > 360_000 {
+    expect outcome == :refused(not_a_bearing)
+  } else if number % 100 == 0 {
+    expect outcome is :accepted(_)
+  } else {
+    expect outcome == :refused("Round {limit} to a tenth of a degree.")
+  }
+}
