@@ -93,6 +93,7 @@ The proofs cover how the answers are worked out. **Reading what's typed, and all
 
 **All that's typed is explained or refused, and nothing of a signal is taken for a light's.**
 - Only tested: on examples, on mistakes, and on generated runs of signals, which have to leave each of a dozen lights just as it was.
+- Only tested: that what a refusal quotes is never empty or part of a word, and that an unknown word is refused as itself, whichever abbreviation it starts like.
 
 **Nothing flashes more than three times a second until she asks it to.**
 - Only tested: how many flashes a rhythm starts in a second, against a stopwatch on generated lights, adding those up, and that they start paused however they're reached.
@@ -119,6 +120,7 @@ The proofs cover the answers that are given, and don't promise that there always
 - **A point or a comma** in a description's number is a decimal point, as in `7,5s`. It's refused where it could be something else: with no figure before it, with too many after it (`1.200ft`, `15,10M`), or as a comma in the only range of a light with several colors (`WR 15,9M`). With one color, `15,9M` is 15.9 miles.
 - **Any sector that's just as an example has it** is called made up, beside the answer too, even in a list of her own.
 - **An old link** doesn't say whose its lists are. They all show, and one is taken for an example's if it's the same as one and suits its light.
+- **A refusal** calls a period too short only if a longer one would do, so `LFl(30) 60s` is told that its flashes don't fit in 120 s. Any blank or invisible character in a description counts as a space.
 - **After a signal,** a light's color, period, height or range is refused. So are `(U)` and `(occas)`, which could be the signal's. The other remarks and the arrangement may still follow. A signal's Morse code is one letter, and a fog signal's count and period have no upper limit.
 - **Lamps with no arrangement** are drawn on a slant, and the explanation says that it's made up. Lamps and lights are always drawn apart, though real ones merge at a distance.
 - **From the deck,** a light with no height goes below the rest, and lights of one height go in the order of their numbers. While a light needs sectors or mending on her bearing, the caption names it, even if she sees another. A light that's below the horizon is "No light in sight", whatever its range.

@@ -3,11 +3,12 @@ import ./character { Character }
 import ./color { Color }
 import ./lamps { Arrangement, LampCount, Lamps, most_lamps }
 import ./light { Colors, Light, Mismatch, Ranges, distinct }
+import ./numbers { seconds_text }
 import ./reach { Height }
 import ./read_character { read_character }
 import ./read_measure { read_measure }
 import ./read_signal { is_signal_next, read_signal }
-import ./rhythm { Misfit, Period }
+import ./rhythm { Misfit, Period, longest_period }
 import ./scanner { Scanner, Unreadable }
 import ./signal { Signal }
 
@@ -81,6 +82,18 @@ fn Draft.unknown(self, word: Str) -> Unreadable {
   Unreadable { message: "“{word}” isn't understood here. {hint}" }
 }
 
+// What was just read may be only the first letters of some other word, as the S of "St" is. Then
+// that word is the mistake, and not the problem that was found with those letters.
+fn Draft.blame(self, problem: Unreadable, scanner: Scanner) -> Unreadable {
+  var ahead = copy scanner
+  while ahead.is_inside_word(ahead.at) {
+    if is_signal_next(ahead) or Remark.all.any(remark => ahead.accept(remark.written)) { break }
+    if read_color(edit ahead) is none { return @unknown(scanner.word_at(scanner.at)) }
+  }
+
+  problem
+}
+
 fn Draft.has_character(self) -> Bool { @parts.any(part => part.topic == :character) }
 
 fn Draft.has_signal(self) -> Bool { @parts.any(part => part.topic is :signal(_)) }
@@ -93,7 +106,7 @@ fn Draft.read_part(edit self, edit scanner: Scanner) -> Topic? {
   }
 
   if read_signal(edit scanner) is some(signal) {
-    if not @has_character() { fail Unreadable { message: no_light } }
+    if not @has_character() { fail @blame(Unreadable { message: no_light }, scanner) }
     return :signal(signal)
   }
 
@@ -104,7 +117,8 @@ fn Draft.read_part(edit self, edit scanner: Scanner) -> Topic? {
   // The light's own figures end where its signals begin.
   if @has_signal() { return none }
   if scanner.peek() is some('0'..='9') {
-    return if @has_character() { @read_figures(edit scanner) } else { @read_count(edit scanner) }
+    if not @has_character() { return @read_count(edit scanner) }
+    return @read_figures(edit scanner) catch problem { fail @blame(problem, scanner) }
   }
 
   if not @has_character() { return @read_rhythm(edit scanner) }
@@ -262,7 +276,8 @@ fn mismatch_message(mismatch: Mismatch) -> Text {
   "There are {mismatch.range_count} ranges here for {colors}. Give one for each color, or just the longest and the shortest, as in 15-11M."
 }
 
-table misfit_message(misfit: Misfit) -> Str {
+table misfit_message(misfit: Misfit) -> Text {
+  :too_many_flashes      => "So many flashes don't fit in {seconds_text(longest_period)}, which is the longest period. Check the count."
   :period_too_short      => "That rhythm doesn't fit in so short a period. Check the count and the seconds."
   :period_too_long       => "That period is too slow for a light that never pauses. Is a count missing, as in Q(3) 10s?"
   :period_on_fixed_light => "A fixed light (F) is steady, so it has no period. Did you mean Fl, for flashing?"

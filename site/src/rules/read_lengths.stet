@@ -36,5 +36,9 @@ fn read_ms(seconds: Str) -> Int? {
 
 fn why_unreadable(term: Str) -> Text {
   if term.is_empty() { return "A length is missing beside a +." }
-  "“{term.first_chars(16)}” can't be read. Write seconds with up to two decimals, as in 0.25+(4.75)."
+
+  // A long paste is cut short, but only at a space.
+  start = term.first_chars(16)
+  quote = "{start}{term[start.size..].cut(' ').0}"
+  "“{quote.trim()}” can't be read. Write seconds with up to two decimals, as in 0.25+(4.75)."
 }

@@ -13,16 +13,17 @@ const between_ranges = ascii_set("-/")
 const longest_range = 99 * mile
 
 pub fn read_measure(edit scanner: Scanner) -> Measure {
+  start = scanner.at
   figures = take_figures(edit scanner)
 
   // Case matters here alone, since m is meters and M is miles.
   is_capital = scanner.peek() == 'M'
   if scanner.accept("sec") or scanner.accept("s") { return :period(read_period(figures)) }
   if scanner.accept("ft") { return :feet(read_height(figures, 3048)) }
-  if scanner.accept("NM") { return :range(read_ranges(figures)) }
+  if scanner.accept("NM") { return :range(read_ranges(figures, scanner.since(start))) }
   if scanner.accept("m") {
     return if is_capital {
-      :range(read_ranges(figures))
+      :range(read_ranges(figures, scanner.since(start)))
     } else {
       :meters(read_height(figures, 10_000))
     }
@@ -95,8 +96,16 @@ fn read_height(figures: Str, unit: Int) -> Height {
     else fail Unreadable { message: "The height can't be more than 5,000 meters." }
 }
 
-fn read_ranges(figures: Str) -> Ranges {
-  distances = figures.split_in(between_ranges).map(number => read_range(number.trim()))
+// `written` is the figures with their unit.
+fn read_ranges(figures: Str, written: Str) -> Ranges {
+  numbers = figures.split_in(between_ranges)
+  if numbers.any(number => number.is_blank()) {
+    fail Unreadable {
+      message: "“{written}” lacks a figure. Write ranges as in 15M, 15-11M or 15/12/11M.",
+    }
+  }
+
+  distances = numbers.map(number => read_range(number.trim()))
   if figures.has('-') and distances.size > 2 {
     fail Unreadable {
       message: "A dash goes between just the longest range and the shortest, as in 15-11M. For one for each color, write 15/12/11M.",

@@ -31,7 +31,7 @@ pub type Rhythm {
   // The label on her lengths never hides an assumed period.
   claim if @source == :listed { not @is_period_assumed }
 
-pub type Misfit = period_too_short | period_too_long | period_on_fixed_light
+pub type Misfit = too_many_flashes | period_too_short | period_too_long | period_on_fixed_light
 
 pub fn Rhythm.new(character: Character, stated: Period?, turns: Turns = 1) -> Rhythm {
   claim if succeeds and stated is some(period) { result.period == period }
@@ -79,6 +79,7 @@ pub fn Rhythm.listed(character: Character, period: Period, lengths: [Interval]) 
 fn is_steady(character: Character, turns: Turns) -> Bool { character == :fixed and turns == 1 }
 
 fn check_period(character: Character, period: Period, turns: Turns) {
+  if longest_period < shortest_period(character) * turns { fail Misfit.too_many_flashes }
   if period < shortest_period(character) * turns { fail Misfit.period_too_short }
   if character is :quick(pace, :continuous) and period * pace.slowest > 60_000 * turns {
     fail Misfit.period_too_long

@@ -47,7 +47,7 @@ test "long flashes are refused a period that would leave them lit for half of it
 
 test "the period that's assumed for long flashes leaves them mostly dark" {
   expect Rhythm(:long_flashing([8]), none).period == 35_000
-  expect Rhythm(:long_flashing([30]), none) fails Misfit.period_too_short
+  expect Rhythm(:long_flashing([30]), none) fails Misfit.too_many_flashes
 }
 
 // Some of these flashes would come 376 ms apart, which is under 160 a minute.

@@ -1,18 +1,22 @@
 // Steps through a light's description. Charts part its pieces with spaces, with dots or not at all.
+import unicode
 
 // The message is a whole sentence, for the person who typed the text.
 pub data Unreadable { message: Text }
 
 pub type Scanner { text: Text, pub readonly at: Size = 0 }
 
-const separators = ascii_set(" \t.,")
+const separators = ascii_set(" .,")
 
 pub fn Scanner.new(typed: Str) -> Scanner {
   // Text that's pasted from a document often has typographic dashes and spaces, or quotes round it.
-  var text: Text = typed
-  for dash in ["–", "—", "−"] { text = text.replace(dash, "-") }
-  for blank in ["\u{a0}", "\u{202f}", "'", "\"", "‘", "’", "“", "”"] {
-    text = text.replace(blank, " ")
+  var text = ""
+  for symbol in typed.chars {
+    text.push_char(match symbol {
+      '–' | '—' | '−' => '-'
+      '\'' | '"' | '‘' | '’' | '“' | '”' => ' '
+      else => if symbol.is_space() or unicode.is_default_ignorable(symbol) { ' ' } else { symbol }
+    })
   }
 
   Scanner { text }
@@ -52,5 +56,15 @@ pub fn Scanner.take_run(edit self, set: AsciiSet) -> Text {
 
 pub fn Scanner.since(self, start: Size) -> Text { @text[start..@at].trim_chars(separators) }
 
-// The text from `start` to the next space, to quote in a message.
-pub fn Scanner.word_at(self, start: Size) -> Text { @text[start..].cut(' ').0.first_chars(16) }
+// Whether there's a letter on each side of this place. All that's outside ASCII counts as letters.
+pub fn Scanner.is_inside_word(self, at: Size) -> Bool {
+  0 < at < @text.size
+    and @text.bytes[at - 1..at + 1].all(byte => byte is 'a'..='z' | 'A'..='Z' | 128..=255)
+}
+
+// The text from the start of the word that `at` is in to the next space, to quote in a message.
+pub fn Scanner.word_at(self, at: Size) -> Text {
+  var start = at
+  while @is_inside_word(start) { start -= 1 }
+  @text[start..].cut(' ').0
+}

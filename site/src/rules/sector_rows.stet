@@ -115,6 +115,17 @@ pub proof fn no_gap_is_guessed_at(rows: [Row], light: Light, ship: Ship, index: 
 
 const not_a_bearing = "A bearing is from 0 to 360, such as 045, 347.5 or 347°30′."
 
+fn why_unreadable(limit: Str) -> Text {
+  plain = limit.trim().trim_suffix("°").trim().replace(",", ".")
+  (whole, fraction) = plain.cut('.')
+  is_in_range = whole.parse_digits(10) is some(degrees) and degrees < 360
+  if is_in_range and fraction is some(figures) and figures.bytes.all(byte => byte.is_digit()) {
+    "Round {limit.trim()} to a tenth of a degree."
+  } else {
+    not_a_bearing
+  }
+}
+
 fn add_row(edit sectors: Sectors, row: Row, light: Light) -> Outcome {
   claim (result is :accepted(_))
     == (typed_arc(row, light) is some(arc)
@@ -134,8 +145,8 @@ fn add_row(edit sectors: Sectors, row: Row, light: Light) -> Outcome {
   }
 
   if row.from.is_blank() or row.to.is_blank() { return :unfinished }
-  from = read_limit(row.from) else return :refused(not_a_bearing)
-  to = read_limit(row.to) else return :refused(not_a_bearing)
+  from = read_limit(row.from) else return :refused(why_unreadable(row.from))
+  to = read_limit(row.to) else return :refused(why_unreadable(row.to))
   if wrap(from) == wrap(to) and from >= to {
     return :refused("Both limits are the same. For all round, write 000 to 360.")
   }
