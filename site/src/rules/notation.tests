@@ -15,7 +15,9 @@ test "the trainee's light is read, however the chart spaces it" {
     "Fl(3)WRG.15s21m15-11M",
     "‘Fl (3) W.R.G. 15 sec, 21 m, 15 – 11 M’",
     "fl(3) wrg 15s 21m 11-15nm",
-    "Fl(3) 21m 15/11M 15s WRG",
+    "Fl(3) WRG 21m 15/11M 15s",
+    "'Fl(3) WRG 15s 21m 15-11M'",
+    "Fl(3) WRG 21m 15-11M 15s",
   )
 
   light = light_in(text)
@@ -112,6 +114,32 @@ test "a refusal names the mistake that was made" {
   )
 
   expect complaint(text).contains(expected)
+}
+
+fn is_refused_as_paint(text: Str) -> Bool {
+  reason = complaint(text)
+  reason.starts_with("Colors come straight after the rhythm") and reason.contains("a buoy's paint")
+}
+
+test "a buoy's paint isn't read as its light's colors" {
+  expect is_refused_as_paint(
+    each(
+      "LFl 10s RW",
+      "Fl 10s 41m 17M RG",
+      "Fl 5s R",
+      "Fl(3) 21m 15/11M 15s WRG",
+      "Fl(2+1) G 6s GRG",
+    )
+  )
+
+  // With no figures before it, paint can't be told from the light's own colors.
+  expect light_in("Mo(A) RW").colors == [:red, :white]
+}
+
+test "a buoy's number isn't read as a count of lamps" {
+  expect complaint(each(`"3" Fl G 4s`, "“3” Fl G 4s")).starts_with("“3” is a mark's name")
+  expect read_description("3 Fl G 4s").lamps.count == 3
+  expect read_description(`"2F.R(vert)"`) == read_description("2F.R(vert)")
 }
 
 test "the numbers that are written are the numbers that are read" (
