@@ -272,6 +272,67 @@ test "a point or a comma is read as a decimal one just where it can be nothing e
   }
 }
 
+type Other = period | height | range | remark | arrangement
+
+table written_other(other: Other) -> Str {
+  :period      => "10s"
+  :height      => "41m"
+  :range       => "17M"
+  :remark      => "(occas)"
+  :arrangement => "(vert)"
+}
+
+test "colors are the light's if they come before all its figures, and are paint if not" (
+  others: List<Other>,
+  color: Color,
+) {
+  var order = List<Other>()
+  for other in others + [:arrangement] {
+    if not order.has(other) { order.push(other) }
+  }
+
+  parts = order.map(other => Text(written_other(other)))
+  for gap in [" ", ".", ""] {
+    for at in 0..=parts.size {
+      text = "2Fl(2){gap}{(parts[..at] + [Text(color.letters)] + parts[at..]).join(gap)}{gap}Bell"
+      if order[..at].any(other => other is :period | :height | :range) {
+        expect is_refused_as_paint(text)
+      } else {
+        expect light_in(text).colors == [color]
+      }
+    }
+
+    // Nor does it matter that the light has a color already, or a signal.
+    if parts.has("10s") {
+      for own in ["Fl{gap}G{gap}{parts.join(gap)}", "Fl{gap}{parts.join(gap)}{gap}Bell"] {
+        expect is_refused_as_paint("{own}{gap}{color.letters}")
+      }
+    }
+  }
+}
+
+test "a number in quotes of its own is a name wherever it is, and other quotes don't matter" (
+  number: u8,
+  character: Character,
+) {
+  marks = [(`"`, `"`), ("“", "”"), ("'", "'"), ("‘", "’")]
+  parts: List<Text> = ["Ldg", written(character), "G", "9m"]
+  for (open, close) in marks {
+    for at in 0..=parts.size {
+      for name in ["{open}{number}{close}", "{open} {number}, {close}"] {
+        text = (parts[..at] + [name] + parts[at..]).join(" ")
+        for whole in [text, text.replace(" ", ""), "“{text}”"] {
+          expect complaint(whole).starts_with("“{number}” is a mark's name")
+        }
+      }
+    }
+
+    for counted in ["{number % 6} {parts.join(" ")}", "{number % 6}{parts.join(".")}"] {
+      expect complaint("{open}{counted}{close}") == complaint(counted)
+    }
+  }
+}
+
 const pieces: List<Text> = [
   "Fl", "F", "Oc", "Iso", "Q", "VQ", "IUQ", "LFl", "Mo", "Al", "(", ")", "(3)", "(30+30)", "(A0)",
   "+", "W", "RG", ".", " ", "-", "/", "0", "1", "120", "999999999999", "s", "m", "M", "ft", "é",
