@@ -15,6 +15,8 @@ It reads F, Fl, LFl, FFl, Oc, Iso, Q, VQ, UQ, IQ, IVQ, IUQ, Mo and Al, with grou
 - **Two to four lamps,** as in `2F.R(vert)` or `3Fl.R.5s(hor)`. They keep time together, and count as one light. A count with several colors is refused, and so is an arrangement with no count.
 - **Signals that aren't lights,** after a light's own figures and in any order. They're a fog signal (Horn, Siren, Dia, Whis, Bell or Gong, as in `Horn(2)60s` or `Horn Mo(U)30s`), a racon (`Racon(T)(3&10cm)`) and `AIS`. Each is explained, and changes no answer or rhythm. An entry with no light is refused.
 
+Leave out a buoy's paint and its number. Colors after a light's period, height or range are refused, as in `LFl 10s RW`, and so is a number in quotes of its own, as in `"3" Fl G 4s`. Quotes round the whole entry don't matter. **The page can't tell paint that comes straight after the rhythm,** so `Mo(A) RW` is read as a red and white light. Nor can it tell a number with no quotes, so `3 Fl G 4s` is three lamps.
+
 It's written in Stet, whose pages are experimental, and has been tried only in Chromium. It needs Node 22.15 or later to build, and no server to run.
 
     stet run --watch    # serves it at http://127.0.0.1:8080
@@ -93,6 +95,7 @@ The proofs cover how the answers are worked out. **Reading what's typed, and all
 
 **All that's typed is explained or refused, and nothing of a signal is taken for a light's.**
 - Only tested: on examples, on mistakes, and on generated runs of signals, which have to leave each of a dozen lights just as it was.
+- Only tested: that a buoy's paint after the light's figures is refused, and so is a number in quotes.
 - Only tested: that what a refusal quotes is never empty or part of a word, and that an unknown word is refused as itself, whichever abbreviation it starts like.
 
 **Nothing flashes more than three times a second until she asks it to.**
@@ -119,7 +122,7 @@ The proofs cover the answers that are given, and don't promise that there always
 - **The ship's fields** take any plain number, with a decimal point or comma, and round it to a tenth. The bearing also takes every form that a sector's limit does, such as `200°` and `347°30′`. Anything else moves nothing, and a notice shows a form that works. That includes a distance or an eye such as `1,200`, whose comma could part the thousands.
 - **A point or a comma** in a description's number is a decimal point, as in `7,5s`. It's refused where it could be something else: with no figure before it, with too many after it (`1.200ft`, `15,10M`), or as a comma in the only range of a light with several colors (`WR 15,9M`). With one color, `15,9M` is 15.9 miles.
 - **Any sector that's just as an example has it** is called made up, beside the answer too, even in a list of her own.
-- **An old link** doesn't say whose its lists are. They all show, and one is taken for an example's if it's the same as one and suits its light.
+- **An old link** doesn't say whose its lists are. They all show, and one is taken for an example's if it's the same as one and suits its light. If its entry is one that's refused today, it opens with that entry in the field, beside the reason.
 - **A refusal** calls a period too short only if a longer one would do, so `LFl(30) 60s` is told that its flashes don't fit in 120 s. Any blank or invisible character in a description counts as a space.
 - **After a signal,** a light's color, period, height or range is refused. So are `(U)` and `(occas)`, which could be the signal's. The other remarks and the arrangement may still follow. A signal's Morse code is one letter, and a fog signal's count and period have no upper limit.
 - **Lamps with no arrangement** are drawn on a slant, and the explanation says that it's made up. Lamps and lights are always drawn apart, though real ones merge at a distance.

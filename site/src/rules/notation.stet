@@ -9,7 +9,7 @@ import ./read_character { read_character }
 import ./read_measure { read_measure }
 import ./read_signal { is_signal_next, read_signal }
 import ./rhythm { Misfit, Period, longest_period }
-import ./scanner { Scanner, Unreadable }
+import ./scanner { Scanner, Unreadable, quoted_number }
 import ./signal { Signal }
 
 pub table Remark | written: Str | title: Str        | meaning: Str {
@@ -55,6 +55,12 @@ type Draft {
 }
 
 pub fn read_description(text: Str) -> Description fails Unreadable {
+  if quoted_number(text) is some(name) {
+    fail Unreadable {
+      message: "“{name}” is a mark's name, and no part of its light. Leave it out.",
+    }
+  }
+
   var scanner = Scanner(text), draft = Draft {}
   loop {
     scanner.skip_separators()
@@ -69,6 +75,8 @@ pub fn read_description(text: Str) -> Description fails Unreadable {
 const how_to_start = "A description starts with its rhythm: F, Fl, LFl, Oc, Iso, Q, VQ, Mo or Al."
 
 const no_light = "There's no light here for the signal to follow. A fog signal, a racon or AIS goes after a light, as in Fl 5s Horn(1)30s."
+
+const late_colors = "Colors come straight after the rhythm, as in Fl R 5s. If these are a buoy's paint, leave them out."
 
 fn Draft.unknown(self, word: Str) -> Unreadable {
   hint = if @has_signal() {
@@ -96,6 +104,10 @@ fn Draft.blame(self, problem: Unreadable, scanner: Scanner) -> Unreadable {
 
 fn Draft.has_character(self) -> Bool { @parts.any(part => part.topic == :character) }
 
+fn Draft.has_figures(self) -> Bool {
+  @parts.any(part => part.topic is :period | :meters | :feet | :range)
+}
+
 fn Draft.has_signal(self) -> Bool { @parts.any(part => part.topic is :signal(_)) }
 
 fn Draft.read_part(edit self, edit scanner: Scanner) -> Topic? {
@@ -114,6 +126,10 @@ fn Draft.read_part(edit self, edit scanner: Scanner) -> Topic? {
     if scanner.accept(arrangement.written) { return @arrange(arrangement) }
   }
 
+  if @has_figures() and not read_colors(edit scanner).is_empty() {
+    fail @blame(Unreadable { message: late_colors }, scanner)
+  }
+
   // The light's own figures end where its signals begin.
   if @has_signal() { return none }
   if scanner.peek() is some('0'..='9') {
@@ -123,7 +139,7 @@ fn Draft.read_part(edit self, edit scanner: Scanner) -> Topic? {
 
   if not @has_character() { return @read_rhythm(edit scanner) }
   if not @colors.is_empty() { return none }
-  while read_color(edit scanner) is some(color) { @colors.push(color) }
+  @colors = read_colors(edit scanner)
   if @colors.is_empty() { none } else { :colors }
 }
 
@@ -164,6 +180,12 @@ fn Draft.read_rhythm(edit self, edit scanner: Scanner) -> Topic? {
   if character is none and not @is_alternating { return none }
   @character = character else :fixed
   :character
+}
+
+fn read_colors(edit scanner: Scanner) -> List<Color> {
+  var colors = List<Color>()
+  while read_color(edit scanner) is some(color) { colors.push(color) }
+  colors
 }
 
 fn read_color(edit scanner: Scanner) -> Color? {

@@ -8,18 +8,35 @@ pub type Scanner { text: Text, pub readonly at: Size = 0 }
 
 const separators = ascii_set(" .,")
 
-pub fn Scanner.new(typed: Str) -> Scanner {
-  // Text that's pasted from a document often has typographic dashes and spaces, or quotes round it.
+// Text that's pasted from a document often has typographic dashes, quotes and spaces.
+fn in_plain_marks(typed: Str) -> Text {
   var text = ""
   for symbol in typed.chars {
     text.push_char(match symbol {
       '–' | '—' | '−' => '-'
-      '\'' | '"' | '‘' | '’' | '“' | '”' => ' '
+      '\'' | '"' | '‘' | '’' | '“' | '”' => '"'
       else => if symbol.is_space() or unicode.is_default_ignorable(symbol) { ' ' } else { symbol }
     })
   }
 
-  Scanner { text }
+  text
+}
+
+pub fn Scanner.new(typed: Str) -> Scanner {
+  Scanner { text: in_plain_marks(typed).replace(`"`, " ") }
+}
+
+// The scanner passes over quotes, so this finds the 3 in `"3" Fl G 4s` beforehand.
+pub fn quoted_number(typed: Str) -> Text? {
+  pieces = in_plain_marks(typed).split_text(`"`)
+  for index in 1..pieces.size - 1 {
+    inside = pieces[index].trim_chars(separators)
+    if not inside.is_empty() and inside.bytes.all(byte => byte is '0'..='9' | '.' | ',') {
+      return inside
+    }
+  }
+
+  none
 }
 
 pub fn Scanner.peek(self) -> u8? { @text.bytes.get(@at) }
