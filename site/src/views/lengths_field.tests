@@ -143,3 +143,38 @@ test "the most lengths that three lights can have fit a small phone, and outlast
   expect tab.texts(css(".sequence")) == List.filled(3, "{typed} = 120 s")
   expect not tab.overflows_horizontally(css("html, .timeline, .period .strip"))
 }
+
+test "her list decides the proportions" {
+  (description, typed) = each(
+    ("Fl(2) 5s", "0.5+(1.5)+0.5+(2.5)"),
+    ("Oc(2) 10s", "(1)+3+(1)+5"),
+    ("Fl(3) 10s", "0.3+(1.6)+0.3+(1.7)+0.3+(5.8)"),
+    ("Fl(2) 10s", "0.3+(2)+0.4+(7.3)"),
+    ("Fl(2+1) 12s", "1+(1)+1+(4)+1+(4)"),
+    ("Fl(2+1) 15s", "1+(1)+1+(7)+1+(4)"),
+  )
+
+  tab = open_light(description)
+  tab.type(lengths_field, typed)
+  expect text_of(tab, ".lengths-refusal") == ""
+  expect text_of(tab, ".timeline .badge") == "Lengths from your list"
+  expect text_of(tab, ".sequence").starts_with("{typed.replace("+", " + ")} = ")
+}
+
+test "lengths that would show some other light are still refused" {
+  pause = "The dark after each group has to be longer than every dark within a group."
+  (description, typed, reason) = each(
+    ("Fl(2) 10s", "0.5+(4.5)+0.5+(4.5)", pause),
+    ("Fl(2+1) 15s", "1+(3)+1+(2)+1+(7)", pause),
+    ("Fl 10s", "2+(8)", "A flash (Fl) lasts less than two seconds."),
+    ("Fl(2) 10s", "0.5+(1)+2+(6.5)", "A flash (Fl) lasts less than two seconds."),
+    ("LFl(2) 20s", "2+(2)+1.5+(14.5)", "A long flash (LFl) lasts two seconds or more."),
+    ("Oc 4s", "(3)+1", "An occulting light is lit for longer than it's dark."),
+    ("Fl(2) 10s", "0.5+(1)+0.5+(7)", "They add up to 9 s,"),
+  )
+
+  tab = open_light(description)
+  tab.type(lengths_field, typed)
+  expect text_of(tab, ".lengths-refusal").starts_with(reason)
+  expect text_of(tab, ".timeline .badge") == "Flash lengths assumed"
+}
