@@ -92,6 +92,38 @@ pub spec fn is_spaced_by(cycle: [Interval], groups: Groups, gap: Int) -> Bool {
   }
 }
 
+// A list of lights decides its own proportions, so less is asked of its lengths. Only Fl, LFl and
+// Oc take them.
+pub spec fn can_be_listed(cycle: [Interval], character: Character) -> Bool {
+  match character {
+    :flashing(groups) => shows_groups(cycle, groups, :bright, :dark)
+      and every nth in 1..=groups.sum() { mark_length(cycle, nth) < 2000 }
+    :long_flashing(groups) => shows_groups(cycle, groups, :bright, :dark)
+      and every nth in 1..=groups.sum() { mark_length(cycle, nth) >= 2000 }
+    :occulting(groups) => shows_groups(cycle, groups, :dark, :bright)
+    else => false
+  }
+}
+
+// The marks are as many as the chart says, and take up less of the time than the gaps do.
+spec fn shows_groups(cycle: [Interval], groups: Groups, mark_lamp: Lamp, gap_lamp: Lamp) -> Bool {
+  cycle.size == 2 * groups.sum()
+    and has_marks(cycle, mark_lamp, gap_lamp)
+    and time_spent(cycle, mark_lamp) < time_spent(cycle, gap_lamp)
+    and pauses_stand_out(cycle, groups)
+}
+
+// Each pause after a group is longer than every gap within any group.
+pub spec fn pauses_stand_out(cycle: [Interval], groups: Groups) -> Bool {
+  every last in 1..=groups.sum() {
+    every inner in 1..=groups.sum() {
+      if ends_group(groups, last) and not ends_group(groups, inner) {
+        gap_after(cycle, last) > gap_after(cycle, inner)
+      }
+    }
+  }
+}
+
 // Whether the nth mark, counting from 1, is the last of its group.
 pub spec fn ends_group(groups: Groups, nth: Int) -> Bool {
   any done in 1..=groups.size { groups[..done].sum() == nth }

@@ -1,6 +1,6 @@
 // Checks lengths from the list of lights against what the chart says of that light.
 import ./character { Character, Groups }
-import ./definition { ends_group, gap_after, is_spaced_by, keeps_definition, length_of, time_spent }
+import ./definition { can_be_listed, ends_group, gap_after, is_spaced_by, length_of, time_spent }
 import ./pattern { Lamp, long_flash_ms }
 import ./rhythm { Interval, Period }
 
@@ -21,7 +21,7 @@ pub type Flaw =
 pub spec fn fits(cycle: [Interval], character: Character, period: Period) -> Bool {
   (every interval in cycle { interval.ms > 0 })
     and length_of(cycle) == period
-    and keeps_definition(cycle, character)
+    and can_be_listed(cycle, character)
 }
 
 pub fn flaw_in(cycle: [Interval], character: Character, period: Period) -> Flaw? {

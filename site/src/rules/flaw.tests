@@ -46,3 +46,29 @@ test "the page's own lengths have no flaw" (groups: Groups, period: Period) {
     expect flaw_in(rhythm.intervals, character, period) is none
   }
 }
+
+// The groups that a lookout counts, if she takes any gap this long or longer for a pause.
+fn counted_groups(gaps: [Int], pause: Int) -> List<Int> {
+  var groups = List<Int>(), count = 0
+  for gap in gaps {
+    count += 1
+    if gap >= pause { groups.push(replace(edit count, 0)) }
+  }
+
+  groups
+}
+
+test "lengths are used just when a lookout could count the chart's groups from them" {
+  groups: Groups = each([1], [3], [1, 1], [2, 1], [1, 2], [2, 2], [1, 3, 1])
+  for choice in 0..3.pow(groups.sum()) {
+    gaps = List.filled_by(groups.sum(), index => 1000 + 10 * (choice / 3.pow(index) % 3))
+    var cycle = List<Interval>()
+    for index, gap in gaps {
+      cycle.push(Interval { lamp: :bright, ms: 300 + 100 * index })
+      cycle.push(Interval { lamp: :dark, ms: gap })
+    }
+
+    is_countable = gaps.any(pause => counted_groups(gaps, pause) == groups.map(count => Int(count)))
+    expect (flaw_in(cycle, :flashing(groups), cycle.sum(it => it.ms)) is none) == is_countable
+  }
+}
