@@ -24,10 +24,6 @@ It's written in Stet, whose pages are experimental, and has been tried only in C
     stet prove          # proves the claims
     stet release        # writes the site to site/dist
 
-## A question for the owner
-
-**Should typed lengths be allowed to bend a character's definition?** For now they aren't, since the page promises that each character keeps to it. But a real list may have lights that `definition.stet` is too strict for. It refuses `0.5+(1.5)+0.5+(2.5)` for `Fl(2) 5s`, whose pause is under twice its gap. It also refuses unequal flashes, unequal gaps within a group, and a last gap that isn't the longest.
-
 ## The owner's decisions
 
 - **A sector that's left out holds back the answer.** Outside the accepted sectors the headline is "Mend the sectors first", with the rows' numbers, and neither the chart nor the view from the deck shows light or dark there. A row with both limits blank holds nothing back, and doesn't count as one to mend.
@@ -40,6 +36,7 @@ It's written in Stet, whose pages are experimental, and has been tried only in C
 - **A typed distance past the chart's rim** puts the ship on the rim, and a notice says so.
 - **A figure is never parted from its unit** at the end of a line.
 - **Lengths from the list of lights** can be typed for Fl, LFl and Oc, single or grouped, if the light has a stated period and doesn't alternate. They're written as in `0.3+(2.2)+0.3+(7.2)`, in seconds with up to two decimals, and with light and dark as in the page's own line. The light then blinks them, under "Lengths from your list". They never change a headline, a range or another light's rhythm.
+- **Her list decides the proportions.** The lengths need the right count and order, can't be zero, and add up to the period. Every flash of Fl is under two seconds, and every flash of LFl two or more. In all, Fl and LFl are dark for longer than they're lit, and Oc the reverse. Each pause after a group is longer than every gap within any group. Nothing more is asked, though the page's own lengths keep to the stricter definition below.
 - **Lengths that can't be used** stay in the field, beside the reason, and the light blinks as it would with the field empty.
 - **The lengths belong to their light's number,** and wait unused while that light has no field. Picking an example empties all three fields.
 - **The beam shows through the ship's disc** on the chart.
@@ -57,7 +54,7 @@ The proofs cover how the answers are worked out. **Reading what's typed, and all
 
 **Light and dark intervals add up exactly to the period.**
 - Proved: every rhythm's intervals are longer than zero and add up to its period, which is the stated one if there is one. The interval that's looked up for a moment is the one that the moment falls in.
-- Proved: each character keeps to its definition in `definition.stet`, at every period that's accepted.
+- Proved: with the page's own lengths, each character keeps to its definition in `definition.stet`, at every period that's accepted.
   - Fl, LFl and the quick lights are dark for longer than they're lit. Oc is lit for longer than it's dark, and F and FFl are never dark.
   - A group has the stated number of flashes or eclipses, all alike, and the pause after it is at least twice the gaps within it.
   - A long flash lasts two seconds or more, and a plain one less. Quick flashes keep to their rate.
@@ -81,7 +78,7 @@ The proofs cover how the answers are worked out. **Reading what's typed, and all
 - Proved: the label is "Lengths from your list" just when her lengths are in use.
 
 **Her lengths change only their own light's rhythm.**
-- Proved: for a light that has the field, lengths that can be read are used just when each is longer than zero, they add up to the period and they keep to the character's definition. The intervals are then just the ones that were read. Otherwise there's a reason, and the light is unchanged.
+- Proved: for a light that has the field, lengths that can be read are used just when they meet all that's asked under "Her list decides the proportions". So they add up exactly to the period, and show the chart's count and groups. The intervals are then just the ones that were read. Otherwise there's a reason, and the light is unchanged.
 - Proved: whatever is typed, the light has the same headline, stated ranges and horizon range, and needs the same size of chart.
 - Proved: each light gets only the text that has its number. If that's empty, or the light has no field, it's just as it was described.
 - Only tested: which lights have the field, which reason is given, and that the text is kept through edits.
@@ -115,7 +112,7 @@ The proofs cover the answers that are given, and don't promise that there always
 - **With no sectors,** a light of one color, or an alternating one, shows all round. Any other asks for its bearings, and goes on asking in the gaps until each color has a sector.
 - **A missing height or range** isn't made up, so the answer becomes "if it reaches you", and the chart's legend "May be in sight". A missing period is assumed, and labeled.
 - **A flash** starts when the lamp brightens. So a light that stays lit and changes color, as `Al.WR` does, never begins paused for its speed. It changes at most four times a second.
-- **Her lengths have to keep the rules above,** so each is longer than zero, they add up to the stated period, and they keep to the character's definition. `3+(2)` is refused for `Fl 5s`. She's told of one fault at a time. A length needs a figure before its point, and a third decimal is refused even if it's a zero. A field with only spaces is empty.
+- **In her lengths,** she's told of one fault at a time. `Fl(1+1)` has no gap within a group, so its two pauses may be any length, even the same. A length needs a figure before its point, and a third decimal is refused even if it's a zero. A field with only spaces is empty.
 - **New lengths** start a lone light from the beginning of its period. With several lights the clock runs on, so the others aren't interrupted. Her lengths count toward four flashes in a second, and then every light waits for Play. A length of 0.01 s may fall between two of the screen's frames, but the strip gives each at least a pixel.
 - **The ship on the chart** floats just above the middle of her disc, which is her position, so that she doesn't hide the beam there either.
 - **A paused light** holds the first light of its period whose color she sees, and follows the ship. If she sees none, it holds the first.

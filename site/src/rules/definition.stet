@@ -82,7 +82,7 @@ pub spec fn is_grouped(cycle: [Interval], groups: Groups, mark_lamp: Lamp, gap_l
 }
 
 // Every gap within a group has this length, and one that ends a group is at least twice as long.
-pub spec fn is_spaced_by(cycle: [Interval], groups: Groups, gap: Int) -> Bool {
+spec fn is_spaced_by(cycle: [Interval], groups: Groups, gap: Int) -> Bool {
   every nth in 1..=groups.sum() {
     if ends_group(groups, nth) {
       gap_after(cycle, nth) >= 2 * gap

@@ -1,6 +1,6 @@
 // Checks lengths from the list of lights against what the chart says of that light.
 import ./character { Character, Groups }
-import ./definition { can_be_listed, ends_group, gap_after, is_spaced_by, length_of, time_spent }
+import ./definition { can_be_listed, ends_group, length_of, pauses_stand_out, time_spent }
 import ./pattern { Lamp, long_flash_ms }
 import ./rhythm { Interval, Period }
 
@@ -13,9 +13,6 @@ pub type Flaw =
   | flash_too_long
   | long_flash_too_short
   | marks_outlast_gaps
-  | marks_differ
-  | last_gap_not_longest
-  | gaps_differ
   | pause_too_short
 
 pub spec fn fits(cycle: [Interval], character: Character, period: Period) -> Bool {
@@ -41,12 +38,12 @@ pub fn flaw_in(cycle: [Interval], character: Character, period: Period) -> Flaw?
   total = cycle.sum(interval => interval.ms)
   if total != period { return :wrong_total(total) }
 
-  is_long = cycle[0].ms >= long_flash_ms
-  if character is :flashing(_) and is_long { return :flash_too_long }
-  if character is :long_flashing(_) and not is_long { return :long_flash_too_short }
+  has_long = cycle.any(it => it.lamp == :bright and it.ms >= long_flash_ms)
+  has_short = cycle.any(it => it.lamp == :bright and it.ms < long_flash_ms)
+  if character is :flashing(_) and has_long { return :flash_too_long }
+  if character is :long_flashing(_) and has_short { return :long_flash_too_short }
   if time_in(cycle, mark) >= time_in(cycle, gap) { return :marks_outlast_gaps }
-  if cycle.any(it => it.lamp == mark and it.ms != cycle[0].ms) { return :marks_differ }
-  flaw_in_gaps(cycle, groups)
+  if has_clear_pauses(cycle, groups) { none } else { :pause_too_short }
 }
 
 fn flaw_in_order(cycle: [Interval], groups: Groups, mark: Lamp, gap: Lamp) -> Flaw? {
@@ -66,29 +63,30 @@ fn time_in(cycle: [Interval], lamp: Lamp) -> Int {
   cycle.filter(interval => interval.lamp == lamp).sum(interval => interval.ms)
 }
 
-// The gaps are what tell a lookout where a group ends, and where the period does.
-fn flaw_in_gaps(cycle: [Interval], groups: Groups) -> Flaw? {
+// The gaps are what tell a lookout where a group ends.
+fn has_clear_pauses(cycle: [Interval], groups: Groups) -> Bool {
   require cycle.size == 2 * groups.sum()
-  claim (result is none) == every nth in 1..groups.sum() {
-    gap_after(cycle, nth) < gap_after(cycle, groups.sum())
-      and (ends_group(groups, nth) or is_spaced_by(cycle, groups, gap_after(cycle, nth)))
+  claim result == pauses_stand_out(cycle, groups)
+
+  numbers = List.filled_by(groups.sum(), index => index + 1)
+  pauses = numbers.filter(nth => is_last_of_group(groups, nth))
+  within = numbers.filter(nth => not is_last_of_group(groups, nth))
+  prove every nth in 1..=groups.sum() {
+    numbers[nth - 1] == nth
+      and (if ends_group(groups, nth) { pauses.has(nth) } else { within.has(nth) })
   }
 
-  gaps = List.filled_by(groups.sum(), index => cycle[2 * index + 1].ms)
-  last = gaps.size - 1
-  if gaps[..last].any(gap => gap >= gaps[last]) { return :last_gap_not_longest }
+  pauses.all(last => within.all(inner => cycle[2 * last - 1].ms > cycle[2 * inner - 1].ms))
+}
 
-  ends = List.filled_by(groups.size, index => groups[..index + 1].sum())
-  is_pause = List.filled_by(gaps.size, index => ends.has(index + 1))
-  prove every nth in 1..=gaps.size {
-    is_pause[nth - 1] == ends_group(groups, nth) and gaps[nth - 1] == gap_after(cycle, nth)
+fn is_last_of_group(groups: Groups, nth: Int) -> Bool {
+  claim result == ends_group(groups, nth)
+
+  var total = 0
+  for count in groups {
+    total += count
+    if total == nth { return true }
   }
 
-  within = gaps[try is_pause.find(false)]
-  for index, gap in gaps {
-    if is_pause[index] and gap < 2 * within { return :pause_too_short }
-    if not is_pause[index] and gap != within { return :gaps_differ }
-  }
-
-  none
+  false
 }

@@ -11,7 +11,7 @@ test flaw {
   "Fl(3) 15s", "0.3+(2.2)+0.3+(2.2)+0.3+(9.7)"   => none
   "Fl(3) 15s", "0.3+(14.7)"                      => :wrong_count(2, 6)
   "Fl(3) 15s", "(9.7)+0.3+(2.2)+0.3+(2.2)+0.3"   => :wrong_lamp(0, :bright)
-  "Fl(3) 15s", "0.3+(2.2)+0.3+(2.3)+0.3+(9.6)"   => :gaps_differ
+  "Fl(3) 15s", "0.3+(2.2)+0.3+(2.3)+0.3+(9.6)"   => none
   "Fl 5s", "0.5+(2)+0.5+(2)"                     => :wrong_count(4, 2)
   "Fl 5s", "0.5+4.5"                             => :wrong_lamp(1, :dark)
   "Fl 5s", "0+(5)"                               => :zero_length
@@ -30,14 +30,20 @@ test flaw {
   "Oc 4s", "(2)+2"                               => :marks_outlast_gaps
   "Oc(2) 20s", "(3)+3+(3)+11"                    => none
   "Fl(2) 7s", "0.5+(2)+0.5+(4)"                  => none
-  "Fl(2) 7s", "0.5+(2.01)+0.5+(3.99)"            => :pause_too_short
-  "Fl(2) 7s", "0.5+(3)+0.5+(3)"                  => :last_gap_not_longest
-  "Fl(2) 7s", "0.4+(1)+0.6+(5)"                  => :marks_differ
+  "Fl(2) 7s", "0.5+(2.01)+0.5+(3.99)"            => none
+  "Fl(2) 7s", "0.5+(2.99)+0.5+(3.01)"            => none
+  "Fl(2) 7s", "0.5+(3)+0.5+(3)"                  => :pause_too_short
+  "Fl(2) 7s", "0.5+(1)+2+(3.5)"                  => :flash_too_long
+  "LFl(2) 20s", "2+(2)+1.99+(14.01)"             => :long_flash_too_short
+  "LFl(2) 20s", "2+(1)+3+(14)"                   => none
+  "Fl(2+2) 20s", "1+(1)+1+(3)+1+(3)+1+(9)"       => :pause_too_short
+  "Fl(2) 7s", "0.4+(1)+0.6+(5)"                  => none
   "Fl(2+1) 10s", "0.5+(0.7)+0.5+(2.1)+0.5+(5.7)" => none
   "Fl(2+1) 10s", "0.5+(2.1)+0.5+(0.7)+0.5+(5.7)" => :pause_too_short
   "Fl(1+2) 10s", "0.5+(2.1)+0.5+(0.7)+0.5+(5.7)" => none
-  "Fl(2+1) 10s", "0.5+(0.7)+0.5+(5.7)+0.5+(2.1)" => :last_gap_not_longest
+  "Fl(2+1) 10s", "0.5+(0.7)+0.5+(5.7)+0.5+(2.1)" => none
   "Fl(1+1) 10s", "0.5+(4)+0.5+(5)"               => none
+  "Fl(1+1) 10s", "0.5+(4.5)+0.5+(4.5)"           => none
 }
 
 test "the page's own lengths have no flaw" (groups: Groups, period: Period) {

@@ -40,7 +40,7 @@ pub fn time_light(light: Light, typed: Str) -> Timed {
 
 fn flaw_message(flaw: Flaw, light: Light) -> Text {
   is_occulting = light.character is :occulting(_)
-  (marks, gap) = if is_occulting { ("eclipses", "light") } else { ("flashes", "dark") }
+  gap = if is_occulting { "light" } else { "dark" }
   match flaw {
     :wrong_count(given, wanted) => "There are too {if given < wanted { "few" } else { "many" }} lengths. This light has {wanted}, and you've typed {given}."
     :wrong_lamp(index, :dark) => "Length {index + 1} has to be a dark one, in brackets."
@@ -53,9 +53,7 @@ fn flaw_message(flaw: Flaw, light: Light) -> Text {
     :long_flash_too_short => "A long flash (LFl) lasts two seconds or more."
     :marks_outlast_gaps if is_occulting => "An occulting light is lit for longer than it's dark."
     :marks_outlast_gaps => "A flashing light is dark for longer than it's lit."
-    :marks_differ => "The {marks} all have to be the same length."
-    :last_gap_not_longest => "The last {gap} has to be the longest, since it ends the period."
-    :gaps_differ => "Every {gap} within a group has to be the same length."
-    :pause_too_short => "The {gap} after a group has to be at least twice as long as one within it."
+    :pause_too_short =>
+      "The {gap} after each group has to be longer than every {gap} within a group."
   }
 }

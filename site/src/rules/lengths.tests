@@ -35,10 +35,11 @@ test outcome {
   "LFl 5s", "1+(4)"                => "A long flash (LFl) lasts two seconds or more."
   "LFl 5s", "3+(2)"                => "A flashing light is dark for longer than it's lit."
   "Oc 5s", "(3)+2"                 => "An occulting light is lit for longer than it's dark."
-  "Oc(2) 9s", "(1)+1+(2)+5"        => "The eclipses all have to be the same length."
-  "Fl(2) 9s", "1+(5)+1+(2)"        => "The last dark has to be the longest, since it ends the period."
-  "Oc(3) 12s", "(1)+1+(1)+2+(1)+6" => "Every light within a group has to be the same length."
-  "Fl(2) 9s", "1+(3)+1+(4)"        => "The dark after a group has to be at least twice as long as one within it."
+  "Oc(2) 9s", "(1)+1+(2)+5"        => "(1) + 1 + (2) + 5 = 9 s"
+  "Fl(2) 9s", "1+(5)+1+(2)"        => "The dark after each group has to be longer than every dark within a group."
+  "Oc(3) 12s", "(1)+1+(1)+2+(1)+6" => "(1) + 1 + (1) + 2 + (1) + 6 = 12 s"
+  "Oc(2) 9s", "(1)+4+(1)+3"        => "The light after each group has to be longer than every light within a group."
+  "Fl(2) 9s", "1+(3)+1+(4)"        => "1 + (3) + 1 + (4) = 9 s"
 }
 
 test "the label says whose lengths they are, even if hers are the ones that were assumed" {

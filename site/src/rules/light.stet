@@ -1,7 +1,7 @@
 // Everything that a chart's description says about a light.
 import ./character { Character }
 import ./color { Color }
-import ./definition { plays }
+import ./definition { can_be_listed, plays }
 import ./flaw { fits }
 import ./reach { Distance, Height, Reach, horizon_range }
 import ./rhythm { Interval, Period, Rhythm }
@@ -34,7 +34,14 @@ pub type Light {
   pub readonly ranges: Ranges?,
 }
   // What blinks is the character that's explained, with a turn for each color if it alternates.
-  claim plays(@rhythm.intervals, @character, if @is_alternating { @colors.size } else { 1 })
+  // Lengths from the list of lights are held to a looser definition than the page's own.
+  claim if @rhythm.source == :listed {
+    can_be_listed(@rhythm.intervals, @character)
+      and not @is_alternating
+      and every interval in @rhythm.intervals { interval.turn == 0 }
+  } else {
+    plays(@rhythm.intervals, @character, if @is_alternating { @colors.size } else { 1 })
+  }
   // Only an alternating light may name a color twice, as in Al.WRWG.
   claim @is_alternating or has_no_repeats(@colors)
   // No color is left without a range, which would let it be seen from any distance.
