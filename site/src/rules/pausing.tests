@@ -20,7 +20,13 @@ test is_too_fast {
   "Mo(H) 1.2s"                        => true
   "Fl 0.4s"                           => false
   "Iso 0.5s"                          => false
-  "Al.WR 0.5s"                        => false
+  "Al.WR 0.5s"                        => true
+  "Al.WR 0.66s"                       => true
+  "Al.WR 0.67s"                       => false
+  "Al.WWR 0.75s"                      => false
+  "Al.WR 8s 36m 18/14M"               => false
+  "Al.WR 1s & Q.G"                    => false
+  "Al.WR 1s & VQ.G"                   => true
   "F"                                 => false
   "VQ & Q.R"                          => false
   "2VQ(vert)"                         => false
@@ -29,7 +35,8 @@ test is_too_fast {
   "Q & Q & Q"                         => false
   "Q & Q & VQ"                        => true
   "UQ 0.34s & Fl 120s"                => true
-  "UQ 0.34s & F & Al.WR 0.5s"         => false
+  "UQ 0.34s & F & F.R"                => false
+  "UQ 0.34s & F & Al.WR 0.5s"         => true
   "VQ(3) 5s & VQ(9) 10s"              => true
   "Fl(2) 10s & Fl(2) 10s & Fl(2) 10s" => false
 }

@@ -241,3 +241,29 @@ test "Play doesn't hold once another light joins in" {
   for key in ["end", "&", "Q"] { tab.press_in("Light description", key) }
   expect eclipses(tab, 20) == 0 and tab.is_visible(why_all_paused)
 }
+
+test "a change of color counts as a flash, wherever the ship is" {
+  (text, is_too_fast) = each(
+    ("Al.WR 0.5s 30m 15/5M & VQ.G", true),
+    ("Al.WR 0.5s", true),
+    ("Al.WR 1s & VQ.G", true),
+    ("Al.WR 1s & Q.G", false),
+    ("Al.WR 8s 36m 18/14M", false),
+  )
+
+  tab = open_light(text)
+  for miles in ["8", "1"] {
+    place(tab, "45", miles)
+    expect tab.is_visible(if is_too_fast { "Play" } else { "Pause" })
+    expect text_of(tab, "#why-paused").contains("paused") == is_too_fast
+  }
+}
+
+test "Play doesn't hold once new colors make a light change more often" {
+  tab = open_light("Al.WWR 0.75s")
+  for button in ["Pause", "Play"] { tab.click(button) }
+  tab.press_in("Light description", "ctrl+a")
+  tab.paste("Light description", "Al.WGR 0.75s")
+  expect tab.value("Light description") == "Al.WGR 0.75s"
+  expect tab.is_visible("Play") and tab.is_visible(why_paused)
+}
