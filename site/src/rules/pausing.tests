@@ -1,4 +1,5 @@
 import ./character { Character }
+import ./color { Color }
 import ./entry { read_entry }
 import ./rhythm { Turns }
 
@@ -67,5 +68,40 @@ test "a lookout with a stopwatch agrees on which lights are too fast" (
     expect flashes_too_fast([rhythm, rhythm]) == (counted > 1)
     tried += 1
     if tried == 4 { return }
+  }
+}
+
+// Watches at every millisecond from a ship that only these colors reach, and counts each time that
+// a color comes into view.
+fn most_seen(light: Light, reaching: [Color]) -> Int {
+  var flashes = List<Int>(), before: Color? = none
+  for ms in 0..=light.rhythm.period + 1000 {
+    interval = light.rhythm.intervals[light.rhythm.index_at(ms)]
+    color = light.colors[interval.turn]
+    seen: Color? = if interval.lamp == :bright and reaching.has(color) { color } else { none }
+    if ms > 0 and seen is not none and seen != before { flashes.push(ms) }
+    before = seen
+  }
+
+  flashes.map(first => flashes.count(flash => first <= flash < first + 1000)).max() else 0
+}
+
+type Few = Color where it is :white | :red | :green
+type Alternation = List<Few> where 2 <= it.size <= 8
+type Hundredths = Int where 20 <= it <= 60
+
+test "an alternating light waits for Play just when some ship would see it change too often" (
+  colors: Alternation,
+  turn: Hundredths,
+) {
+  period = turn * colors.size
+  letters = colors.map(color => Text(color.letters)).join("")
+  text =
+    "Al.{each("F", "Fl", "Oc", "Iso", "UQ")} {letters} {period / 100}.{(period % 100).zero_pad(2)}s"
+  light = (read_entry(text) catch _ { return })[0].light
+  views: List<List<Color>> = [[:white], [:red], [:white, :red], [:white, :red, :green]]
+  most = views.map(reaching => most_seen(light, reaching)).max() else 0
+  for (beside, adds) in [("F", 0), ("Q", 1), ("VQ", 2), ("UQ 0.34s", 3)] {
+    expect is_too_fast("{text} & {beside}") == (most + adds > 3)
   }
 }
