@@ -30,7 +30,7 @@ It's written in Stet, whose pages are experimental, and has been tried only in C
 - **A list that she has typed or changed stays hers,** whatever it holds, through a reload, a link and an Undo. Only an example's untouched list steps aside for a light of other colors.
 - **Each light has its own sectors,** which may overlap another light's. A list belongs to its light's number, and comes back if that light is deleted and typed again.
 - **With no white,** as in `Fl GR 10-8M`, the chart doesn't say which color has which range. Each is somewhere between, so it's counted on to 8, and is "too faint to count on" from there to 10.
-- **A rhythm that starts four flashes in less than a second** begins paused, with a note by Play. That's `UQ 0.33s` or `Fl(4) 1.5s`, but not `UQ 0.34s`. With several lights, the most that each starts in less than a second are added up, so `VQ & VQ.R` begins paused and `VQ & Q.R` doesn't. One Pause holds them all. Play holds until a rhythm changes, and a slower light that follows blinks unless she has pressed Pause.
+- **A rhythm that starts four flashes in less than a second** begins paused, with a note by Play. That's `UQ 0.33s` or `Fl(4) 1.5s`, but not `UQ 0.34s`. A change straight from one color to another counts as the start of a flash, wherever the ship is, so `Al.WR 0.5s` begins paused too. With several lights, the most that each starts in less than a second are added up, so `VQ & VQ.R` begins paused and `VQ & Q.R` doesn't. One Pause holds them all, even when one light's lengths cause it. Play holds until a rhythm changes, and a slower light that follows blinks unless she has pressed Pause.
 - **A period that a character can't keep to** is refused. `Q(3) 3s` is, and so is `LFl 4s`, since a two-second flash would leave it lit for half the time. Otherwise the period is taken at its word, so `Fl 1s` is shown, though it flashes as often as `Q`. No navigator has read `definition.stet`.
 - **The view from the deck** shows every light that she sees, the higher above the lower. Where she sees none but one may still carry, it says "No light to count on".
 - **A typed distance past the chart's rim** puts the ship on the rim, and a notice says so.
@@ -95,9 +95,9 @@ The proofs cover how the answers are worked out. **Reading what's typed, and all
 - Only tested: that a buoy's paint after the light's figures is refused, and so is a number in quotes.
 - Only tested: that what a refusal quotes is never empty or part of a word, and that an unknown word is refused as itself, whichever abbreviation it starts like.
 
-**Nothing flashes more than three times a second until she asks it to.**
+**Nothing flashes or changes color more than three times a second until she asks it to.**
 - Only tested: how many flashes a rhythm starts in a second, against a stopwatch on generated lights, adding those up, and that they start paused however they're reached.
-- An exception: a change of color isn't counted as a flash, though it looks like one from the deck if a color doesn't reach her. So `Al.WR 0.5s 30m 15/5M & VQ.G` shows four flashes a second at 8 M, without waiting for Play.
+- Only tested: that an alternating light waits just when some ship would see it change too often, whichever of its colors reach her.
 
 Reading a description is tested on examples, on mistakes and on generated lights. A plain model checks the whole way from what's typed to the headline. The page tests read back the figures, the wording, the warning about made-up sectors and the main drawings.
 
@@ -111,7 +111,7 @@ The proofs cover the answers that are given, and don't promise that there always
 - **A sector that overlaps an earlier one,** or has a color that the description lacks, is left out, and the answer says so. A new row that carries on from the last one has its first limit filled in, so it holds back the answer from the start.
 - **With no sectors,** a light of one color, or an alternating one, shows all round. Any other asks for its bearings, and goes on asking in the gaps until each color has a sector.
 - **A missing height or range** isn't made up, so the answer becomes "if it reaches you", and the chart's legend "May be in sight". A missing period is assumed, and labeled.
-- **A flash** starts when the lamp brightens. So a light that stays lit and changes color, as `Al.WR` does, never begins paused for its speed. It changes at most four times a second.
+- **A color that's named twice running,** as in `Al.WWR`, is no change, and so starts no flash. New colors that move a fast light's flashes need Play again, as a new rhythm does.
 - **In her lengths,** she's told of one fault at a time. `Fl(1+1)` has no gap within a group, so its two pauses may be any length, even the same. A length needs a figure before its point, and a third decimal is refused even if it's a zero. A field with only spaces is empty.
 - **New lengths** start a lone light from the beginning of its period. With several lights the clock runs on, so the others aren't interrupted. Her lengths count toward four flashes in a second, and then every light waits for Play. A length of 0.01 s may fall between two of the screen's frames, but the strip gives each at least a pixel.
 - **The ship on the chart** floats just above the middle of her disc, which is her position, so that she doesn't hide the beam there either.

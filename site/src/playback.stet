@@ -1,6 +1,6 @@
 // The clock that blinks the lights.
-import ./rules/pausing { flashes_too_fast, held_interval }
-import ./rules/rhythm { Interval, Rhythm }
+import ./rules/pausing { Blinking, flashes_too_fast, held_interval }
+import ./rules/rhythm { Interval }
 import ./rules/station { Charted }
 import ./state
 import ./voyage
@@ -9,14 +9,18 @@ import ./voyage
 var is_paused = Window.matches_media("(prefers-reduced-motion: reduce)")
 
 // The rhythms that she pressed Play for. If they're too fast, they blink only while they're these.
-var asked_for: List<Rhythm> = []
+var asked_for: List<Blinking> = []
 
 // The lights share one clock, and each keeps its own period by it.
 var elapsed = 0
 
 live rhythms = state.lights.map(charted => charted.light().rhythm)
-pub live is_too_fast = flashes_too_fast(@rhythms)
-pub live is_playing = not @is_paused and (not @is_too_fast or @asked_for == @rhythms)
+
+live blinking =
+  state.lights.map(charted => Blinking(charted.light().rhythm, charted.light().colors))
+
+pub live is_too_fast = flashes_too_fast(@blinking)
+pub live is_playing = not @is_paused and (not @is_too_fast or @asked_for == @blinking)
 
 // How far a light is through its period, in milliseconds. This changes at every frame, so a view
 // keeps what it needs of it in a live value.
@@ -51,12 +55,12 @@ task keep_time {
 
 // A fast rhythm that she has left has to be asked for again if it comes back.
 task forget_request {
-  restart on @rhythms
+  restart on @blinking
 
   @asked_for = []
 }
 
 pub fn toggle() {
   @is_paused = @is_playing
-  @asked_for = @rhythms
+  @asked_for = @blinking
 }

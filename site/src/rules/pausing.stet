@@ -1,21 +1,38 @@
 // Which lights start paused, and what a paused light shows.
+import ./color { Color }
 import ./definition { in_turn }
 import ./light { Light }
 import ./rhythm { Rhythm }
 import ./sight { Sight }
 
+// A rhythm, and the moments of its period at which a flash starts.
+pub type Blinking { rhythm: Rhythm, flash_starts: List<Int> }
+
+// A flash starts when the lamp brightens, or goes straight from one color to another. That holds
+// wherever the ship is, so moving her never starts or stops the lights.
+pub fn Blinking.new(rhythm: Rhythm, colors: [Color]) -> Blinking {
+  var flash_starts = List<Int>()
+  for index, interval in rhythm.intervals {
+    before = rhythm.intervals[(index - 1).floor_mod(rhythm.intervals.size)]
+    is_change = before.lamp != :bright or colors[before.turn] != colors[interval.turn]
+    if interval.lamp == :bright and is_change { flash_starts.push(rhythm.start_of(index)) }
+  }
+
+  Blinking { rhythm, flash_starts }
+}
+
 // Whether four flashes could start in less than a second, which can harm someone who's sensitive to
 // flashing. Lights drift in and out of step, so each is counted at its busiest.
-pub fn flashes_too_fast(rhythms: [Rhythm]) -> Bool { rhythms.sum(most_in_a_second) >= 4 }
+pub fn flashes_too_fast(lights: [Blinking]) -> Bool { lights.sum(most_in_a_second) >= 4 }
 
 // The most flashes that start in less than a second. They may be in one period, or run on over
 // several.
-fn most_in_a_second(rhythm: Rhythm) -> Int {
-  starts = flash_starts(rhythm)
+fn most_in_a_second(light: Blinking) -> Int {
+  starts = light.flash_starts
   var most = 0
   for index, start in starts {
     var next = index
-    while starts[next % starts.size] + next / starts.size * rhythm.period < start + 1000 {
+    while starts[next % starts.size] + next / starts.size * light.rhythm.period < start + 1000 {
       next += 1
     }
 
@@ -23,17 +40,6 @@ fn most_in_a_second(rhythm: Rhythm) -> Int {
   }
 
   most
-}
-
-// A flash starts when the lamp brightens, and not when it stays lit and changes color.
-fn flash_starts(rhythm: Rhythm) -> List<Int> {
-  var starts = List<Int>()
-  for index, interval in rhythm.intervals {
-    before = rhythm.intervals[(index - 1).floor_mod(rhythm.intervals.size)]
-    if interval.lamp == :bright and before.lamp != :bright { starts.push(rhythm.start_of(index)) }
-  }
-
-  starts
 }
 
 // The interval to hold, so that there's something to look at. It's the first light of the period

@@ -1,10 +1,9 @@
 import ./character { Character }
-import ./color { Color }
 import ./entry { read_entry }
 import ./rhythm { Turns }
 
 fn is_too_fast(text: Str) -> Bool {
-  flashes_too_fast(read_entry(text).map(description => description.light.rhythm))
+  flashes_too_fast(read_entry(text).map(it => Blinking(it.light.rhythm, it.light.colors)))
 }
 
 test is_too_fast {
@@ -42,13 +41,16 @@ test is_too_fast {
   "Fl(2) 10s & Fl(2) 10s & Fl(2) 10s" => false
 }
 
-// Watches the lamp at every millisecond, for a period and a second more.
-fn most_counted(rhythm: Rhythm) -> Int {
-  var flashes = List<Int>(), was_bright = true
+// Watches at every millisecond, for a period and a second more, and counts each time that a color
+// comes into view. Only those in `reaching` reach the ship.
+fn most_seen(rhythm: Rhythm, colors: [Color], reaching: [Color]) -> Int {
+  var flashes = List<Int>(), before: Color? = none
   for ms in 0..=rhythm.period + 1000 {
-    is_bright = rhythm.intervals[rhythm.index_at(ms)].lamp == :bright
-    if is_bright and not was_bright { flashes.push(ms) }
-    was_bright = is_bright
+    interval = rhythm.intervals[rhythm.index_at(ms)]
+    color = colors[interval.turn]
+    seen: Color? = if interval.lamp == :bright and reaching.has(color) { color } else { none }
+    if ms > 0 and seen is not none and seen != before { flashes.push(ms) }
+    before = seen
   }
 
   flashes.map(first => flashes.count(flash => first <= flash < first + 1000)).max() else 0
@@ -62,28 +64,13 @@ test "a lookout with a stopwatch agrees on which lights are too fast" (
   var tried = 0
   for period in 100..=20_000 by 70 {
     rhythm = Rhythm(character, period, turns) catch _ { continue }
-    counted = most_counted(rhythm)
-    expect most_in_a_second(rhythm) == counted
-    expect flashes_too_fast([rhythm]) == (counted > 3)
-    expect flashes_too_fast([rhythm, rhythm]) == (counted > 1)
+    (blinking, counted) = (Blinking(rhythm, Color.all), most_seen(rhythm, Color.all, Color.all))
+    expect most_in_a_second(blinking) == counted
+    expect flashes_too_fast([blinking]) == (counted > 3)
+    expect flashes_too_fast([blinking, blinking]) == (counted > 1)
     tried += 1
     if tried == 4 { return }
   }
-}
-
-// Watches at every millisecond from a ship that only these colors reach, and counts each time that
-// a color comes into view.
-fn most_seen(light: Light, reaching: [Color]) -> Int {
-  var flashes = List<Int>(), before: Color? = none
-  for ms in 0..=light.rhythm.period + 1000 {
-    interval = light.rhythm.intervals[light.rhythm.index_at(ms)]
-    color = light.colors[interval.turn]
-    seen: Color? = if interval.lamp == :bright and reaching.has(color) { color } else { none }
-    if ms > 0 and seen is not none and seen != before { flashes.push(ms) }
-    before = seen
-  }
-
-  flashes.map(first => flashes.count(flash => first <= flash < first + 1000)).max() else 0
 }
 
 type Few = Color where it is :white | :red | :green
@@ -100,7 +87,7 @@ test "an alternating light waits for Play just when some ship would see it chang
     "Al.{each("F", "Fl", "Oc", "Iso", "UQ")} {letters} {period / 100}.{(period % 100).zero_pad(2)}s"
   light = (read_entry(text) catch _ { return })[0].light
   views: List<List<Color>> = [[:white], [:red], [:white, :red], [:white, :red, :green]]
-  most = views.map(reaching => most_seen(light, reaching)).max() else 0
+  most = views.map(reaching => most_seen(light.rhythm, light.colors, reaching)).max() else 0
   for (beside, adds) in [("F", 0), ("Q", 1), ("VQ", 2), ("UQ 0.34s", 3)] {
     expect is_too_fast("{text} & {beside}") == (most + adds > 3)
   }
