@@ -51,6 +51,14 @@ test "a damaged link gives what it can" {
   expect tab.has_text(css("#complaint"), "“nonsense” isn't understood")
 }
 
+test "an old link with its colors last opens beside the reason, and keeps her sectors" {
+  tab = open_tab("/?light=Fl%205s%20WR&sectors=W-350-010_R-010-050&bearing=20&off=3&eye=4")
+  expect tab.value("Light description") == "Fl 5s WR"
+  expect text_of(tab, "#complaint").starts_with("Colors come straight after the rhythm")
+  tab.type("Light description", "Fl WR 5s 21m 15M")
+  expect text_of(tab, ".fix") == "020° · 3 M" and headline(tab) == "You see red"
+}
+
 test "a reload keeps the light that's showing while the description is half typed" {
   tab = open_tab("/")
   tab.type("Light description", "Oc G 6s 80m 30M")

@@ -14,6 +14,14 @@ test "the page fits a small phone, even with a long rhythm and a long mistake" {
   expect not tab.overflows_horizontally(css("html"))
 }
 
+test "the longest word is quoted whole, and fits a small phone" {
+  word = "R".repeat(236) + "x"
+  tab = open_light("Fl {word}")
+  tab.resize(340, 700)
+  expect tab.has_text(css("#complaint"), "“{word}” isn't understood")
+  expect not tab.overflows_horizontally(css("html"))
+}
+
 test "the page survives being used at random" {
   set_time_limit(120s)
   tab = open_tab("/")
