@@ -80,3 +80,47 @@ test "whatever she has done, a reload changes nothing" (moves: Moves) {
   tab.reload()
   expect work_in(tab) == before
 }
+
+test "a link says which lists are hers, and only the others step aside" {
+  (own, headlines) = each(
+    ("2", "You see green | Mend the sectors first"),
+    ("1", "Mend the sectors first | You see green"),
+  )
+
+  tab = open_tab(
+    "/?light=Fl%205s%2020m%2012M%20%26%20Oc.R.4s9m8M&sectors=W-250-120~R-028-064&bearing=45&off=3&eye=4&lengths=~(1.5)%2B2.5&own={own}"
+  )
+  expect headline(tab) == "You see white | You see red"
+  expect text_of(tab, ".light-2 .sequence") == "(1.5) + 2.5 = 4 s"
+  expect text_of(tab, ".timeline .light-2 .badge") == "Lengths from your list"
+  tab.type("Light description", "F.G.20m12M & F.G.9m8M")
+  expect headline(tab) == headlines
+}
+
+test "a link has both a half-typed description and the light that's showing" {
+  tab = open_tab(
+    "/?light=Oc%20G%206s%2080m%2030M&typed=Oc%20G%206s%2080&sectors=&bearing=45&off=22&eye=4&lengths=(2)%2B4&own="
+  )
+  expect tab.value("Light description") == "Oc G 6s 80"
+  expect text_of(tab, "#complaint").starts_with("“80” needs a unit")
+  expect tab.is_visible("Still showing Oc G 6s 80m 30M.")
+  expect text_of(tab, ".fix") == "045° · 22 M" and headline(tab) == "You see green"
+  expect text_of(tab, ".sequence") == "(2) + 4 = 6 s"
+}
+
+test "a link is spelled the same way every time, and leaves out a list that has stepped aside" {
+  tab = open_tab("/")
+  tab.type("Light description", "Fl 5s & Oc.R.4s")
+  tab.click("Add a sector, light 2")
+  tab.type("Sector 1 from, light 2", "28")
+  tab.type("Lengths from the list of lights, light 2", "(1)+3")
+  light = "/?light=Fl%205s%20%26%20Oc.R.4s"
+  rest = "&sectors=~R-28-&bearing=45&off=6&eye=4&lengths=~%281%29%2B3&own=2"
+  wait(1s)
+  expect tab.address() == "{light}{rest}"
+
+  tab.press_in("Light description", "end")
+  tab.press_in("Light description", "x")
+  wait(1s)
+  expect tab.address() == "{light}&typed=Fl%205s%20%26%20Oc.R.4sx{rest}"
+}

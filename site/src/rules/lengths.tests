@@ -42,6 +42,18 @@ test outcome {
   "Fl(2) 9s", "1+(3)+1+(4)"        => "1 + (3) + 1 + (4) = 9 s"
 }
 
+test "lengths with two mistakes or more get one reason" {
+  (typed, reason) = each(
+    ("0+(1)+3", "There are too few lengths."),
+    ("(0)+1+(3)+5", "Length 1 is dark"),
+    ("0+(1)+3+(5)", "A length can't be zero."),
+    ("3+(1)+0.5+(1)", "They add up to 5.5 s"),
+    ("3+(4)+0.5+(2.5)", "A flash (Fl) lasts less than two seconds."),
+  )
+
+  expect outcome("Fl(2) 10s", typed).starts_with(reason)
+}
+
 test "the label says whose lengths they are, even if hers are the ones that were assumed" {
   light = read_description("Fl 5s").light
   expect ["", "0.5+(4.5)", "0.5+(4)"].map(

@@ -412,3 +412,26 @@ test "a period is called too short only if she gave one, and a longer one would 
   expect reason.starts_with("So many flashes") == not fits_longest
   if reason.contains("so short a period") { expect seconds is not none and fits_longest }
 }
+
+test "an invisible character counts as a space" {
+  light = light_in("Fl 5s\u{200b}21m 10M")
+  expect light.rhythm.period == 5000 and light.height == 2100
+  expect light.ranges == :span(Range { least: 100, most: 100 })
+}
+
+test "a description with two mistakes gets one reason" {
+  (text, expected) = each(
+    (`Fl 5s R "3"`, "“3” is a mark's name"),
+    ("Fl 5s R 6s", "Colors come straight after the rhythm"),
+    ("Fl 5s 6s R", "There are two periods"),
+    ("5F.RG(vert)", "A count of lamps is from 2 to 4"),
+    ("5Fl(3", "A bracket isn't closed"),
+    ("5Horn", "There's no light here"),
+    ("Al.Fl(2)W", "An alternating light needs two colors"),
+    ("F WR 5s 15,9M", "The comma in “15,9M”"),
+    ("2F.RG 5s", "A fixed light (F) is steady"),
+    ("Fl(9) 2s 9/8/7M", "That rhythm doesn't fit"),
+  )
+
+  expect complaint(text).starts_with(expected)
+}

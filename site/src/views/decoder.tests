@@ -1,5 +1,5 @@
 import test_tabs { css, open_tab }
-import ../helpers { open_light, text_of }
+import ../helpers { headline, open_light, text_of }
 
 with test_tabs
 
@@ -60,4 +60,14 @@ test "there's room to type three long descriptions" {
   tab = open_light([long, long, long].join(" & "))
   expect tab.count(css(".explained:not(.stale)")) == 3 and tab.count(css(".written")) == 30
   expect tab.attribute("Light description", "maxlength") == "240"
+}
+
+test "remarks before and after an alternating light are each explained" {
+  tab = open_light("Aero Alt.Fl.WG.10s30m20M(priv)(U)")
+  expect tab.texts(css(".parts strong")) == [
+    "Aeronautical", "One flash, alternating", "White and green", "Every 10 seconds",
+    "30 m above the sea", "Carries 20 M", "Private", "Unwatched",
+  ]
+  expect text_of(tab, ".fix") == "045° · 8 M" and tab.value("Height of eye") == "4"
+  expect headline(tab) == "You see white and green in turn"
 }

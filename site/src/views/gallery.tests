@@ -1,4 +1,4 @@
-import test_tabs { css, open_tab }
+import test_tabs { css, open_tab, wait }
 import ../helpers {
   Move, Moves, Typing, headline, lengths_field, make, open_light, place, real_lengths, text_of,
   undo, work_in,
@@ -133,4 +133,26 @@ test "whatever throws her work away can be undone, even if that's an Undo" (
   expect work_in(tab) == before
   undo(tab)
   expect work_in(tab) == since
+}
+
+test "Undo is offered for ten seconds" {
+  tab = open_tab("/")
+  expect tab.is_visible(
+    "Sectors 1, 2, 3 and 4 are made up. Type your chart's over them, or remove them."
+  )
+  tab.click("Clear all")
+  expect text_of(tab, ".caption") == "Its color here isn't known yet"
+  wait(9s)
+  expect tab.is_visible("Undo")
+  wait(2s)
+  expect not tab.is_visible("Undo")
+}
+
+test "Undo doesn't bring back an example's list that had stepped aside" {
+  tab = open_tab("/")
+  tab.type("Light description", "Fl 5s")
+  tab.click(approach)
+  tab.click("Undo")
+  tab.type("Light description", "Fl WRG 5s")
+  expect headline(tab) == "Sector bearings needed"
 }

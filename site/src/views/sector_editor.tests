@@ -198,3 +198,16 @@ test "a row with both limits blank doesn't count as one to mend, whatever its co
   tab.type("Sector 2 from", "350")
   expect text_of(tab, ".left-out") == "This leaves out 1 sector that needs mending."
 }
+
+test "a limit that can't be read gets its reason, and holds back the answer" {
+  not_a_bearing = "A bearing is from 0 to 360, such as 045, 347.5 or 347°30′."
+  (limit, reason) = each(
+    ("359.95", "Round 359.95 to a tenth of a degree."),
+    ("360.01", not_a_bearing),
+    ("044°45.5′", not_a_bearing),
+  )
+
+  tab = open_light("Fl 5s", "W--090")
+  tab.type("Sector 1 from", limit)
+  expect text_of(tab, ".outcome") == reason and headline(tab) == "Mend the sectors first"
+}
