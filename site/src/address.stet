@@ -4,27 +4,31 @@ import browser
 import router
 import widgets/toasts
 import ./rules/link {
-  pack_lengths, pack_lists, pack_numbers, unpack_lengths, unpack_lists, unpack_numbers,
+  pack_lengths, pack_lists, pack_own, unpack_lengths, unpack_lists, with_owners,
 }
 import ./rules/numbers { read_scaled, scaled_text }
+import ./rules/ship { Ship }
+import ./rules/work { Work }
 import ./state
 import ./voyage
 
-live wanted = current_link()
+live wanted = link_to(state.work, voyage.ship)
 
-// While what's typed can't be read, the link has both that and the light that's still showing.
-fn current_link() -> Href {
-  sectors = pack_lists(state.lists)
-  own = pack_numbers(state.own_lists)
-  lengths = pack_lengths(state.lengths)
-  bearing = scaled_text(voyage.ship.bearing_to_light, 1)
-  off = scaled_text(voyage.ship.distance, 1)
-  eye = scaled_text(voyage.ship.eye, 2)
-  if state.complaint is none {
-    "?light={state.typed}&sectors={sectors}&bearing={bearing}&off={off}&eye={eye}&lengths={lengths}&own={own}"
+fn link_to(work: Work, ship: Ship) -> Href {
+  // While what's typed can't be read, the link has both that and the light that's still showing.
+  description: Href = if work.complaint is none {
+    "?light={work.typed}"
   } else {
-    "?light={state.readable}&typed={state.typed}&sectors={sectors}&bearing={bearing}&off={off}&eye={eye}&lengths={lengths}&own={own}"
+    "?light={work.readable}&typed={work.typed}"
   }
+
+  sectors = pack_lists(work.rows())
+  own = pack_own(work.lists)
+  lengths = pack_lengths(work.lengths)
+  bearing = scaled_text(ship.bearing_to_light, 1)
+  off = scaled_text(ship.distance, 1)
+  eye = scaled_text(ship.eye, 2)
+  "{description}&sectors={sectors}&bearing={bearing}&off={off}&eye={eye}&lengths={lengths}&own={own}"
 }
 
 // The address is left alone until something changes, so the page's own address stays short.
@@ -44,18 +48,29 @@ task follow_changes {
 }
 
 fn read_address() {
-  light = router.query("light") else return
-  state.set_description(light.first_chars(state.longest_description))
-  if router.query("typed") is some(typed) {
-    state.set_description(typed.first_chars(state.longest_description))
-  }
-
-  own = unpack_numbers(router.query("own") else "")
-  state.set_lists(unpack_lists(router.query("sectors") else ""), own)
-  state.set_lengths(unpack_lengths(router.query("lengths") else ""))
+  // The work goes in before the ship, since its lights decide how far off she can be.
+  state.replace_work(work_in_address() else return)
   if tenths_in("bearing") is some(bearing) { voyage.set_bearing(bearing) }
   if tenths_in("off") is some(distance) { voyage.set_distance(distance) }
   if tenths_in("eye") is some(tenths) { voyage.set_eye(tenths * 10) }
+}
+
+fn work_in_address() -> Work? {
+  var work = Work(state.first_example)
+
+  // These are entered in the order that she typed them. `light` is then the last description that
+  // could be read, and goes on showing beside a `typed` that can't be.
+  work.describe(try description_in("light"))
+  if description_in("typed") is some(typed) { work.describe(typed) }
+
+  lists = unpack_lists(router.query("sectors") else "")
+  work.lists = with_owners(lists, router.query("own") else "", work)
+  work.lengths = unpack_lengths(router.query("lengths") else "")
+  work
+}
+
+fn description_in(name: Str) -> Text? {
+  router.query(name).map(text => Text(text.first_chars(state.longest_description)))
 }
 
 fn tenths_in(name: Str) -> Int? { read_scaled(try router.query(name), 1) }

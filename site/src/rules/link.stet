@@ -1,10 +1,11 @@
 // Packs sector rows into a short piece of an address, such as "G-270-340_W-340-020". A "~" goes
-// before each later light's list, so a link from before there were several is one for light 1.
-// The lights' lengths are packed in the same way.
+// before each later light's list, and so before each later light's lengths.
 import ./color { Color }
 import ./entry { most_lights }
+import ./examples { Example }
 import ./sector_rows { Row, most_rows }
 import ./station { Lengths, Lists, no_lengths }
+import ./work { SectorList, SectorLists, Work }
 
 // A limit may be half typed, so anything in it but a plain number is escaped.
 const plain = ascii_set("0123456789.")
@@ -43,14 +44,36 @@ fn unpack_row(piece: Str, id: Int) -> Row? {
   Row { id, color, from: try from.percent_decode(), to: try to.percent_decode() }
 }
 
-// Lights 1 and 3 are "13".
-pub fn pack_numbers(numbers: [Int]) -> Text { numbers.map(number => "{number}").join("") }
+// The numbers of the lights whose lists are hers. Lights 1 and 3 are "13".
+pub fn pack_own(lists: SectorLists) -> Text {
+  var own = ""
+  for index, list in lists {
+    if list.is_hers { own.add("{index + 1}") }
+  }
 
-pub fn unpack_numbers(packed: Str) -> List<Int> {
-  packed.bytes.filter_map(byte => byte.to_digit(10))
+  own
 }
 
-expect unpack_numbers(pack_numbers([1, 3])) == [1, 3] and unpack_numbers("x").is_empty()
+// Says whose each list is, once `work` has the link's description. A link may have no `own`, so a
+// list that it doesn't number is hers too, unless an example could be showing it for that light.
+pub fn with_owners(lists: Lists, own: Str, work: Work) -> SectorLists {
+  List.filled_by(most_lights, index => {
+    (number, rows) = (index + 1, lists[index])
+    is_hers = own.contains("{number}") or not could_be_an_example(rows, number, work)
+    SectorList { rows, is_hers: is_hers and not rows.is_empty() }
+  })
+}
+
+fn could_be_an_example(rows: [Row], number: Int, work: Work) -> Bool {
+  Example.all.any(example => example.lists().has(rows)) and not work.would_step_aside(number, rows)
+}
+
+test "whose each list is comes back, though an example has the same one" {
+  (work, rows) = (Work(:landfall), Example.landfall.rows())
+  lists: SectorLists = List.filled_by(3, _ => SectorList { rows, is_hers: each(false, true) })
+  expect with_owners([rows, rows, rows], pack_own(lists), work) == lists
+  expect not with_owners([rows, rows, rows], "x", work).any(list => list.is_hers)
+}
 
 const plain_in_lengths = ascii_set("0123456789.,+() ")
 

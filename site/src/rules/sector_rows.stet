@@ -185,10 +185,3 @@ pub fn next_row(rows: [Row], light: Light, id: Int) -> Row {
   unused = light.colors.first_where(color => not rows.any(row => row.color == color))
   Row { id, color: unused else light.colors[0], from: rows.last()?.to else "" }
 }
-
-// Whether the rows are for a light with just these colors.
-pub fn suit(rows: [Row], light: Light) -> Bool {
-  not light.is_alternating
-    and rows.all(row => light.colors.has(row.color))
-    and light.colors.all(color => rows.any(row => row.color == color))
-}
