@@ -7,9 +7,10 @@ import ./numbers { seconds_text }
 import ./reach { Height }
 import ./read_character { read_character }
 import ./read_measure { read_measure }
-import ./read_signal { is_signal_next, read_signal }
+import ./read_signal { read_signal }
+import ./read_signal_name { is_signal_next }
 import ./rhythm { Misfit, Period, longest_period }
-import ./scanner { Scanner, Unreadable, quoted_number }
+import ./scanner { Scanner, Unreadable, digits, quoted_number }
 import ./signal { Signal }
 
 pub table Remark | written: Str | title: Str        | meaning: Str {
@@ -142,8 +143,6 @@ fn Draft.read_part(edit self, edit scanner: Scanner) -> Topic? {
   @colors = read_colors(edit scanner)
   if @colors.is_empty() { none } else { :colors }
 }
-
-const digits = ascii_set("0123456789")
 
 fn Draft.read_count(edit self, edit scanner: Scanner) -> Topic? {
   if @count > 1 { return none }

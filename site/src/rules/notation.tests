@@ -247,15 +247,15 @@ type Digits = List<Digit> where 1 <= it.size <= 3
 // A point or a comma may also part thousands, or two ranges, or two pieces of the description.
 test "a point or a comma is read as a decimal one just where it can be nothing else" (
   whole: Whole?,
-  digits: Digits,
+  decimals: Digits,
 ) {
   mark = each(".", ",")
   colors = each("R", "WR")
   (unit, places) = each(("s", 2), ("m", 1), ("ft", 1), ("M", 1))
   (before, after) =
-    (whole.map(number => "{number}") else "", digits.map(digit => "{digit}").join(""))
+    (whole.map(number => "{number}") else "", decimals.map(digit => "{digit}").join(""))
   may_be_two_ranges = mark == "," and unit == "M" and colors == "WR"
-  is_plain = whole is not none and digits.size <= places and not may_be_two_ranges
+  is_plain = whole is not none and decimals.size <= places and not may_be_two_ranges
 
   light = light_in("Fl {colors} {before}{mark}{after}{unit}") catch _ {
     expect not is_plain

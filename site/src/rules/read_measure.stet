@@ -2,13 +2,12 @@
 import ./light { Ranges, span_of }
 import ./numbers { read_scaled }
 import ./reach { Distance, Height, mile }
-import ./read_signal { is_signal_next }
+import ./read_signal_name { is_signal_next }
 import ./rhythm { Period }
-import ./scanner { Scanner, Unreadable }
+import ./scanner { Scanner, Unreadable, in_figures }
 
 pub type Measure = period(Period) | meters(Height) | feet(Height) | range(Ranges)
 
-const in_figures = ascii_set("0123456789.,-/ ")
 const between_ranges = ascii_set("-/")
 const longest_range = 99 * mile
 

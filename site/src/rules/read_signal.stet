@@ -1,21 +1,12 @@
 // Reads a signal with all that belongs to it, such as "Horn Mo(U)30s" or "Racon(T)(3cm)".
 import ./read_measure { read_any_period }
-import ./scanner { Scanner, Unreadable }
-import ./signal { Band, FogSignal, Letter, Signal, Sounder, Sounding }
-
-const digits = ascii_set("0123456789")
-const letters = ascii_set_where(c => c is 'a'..='z' | 'A'..='Z')
-
-// Some signals start with a color's letter or a unit's, as Racon, Gong and Siren do.
-pub fn is_signal_next(scanner: Scanner) -> Bool {
-  var ahead = copy scanner
-  ahead.skip_separators()
-  read_name(edit ahead) is not none
-}
+import ./read_signal_name { read_signal_name }
+import ./scanner { Scanner, Unreadable, digits, letters }
+import ./signal { Band, FogSignal, Letter, Signal, Sounding }
 
 // Returns none, and reads nothing, if no signal comes next.
 pub fn read_signal(edit scanner: Scanner) -> Signal? {
-  match try read_name(edit scanner) {
+  match try read_signal_name(edit scanner) {
     :fog(named) => {
       sounding = read_sounding(edit scanner)
       :fog(FogSignal { ..named, sounding, period: read_any_period(edit scanner) })
@@ -27,17 +18,6 @@ pub fn read_signal(edit scanner: Scanner) -> Signal? {
     }
     :ais => :ais
   }
-}
-
-fn read_name(edit scanner: Scanner) -> Signal? {
-  for sounder in Sounder.all {
-    if scanner.accept(sounder.written) {
-      return :fog(FogSignal { sounder, sounding: none, period: none })
-    }
-  }
-
-  if scanner.accept("Racon") { return :racon(none, none) }
-  if scanner.accept("AIS") { :ais } else { none }
 }
 
 fn read_sounding(edit scanner: Scanner) -> Sounding? {

@@ -1,5 +1,6 @@
 import ./explain { explain }
 import ./notation { read_description }
+import ./signal { Sounder }
 
 fn complaint(text: Str) -> Text {
   _ = read_description(text) catch problem { return problem.message }

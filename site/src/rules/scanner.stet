@@ -6,6 +6,12 @@ pub data Unreadable { message: Text }
 
 pub type Scanner { text: Text, pub readonly at: Size = 0 }
 
+pub const digits = ascii_set("0123456789")
+pub const letters = ascii_set_where(c => c is 'a'..='z' | 'A'..='Z')
+
+// All that may come before a unit, as in "15 - 11,5 M".
+pub const in_figures = ascii_set("0123456789.,-/ ")
+
 const separators = ascii_set(" .,")
 
 // Text that's pasted from a document often has typographic dashes, quotes and spaces.

@@ -1,11 +1,8 @@
 // Text that quotes a chart's notation. It can't take no-break spaces, since a line may also end at
 // the dash in "15-11M", or anywhere in a long word.
+import ../rules/scanner { digits, in_figures, letters }
 
 data Piece { text: Text, is_measure: Bool }
-
-const digits = ascii_set("0123456789")
-const in_figures = ascii_set("0123456789.,-/ ")
-const letters = ascii_set_where(c => c is 'a'..='z' | 'A'..='Z')
 
 // A measure is some figures and the word after them.
 fn pieces_of(text: Str) -> List<Piece> {
