@@ -1,5 +1,6 @@
 // Reads the whole entry beside a lighthouse, such as "Fl(4)20s43m25M & F.R.19m13M".
-import ./notation { Description, read_description }
+import ./description { Description }
+import ./notation { read_description }
 import ./scanner { Unreadable }
 
 pub const most_lights = 3

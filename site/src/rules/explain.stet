@@ -1,8 +1,8 @@
 // Puts each part of a description into plain words.
 import ./character { Burst, Character, Groups, Pace }
+import ./description { Description, Part }
 import ./light { Light, Range }
 import ./morse
-import ./notation { Description, Part }
 import ./numbers { meters_text, miles_text, scaled_text, seconds_text }
 import ./signal { FogSignal, Signal }
 import ./words { capitalized, in_words, listed }

@@ -1,45 +1,17 @@
 // Reads a whole description, such as "Fl(3) WRG 15s 21m 15-11M".
 import ./character { Character }
 import ./color { Color }
+import ./description { Description, Part, Remark, Stage, Topic }
 import ./lamps { Arrangement, LampCount, Lamps, most_lamps }
 import ./light { Colors, Light, Mismatch, Ranges, distinct }
-import ./numbers { seconds_text }
+import ./mistake { refusal }
 import ./reach { Height }
 import ./read_character { read_character }
 import ./read_measure { read_measure }
 import ./read_signal { read_signal }
 import ./read_signal_name { is_signal_next }
-import ./rhythm { Misfit, Period, longest_period }
+import ./rhythm { Misfit, Period }
 import ./scanner { Scanner, Unreadable, digits, quoted_number }
-import ./signal { Signal }
-
-pub table Remark | written: Str | title: Str        | meaning: Str {
-  aero           | "Aero"       | "Aeronautical"    | "It's meant for aircraft, and may change without notice to ships."
-  directional    | "Dir"        | "Direction light" | "It shows over a narrow arc, to mark a line to follow."
-  leading        | "Ldg"        | "Leading light"   | "Keep it in line with another light, and you're on the track that they mark."
-  synchronized   | "(sync)"     | "Synchronized"    | "It keeps time with other lights nearby."
-  occasional     | "(occas)"    | "Occasional"      | "It's lit only when it's needed."
-  private        | "(priv)"     | "Private"         | "It isn't kept by the lighthouse authority."
-  unwatched      | "(U)"        | "Unwatched"       | "Nobody is on hand if it goes out."
-}
-
-pub type Topic =
-  | count
-  | character
-  | arrangement(Arrangement)
-  | colors
-  | period
-  | meters
-  | feet
-  | range
-  | remark(Remark)
-  | signal(Signal)
-
-// One piece of a description, as it was written.
-pub data Part { topic: Topic, written: Text }
-
-// `written` is the light's own text, without the signals that follow it.
-pub data Description { written: Text, light: Light, lamps: Lamps, parts: List<Part> }
 
 // What has been read so far.
 type Draft {
@@ -56,12 +28,7 @@ type Draft {
 }
 
 pub fn read_description(text: Str) -> Description fails Unreadable {
-  if quoted_number(text) is some(name) {
-    fail Unreadable {
-      message: "“{name}” is a mark's name, and no part of its light. Leave it out.",
-    }
-  }
-
+  if quoted_number(text) is some(name) { fail refusal(:marks_name(name)) }
   var scanner = Scanner(text), draft = Draft {}
   loop {
     scanner.skip_separators()
@@ -73,22 +40,11 @@ pub fn read_description(text: Str) -> Description fails Unreadable {
   }
 }
 
-const how_to_start = "A description starts with its rhythm: F, Fl, LFl, Oc, Iso, Q, VQ, Mo or Al."
+fn Draft.unknown(self, word: Str) -> Unreadable { refusal(:unknown_word(word, @stage())) }
 
-const no_light = "There's no light here for the signal to follow. A fog signal, a racon or AIS goes after a light, as in Fl 5s Horn(1)30s."
-
-const late_colors = "Colors come straight after the rhythm, as in Fl R 5s. If these are a buoy's paint, leave them out."
-
-fn Draft.unknown(self, word: Str) -> Unreadable {
-  hint = if @has_signal() {
-    "A light's own parts go before its signals, which are written as in Horn(2)60s, Horn Mo(U)30s or Racon(T)(3cm)."
-  } else if @has_character() {
-    "After the rhythm come the colors, period, height and range."
-  } else {
-    how_to_start
-  }
-
-  Unreadable { message: "“{word}” isn't understood here. {hint}" }
+fn Draft.stage(self) -> Stage {
+  if @has_signal() { return :after_signal }
+  if @has_character() { :after_rhythm } else { :before_rhythm }
 }
 
 // What was just read may be only the first letters of some other word, as the S of "St" is. Then
@@ -119,7 +75,7 @@ fn Draft.read_part(edit self, edit scanner: Scanner) -> Topic? {
   }
 
   if read_signal(edit scanner) is some(signal) {
-    if not @has_character() { fail @blame(Unreadable { message: no_light }, scanner) }
+    if not @has_character() { fail @blame(refusal(:signal_without_light), scanner) }
     return :signal(signal)
   }
 
@@ -128,7 +84,7 @@ fn Draft.read_part(edit self, edit scanner: Scanner) -> Topic? {
   }
 
   if @has_figures() and not read_colors(edit scanner).is_empty() {
-    fail @blame(Unreadable { message: late_colors }, scanner)
+    fail @blame(refusal(:late_colors), scanner)
   }
 
   // The light's own figures end where its signals begin.
@@ -152,22 +108,16 @@ fn Draft.read_count(edit self, edit scanner: Scanner) -> Topic? {
   var ahead = copy scanner, rest = Draft { count: most_lamps }
   ahead.skip_separators()
   if rest.read_part(edit ahead) is none { return none }
-  if not (2 <= number <= most_lamps) {
-    fail Unreadable { message: "A count of lamps is from 2 to {most_lamps}, as in 2F.R(vert)." }
-  }
+  if not (2 <= number <= most_lamps) { fail refusal(:count_out_of_range) }
 
   @count = number
   :count
 }
 
 fn Draft.arrange(edit self, arrangement: Arrangement) -> Topic {
-  if not @has_character() {
-    fail Unreadable { message: "{arrangement.written} goes after the rhythm, as in 2F.R(vert)." }
-  }
+  if not @has_character() { fail refusal(:early_arrangement(arrangement)) }
 
-  if @arrangement is not none {
-    fail Unreadable { message: "There are two arrangements here." }
-  }
+  if @arrangement is not none { fail refusal(:two_arrangements) }
 
   @arrangement = arrangement
   :arrangement(arrangement)
@@ -200,45 +150,35 @@ fn Draft.read_figures(edit self, edit scanner: Scanner) -> Topic {
   measure = read_measure(edit scanner)
   match measure {
     :period(period) => {
-      if @period is not none { fail Unreadable { message: "There are two periods here." } }
+      if @period is not none { fail refusal(:two_periods) }
       @period = period
       :period
     }
     :meters(height) | :feet(height) => {
-      if @height is not none { fail given_twice("heights") }
+      if @height is not none { fail refusal(:two_heights) }
       @height = height
       if measure is :feet(_) { :feet } else { :meters }
     }
     :range(ranges) => {
-      if @ranges is not none { fail given_twice("ranges") }
+      if @ranges is not none { fail refusal(:two_ranges) }
       @ranges = ranges
       :range
     }
   }
 }
 
-fn given_twice(things: Str) -> Unreadable {
-  Unreadable {
-    message: "There are two {things} here. A small m is meters of height, and a capital M is miles of range.",
-  }
-}
-
 fn Draft.finish(self) -> Description {
-  if not @has_character() { fail Unreadable { message: how_to_start } }
+  if not @has_character() { fail refusal(:no_rhythm) }
   colors = @checked_colors()
   if colors.size > 1 and @parts.first_where(may_be_two_ranges) is some(part) {
-    fail Unreadable {
-      message: "The comma in “{part.written}” could mean two things. Write one range as in 7.5M, or two as in 15/9M.",
-    }
+    fail refusal(:unclear_comma(part.written))
   }
 
   light = Light(@character, colors, @is_alternating, @period, @height, @ranges) catch problem {
-    message: Text = match problem {
-      Misfit(misfit) => misfit_message(misfit)
-      Mismatch(mismatch) => mismatch_message(mismatch)
-    }
-
-    fail Unreadable { message }
+    fail refusal(match problem {
+      Misfit(misfit) => :misfit(misfit)
+      Mismatch(mismatch) => :mismatch(mismatch)
+    })
   }
 
   Description { written: @written, light, lamps: @checked_lamps(colors), parts: @parts }
@@ -246,16 +186,10 @@ fn Draft.finish(self) -> Description {
 
 fn Draft.checked_lamps(self, colors: Colors) -> Lamps {
   if @count == 1 and @arrangement is some(arrangement) {
-    fail Unreadable {
-      message: "{arrangement.written} needs a count of lamps before the rhythm, as in 2F.R{arrangement.written}.",
-    }
+    fail refusal(:arrangement_without_count(arrangement))
   }
 
-  if @count > 1 and colors.size > 1 {
-    fail Unreadable {
-      message: "A count of lamps takes just one color, since the chart wouldn't say which lamp has which.",
-    }
-  }
+  if @count > 1 and colors.size > 1 { fail refusal(:count_with_colors) }
 
   Lamps { count: @count, arrangement: @arrangement }
 }
@@ -268,20 +202,14 @@ fn may_be_two_ranges(part: Part) -> Bool {
 
 fn Draft.checked_colors(self) -> Colors {
   if @is_alternating {
-    if distinct(@colors).size < 2 {
-      fail Unreadable { message: "An alternating light needs two colors or more, as in Al.WR." }
-    }
+    if distinct(@colors).size < 2 { fail refusal(:one_alternating_color) }
 
-    if not can_alternate(@character) {
-      fail Unreadable {
-        message: "The chart doesn't say which of these flashes has which color. Look this one up in the list of lights.",
-      }
-    }
+    if not can_alternate(@character) { fail refusal(:alternating_groups) }
   }
 
   if @colors.is_empty() { return [:white] }
   Colors.of(if @is_alternating { @colors } else { distinct(@colors) })
-    else fail Unreadable { message: "A light can alternate between up to eight colors." }
+    else fail refusal(:too_many_colors)
 }
 
 fn can_alternate(character: Character) -> Bool {
@@ -290,16 +218,4 @@ fn can_alternate(character: Character) -> Bool {
     :flashing(groups) | :long_flashing(groups) | :occulting(groups) => groups == [1]
     :fixed_and_flashing(_) | :quick(_, _) | :morse(_) => false
   }
-}
-
-fn mismatch_message(mismatch: Mismatch) -> Text {
-  colors = mismatch.color_count.with_noun("color", "colors")
-  "There are {mismatch.range_count} ranges here for {colors}. Give one for each color, or just the longest and the shortest, as in 15-11M."
-}
-
-table misfit_message(misfit: Misfit) -> Text {
-  :too_many_flashes      => "So many flashes don't fit in {seconds_text(longest_period)}, which is the longest period. Check the count."
-  :period_too_short      => "That rhythm doesn't fit in so short a period. Check the count and the seconds."
-  :period_too_long       => "That period is too slow for a light that never pauses. Is a count missing, as in Q(3) 10s?"
-  :period_on_fixed_light => "A fixed light (F) is steady, so it has no period. Did you mean Fl, for flashing?"
 }

@@ -1,9 +1,9 @@
 // The lights that stand at one spot, each with its own sectors and lengths.
 import ./color { Color }
+import ./description { Description }
 import ./entry { Entry, most_lights }
 import ./lengths { time_light }
 import ./light { Light }
-import ./notation { Description }
 import ./plot { chart_radius, has_room_beyond }
 import ./reach { mile }
 import ./sector_rows { Row, Survey, survey }

@@ -1,6 +1,6 @@
 // The field for a light's description, and what each part of it means.
+import ../rules/description { Description }
 import ../rules/explain { explain }
-import ../rules/notation { Description }
 import ../state
 import ./light_name { LightName }
 import ./unbroken { Unbroken }
