@@ -1,6 +1,6 @@
 import unicode
 import ./character { Groups }
-import ./light { Range }
+import ./light { Colors, Light, Range, distinct }
 
 fn light_in(text: Str) -> Light { read_description(text).light }
 

@@ -36,7 +36,7 @@ pub fn read_measure(edit scanner: Scanner) -> Measure {
 pub fn read_any_period(edit scanner: Scanner) -> Int? {
   var ahead = copy scanner
   ahead.skip_separators()
-  if ahead.peek() is not some('0'..='9') { return none }
+  if not ahead.is_digit_next() { return none }
   figures = take_figures(edit ahead)
   if not (ahead.accept("sec") or ahead.accept("s")) { return none }
   ms = read_number(figures, 2) * 10

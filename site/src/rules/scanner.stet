@@ -47,6 +47,8 @@ pub fn quoted_number(typed: Str) -> Text? {
 
 pub fn Scanner.peek(self) -> u8? { @text.bytes.get(@at) }
 
+pub fn Scanner.is_digit_next(self) -> Bool { @peek() is some('0'..='9') }
+
 pub fn Scanner.skip_separators(edit self) { @at = @text.bytes.skip(@at, separators) }
 
 // Whether a dot or a comma that was just skipped may have been a decimal point, as in "Fl .5s".
