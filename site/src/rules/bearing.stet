@@ -72,6 +72,10 @@ pub fn bearing_text(bearing: Bearing) -> Text {
   if bearing % degree == 0 { "{whole}°" } else { "{whole}.{bearing % degree}°" }
 }
 
+pub fn arc_text(arc: Arc) -> Text {
+  "{bearing_text(arc.from)} to {if arc.to == 0 { "360°" } else { bearing_text(arc.to) }}"
+}
+
 const compass_points: List<Text> = [
   "north", "northeast", "east", "southeast", "south", "southwest", "west", "northwest",
 ]

@@ -23,5 +23,7 @@ test "neighbors that share a limit don't overlap" {
 
 expect [0, 50, 3475].map(bearing => bearing_text(bearing)) == ["000°", "005°", "347.5°"]
 
+expect arc_text(Arc { from: 2700, to: 0 }) == "270° to 360°"
+
 expect [0, 224, 225, 900, 2250, 3374, 3375].map(bearing => compass_point(bearing))
   == ["north", "north", "northeast", "east", "southwest", "northwest", "north"]

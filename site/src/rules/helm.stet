@@ -1,10 +1,10 @@
 // Reads what's typed in the ship's fields, as whole tenths. A figure may be out of range, since the
 // ship brings it in.
 import unicode
-import ./sector_rows { read_limit }
+import ./read_limit { read_limit }
 
 pub fn read_bearing(text: Str) -> Int? {
-  if read_limit(text) is some(tenths) { tenths } else { read_figure(text) }
+  if read_limit(text) is :tenths(tenths) { tenths } else { read_figure(text) }
 }
 
 // Takes a decimal point or a decimal comma, and rounds to the nearest tenth.

@@ -1,15 +1,30 @@
 // Reads and writes decimals as whole numbers of a small unit, so that none is ever rounded.
 
-// Reads "2.5" or "2,5" as 250 if `places` is 2. It's none if there are more places than that.
-pub fn read_scaled(text: Str, places: Int) -> Int? {
+// The figures on each side of a number's decimal point or comma, if it has one.
+pub type Numeral { pub readonly whole: Text, pub readonly decimals: Text? }
+
+pub fn read_numeral(text: Str) -> Numeral? {
   plain = text.replace(",", ".")
-  (whole, after_point) = plain.cut('.')
-  fraction = (after_point else "").trim_end_chars(zeros)
-  if whole.is_empty() or fraction.size > places { return none }
-  digits = "{whole}{fraction.pad_end(places, fill: '0')}"
-  if digits.size > 12 { return none }
-  digits.parse_digits(10)
+  (whole, decimals) = plain.cut('.')
+  if whole.is_empty() or not is_all_digits(whole) or not is_all_digits(decimals else "") {
+    return none
+  }
+
+  Numeral { whole, decimals: decimals.map(figures => Text(figures)) }
 }
+
+fn is_all_digits(text: Str) -> Bool { text.bytes.all(byte => byte.is_digit()) }
+
+// Gives 2.5 as 250 if `places` is 2. It's none if there are more places than that.
+pub fn Numeral.scaled(self, places: Int) -> Int? {
+  fraction = (@decimals else "").trim_end_chars(zeros)
+  if fraction.size > places { return none }
+  figures = "{@whole}{fraction.pad_end(places, fill: '0')}"
+  if figures.size > 12 { return none }
+  figures.parse_digits(10)
+}
+
+pub fn read_scaled(text: Str, places: Int) -> Int? { (try read_numeral(text)).scaled(places) }
 
 const zeros = ascii_set("0")
 

@@ -1,10 +1,10 @@
 // Turns the rows that someone is typing into sectors. A row that has a mistake is left out, and the
 // others still count.
-import ./bearing { Arc, bearing_text, degree, full_circle, wrap }
+import ./bearing { Arc, arc_text, full_circle, wrap }
 import ./color { Color }
 import ./light { Light }
-import ./numbers { read_scaled }
 import ./plot { beams, obscured_arcs }
+import ./read_limit { Reading, read_limit }
 import ./sectors { Sector, Sectors }
 import ./ship { Ship }
 import ./sight { look }
@@ -26,8 +26,8 @@ pub data Survey { sectors: Sectors, outcomes: List<Outcome> }
 spec fn typed_arc(row: Row, light: Light) -> Arc? {
   if not (light.is_alternating or light.colors.has(row.color)) { return none }
   if row.from.is_blank() or row.to.is_blank() { return none }
-  from = try read_limit(row.from)
-  to = try read_limit(row.to)
+  :tenths(from) = read_limit(row.from) else return none
+  :tenths(to) = read_limit(row.to) else return none
   if from == to or (from == full_circle and to == 0) { return none }
   Arc { from: from % full_circle, to: to % full_circle }
 }
@@ -85,7 +85,7 @@ pub fn survey(rows: [Row], light: Light) -> Survey {
 
   var sectors = Sectors(), outcomes = List<Outcome>()
   for index, row in rows {
-    outcome = add_row(edit sectors, row, light)
+    outcome = survey_row(edit sectors, row, light)
     if not row.is_blank() and outcome is not :accepted(_) { sectors.leave_out(index + 1) }
     outcomes.push(outcome)
   }
@@ -113,20 +113,8 @@ pub proof fn no_gap_is_guessed_at(rows: [Row], light: Light, ship: Ship, index: 
   }
 }
 
-const not_a_bearing = "A bearing is from 0 to 360, such as 045, 347.5 or 347°30′."
-
-fn why_unreadable(limit: Str) -> Text {
-  plain = limit.trim().trim_suffix("°").trim().replace(",", ".")
-  (whole, fraction) = plain.cut('.')
-  is_in_range = whole.parse_digits(10) is some(degrees) and degrees < 360
-  if is_in_range and fraction is some(figures) and figures.bytes.all(byte => byte.is_digit()) {
-    "Round {limit.trim()} to a tenth of a degree."
-  } else {
-    not_a_bearing
-  }
-}
-
-fn add_row(edit sectors: Sectors, row: Row, light: Light) -> Outcome {
+// Adds the row's sector if it can be accepted, and says what became of it.
+fn survey_row(edit sectors: Sectors, row: Row, light: Light) -> Outcome {
   claim (result is :accepted(_))
     == (typed_arc(row, light) is some(arc)
       and not any other in old sectors.all { other.arc.overlaps(arc) })
@@ -145,8 +133,9 @@ fn add_row(edit sectors: Sectors, row: Row, light: Light) -> Outcome {
   }
 
   if row.from.is_blank() or row.to.is_blank() { return :unfinished }
-  from = read_limit(row.from) else return :refused(why_unreadable(row.from))
-  to = read_limit(row.to) else return :refused(why_unreadable(row.to))
+  (first, second) = (read_limit(row.from), read_limit(row.to))
+  :tenths(from) = first else return :refused(why_refused(row.from, first))
+  :tenths(to) = second else return :refused(why_refused(row.to, second))
   if wrap(from) == wrap(to) and from >= to {
     return :refused("Both limits are the same. For all round, write 000 to 360.")
   }
@@ -159,25 +148,14 @@ fn add_row(edit sectors: Sectors, row: Row, light: Light) -> Outcome {
   :accepted(arc)
 }
 
-pub fn arc_text(arc: Arc) -> Text {
-  "{bearing_text(arc.from)} to {if arc.to == 0 { "360°" } else { bearing_text(arc.to) }}"
-}
+const not_a_bearing = "A bearing is from 0 to 360, such as 045, 347.5 or 347°30′."
 
-// Reads degrees, with tenths or minutes. 360 isn't wrapped, so that it can be told from 000.
-pub fn read_limit(text: Str) -> Int? {
-  claim never panics
-  claim if result is some(tenths) { 0 <= tenths <= full_circle }
-
-  (degrees, after_sign) = text.cut_text("°")
-  minutes = (after_sign else "").trim().trim_suffix("'").trim_suffix("′").trim_suffix("’")
-  var tenths = try read_scaled(degrees.trim(), 1)
-  if not minutes.is_empty() {
-    count = try minutes.parse_digits(10)
-    if count >= 60 or tenths % degree != 0 or tenths > full_circle { return none }
-    tenths += (count * degree + 30) / 60
+fn why_refused(limit: Str, reading: Reading) -> Text {
+  if reading == :needs_rounding {
+    "Round {limit.trim()} to a tenth of a degree."
+  } else {
+    not_a_bearing
   }
-
-  if tenths <= full_circle { tenths } else { none }
 }
 
 // A new row carries on from the last one, in the first color that has no sector yet.

@@ -5,35 +5,6 @@ fn outcomes(limits: [(Color, Str, Str)]) -> List<Outcome> {
   survey(rows, read_description("Fl WR 5s").light).outcomes
 }
 
-expect ["045", " 45° ", "347.5", "347,5°", "347°30′", "10° 15'", "360"].map(read_limit)
-  == [450, 450, 3475, 3475, 3475, 103, 3600]
-
-expect ["361", "360°30'", "-5", "north", "10°60'", "10.5°30'", "1.25", "°"].all(
-  text => read_limit(text) is none
-)
-
-test "every bearing is read as itself, however it's written" {
-  for tenths in 0..=3600 {
-    (whole, tenth) = (tenths / 10, tenths % 10)
-    for text in ["{whole}.{tenth}", "{whole.zero_pad(3)},{tenth}°", "{whole}°{tenth * 6}′"] {
-      expect read_limit(text) == tenths
-    }
-
-    if tenth == 0 {
-      expect read_limit("{whole}") == tenths and read_limit(whole.zero_pad(3)) == tenths
-    }
-
-    if tenths < 3600 { expect read_limit(bearing_text(tenths)) == tenths }
-  }
-}
-
-test "minutes go to the nearest tenth of a degree" {
-  expect ["10°02'", "10°03'", "10°08'", "10°09'", "10°56'", "10°57'"].map(read_limit)
-    == [100, 101, 101, 102, 109, 110]
-}
-
-expect arc_text(Arc { from: 2700, to: 0 }) == "270° to 360°"
-
 test "a row may cross north, or go all round" {
   expect outcomes([(:white, "350", "010")]) == [:accepted(Arc { from: 3500, to: 100 })]
   expect outcomes([(:white, "000", "360")]) == [:accepted(Arc { from: 0, to: 0 })]

@@ -1,11 +1,10 @@
 // Says in words what the lookout sees, and why.
-import ./bearing { bearing_text, compass_point, reciprocal }
+import ./bearing { arc_text, bearing_text, compass_point, reciprocal }
 import ./color { Color }
 import ./explain { range_text }
 import ./light { Light }
 import ./numbers { meters_text, miles_text }
 import ./reach { Distance, Height, Visibility, horizon_range }
-import ./sector_rows { arc_text }
 import ./sectors { Sectors }
 import ./ship { Ship, highest_eye, lowest_eye }
 import ./sight { look, may_carry, shows_all_round, unplaced }
