@@ -1,7 +1,7 @@
 // The clock that blinks the lights.
 import ./rules/pausing { Blinking, flashes_too_fast, held_interval }
 import ./rules/rhythm { Interval }
-import ./rules/station { Charted }
+import ./rules/station { ShownLight }
 import ./state
 import ./voyage
 
@@ -14,25 +14,24 @@ var asked_for: List<Blinking> = []
 // The lights share one clock, and each keeps its own period by it.
 var elapsed = 0
 
-live rhythms = state.lights.map(charted => charted.light().rhythm)
+live rhythms = state.lights.map(shown => shown.light().rhythm)
 
-live blinking =
-  state.lights.map(charted => Blinking(charted.light().rhythm, charted.light().colors))
+live blinking = state.lights.map(shown => Blinking(shown.light().rhythm, shown.light().colors))
 
 pub live is_too_fast = flashes_too_fast(@blinking)
 pub live is_playing = not @is_paused and (not @is_too_fast or @asked_for == @blinking)
 
 // How far a light is through its period, in milliseconds. This changes at every frame, so a view
 // keeps what it needs of it in a live value.
-pub fn moment_of(charted: Charted) -> Int {
-  rhythm = charted.light().rhythm
+pub fn moment_of(shown: ShownLight) -> Int {
+  rhythm = shown.light().rhythm
   if @is_playing { return @elapsed % rhythm.period }
-  rhythm.start_of(held_interval(charted.light(), charted.sight(voyage.ship)))
+  rhythm.start_of(held_interval(shown.light(), shown.sight(voyage.ship)))
 }
 
-pub fn interval_of(charted: Charted) -> Interval {
-  rhythm = charted.light().rhythm
-  rhythm.intervals[rhythm.index_at(moment_of(charted))]
+pub fn interval_of(shown: ShownLight) -> Interval {
+  rhythm = shown.light().rhythm
+  rhythm.intervals[rhythm.index_at(moment_of(shown))]
 }
 
 // A new rhythm starts from its beginning. But with several lights the clock ignores typed lengths,

@@ -2,7 +2,7 @@
 import ./rules/entry { most_lights }
 import ./rules/examples { Example }
 import ./rules/sector_rows { Row }
-import ./rules/station { chart_lights }
+import ./rules/station { lights_to_show }
 import ./rules/work { Work }
 
 pub const longest_description = 80 * most_lights
@@ -22,7 +22,7 @@ pub live entry = @kept.entry
 pub live lengths = @kept.lengths
 live shown_rows = @work.rows()
 
-pub live lights = chart_lights(@entry, @shown_rows, @lengths)
+pub live lights = lights_to_show(@entry, @shown_rows, @lengths)
 pub live has_several = @lights.size > 1
 
 pub fn replace_work(take replacement: Work) { @kept = replacement }

@@ -1,12 +1,12 @@
 import ./entry { read_entry }
 import ./sight { needs_sectors }
-import ./station { chart_lights, no_lengths }
+import ./station { lights_to_show, no_lengths }
 
 test "every example can be read, and has the sectors that it needs" {
   for example in Example.all {
-    for charted in chart_lights(read_entry(example.text), example.lists(), no_lengths) {
-      expect charted.survey.outcomes.all(outcome => outcome is :accepted(_))
-      expect not needs_sectors(charted.light(), charted.sectors())
+    for shown in lights_to_show(read_entry(example.text), example.lists(), no_lengths) {
+      expect shown.survey.outcomes.all(outcome => outcome is :accepted(_))
+      expect not needs_sectors(shown.light(), shown.sectors())
     }
   }
 }

@@ -6,9 +6,9 @@ import ./read_lengths { read_lengths }
 import ./scanner { Unreadable }
 
 // `light` is the one to show.
-pub data Timed { light: Light, refusal: Text? = none }
+pub data LengthsOutcome { light: Light, refusal: Text? = none }
 
-pub fn time_light(light: Light, typed: Str) -> Timed {
+pub fn apply_lengths(light: Light, typed: Str) -> LengthsOutcome {
   claim result.light.is_charted_like(light)
 
   // Her lengths are never passed over without a reason, and never partly used.
@@ -25,17 +25,17 @@ pub fn time_light(light: Light, typed: Str) -> Timed {
       or (read_lengths(typed) returns lengths
         and fits(lengths, light.character, light.rhythm.period)))
 
-  if typed.is_blank() or not light.takes_lengths() { return Timed { light } }
-  timed = light.with_lengths(read_lengths(typed)) catch problem {
+  if typed.is_blank() or not light.takes_lengths() { return LengthsOutcome { light } }
+  applied = light.with_lengths(read_lengths(typed)) catch problem {
     refusal = match problem {
       Unreadable(unreadable) => unreadable.message
       Flaw(flaw) => flaw_message(flaw, light)
     }
 
-    return Timed { light, refusal }
+    return LengthsOutcome { light, refusal }
   }
 
-  Timed { light: timed }
+  LengthsOutcome { light: applied }
 }
 
 fn flaw_message(flaw: Flaw, light: Light) -> Text {

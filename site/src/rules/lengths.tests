@@ -15,8 +15,8 @@ expect not [
 
 // The reason for refusing the lengths, or else the line of figures.
 fn outcome(description: Str, typed: Str) -> Text {
-  timed = time_light(read_description(description).light, typed)
-  (timed.refusal else sequence_text(timed.light.rhythm)).replace("\u{a0}", " ")
+  applied = apply_lengths(read_description(description).light, typed)
+  (applied.refusal else sequence_text(applied.light.rhythm)).replace("\u{a0}", " ")
 }
 
 test outcome {
@@ -57,6 +57,6 @@ test "lengths with two mistakes or more get one reason" {
 test "the label says whose lengths they are, even if hers are the ones that were assumed" {
   light = read_description("Fl 5s").light
   expect ["", "0.5+(4.5)", "0.5+(4)"].map(
-    typed => source_text(time_light(light, typed).light.rhythm) else ""
+    typed => source_text(apply_lengths(light, typed).light.rhythm) else ""
   ) == ["Flash lengths assumed", "Lengths from your list", "Flash lengths assumed"]
 }

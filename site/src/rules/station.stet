@@ -2,7 +2,7 @@
 import ./color { Color }
 import ./description { Description }
 import ./entry { Entry, most_lights }
-import ./lengths { time_light }
+import ./lengths { apply_lengths }
 import ./light { Light }
 import ./plot { chart_radius, has_room_beyond }
 import ./reach { mile }
@@ -21,7 +21,7 @@ pub type Lengths = List<Text> where it.size == most_lights
 pub const no_lengths: Lengths = List.filled(most_lights, "")
 
 // One of the lights, with all that has been copied for it.
-pub data Charted {
+pub data ShownLight {
   key number: Int,
   // Its light has the typed lengths, if they can be used.
   description: Description,
@@ -30,29 +30,29 @@ pub data Charted {
   survey: Survey,
 }
 
-pub fn Charted.light(self) -> read Light { @description.light }
+pub fn ShownLight.light(self) -> read Light { @description.light }
 
-pub fn Charted.sectors(self) -> read Sectors { @survey.sectors }
+pub fn ShownLight.sectors(self) -> read Sectors { @survey.sectors }
 
-pub fn Charted.sight(self, ship: Ship) -> Sight { look(@light(), @sectors(), ship) }
+pub fn ShownLight.sight(self, ship: Ship) -> Sight { look(@light(), @sectors(), ship) }
 
-pub fn chart_lights(entry: Entry, lists: Lists, lengths: Lengths) -> List<Charted> {
+pub fn lights_to_show(entry: Entry, lists: Lists, lengths: Lengths) -> List<ShownLight> {
   claim result.size == entry.size
-  claim every index, charted in result {
-    timed = time_light(entry[index].light, lengths[index])
-    charted.number == index + 1
-      and identical(charted.description, Description { ..entry[index], light: timed.light })
-      and charted.lengths_refusal == timed.refusal
-      and identical(charted.rows, lists[index])
-      and identical(charted.survey, survey(lists[index], entry[index].light))
+  claim every index, shown in result {
+    applied = apply_lengths(entry[index].light, lengths[index])
+    shown.number == index + 1
+      and identical(shown.description, Description { ..entry[index], light: applied.light })
+      and shown.lengths_refusal == applied.refusal
+      and identical(shown.rows, lists[index])
+      and identical(shown.survey, survey(lists[index], entry[index].light))
   }
 
   List.filled_by(entry.size, index => {
-    timed = time_light(entry[index].light, lengths[index])
-    Charted {
+    applied = apply_lengths(entry[index].light, lengths[index])
+    ShownLight {
       number: index + 1,
-      description: Description { ..entry[index], light: timed.light },
-      lengths_refusal: timed.refusal,
+      description: Description { ..entry[index], light: applied.light },
+      lengths_refusal: applied.refusal,
       rows: lists[index],
       survey: survey(lists[index], entry[index].light),
     }
@@ -71,7 +71,7 @@ pub proof fn each_light_stands_alone(
   require 0 <= index < entry.size
 
   spec light = entry[index].light
-  claim chart_lights(entry, lists, lengths)[index].sight(ship)
+  claim lights_to_show(entry, lists, lengths)[index].sight(ship)
     == look(light, survey(lists[index], light).sectors, ship)
 }
 
@@ -83,11 +83,11 @@ pub proof fn lengths_change_no_answer(
   ship: Ship,
   color: Color,
 ) {
-  spec timed = time_light(light, typed).light
-  claim verdict(timed, sectors, ship).headline == verdict(light, sectors, ship).headline
-  claim timed.range_of(color) == light.range_of(color)
-  claim timed.horizon(ship.eye) == light.horizon(ship.eye)
-  claim chart_radius(timed) == chart_radius(light)
+  spec applied = apply_lengths(light, typed).light
+  claim verdict(applied, sectors, ship).headline == verdict(light, sectors, ship).headline
+  claim applied.range_of(color) == light.range_of(color)
+  claim applied.horizon(ship.eye) == light.horizon(ship.eye)
+  claim chart_radius(applied) == chart_radius(light)
 }
 
 // A light whose own field is empty is just as it was described, whatever is in the other fields.
@@ -98,30 +98,30 @@ pub proof fn lengths_reach_no_other_light(
   index: Int,
 ) {
   require 0 <= index < entry.size and lengths[index].is_blank()
-  claim identical(chart_lights(entry, lists, lengths)[index].description, entry[index])
+  claim identical(lights_to_show(entry, lists, lengths)[index].description, entry[index])
 }
 
-pub fn radius_for_all(lights: [Charted]) -> Offing {
+pub fn radius_for_all(lights: [ShownLight]) -> Offing {
   require not lights.is_empty()
   claim never panics
-  claim every charted in lights { result >= chart_radius(charted.light()) }
-  claim any charted in lights { result == chart_radius(charted.light()) }
+  claim every shown in lights { result >= chart_radius(shown.light()) }
+  claim any shown in lights { result == chart_radius(shown.light()) }
 
-  lights.map(charted => chart_radius(charted.light())).max() else panic("an entry has a light")
+  lights.map(shown => chart_radius(shown.light())).max() else panic("an entry has a light")
 }
 
 // She can sail out of sight of every light, unless it shows for 200 miles, and be on the chart.
 pub proof fn has_room_beyond_all(
-  lights: [Charted],
-  charted: Charted,
+  lights: [ShownLight],
+  shown: ShownLight,
   color: Color,
   eye: EyeHeight,
 ) {
-  require any other in lights { identical(other, charted) }
-  require charted.light().colors.has(color)
-  claim if charted.light().reach(color, eye).limit() is some(limit) and limit < 200 * mile {
+  require any other in lights { identical(other, shown) }
+  require shown.light().colors.has(color)
+  claim if shown.light().reach(color, eye).limit() is some(limit) and limit < 200 * mile {
     limit < radius_for_all(lights)
   }
 
-  has_room_beyond(charted.light(), color, eye)
+  has_room_beyond(shown.light(), color, eye)
 }

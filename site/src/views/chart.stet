@@ -6,7 +6,7 @@ import ../rules/numbers { miles_text }
 import ../rules/plot { Beam, Limit, beams, limits, most_labels, obscured_arcs }
 import ../rules/reach { mile }
 import ../rules/ship { Offset }
-import ../rules/station { Charted }
+import ../rules/station { ShownLight }
 import ../state
 import ../voyage
 import ./paths { arc_path, point_seeing, wedge_path }
@@ -28,7 +28,7 @@ fn steer(event: PointerEvent) {
 pub view Chart() {
   // The pointer that has hold of the ship. A second finger is ignored.
   var helmsman: Int? = none
-  live marks = limits(state.lights.flat_map(charted => charted.sectors().all))
+  live marks = limits(state.lights.flat_map(shown => shown.sectors().all))
 
   <section class="panel chart" aria-label="The chart">
     <svg
@@ -47,10 +47,10 @@ pub view Chart() {
       on.pointercancel={if @helmsman == event.id { @helmsman = none }}
     >
       <Sea/>
-      for charted in state.lights { <Beams charted={charted}/> }
-      for charted in state.lights {
-        for index, arc in obscured_arcs(charted.light(), charted.sectors()) key index {
-          <Obscured arc={arc} number={charted.number}/>
+      for shown in state.lights { <Beams shown={shown}/> }
+      for shown in state.lights {
+        for index, arc in obscured_arcs(shown.light(), shown.sectors()) key index {
+          <Obscured arc={arc} number={shown.number}/>
         }
       }
       for limit in @marks key limit.bearing {
@@ -61,10 +61,10 @@ pub view Chart() {
       <ShipMark/>
     </svg>
     <ul class="legend">
-      for charted in state.lights {
+      for shown in state.lights {
         <li>
-          <i class="key-lit key-{charted.number}"></i>
-          {key_text(charted)}
+          <i class="key-lit key-{shown.number}"></i>
+          {key_text(shown)}
         </li>
       }
       <li><i class="key-stated"></i>"Stated range"</li>
@@ -74,13 +74,13 @@ pub view Chart() {
   </section>
 }
 
-fn key_text(charted: Charted) -> Text {
-  is_sure = charted.light().has_known_reach()
+fn key_text(shown: ShownLight) -> Text {
+  is_sure = shown.light().has_known_reach()
   if not state.has_several {
     return if is_sure { "In sight" } else { "May be in sight" }
   }
 
-  "Where light {charted.number} {if is_sure { "is" } else { "may be" }} in sight"
+  "Where light {shown.number} {if is_sure { "is" } else { "may be" }} in sight"
 }
 
 view Sea() {
@@ -102,16 +102,16 @@ view Sea() {
   <text class="hint" x="-324" y="-314">"Drag the ship"</text>
 }
 
-view Beams(charted: Charted) {
-  live interval = playback.interval_of(charted)
+view Beams(shown: ShownLight) {
+  live interval = playback.interval_of(shown)
   live turn = @interval.turn
-  live lit = beams(charted.light(), charted.sectors(), voyage.ship.eye, @turn)
+  live lit = beams(shown.light(), shown.sectors(), voyage.ship.eye, @turn)
 
-  <g class="beams light-{charted.number}" class.eclipsed={@interval.lamp != :bright}>
-    if charted.number > 1 {
-      for color in charted.light().palette() { <Texture number={charted.number} color={color}/> }
+  <g class="beams light-{shown.number}" class.eclipsed={@interval.lamp != :bright}>
+    if shown.number > 1 {
+      for color in shown.light().palette() { <Texture number={shown.number} color={color}/> }
     }
-    for index, beam in @lit key index { <Wedge beam={beam} number={charted.number}/> }
+    for index, beam in @lit key index { <Wedge beam={beam} number={shown.number}/> }
   </g>
 }
 
@@ -197,12 +197,12 @@ view Rings() {
     <text class="ring-label" y={-scaled(distance) + 12.0}>{miles_text(distance)}</text>
   }
 
-  for charted in state.lights {
-    if charted.light().horizon(voyage.ship.eye) is some(horizon) and horizon <= voyage.radius {
+  for shown in state.lights {
+    if shown.light().horizon(voyage.ship.eye) is some(horizon) and horizon <= voyage.radius {
       <circle class="horizon" r={scaled(horizon)}/>
       if state.has_several {
-        place = point_seeing((205 + 15 * charted.number) * degree, scaled(horizon))
-        <text class="horizon-label" x={place.x} y={place.y}>"{charted.number}"</text>
+        place = point_seeing((205 + 15 * shown.number) * degree, scaled(horizon))
+        <text class="horizon-label" x={place.x} y={place.y}>"{shown.number}"</text>
       }
     }
   }

@@ -31,10 +31,10 @@ pub view Decoder() {
         <span class="muted"><Unbroken text="Still showing {state.readable}."/></span>
       }
     </p>
-    for charted in state.lights {
+    for shown in state.lights {
       <div class="explained" class.stale={@is_stale}>
-        <LightName charted={charted}/>
-        <Parts description={charted.description}/>
+        <LightName shown={shown}/>
+        <Parts description={shown.description}/>
       </div>
     }
   </section>

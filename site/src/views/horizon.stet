@@ -4,7 +4,7 @@ import ../rules/explain { range_text }
 import ../rules/light { Light }
 import ../rules/numbers { meters_text, miles_text, scaled_text }
 import ../rules/reach { Reach }
-import ../rules/station { Charted }
+import ../rules/station { ShownLight }
 import ../state
 import ../voyage
 import ./light_name { LightName }
@@ -14,7 +14,7 @@ pub view Horizon() {
   <section class="panel" aria-label="Reach">
     <header><h2>"Reach"</h2></header>
     <div class="lights">
-      for charted in state.lights { <LightReach charted={charted}/> }
+      for shown in state.lights { <LightReach shown={shown}/> }
     </div>
     <small class="key">
       "On each bar, the ring is your ship and the blue dashes are the horizon."
@@ -22,13 +22,13 @@ pub view Horizon() {
   </section>
 }
 
-view LightReach(charted: Charted) {
+view LightReach(shown: ShownLight) {
   live eye = voyage.ship.eye
 
-  light = charted.light()
+  light = shown.light()
 
-  <div class="light-{charted.number}" class.one-of-several={state.has_several}>
-    if state.has_several { <header><LightName charted={charted}/></header> }
+  <div class="light-{shown.number}" class.one-of-several={state.has_several}>
+    if state.has_several { <header><LightName shown={shown}/></header> }
     if light.height is some(height) and light.horizon(@eye) is some(horizon) {
       <SideView lamp={height}/>
       <p>

@@ -3,7 +3,7 @@ import widgets/toasts
 import ../rules/examples { made_up }
 import ../rules/helm { read_bearing, read_figure, tenths_of }
 import ../rules/numbers { miles_text, scaled_text }
-import ../rules/station { Charted }
+import ../rules/station { ShownLight }
 import ../rules/verdict { verdict }
 import ../state
 import ../voyage
@@ -24,7 +24,7 @@ fn stand_off(tenths: Int) {
 pub view Lookout() {
   <section class="panel lookout" aria-label="From the ship">
     <Night/>
-    for charted in state.lights { <Answer charted={charted}/> }
+    for shown in state.lights { <Answer shown={shown}/> }
     <div class="helm">
       <Dial
         label="Bearing to the light"
@@ -63,19 +63,19 @@ pub view Lookout() {
   </section>
 }
 
-view Answer(charted: Charted) {
-  live said = verdict(charted.light(), charted.sectors(), voyage.ship)
-  live tint = if charted.sight(voyage.ship) is :seen(colors) { colors[0].paint } else { "#a9b8cf" }
-  live to_mend = charted.sectors().to_mend.size
-  live invented = made_up(charted.rows).size
+view Answer(shown: ShownLight) {
+  live said = verdict(shown.light(), shown.sectors(), voyage.ship)
+  live tint = if shown.sight(voyage.ship) is :seen(colors) { colors[0].paint } else { "#a9b8cf" }
+  live to_mend = shown.sectors().to_mend.size
+  live invented = made_up(shown.rows).size
 
   fn go_to_sectors() {
-    Window.scroll_to(if state.has_several { "sectors-{charted.number}" } else { "sectors" })
+    Window.scroll_to(if state.has_several { "sectors-{shown.number}" } else { "sectors" })
   }
 
-  <div class="verdict light-{charted.number}" class.one-of-several={state.has_several}>
+  <div class="verdict light-{shown.number}" class.one-of-several={state.has_several}>
     <div aria-live="polite" aria-atomic="true">
-      <LightName charted={charted}/>
+      <LightName shown={shown}/>
       <h2 class="headline" style.color={@tint}>{@said.headline}</h2>
     </div>
     <p class="direction">{@said.direction}</p>

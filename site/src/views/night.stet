@@ -5,7 +5,7 @@ import ../rules/bearing { bearing_text, degree, wrap }
 import ../rules/color { Color }
 import ../rules/deck { in_view, outlook }
 import ../rules/rhythm { Interval }
-import ../rules/station { Charted }
+import ../rules/station { ShownLight }
 import ../rules/words { listed }
 import ../state
 import ../voyage
@@ -44,18 +44,18 @@ fn x_of(bearing: Int) -> F64 {
 live showing = in_view(state.lights, voyage.ship)
 
 // The color of a light that reaches the ship during one of its intervals.
-fn shining(charted: Charted, interval: Interval) -> Color? {
-  :seen(colors) = charted.sight(voyage.ship) else return none
+fn shining(shown: ShownLight, interval: Interval) -> Color? {
+  :seen(colors) = shown.sight(voyage.ship) else return none
   if interval.lamp == :dark { return none }
-  if not charted.light().is_alternating { return colors[0] }
-  turn_color = charted.light().colors[interval.turn]
+  if not shown.light().is_alternating { return colors[0] }
+  turn_color = shown.light().colors[interval.turn]
   if colors.has(turn_color) { turn_color } else { none }
 }
 
 // This runs from 1 alongside a light to 0 where it's lost. It only sets how big things look.
-fn nearness_of(charted: Charted) -> F64 {
-  :seen(colors) = charted.sight(voyage.ship) else return 0.0
-  farthest = charted.light().reach(colors[0], voyage.ship.eye).limit() else voyage.radius
+fn nearness_of(shown: ShownLight) -> F64 {
+  :seen(colors) = shown.sight(voyage.ship) else return 0.0
+  farthest = shown.light().reach(colors[0], voyage.ship.eye).limit() else voyage.radius
   1.0 - min(1.0, F64(voyage.ship.distance) / F64(farthest))
 }
 
@@ -95,9 +95,9 @@ pub view Night() {
     }
     <rect y={sea_level} width={width} height={height - sea_level} fill="url(#water)"/>
     if not @showing.is_empty() { <Tower/> }
-    for index, charted in @showing {
+    for index, shown in @showing {
       <Glow
-        charted={charted}
+        shown={shown}
         top={sea_level - lantern * @tower_scale + drop_past(@showing[..index]) * @spacing}
       />
     }
@@ -116,9 +116,8 @@ view Caption(text: Str) {
 const between_lights = 1.75
 
 // How far below the top lamp the next light starts, in spaces between lamps.
-fn drop_past(lights: [Charted]) -> F64 {
-  F64(lights.sum(charted => charted.description.lamps.rows() - 1))
-    + F64(lights.size) * between_lights
+fn drop_past(lights: [ShownLight]) -> F64 {
+  F64(lights.sum(shown => shown.description.lamps.rows() - 1)) + F64(lights.size) * between_lights
 }
 
 // From the top lamp to the bottom one.
@@ -145,21 +144,21 @@ view Tower() {
 }
 
 // `top` is where its first lamp goes.
-view Glow(charted: Charted, top: F64) {
-  live interval = playback.interval_of(charted)
+view Glow(shown: ShownLight, top: F64) {
+  live interval = playback.interval_of(shown)
 
-  color = shining(charted, @interval) else return
-  (lamps, nearness) = (charted.description.lamps, nearness_of(charted))
+  color = shining(shown, @interval) else return
+  (lamps, nearness) = (shown.description.lamps, nearness_of(shown))
 
   // A glow is kept small beside another lamp, which it would hide.
   spread = if lamps.count > 1 { 0.4 } else if @showing.size > 1 { 0.55 } else { 1.0 }
 
   <g
-    class="lamp lamp-{color.name} light-{charted.number}"
+    class="lamp lamp-{color.name} light-{shown.number}"
     class.dim={@interval.lamp == :dim}
     fill={color.paint}
   >
-    <radialGradient id="halo-{charted.number}">
+    <radialGradient id="halo-{shown.number}">
       <stop offset="0" stop-color={color.paint} stop-opacity="0.95"/>
       <stop offset="0.2" stop-color={color.paint} stop-opacity="0.4"/>
       <stop offset="1" stop-color={color.paint} stop-opacity="0"/>
@@ -172,21 +171,21 @@ view Glow(charted: Charted, top: F64) {
           cx={x}
           cy={y}
           r={(28.0 + 70.0 * nearness) * spread}
-          fill="url(#halo-{charted.number})"
+          fill="url(#halo-{shown.number})"
         />
         <ellipse
           cx={x}
           cy={y}
           rx={(40.0 + 130.0 * nearness) * spread}
           ry="2.5"
-          fill="url(#halo-{charted.number})"
+          fill="url(#halo-{shown.number})"
         />
         <circle class="bulb" cx={x} cy={y} r={min(2.4 + 3.0 * nearness, @spacing / 3.0)}/>
       </g>
     }
     for ripple in 1..=9 {
       // Each light's reflection falls between the others'.
-      depth = F64(ripple) + F64(charted.number - 1) / 3.0
+      depth = F64(ripple) + F64(shown.number - 1) / 3.0
       <ellipse
         cx={middle + 3.0 * (depth * 2.4).sin()}
         cy={sea_level + depth * depth * 0.55 + depth * 2.0}

@@ -6,7 +6,7 @@ import ../rules/color { Color }
 import ../rules/examples { made_up }
 import ../rules/numbers { scaled_text }
 import ../rules/sector_rows { Outcome, Row, most_rows }
-import ../rules/station { Charted }
+import ../rules/station { ShownLight }
 import ../rules/words { listed }
 import ../state
 import ../voyage
@@ -21,57 +21,57 @@ pub view SectorEditor() {
   <section id="sectors" class="panel" aria-label="Sectors" tabindex="-1">
     <header>
       <h2>"Sectors"</h2>
-      if state.lights is [only] { <Buttons charted={only}/> }
+      if state.lights is [only] { <Buttons shown={only}/> }
     </header>
     <p class="muted">
       "Copy the true bearings as they're printed. They run clockwise, from the ship toward the light, "
       "so a sector from 340° to 020° lies to the south of it."
     </p>
-    for charted in state.lights { <SectorList charted={charted}/> }
+    for shown in state.lights { <SectorList shown={shown}/> }
   </section>
 }
 
-view Buttons(charted: Charted) {
+view Buttons(shown: ShownLight) {
   <div class="buttons">
     <button
       class="ghost small"
-      aria-label={labeled(charted, "Clear all")}
-      disabled={charted.rows.is_empty()}
-      on.click={replacing.clear_sectors(charted.number)}
+      aria-label={labeled(shown, "Clear all")}
+      disabled={shown.rows.is_empty()}
+      on.click={replacing.clear_sectors(shown.number)}
     >
       "Clear all"
     </button>
     <button
       class="small"
-      aria-label={labeled(charted, "Add a sector")}
-      disabled={charted.rows.size >= most_rows}
-      on.click={add_sector(charted.number)}
+      aria-label={labeled(shown, "Add a sector")}
+      disabled={shown.rows.size >= most_rows}
+      on.click={add_sector(shown.number)}
     >
       <Icon name={icons.plus}/>"Add a sector"
     </button>
   </div>
 }
 
-view SectorList(charted: Charted) {
-  live invented = made_up(charted.rows)
+view SectorList(shown: ShownLight) {
+  live invented = made_up(shown.rows)
 
   <div
-    id="sectors-{charted.number}"
-    class="light-{charted.number}"
+    id="sectors-{shown.number}"
+    class="light-{shown.number}"
     class.one-of-several={state.has_several}
     tabindex="-1"
   >
     if state.has_several {
-      <header><LightName charted={charted}/><Buttons charted={charted}/></header>
+      <header><LightName shown={shown}/><Buttons shown={shown}/></header>
     }
-    if charted.rows.is_empty() { <p class="none">"There are no sectors yet."</p> }
+    if shown.rows.is_empty() { <p class="none">"There are no sectors yet."</p> }
     <ol>
-      for index, row in charted.rows {
+      for index, row in shown.rows {
         <SectorRow
-          charted={charted}
+          shown={shown}
           row={row}
           number={index + 1}
-          outcome={charted.survey.outcomes[index]}
+          outcome={shown.survey.outcomes[index]}
         />
       }
     </ol>
@@ -88,47 +88,47 @@ fn made_up_text(numbers: [Int]) -> Text {
   }
 }
 
-view SectorRow(charted: Charted, row: Row, number: Int, outcome: Outcome) {
+view SectorRow(shown: ShownLight, row: Row, number: Int, outcome: Outcome) {
   // The row's own color stays on the list even if the description has dropped it.
-  live choices = Color.all.filter(color => color == row.color or charted.light().colors.has(color))
+  live choices = Color.all.filter(color => color == row.color or shown.light().colors.has(color))
   live is_here = outcome is :accepted(arc) and arc.covers(voyage.ship.bearing_to_light)
 
   <li class.here={@is_here} class.refused={outcome is :refused(_)}>
     <span class="row-number">"{number}"</span>
-    if charted.light().is_alternating {
+    if shown.light().is_alternating {
       <span class="color">"Lit"</span>
     } else {
       <span class="color">
         <i style.background-color={row.color.paint}></i>
         <select
-          aria-label={labeled(charted, "Color of sector {number}")}
+          aria-label={labeled(shown, "Color of sector {number}")}
           value={row.color}
-          on.change={state.change_row(charted.number, Row { ..row, color: value })}
+          on.change={state.change_row(shown.number, Row { ..row, color: value })}
         >
           for color in @choices { <option value={color.name}>{color.title}</option> }
         </select>
       </span>
     }
     <input
-      id="from-{charted.number}-{row.id}"
-      aria-label={labeled(charted, "Sector {number} from")}
+      id="from-{shown.number}-{row.id}"
+      aria-label={labeled(shown, "Sector {number} from")}
       placeholder="from"
       inputmode="decimal"
       autocomplete="off"
       maxlength="12"
       value={row.from}
-      on.input={state.change_row(charted.number, Row { ..row, from: value })}
+      on.input={state.change_row(shown.number, Row { ..row, from: value })}
     />
     <span class="muted">"to"</span>
     <input
-      id="to-{charted.number}-{row.id}"
-      aria-label={labeled(charted, "Sector {number} to")}
+      id="to-{shown.number}-{row.id}"
+      aria-label={labeled(shown, "Sector {number} to")}
       placeholder="to"
       inputmode="decimal"
       autocomplete="off"
       maxlength="12"
       value={row.to}
-      on.input={state.change_row(charted.number, Row { ..row, to: value })}
+      on.input={state.change_row(shown.number, Row { ..row, to: value })}
     />
     <small class="outcome">
       match outcome {
@@ -139,8 +139,8 @@ view SectorRow(charted: Charted, row: Row, number: Int, outcome: Outcome) {
     </small>
     <button
       class="ghost icon"
-      aria-label={labeled(charted, "Remove sector {number}")}
-      on.click={replacing.remove_sector(charted.number, row.id)}
+      aria-label={labeled(shown, "Remove sector {number}")}
+      on.click={replacing.remove_sector(shown.number, row.id)}
     >
       <Icon name={icons.x}/>
     </button>

@@ -1,7 +1,7 @@
 // One period of each light, laid out from left to right.
 import icons { Icon }
 import ../playback
-import ../rules/station { Charted }
+import ../rules/station { ShownLight }
 import ../rules/timing { sequence_text, source_text, totals_text }
 import ../state
 import ../voyage
@@ -13,8 +13,8 @@ pub view Timeline() {
   <section class="panel timeline" aria-label="Rhythm">
     <header>
       <h2>"Rhythm"</h2>
-      if state.lights is [only] { <SourceLabel charted={only}/> }
-      if not state.lights.all(charted => charted.light().is_steady()) {
+      if state.lights is [only] { <SourceLabel shown={only}/> }
+      if not state.lights.all(shown => shown.light().is_steady()) {
         <button class="ghost small end" on.click={playback.toggle()}>
           if playback.is_playing {
             <Icon name={icons.pause}/>"Pause"
@@ -34,12 +34,12 @@ pub view Timeline() {
         "That can harm someone who's sensitive to flashing."
       }
     </p>
-    for charted in state.lights { <Period charted={charted}/> }
+    for shown in state.lights { <Period shown={shown}/> }
   </section>
 }
 
-view SourceLabel(charted: Charted) {
-  rhythm = charted.light().rhythm
+view SourceLabel(shown: ShownLight) {
+  rhythm = shown.light().rhythm
   label = source_text(rhythm) else return
 
   <span
@@ -49,19 +49,19 @@ view SourceLabel(charted: Charted) {
   </span>
 }
 
-view Period(charted: Charted) {
-  light = charted.light()
+view Period(shown: ShownLight) {
+  light = shown.light()
 
   // A sector light is shown in the color that shines toward the ship, or else in its first.
-  color = charted.sectors().at(voyage.ship.bearing_to_light)?.color else light.colors[0]
+  color = shown.sectors().at(voyage.ship.bearing_to_light)?.color else light.colors[0]
 
-  <div class="light-{charted.number}" class.one-of-several={state.has_several}>
+  <div class="light-{shown.number}" class.one-of-several={state.has_several}>
     if state.has_several {
-      <header><LightName charted={charted}/><SourceLabel charted={charted}/></header>
+      <header><LightName shown={shown}/><SourceLabel shown={shown}/></header>
     }
     <div class="period">
       <Strip light={light} color={color}/>
-      if not light.is_steady() { <Playhead charted={charted}/> }
+      if not light.is_steady() { <Playhead shown={shown}/> }
     </div>
     if light.is_steady() {
       <p class="sequence">"A fixed light is lit all the time, so it has no period."</p>
@@ -71,13 +71,13 @@ view Period(charted: Charted) {
         <small class="totals">{totals_text(light.rhythm)}</small>
       </p>
     }
-    if light.takes_lengths() { <LengthsField charted={charted}/> }
+    if light.takes_lengths() { <LengthsField shown={shown}/> }
   </div>
 }
 
 // This is a view of its own because it's the only thing that changes at every frame.
-view Playhead(charted: Charted) {
-  percent = percent_of_period(playback.moment_of(charted), charted.light().rhythm)
+view Playhead(shown: ShownLight) {
+  percent = percent_of_period(playback.moment_of(shown), shown.light().rhythm)
 
   <span class="playhead" style.left="{percent}%"></span>
 }
