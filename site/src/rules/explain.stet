@@ -5,7 +5,7 @@ import ./light { Light, Range }
 import ./morse
 import ./numbers { meters_text, miles_text, scaled_text, seconds_text }
 import ./signal { FogSignal, Signal }
-import ./words { capitalized, in_words, listed }
+import ./words { capitalized, in_words, joined_by_and }
 
 // `written` is none for something that the chart leaves out.
 pub data Explanation { written: Text?, title: Text, detail: Text }
@@ -137,7 +137,7 @@ fn spelled(letters: Str) -> Text {
 }
 
 fn explain_colors(light: Light) -> (Text, Text) {
-  title = capitalized(listed(light.colors.map(color => Text(color.name))))
+  title = capitalized(joined_by_and(light.colors.map(color => Text(color.name))))
   if light.is_alternating { return (title, "You see each in turn, from the same place.") }
   if light.colors.size == 1 { return (title, "It has just this color.") }
   (title, "Each has its own sector, so you see one at a time.")

@@ -13,9 +13,9 @@ pub data Range { least: Distance, most: Distance } where least <= most
 
 pub type Distances = List<Distance> where it.size >= 1
 
-// A chart either lists a range for each color, as in 15/11M, or gives just the longest and the
+// A chart either gives a range for each color, as in 15/11M, or just the longest and the
 // shortest, as in 15-11M. A single range is a span from that number to itself.
-pub type Ranges = listed(Distances) | span(Range)
+pub type Ranges = per_color(Distances) | span(Range)
 
 pub fn span_of(distances: Distances) -> Range {
   claim distances.has(result.least) and distances.has(result.most)
@@ -45,7 +45,7 @@ pub type Light {
   // Only an alternating light may name a color twice, as in Al.WRWG.
   claim @is_alternating or has_no_repeats(@colors)
   // No color is left without a range, which would let it be seen from any distance.
-  claim if @ranges is some(:listed(distances)) { distances.size == distinct(@colors).size }
+  claim if @ranges is some(:per_color(distances)) { distances.size == distinct(@colors).size }
 
 spec fn has_no_repeats(colors: [Color]) -> Bool {
   every later in 0..colors.size {
@@ -85,7 +85,7 @@ pub fn Light.new(
 
   // Two ranges that aren't for two colors tell us only the longest and the shortest.
   claim if succeeds {
-    if printed is some(:listed(distances)) and distances.size != distinct(named).size {
+    if printed is some(:per_color(distances)) and distances.size != distinct(named).size {
       result.ranges == :span(span_of(distances))
     } else {
       result.ranges == printed
@@ -93,7 +93,7 @@ pub fn Light.new(
   }
 
   // No range is lost on the way, and `no_range_is_ignored` shows that each then goes to a color.
-  claim if succeeds and printed is some(:listed(distances)) {
+  claim if succeeds and printed is some(:per_color(distances)) {
     every distance in distances { is_printed(result, distance) }
   }
 
@@ -104,7 +104,7 @@ pub fn Light.new(
 }
 
 fn matched(ranges: Ranges, color_count: Int) -> Ranges {
-  :listed(distances) = ranges else return ranges
+  :per_color(distances) = ranges else return ranges
   if distances.size == color_count { return ranges }
   if distances.size > 2 { fail Mismatch { range_count: distances.size, color_count } }
   :span(span_of(distances))
@@ -171,10 +171,10 @@ pub fn Light.range_of(self, color: Color) -> Range? {
   // Each of the light's colors has a range, unless the chart gives none at all.
   claim if @colors.has(color) { (result is none) == (@ranges is none) }
 
-  // Listed ranges follow the order of the colors.
-  claim if @ranges is some(:listed(distances)) {
-    every index, listed in distinct(@colors) {
-      if listed == color {
+  // Ranges that are given per color follow the order of the colors.
+  claim if @ranges is some(:per_color(distances)) {
+    every index, named in distinct(@colors) {
+      if named == color {
         result is some(range) and range.least == distances[index] and range.most == distances[index]
       }
     }
@@ -192,7 +192,7 @@ pub fn Light.range_of(self, color: Color) -> Range? {
 
   palette = @palette()
   match try @ranges {
-    :listed(distances) => exactly(try distances.get(try palette.find(color)))
+    :per_color(distances) => exactly(try distances.get(try palette.find(color)))
     :span(span) => share_of_span(span, color, palette)
   }
 }
@@ -225,7 +225,7 @@ pub proof fn no_range_is_ignored(light: Light, distance: Distance) {
     light.range_of(color) is some(range) and (range.least == distance or range.most == distance)
   }
 
-  if light.ranges is some(:listed(distances)) and distances.find(distance) is some(index) {
+  if light.ranges is some(:per_color(distances)) and distances.find(distance) is some(index) {
     prove light.range_of(light.palette()[index])?.least == distance
   } else if light.colors.min_by(color => Int(color)) is some(best)
       and light.colors.max_by(color => Int(color)) is some(worst) {
@@ -237,7 +237,7 @@ pub proof fn no_range_is_ignored(light: Light, distance: Distance) {
 spec fn is_printed(light: Light, distance: Distance) -> Bool {
   ranges = light.ranges else return false
   match ranges {
-    :listed(distances) => distances.has(distance)
+    :per_color(distances) => distances.has(distance)
     :span(span) => distance == span.least or distance == span.most
   }
 }

@@ -37,11 +37,11 @@ test "each part is kept as it was written" {
 expect light_in("Fl 10s").colors == [:white]
 expect light_in("Fl.R.2.5s").rhythm.period == 2500
 expect light_in("Fl 2,25s 7,5m").rhythm.period == 2250 and light_in("Fl 7,5m").height == 750
-expect light_in("Fl WR 12,5/9,5M").ranges == :listed([125, 95])
+expect light_in("Fl WR 12,5/9,5M").ranges == :per_color([125, 95])
 expect light_in("Fl WR 12,5-9M").ranges == :span(Range { least: 90, most: 125 })
 expect light_in("Fl 100ft").height == 3048
 expect light_in("Fl 15m").ranges is none and light_in("Fl 15M").height is none
-expect light_in("Fl WR 12/9M").ranges == :listed([120, 90])
+expect light_in("Fl WR 12/9M").ranges == :per_color([120, 90])
 expect light_in("F Or").colors == [:orange] and light_in("F.Vi").colors == [:violet]
 expect light_in("Al.Oc.BuY.3s").rhythm.intervals.map(interval => interval.turn) == [0, 0, 1, 1]
 

@@ -114,7 +114,7 @@ fn read_ranges(figures: Str, written: Str) -> Ranges {
   if figures.has('-') or distances.size == 1 {
     :span(span_of(distances))
   } else {
-    :listed(distances)
+    :per_color(distances)
   }
 }
 

@@ -8,7 +8,7 @@ import ./reach { Distance, Height, Visibility, horizon_range }
 import ./sectors { Sectors }
 import ./ship { Ship, highest_eye, lowest_eye }
 import ./sight { look, may_carry, shows_all_round, unplaced }
-import ./words { capitalized, listed }
+import ./words { capitalized, joined_by_and }
 
 pub data Verdict { headline: Text, direction: Text, distance: Text }
 
@@ -57,12 +57,12 @@ fn direction(light: Light, sectors: Sectors, ship: Ship) -> Text {
 }
 
 fn why_held_back(numbers: [Int]) -> Text {
-  which = listed(numbers.map(number => "{number}"))
+  which = joined_by_and(numbers.map(number => "{number}"))
   subject = if numbers.size == 1 { "sector {which} is" } else { "sectors {which} are" }
   "Until {subject} mended, there's no telling what shows this way."
 }
 
-fn names(colors: [Color]) -> Text { listed(colors.map(color => Text(color.name))) }
+fn names(colors: [Color]) -> Text { joined_by_and(colors.map(color => Text(color.name))) }
 
 fn seen_headline(light: Light, colors: [Color]) -> Text {
   seen = names(light.palette().filter(color => colors.has(color)))

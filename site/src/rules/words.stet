@@ -11,9 +11,10 @@ pub fn capitalized(text: Str) -> Text {
   "{first.upper_ascii()}{text[first.size..]}"
 }
 
-pub fn listed(items: [Text]) -> Text {
+pub fn joined_by_and(items: [Text]) -> Text {
   if items.size < 2 { return items.join("") }
   "{items[..items.size - 1].join(", ")} and {items[items.size - 1]}"
 }
 
-expect listed(["red"]) == "red" and listed(["white", "red", "green"]) == "white, red and green"
+expect joined_by_and(["red"]) == "red"
+  and joined_by_and(["white", "red", "green"]) == "white, red and green"

@@ -49,7 +49,7 @@ test "with no white, no color is counted on past the shortest range, or ruled ou
   }
 }
 
-test "with no white, ranges that are listed still go one to each color" {
+test "with no white, ranges with a slash go one to each color" {
   tab = open_light("Fl GR 5s 21m 10/8M", green_and_red)
   place(tab, "000", "9")
   expect headline(tab) == "You see green"

@@ -6,7 +6,7 @@ import ../rules/color { Color }
 import ../rules/deck { in_view, outlook }
 import ../rules/rhythm { Interval }
 import ../rules/station { ShownLight }
-import ../rules/words { listed }
+import ../rules/words { joined_by_and }
 import ../state
 import ../voyage
 
@@ -65,7 +65,7 @@ fn caption() -> Text? {
     :none_to_count_on => "No light to count on"
     :none_in_sight => "No light in sight"
     :unknown(numbers) if state.has_several => {
-      which = listed(numbers.map(number => "{number}"))
+      which = joined_by_and(numbers.map(number => "{number}"))
       subject = if numbers.size == 1 { "light {which} shows" } else { "lights {which} show" }
       "What {subject} here isn't known yet"
     }

@@ -7,7 +7,7 @@ import ../rules/examples { made_up }
 import ../rules/numbers { scaled_text }
 import ../rules/sector_rows { Outcome, Row, most_rows }
 import ../rules/station { ShownLight }
-import ../rules/words { listed }
+import ../rules/words { joined_by_and }
 import ../state
 import ../voyage
 import ./light_name { LightName, labeled }
@@ -80,7 +80,7 @@ view SectorList(shown: ShownLight) {
 }
 
 fn made_up_text(numbers: [Int]) -> Text {
-  which = listed(numbers.map(number => "{number}"))
+  which = joined_by_and(numbers.map(number => "{number}"))
   if numbers.size == 1 {
     "Sector {which} is made up. Type your chart's over it, or remove it."
   } else {
