@@ -1,8 +1,8 @@
 // Checks lengths from the list of lights against what the chart says of that light.
 import ./character { Character, Groups }
-import ./definition { can_be_listed, ends_group, length_of, pauses_stand_out, time_spent }
+import ./definition { can_be_listed, ends_group, length_of, pauses_stand_out }
 import ./pattern { Lamp, long_flash_ms }
-import ./rhythm { Interval, Period }
+import ./rhythm { Interval, Period, time_in }
 
 // A mark is a flash, or an occulting light's eclipse, and a gap follows each.
 pub type Flaw =
@@ -55,12 +55,6 @@ fn flaw_in_order(cycle: [Interval], groups: Groups, mark: Lamp, gap: Lamp) -> Fl
   }
 
   none
-}
-
-fn time_in(cycle: [Interval], lamp: Lamp) -> Int {
-  claim result == time_spent(cycle, lamp)
-
-  cycle.filter(interval => interval.lamp == lamp).sum(interval => interval.ms)
 }
 
 // The gaps are what tell a lookout where a group ends.

@@ -1,7 +1,7 @@
 // Turns a character and a period into intervals of light and dark. All times are whole
 // milliseconds, so nothing is lost to rounding.
 import ./character { Character }
-import ./definition { in_turn, keeps_definition, length_of, plays }
+import ./definition { in_turn, keeps_definition, length_of, plays, time_spent }
 import ./flaw { fits, flaw_in }
 import ./pattern {
   Lamp, Pattern, is_allowed, keeps_its_definition, pattern_of, shortest_period, usual_beat,
@@ -189,9 +189,9 @@ pub fn Rhythm.index_at(self, elapsed: Int) -> Int {
   panic("the intervals add up to the period")
 }
 
-// How long the lamp spends in this state during one period.
-pub fn Rhythm.time_spent(self, lamp: Lamp) -> Int {
-  claim result == definition.time_spent(@intervals, lamp)
+// How long the lamp spends in this state.
+pub fn time_in(intervals: [Interval], lamp: Lamp) -> Int {
+  claim result == time_spent(intervals, lamp)
 
-  @intervals.filter(interval => interval.lamp == lamp).sum(interval => interval.ms)
+  intervals.filter(interval => interval.lamp == lamp).sum(interval => interval.ms)
 }

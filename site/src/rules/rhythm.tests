@@ -117,13 +117,13 @@ test "a flashing light can be counted, and is mostly dark" (groups: Groups, peri
   }
 
   expect counted == groups.map(each => Int(each))
-  expect rhythm.time_spent(:bright) < rhythm.time_spent(:dark)
+  expect time_in(rhythm.intervals, :bright) < time_in(rhythm.intervals, :dark)
 }
 
 test "an occulting light is mostly lit" (count: Count) {
   rhythm = Rhythm(:occulting([count]), none)
   expect rhythm.intervals.count(interval => interval.lamp == :dark) == count
-  expect rhythm.time_spent(:bright) > rhythm.time_spent(:dark)
+  expect time_in(rhythm.intervals, :bright) > time_in(rhythm.intervals, :dark)
 }
 
 test "quick flashes keep to their rate, however tight the period" (pace: Pace, period: Period) {

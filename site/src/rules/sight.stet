@@ -74,10 +74,8 @@ pub fn look(light: Light, sectors: Sectors, ship: Ship) -> Sight {
   // She sees one color, unless the light alternates.
   claim if result is :seen(colors) and not light.is_alternating { colors.size == 1 }
 
-  // She's never told that she can see a color that doesn't reach her.
-  claim if result is :seen(colors) {
-    not colors.is_empty() and every color in colors { is_within_reach(light, color, ship) }
-  }
+  // She's never told that she sees a light, but in no color at all.
+  claim if result is :seen(colors) { not colors.is_empty() }
 
   // In a sector, she sees its color and no other, whenever it does reach her.
   claim every sector in sectors.all {

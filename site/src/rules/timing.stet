@@ -1,6 +1,6 @@
 // Writes a rhythm out in figures.
 import ./numbers { scaled_text, seconds_text }
-import ./rhythm { Rhythm }
+import ./rhythm { Rhythm, time_in }
 
 // Gives "0.5 + (4.5) = 5 s". The dark intervals are in brackets, as in a list of lights.
 pub fn sequence_text(rhythm: Rhythm) -> Text {
@@ -21,9 +21,9 @@ pub fn lengths_text(rhythm: Rhythm) -> Text {
 }
 
 pub fn totals_text(rhythm: Rhythm) -> Text {
-  dark = rhythm.time_spent(:dark)
+  dark = time_in(rhythm.intervals, :dark)
   if dark == 0 { return "It's never dark." }
-  lit = rhythm.time_spent(:bright) + rhythm.time_spent(:dim)
+  lit = time_in(rhythm.intervals, :bright) + time_in(rhythm.intervals, :dim)
   "That's {seconds_text(lit)} of light and {seconds_text(dark)} of dark, which is in brackets."
 }
 

@@ -8,7 +8,7 @@ import ./reach { Distance, Height, Visibility, horizon_range }
 import ./sectors { Sectors }
 import ./ship { Ship, highest_eye, lowest_eye }
 import ./sight { look, may_carry, shows_all_round, unplaced }
-import ./words { capitalized, joined_by_and }
+import ./words { capitalized, joined_by_and, numbered_with_verb }
 
 pub data Verdict { headline: Text, direction: Text, distance: Text }
 
@@ -57,8 +57,7 @@ fn direction(light: Light, sectors: Sectors, ship: Ship) -> Text {
 }
 
 fn why_held_back(numbers: [Int]) -> Text {
-  which = joined_by_and(numbers.map(number => "{number}"))
-  subject = if numbers.size == 1 { "sector {which} is" } else { "sectors {which} are" }
+  subject = numbered_with_verb("sector", numbers, "is", "are")
   "Until {subject} mended, there's no telling what shows this way."
 }
 

@@ -18,3 +18,13 @@ pub fn joined_by_and(items: [Text]) -> Text {
 
 expect joined_by_and(["red"]) == "red"
   and joined_by_and(["white", "red", "green"]) == "white, red and green"
+
+// Gives "sector 3 is" or "sectors 3 and 4 are". The verb is `one` for one number, and else
+// `several`.
+pub fn numbered_with_verb(noun: Str, numbers: [Int], one: Str, several: Str) -> Text {
+  which = joined_by_and(numbers.map(number => "{number}"))
+  if numbers.size == 1 { "{noun} {which} {one}" } else { "{noun}s {which} {several}" }
+}
+
+expect numbered_with_verb("light", [2], "shows", "show") == "light 2 shows"
+expect numbered_with_verb("sector", [3, 4], "is", "are") == "sectors 3 and 4 are"

@@ -6,7 +6,7 @@ import ../rules/color { Color }
 import ../rules/deck { in_view, outlook }
 import ../rules/rhythm { Interval }
 import ../rules/station { ShownLight }
-import ../rules/words { joined_by_and }
+import ../rules/words { numbered_with_verb }
 import ../state
 import ../voyage
 
@@ -64,11 +64,8 @@ fn caption() -> Text? {
     :some_seen => none
     :none_to_count_on => "No light to count on"
     :none_in_sight => "No light in sight"
-    :unknown(numbers) if state.has_several => {
-      which = joined_by_and(numbers.map(number => "{number}"))
-      subject = if numbers.size == 1 { "light {which} shows" } else { "lights {which} show" }
-      "What {subject} here isn't known yet"
-    }
+    :unknown(numbers) if state.has_several =>
+      "What {numbered_with_verb("light", numbers, "shows", "show")} here isn't known yet"
     :unknown(_) if state.lights[0].sectors().need_mending() => "What shows here isn't known yet"
     :unknown(_) => "Its color here isn't known yet"
   }

@@ -7,7 +7,7 @@ import ../rules/examples { made_up }
 import ../rules/numbers { scaled_text }
 import ../rules/sector_rows { Outcome, Row, most_rows }
 import ../rules/station { ShownLight }
-import ../rules/words { joined_by_and }
+import ../rules/words { numbered_with_verb }
 import ../state
 import ../voyage
 import ./light_name { LightName, labeled }
@@ -80,12 +80,9 @@ view SectorList(shown: ShownLight) {
 }
 
 fn made_up_text(numbers: [Int]) -> Text {
-  which = joined_by_and(numbers.map(number => "{number}"))
-  if numbers.size == 1 {
-    "Sector {which} is made up. Type your chart's over it, or remove it."
-  } else {
-    "Sectors {which} are made up. Type your chart's over them, or remove them."
-  }
+  subject = numbered_with_verb("Sector", numbers, "is", "are")
+  them = if numbers.size == 1 { "it" } else { "them" }
+  "{subject} made up. Type your chart's over {them}, or remove {them}."
 }
 
 view SectorRow(shown: ShownLight, row: Row, number: Int, outcome: Outcome) {
