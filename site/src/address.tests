@@ -1,6 +1,6 @@
 import test_tabs { css, open_tab, wait }
 import ./helpers {
-  Moves, enter, headline, lengths_field, make, place, real_lengths, text_of, work_in,
+  Moves, enter, headline, label_of, lengths_field, make, place, real_lengths, text_of, work_in,
 }
 
 with test_tabs
@@ -113,7 +113,7 @@ test "a link is spelled the same way every time, and leaves out a list that has 
   tab.type("Light description", "Fl 5s & Oc.R.4s")
   tab.click("Add a sector, light 2")
   tab.type("Sector 1 from, light 2", "28")
-  tab.type("Lengths from the list of lights, light 2", "(1)+3")
+  tab.type(label_of(lengths_field, 2, 2), "(1)+3")
   light = "/?light=Fl%205s%20%26%20Oc.R.4s"
   rest = "&sectors=~R-28-&bearing=45&off=6&eye=4&lengths=~%281%29%2B3&own=2"
   wait(1s)

@@ -21,6 +21,14 @@ pub fn text_of(tab: BrowserTab, selector: Str) -> Text { tab.texts(css(selector)
 
 pub fn headline(tab: BrowserTab) -> Text { text_of(tab, ".headline") }
 
+// Whether the chart has a lone light lit.
+pub fn is_lit(tab: BrowserTab) -> Bool { tab.count(css("#chart .eclipsed")) == 0 }
+
+// A control's label. It ends with its light's number if the page has more lights than one.
+pub fn label_of(label: Str, light: Int, lights: Int) -> Text {
+  if lights > 1 { "{label}, light {light}" } else { label }
+}
+
 pub fn number_in(tab: BrowserTab, target: Str, attribute: Str) -> F64 {
   (tab.attribute(target, attribute) else "").to_float() else panic("{attribute} isn't a number")
 }
@@ -57,17 +65,16 @@ pub type Moves = List<Move> where it.size <= 8
 // She works on the sectors and lengths of the last light.
 pub fn make(tab: BrowserTab, move: Move) {
   light = tab.count(css("#sectors ol"))
-  whose: Text = if light > 1 { ", light {light}" } else { "" }
   rows = tab.count(css("#sectors-{light} li"))
   match move {
     :describe(typing) => tab.type("Light description", typing.text)
     :pick(example) => tab.click("{example.title}: {example.text}")
     :add_sector(typing) => {
-      tab.click("Add a sector{whose}")
-      tab.type("Sector {rows + 1} to{whose}", typing.text.first_chars(12))
+      tab.click(label_of("Add a sector", light, light))
+      tab.type(label_of("Sector {rows + 1} to", light, light), typing.text.first_chars(12))
     }
-    :remove_sector => if rows > 0 { tab.click("Remove sector 1{whose}") }
-    :clear_sectors => if rows > 0 { tab.click("Clear all{whose}") }
+    :remove_sector => if rows > 0 { tab.click(label_of("Remove sector 1", light, light)) }
+    :clear_sectors => if rows > 0 { tab.click(label_of("Clear all", light, light)) }
     :type_lengths(is_mistaken) => if tab.count(lengths_of(light)) > 0 {
       tab.type(lengths_of(light), if is_mistaken { " 1 + ~%41&" } else { real_lengths })
     }

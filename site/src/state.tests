@@ -1,6 +1,7 @@
 import test_tabs { BrowserTab, css, open_tab, wait }
 import ./helpers {
-  headline, lengths_field, open_light, open_shoal, place, text_of, undo, with_shoal, work_in,
+  headline, label_of, lengths_field, open_light, open_shoal, place, text_of, undo, with_shoal,
+  work_in,
 }
 import ./rules/examples { Example }
 
@@ -10,9 +11,8 @@ with test_tabs
 fn lists_in(tab: BrowserTab) -> List<List<Text>> {
   count = tab.count(css("#sectors ol"))
   List.filled_by(count, index => {
-    whose: Text = if count > 1 { ", light {index + 1}" } else { "" }
     rows = tab.count(css("#sectors-{index + 1} li"))
-    List.filled_by(rows, row => tab.value("Sector {row + 1} from{whose}"))
+    List.filled_by(rows, row => tab.value(label_of("Sector {row + 1} from", index + 1, count)))
   })
 }
 
@@ -20,10 +20,10 @@ test "each light's sectors are copied into its own list, and may overlap another
   tab = open_tab("/")
   tab.type("Light description", with_shoal)
   for (light, from, to) in [(1, "221", "141"), (2, "271", "291")] {
-    tab.click("Add a sector, light {light}")
-    expect tab.is_focused("Sector 1 from, light {light}")
-    tab.type("Sector 1 from, light {light}", from)
-    tab.type("Sector 1 to, light {light}", to)
+    tab.click(label_of("Add a sector", light, 2))
+    expect tab.is_focused(label_of("Sector 1 from", light, 2))
+    tab.type(label_of("Sector 1 from", light, 2), from)
+    tab.type(label_of("Sector 1 to", light, 2), to)
   }
 
   expect tab.value("Color of sector 1, light 2") == "red"
@@ -52,7 +52,7 @@ test "an example replaces every list, and Undo brings back even one whose light 
 }
 
 test "lengths stay with their light's number through an edit, a reload and deleting the light" {
-  (white, field) = ("Fl(2)10s41m17M", "{lengths_field}, light 2")
+  (white, field) = ("Fl(2)10s41m17M", label_of(lengths_field, 2, 2))
   tab = open_light("{white} & Oc.R.4s12m8M")
   for step in ["type", "edit", "reload", "delete", "delete and reload"] {
     if step == "type" { tab.type(field, "(1.5)+2.5") }
@@ -67,7 +67,7 @@ test "lengths stay with their light's number through an edit, a reload and delet
     }
 
     expect tab.texts(css(".sequence")) == ["0.5 + (1) + 0.5 + (8) = 10 s", "(1.5) + 2.5 = 4 s"]
-    expect tab.value(field) == "(1.5)+2.5" and tab.value("{lengths_field}, light 1") == ""
+    expect tab.value(field) == "(1.5)+2.5" and tab.value(label_of(lengths_field, 1, 2)) == ""
   }
 }
 
@@ -100,19 +100,18 @@ test "whatever she does, each list stays with its light's number" (edits: Edits)
       }
       :add(number) | :remove(number) | :clear(number) | :undo_clear(number) => {
         if number > count { continue }
-        whose: Text = if count > 1 { ", light {number}" } else { "" }
         edit list = model[number - 1]
         if change is :add(_) {
-          tab.click("Add a sector{whose}")
+          tab.click(label_of("Add a sector", number, count))
           list.push("{step}")
-          tab.type("Sector {list.size} from{whose}", "{step}")
+          tab.type(label_of("Sector {list.size} from", number, count), "{step}")
         } else if list.is_empty() {
-          expect tab.is_disabled("Clear all{whose}")
+          expect tab.is_disabled(label_of("Clear all", number, count))
         } else if change is :remove(_) {
-          tab.click("Remove sector 1{whose}")
+          tab.click(label_of("Remove sector 1", number, count))
           _ = list.remove(0)
         } else {
-          tab.click("Clear all{whose}")
+          tab.click(label_of("Clear all", number, count))
           if change is :clear(_) { list.clear() } else { undo(tab) }
         }
       }
@@ -125,14 +124,15 @@ test "whatever she does, each list stays with its light's number" (edits: Edits)
 // The ways in which the page gives her work back.
 type Return = by_reload | by_link | by_undoing_clear | by_undoing_removal | by_undoing_example
 
-// Returns the tab that she carries on in. `whose` names the light, if there are several.
-fn come_back(tab: BrowserTab, way: Return, whose: Str = "") -> BrowserTab {
+// Returns the tab that she carries on in. `last` is the number of the last light, whose list she
+// risks.
+fn come_back(tab: BrowserTab, way: Return, last: Int = 1) -> BrowserTab {
   wait(1s)
   match way {
     :by_reload => tab.reload()
     :by_link => return open_tab(tab.address(), browser: "phone")
-    :by_undoing_clear => tab.click("Clear all{whose}")
-    :by_undoing_removal => tab.click("Remove sector 1{whose}")
+    :by_undoing_clear => tab.click(label_of("Clear all", last, last))
+    :by_undoing_removal => tab.click(label_of("Remove sector 1", last, last))
     :by_undoing_example => tab.click("Pier head: F.G.7m3M")
   }
 
@@ -210,30 +210,27 @@ test "whose a list is depends only on what she did to it, however it comes back"
   way: Return,
 ) {
   set_time_limit(120s)
-  (number, whose, other_light) = if example == :shoal {
-    (2, ", light 2", "F & Al.BuY")
-  } else {
-    (1, "", "Al.BuY")
-  }
-
-  rows = example.lists()[number - 1]
+  (last, other_light) = if example == :shoal { (2, "F & Al.BuY") } else { (1, "Al.BuY") }
+  rows = example.lists()[last - 1]
   first = open_tab("/")
   first.set_frame_rate(1)
   first.click("{example.title}: {example.text}")
   match touch {
     :untouched => {}
-    :retyped => for limit in ["1", rows[0].to] { first.type("Sector 1 to{whose}", limit) }
+    :retyped => for limit in ["1", rows[0].to] {
+      first.type(label_of("Sector 1 to", last, last), limit)
+    }
     :added_and_removed => {
-      first.click("Add a sector{whose}")
-      first.click("Remove sector {rows.size + 1}{whose}")
+      first.click(label_of("Add a sector", last, last))
+      first.click(label_of("Remove sector {rows.size + 1}", last, last))
     }
     :copied_by_hand => {
-      first.click("Clear all{whose}")
+      first.click(label_of("Clear all", last, last))
       for index, row in rows {
-        first.click("Add a sector{whose}")
-        first.type("Color of sector {index + 1}{whose}", row.color.title)
-        first.type("Sector {index + 1} from{whose}", row.from)
-        first.type("Sector {index + 1} to{whose}", row.to)
+        first.click(label_of("Add a sector", last, last))
+        first.type(label_of("Color of sector {index + 1}", last, last), row.color.title)
+        first.type(label_of("Sector {index + 1} from", last, last), row.from)
+        first.type(label_of("Sector {index + 1} to", last, last), row.to)
       }
     }
   }
@@ -246,8 +243,8 @@ test "whose a list is depends only on what she did to it, however it comes back"
   // Going from one untouched example to another would have nothing to undo.
   if not is_hers { first.type("Light description", "{example.text} AIS") }
   before = work_in(first)
-  tab = come_back(first, way, whose)
+  tab = come_back(first, way, last)
   expect work_in(tab) == before
   tab.type("Light description", other_light)
-  expect lists_in(tab)[number - 1].size == (if is_hers { rows.size } else { 0 })
+  expect lists_in(tab)[last - 1].size == (if is_hers { rows.size } else { 0 })
 }

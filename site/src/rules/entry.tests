@@ -1,7 +1,4 @@
-fn complaint(text: Str) -> Text {
-  _ = read_entry(text) catch problem { return problem.message }
-  "none"
-}
+import ./helpers { complaint }
 
 test "a horn, a racon and AIS don't make a third light" {
   entry = read_entry("Fl(2)10s41m17M & Iso.R.10s28m8M Horn(1)30s Racon(T)(3&10cm) AIS")
@@ -27,7 +24,7 @@ test "an entry is refused for any light that can't be read, which is named" {
     ("Fl(2&3)", "A bracket isn't closed"),
   )
 
-  expect complaint(text).starts_with(expected)
+  expect complaint(read_entry, text).starts_with(expected)
 }
 
 const lights: List<Text> = [
@@ -55,6 +52,6 @@ test "each light is read just as it would be alone" {
 }
 
 test "any text is read or refused, without a panic" (before: Text, after: Text) {
-  expect not complaint("{before}&{after}").is_empty()
-  expect not complaint("F Racon({before}&{after})").is_empty()
+  expect not complaint(read_entry, "{before}&{after}").is_empty()
+  expect not complaint(read_entry, "F Racon({before}&{after})").is_empty()
 }

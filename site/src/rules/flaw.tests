@@ -1,9 +1,9 @@
-import ./notation { read_description }
+import ./helpers { light_in }
 import ./read_lengths { read_lengths }
 import ./rhythm { Rhythm }
 
 fn flaw(description: Str, lengths: Str) -> Flaw? {
-  light = read_description(description).light
+  light = light_in(description)
   flaw_in(read_lengths(lengths), light.character, light.rhythm.period)
 }
 

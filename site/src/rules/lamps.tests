@@ -1,4 +1,5 @@
 import ./explain { explain }
+import ./helpers { complaint }
 import ./notation { read_description }
 
 fn lamps_in(text: Str) -> Lamps { read_description(text).lamps }
@@ -47,10 +48,5 @@ test "a count or an arrangement that can't be right is refused, with its reason"
     ("2Horn", "There's no light here"),
   )
 
-  _ = read_description(text) catch problem {
-    expect problem.message.contains(expected)
-    return
-  }
-
-  panic("“{text}” was read")
+  expect complaint(read_description, text).contains(expected)
 }

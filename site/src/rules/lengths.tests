@@ -1,7 +1,7 @@
-import ./notation { read_description }
+import ./helpers { light_in }
 import ./timing { sequence_text, source_text }
 
-fn has_field(description: Str) -> Bool { read_description(description).light.takes_lengths() }
+fn has_field(description: Str) -> Bool { light_in(description).takes_lengths() }
 
 expect [
   "Fl 5s", "Fl(2+1) R 10s", "LFl 10s", "LFl(2) 20s", "Oc.R.4s", "Dir Oc(2) WR 10s",
@@ -15,7 +15,7 @@ expect not [
 
 // The reason for refusing the lengths, or else the line of figures.
 fn outcome(description: Str, typed: Str) -> Text {
-  applied = apply_lengths(read_description(description).light, typed)
+  applied = apply_lengths(light_in(description), typed)
   (applied.refusal else sequence_text(applied.light.rhythm)).replace("\u{a0}", " ")
 }
 
@@ -55,7 +55,7 @@ test "lengths with two mistakes or more get one reason" {
 }
 
 test "the label says whose lengths they are, even if hers are the ones that were assumed" {
-  light = read_description("Fl 5s").light
+  light = light_in("Fl 5s")
   expect ["", "0.5+(4.5)", "0.5+(4)"].map(
     typed => source_text(apply_lengths(light, typed).light.rhythm) else ""
   ) == ["Flash lengths assumed", "Lengths from your list", "Flash lengths assumed"]

@@ -1,13 +1,7 @@
 import unicode
 import ./character { Groups }
-import ./light { Colors, Light, Range, distinct }
-
-fn light_in(text: Str) -> Light { read_description(text).light }
-
-fn complaint(text: Str) -> Text {
-  _ = read_description(text) catch problem { return problem.message }
-  "none"
-}
+import ./helpers { complaint, light_in }
+import ./light { Colors, Range, distinct }
 
 test "the trainee's light is read, however the chart spaces it" {
   text = each(
@@ -90,7 +84,7 @@ test "a mistake gets a sentence that says what's wrong" {
     ("Al.WRWRWRWRW", "up to eight colors"),
   )
 
-  expect complaint(text).contains(expected)
+  expect complaint(read_description, text).contains(expected)
 }
 
 test "a refusal names the mistake that was made" {
@@ -113,11 +107,11 @@ test "a refusal names the mistake that was made" {
     ("LFl 4s", "so short a period"),
   )
 
-  expect complaint(text).contains(expected)
+  expect complaint(read_description, text).contains(expected)
 }
 
 fn is_refused_as_paint(text: Str) -> Bool {
-  reason = complaint(text)
+  reason = complaint(read_description, text)
   reason.starts_with("Colors come straight after the rhythm") and reason.contains("a buoy's paint")
 }
 
@@ -137,7 +131,8 @@ test "a buoy's paint isn't read as its light's colors" {
 }
 
 test "a buoy's number isn't read as a count of lamps" {
-  expect complaint(each(`"3" Fl G 4s`, "“3” Fl G 4s")).starts_with("“3” is a mark's name")
+  expect complaint(read_description, each(`"3" Fl G 4s`, "“3” Fl G 4s"))
+    .starts_with("“3” is a mark's name")
   expect read_description("3 Fl G 4s").lamps.count == 3
   expect read_description(`"2F.R(vert)"`) == read_description("2F.R(vert)")
 }
@@ -322,13 +317,14 @@ test "a number in quotes of its own is a name wherever it is, and other quotes d
       for name in ["{open}{number}{close}", "{open} {number}, {close}"] {
         text = (parts[..at] + [name] + parts[at..]).join(" ")
         for whole in [text, text.replace(" ", ""), "“{text}”"] {
-          expect complaint(whole).starts_with("“{number}” is a mark's name")
+          expect complaint(read_description, whole).starts_with("“{number}” is a mark's name")
         }
       }
     }
 
     for counted in ["{number % 6} {parts.join(" ")}", "{number % 6}{parts.join(".")}"] {
-      expect complaint("{open}{counted}{close}") == complaint(counted)
+      expect complaint(read_description, "{open}{counted}{close}")
+        == complaint(read_description, counted)
     }
   }
 }
@@ -341,7 +337,8 @@ const pieces: List<Text> = [
 
 test "any jumble of pieces is read or refused, without a panic" (picks: List<u8>, tail: Text) {
   text = picks.map(pick => pieces[Int(pick) % pieces.size]).join("")
-  expect not complaint(text).is_empty() and not complaint("Fl {text}{tail}").is_empty()
+  expect not complaint(read_description, text).is_empty()
+    and not complaint(read_description, "Fl {text}{tail}").is_empty()
 }
 
 fn joins_letters(before: Str, after: Str) -> Bool {
@@ -377,7 +374,7 @@ test "what a refusal quotes is in the text, and is never blank or part of a word
   choices = pieces + strays
   jumble = picks.map(pick => choices[Int(pick) % choices.size]).join("")
   for text in [jumble, "Fl {jumble}", "Fl 5s 15{jumble}"] {
-    quoted = complaint(text).cut_text("“").1 else continue
+    quoted = complaint(read_description, text).cut_text("“").1 else continue
     quote = quoted.cut_text("”").0
     expect not unicode.trim(quote).is_empty()
     expect stands_whole_in(text.replace("\u{2009}", " ").replace("\n", " "), quote)
@@ -389,7 +386,7 @@ test "an unknown word is what's refused, whichever abbreviation it starts like" 
   for stem in ["", "F", "Fl", "Q", "Al", "Oc", "Ldg", "R", "Bu", "WG", "Dia", "AIS", "S", "m"] {
     for at in 0..=parts.size {
       text = (parts[..at] + ["{stem}xø"] + parts[at..]).join(" ")
-      expect complaint(text).starts_with("“{stem}xø” isn't understood")
+      expect complaint(read_description, text).starts_with("“{stem}xø” isn't understood")
     }
   }
 
@@ -397,7 +394,7 @@ test "an unknown word is what's refused, whichever abbreviation it starts like" 
     for unit in ["s", "Sec", "m", "M", "NM", "ft", "sW"] {
       for at in 2..parts.size {
         text = (parts[..at] + ["{figures}{unit}xø"] + parts[at..]).join(" ")
-        expect complaint(text).starts_with("“{unit}xø” isn't understood")
+        expect complaint(read_description, text).starts_with("“{unit}xø” isn't understood")
       }
     }
   }
@@ -407,8 +404,9 @@ test "a period is called too short only if she gave one, and a longer one would 
   character: Character,
   seconds: Whole?,
 ) {
-  reason = complaint(written(character) + (seconds.map(given => " {given}s") else ""))
-  fits_longest = not complaint("{written(character)} 120s").contains("n't fit")
+  reason =
+    complaint(read_description, written(character) + (seconds.map(given => " {given}s") else ""))
+  fits_longest = not complaint(read_description, "{written(character)} 120s").contains("n't fit")
   expect reason.starts_with("So many flashes") == not fits_longest
   if reason.contains("so short a period") { expect seconds is not none and fits_longest }
 }
@@ -433,5 +431,5 @@ test "a description with two mistakes gets one reason" {
     ("Fl(9) 2s 9/8/7M", "That rhythm doesn't fit"),
   )
 
-  expect complaint(text).starts_with(expected)
+  expect complaint(read_description, text).starts_with(expected)
 }

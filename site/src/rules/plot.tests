@@ -1,4 +1,4 @@
-import ./notation { read_description }
+import ./helpers { light_in }
 
 fn sectors_of(limits: [(Bearing, Bearing)]) -> Sectors {
   var sectors = Sectors()
@@ -6,13 +6,13 @@ fn sectors_of(limits: [(Bearing, Bearing)]) -> Sectors {
   sectors
 }
 
-fn radius_for(text: Str) -> Int { chart_radius(read_description(text).light) }
+fn radius_for(text: Str) -> Int { chart_radius(light_in(text)) }
 
 expect ["Fl WRG 15-11M", "Fl 99M", "Fl 1M", "Fl 21m", "Fl"].map(text => radius_for(text))
   == [200, 1200, 20, 320, 60]
 
 test "the gaps between sectors are obscured, across north too" {
-  light = read_description("Fl 5s").light
+  light = light_in("Fl 5s")
   expect obscured_arcs(light, sectors_of([(2000, 3000), (100, 900), (900, 1000)]))
     == [Arc { from: 3000, to: 100 }, Arc { from: 1000, to: 2000 }]
   expect obscured_arcs(light, sectors_of([(0, 0)])).is_empty()

@@ -1,24 +1,16 @@
 import ./character { Groups }
+import ./helpers { complaint, signed }
 import ./rhythm { Period, Rhythm }
 import ./timing { lengths_text }
 
-// Light is positive and dark is negative.
-fn signed(text: Str) -> List<Int> {
-  read_lengths(text)
-    .map(interval => if interval.lamp == :dark { -interval.ms } else { interval.ms })
-}
+fn lengths_in(text: Str) -> List<Int> { signed(read_lengths(text)) }
 
-test signed {
+test lengths_in {
   "0.3+(2.2)+0.3+(7.2)"     => [300, -2200, 300, -7200]
   "2,5 + (7,5)"             => [2500, -7500]
   "0.25+(4.75)"             => [250, -4750]
   "(1.5)+2.5"               => [-1500, 2500]
   " 02.50\u{a0}+\t( 117 ) " => [2500, -117_000]
-}
-
-fn complaint(text: Str) -> Text {
-  _ = read_lengths(text) catch problem { return problem.message }
-  ""
 }
 
 test "a length that can't be read is quoted" {
@@ -41,11 +33,11 @@ test "a length that can't be read is quoted" {
     "9999999999999999",
     "0.3 seconds of darkness",
   )
-  expect complaint("0.3 + {term}").starts_with("“{term}” can't be read.")
+  expect complaint(read_lengths, "0.3 + {term}").starts_with("“{term}” can't be read.")
 }
 
 expect ["0.3+", "+0.3", "0.3+ +(2)"].all(
-  text => complaint(text) == "A length is missing beside a +."
+  text => complaint(read_lengths, text) == "A length is missing beside a +."
 )
 
 test "any text is refused, or read with no length left out" (text: Text) {

@@ -1,11 +1,7 @@
 import ./explain { explain }
+import ./helpers { complaint }
 import ./notation { read_description }
 import ./signal { Sounder }
-
-fn complaint(text: Str) -> Text {
-  _ = read_description(text) catch problem { return problem.message }
-  "none"
-}
 
 fn last_explained(text: Str) -> Text {
   last = explain(read_description("Fl {text}")).last() else panic("a light has parts")
@@ -67,7 +63,7 @@ test "what could be either the light's or a signal's is refused" {
     ("Fl 5 Siren", "“5” needs a unit"),
   )
 
-  expect complaint(text).contains(expected)
+  expect complaint(read_description, text).contains(expected)
 }
 
 // Each ends in something that the first letter or figure of a signal could be added to.

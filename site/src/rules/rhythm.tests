@@ -1,27 +1,23 @@
 import ./character { Count, Groups, Pace }
-
-// Light is positive and dark is negative, which makes a rhythm short enough to write by hand.
-fn signed(rhythm: Rhythm) -> List<Int> {
-  rhythm.intervals.map(interval => if interval.lamp == :dark { -interval.ms } else { interval.ms })
-}
+import ./helpers { signed }
 
 fn flashes(rhythm: Rhythm) -> List<Int> {
   rhythm.intervals.filter(interval => interval.lamp == :bright).map(interval => interval.ms)
 }
 
-expect signed(Rhythm(:flashing([3]), 15_000)) == [500, -1000, 500, -1000, 500, -11_500]
-expect signed(Rhythm(:flashing([2, 1]), 6000)) == [300, -600, 300, -1500, 300, -3000]
-expect signed(Rhythm(:long_flashing([1]), 10_000)) == [2000, -8000]
-expect signed(Rhythm(:long_flashing([2]), 10_000)) == [2000, -1500, 2000, -4500]
-expect signed(Rhythm(:occulting([2]), 10_000)) == [-1000, 2000, -1000, 6000]
-expect signed(Rhythm(:isophase, 2500)) == [1250, -1250]
-expect signed(Rhythm(:quick(:quick, :continuous), none)) == [400, -600]
+expect signed(Rhythm(:flashing([3]), 15_000).intervals) == [500, -1000, 500, -1000, 500, -11_500]
+expect signed(Rhythm(:flashing([2, 1]), 6000).intervals) == [300, -600, 300, -1500, 300, -3000]
+expect signed(Rhythm(:long_flashing([1]), 10_000).intervals) == [2000, -8000]
+expect signed(Rhythm(:long_flashing([2]), 10_000).intervals) == [2000, -1500, 2000, -4500]
+expect signed(Rhythm(:occulting([2]), 10_000).intervals) == [-1000, 2000, -1000, 6000]
+expect signed(Rhythm(:isophase, 2500).intervals) == [1250, -1250]
+expect signed(Rhythm(:quick(:quick, :continuous), none).intervals) == [400, -600]
 
-expect signed(Rhythm(:quick(:very_quick, :grouped([3])), 5000))
+expect signed(Rhythm(:quick(:very_quick, :grouped([3])), 5000).intervals)
   == [200, -300, 200, -300, 200, -3800]
 
-expect signed(Rhythm(:morse("A"), 8000)) == [500, -500, 1500, -5500]
-expect signed(Rhythm(:morse("EE"), 8000)) == [500, -1500, 500, -5500]
+expect signed(Rhythm(:morse("A"), 8000).intervals) == [500, -500, 1500, -5500]
+expect signed(Rhythm(:morse("EE"), 8000).intervals) == [500, -1500, 500, -5500]
 
 expect flashes(Rhythm(:quick(:quick, :then_long_flash(6)), 15_000))
   == [400, 400, 400, 400, 400, 400, 2000]
@@ -40,7 +36,7 @@ expect Rhythm(:fixed, 5000) fails Misfit.period_on_fixed_light
 
 test "long flashes are refused a period that would leave them lit for half of it" {
   expect Rhythm(:long_flashing([1]), 4000) fails Misfit.period_too_short
-  expect signed(Rhythm(:long_flashing([1]), 4010)) == [2000, -2010]
+  expect signed(Rhythm(:long_flashing([1]), 4010).intervals) == [2000, -2010]
   expect Rhythm(:long_flashing([5]), 20_000) fails Misfit.period_too_short
   expect Rhythm(:long_flashing([1]), 8000, turns: 2) fails Misfit.period_too_short
 }

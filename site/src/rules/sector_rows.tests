@@ -1,8 +1,8 @@
-import ./notation { read_description }
+import ./helpers { light_in }
 
 fn outcomes(limits: [(Color, Str, Str)]) -> List<Outcome> {
   rows = limits.map(((color, from, to)) => Row { id: 0, color, from, to })
-  survey(rows, read_description("Fl WR 5s").light).outcomes
+  survey(rows, light_in("Fl WR 5s")).outcomes
 }
 
 test "a row may cross north, or go all round" {
@@ -34,7 +34,7 @@ test "a faulty row is left out, and doesn't spoil those after it" {
 }
 
 test "a new row starts where the last one ends, in the next color" {
-  light = read_description("Fl WR 5s").light
+  light = light_in("Fl WR 5s")
   expect next_row([], light, 1) == Row { id: 1, color: :white }
   expect next_row([Row { id: 1, color: :white, from: "350", to: "010" }], light, 2)
     == Row { id: 2, color: :red, from: "010" }

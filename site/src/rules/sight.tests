@@ -1,5 +1,5 @@
 import ./bearing { Arc }
-import ./notation { read_description }
+import ./helpers { light_in }
 import ./sectors { Sector }
 
 fn three_sectors() -> Sectors {
@@ -12,7 +12,7 @@ fn three_sectors() -> Sectors {
 
 fn sight_of(text: Str, sectors: Sectors, degrees: Int, tenths: Int, eye_meters: Int = 4) -> Sight {
   ship = Ship { bearing_to_light: degrees * 10, distance: tenths, eye: eye_meters * 100 }
-  look(read_description(text).light, sectors, ship)
+  look(light_in(text), sectors, ship)
 }
 
 test "the trainee's light, from all round" {

@@ -1,9 +1,9 @@
-import ./notation { read_description }
+import ./helpers { light_in }
 import ./sector_rows { Row, survey }
 
 fn all_round(text: Str, distance: Int) -> (Text, Text) {
   ship = Ship { bearing_to_light: 0, distance, eye: 400 }
-  said = verdict(read_description(text).light, Sectors(), ship)
+  said = verdict(light_in(text), Sectors(), ship)
   (said.headline, said.distance)
 }
 
@@ -43,7 +43,7 @@ expect all_round("Al.WG 20s 50m 12/9M", 80).1
   == "At 8\u{a0}M you're within green's stated range of 9\u{a0}M, and the light is above the horizon."
 
 fn direction_in(text: Str, from: Str, to: Str, degrees: Int) -> Text {
-  light = read_description(text).light
+  light = light_in(text)
   sectors = survey([Row { id: 0, color: :white, from, to }], light).sectors
   verdict(light, sectors, Ship { bearing_to_light: degrees * 10, distance: 10, eye: 400 }).direction
 }
@@ -181,7 +181,7 @@ test "the headline agrees with a plain model, from all round and at every distan
   }
 
   entry = Entry { hues, is_alternating: may_alternate and hues.size > 1, lamp, printed }
-  light = read_description(entry.text()).light
+  light = light_in(entry.text())
   var rows = copied.map(((hue, from, to)) => Row {
     id: 0,
     color: color_of(hue),

@@ -1,7 +1,7 @@
 import test_tabs { css, open_tab, wait }
 import ../helpers {
-  Move, Moves, Typing, headline, lengths_field, make, open_light, place, real_lengths, text_of,
-  undo, work_in,
+  Move, Moves, Typing, headline, label_of, lengths_field, make, open_light, place, real_lengths,
+  text_of, undo, work_in,
 }
 
 with test_tabs
@@ -61,7 +61,7 @@ test "an example empties the lengths, even those typed on an example, and Undo b
 }
 
 test "an example empties even the lengths of a light that was deleted, and Undo brings them back" {
-  (entry, field) = ("F & F & Oc 4s", "{lengths_field}, light 3")
+  (entry, field) = ("F & F & Oc 4s", label_of(lengths_field, 3, 3))
   tab = open_light(entry)
   tab.type(field, "(1.5)+2.5")
   tab.type("Light description", "F.G.7m3M")

@@ -1,23 +1,23 @@
 import test_tabs { BrowserTab, css, open_tab, wait }
-import ../helpers { headline, lengths_field, open_light, real_lengths, text_of }
+import ../helpers { headline, is_lit, label_of, lengths_field, open_light, real_lengths, text_of }
 
 with test_tabs
 
 const assumed_line = "0.5 + (1) + 0.5 + (1) + 0.5 + (11.5) = 15 s"
 
 // Whether the lamp is lit from the deck, which the chart has to agree with.
-fn is_lit(tab: BrowserTab) -> Bool {
+fn is_lamp_seen(tab: BrowserTab) -> Bool {
   lamps = tab.count(css(".lamp"))
-  expect tab.count(css("#chart .eclipsed")) == 1 - lamps
+  expect lamps == (if is_lit(tab) { 1 } else { 0 })
   lamps == 1
 }
 
 // The first example's second flash is assumed to cover 1.6 s, but really covers 2.6 s.
 fn blinks_real_lengths(tab: BrowserTab) -> Bool {
   wait(1600ms)
-  is_early = is_lit(tab)
+  is_early = is_lamp_seen(tab)
   wait(1s)
-  expect is_lit(tab) != is_early
+  expect is_lamp_seen(tab) != is_early
   not is_early
 }
 
@@ -93,7 +93,7 @@ test "her text waits unused while the light has no field" {
 test "one light's lengths don't break into another's rhythm" {
   tab = open_light("Fl 10s & Oc.R.4s")
   wait(5s)
-  tab.type("{lengths_field}, light 2", "(1.5)+2.5")
+  tab.type(label_of(lengths_field, 2, 2), "(1.5)+2.5")
   expect tab.texts(css(".sequence")) == ["0.5 + (9.5) = 10 s", "(1.5) + 2.5 = 4 s"]
   expect text_of(tab, ".timeline .badge") == "Flash lengths assumed | Lengths from your list"
   wait(250ms)
@@ -120,7 +120,7 @@ test "lengths that start four flashes in a second wait for Play, each time that 
 test "her lengths count toward the flashes of several lights" {
   tab = open_light("Fl(2) 10s & VQ.R")
   expect tab.is_visible("Pause")
-  tab.type("{lengths_field}, light 1", "0.2+(0.6)+0.2+(9)")
+  tab.type(label_of(lengths_field, 1, 2), "0.2+(0.6)+0.2+(9)")
   expect tab.has_text(css("#why-paused"), "They start paused") and tab.is_visible("Play")
 }
 
@@ -137,7 +137,7 @@ test "the most lengths that three lights can have fit a small phone, and outlast
   typed = "{List.filled(4, group).join(" + (3.15) + ")} + (16.75)"
   tab = open_light(List.filled(3, "Fl(30+30+30+30) 120s").join(" & "))
   tab.resize(340, 700)
-  for number in 1..=3 { tab.paste("{lengths_field}, light {number}", typed) }
+  for number in 1..=3 { tab.paste(label_of(lengths_field, number, 3), typed) }
   wait(1s)
   tab.reload()
   expect tab.texts(css(".sequence")) == List.filled(3, "{typed} = 120 s")

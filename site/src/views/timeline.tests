@@ -1,9 +1,7 @@
 import test_tabs { css, open_blank_tab, open_tab, wait }
-import ../helpers { open_light, place, text_of }
+import ../helpers { is_lit, open_light, place, text_of }
 
 with test_tabs
-
-fn is_lit(tab: test_tabs.BrowserTab) -> Bool { tab.count(css("#chart .eclipsed")) == 0 }
 
 // How many times the light goes out in this many twentieths of a second.
 fn eclipses(tab: test_tabs.BrowserTab, twentieths: Int) -> Int {
