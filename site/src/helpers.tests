@@ -113,3 +113,12 @@ fn lengths_of(light: Int) -> Text { css(".light-{light} .lengths input") }
 
 // These suit the first example.
 pub const real_lengths = "0.3+(2.2)+0.3+(2.2)+0.3+(9.7)"
+
+// The first limit of each row, in each list that shows.
+pub fn lists_in(tab: BrowserTab) -> List<List<Text>> {
+  count = tab.count(css("#sectors ol"))
+  List.filled_by(count, index => {
+    rows = tab.count(css("#sectors-{index + 1} li"))
+    List.filled_by(rows, row => tab.value(label_of("Sector {row + 1} from", index + 1, count)))
+  })
+}

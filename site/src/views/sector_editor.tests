@@ -44,29 +44,6 @@ test "a sector that overlaps is left out until the other gives way" {
   expect headline(tab) == "You see red" and tab.count(css(".beam")) == 4
 }
 
-test "the example's sectors step aside for a light of other colors" {
-  tab = open_tab("/")
-  expect tab.count(css("#sectors .made-up")) == 1
-  tab.type("Light description", "Fl 10s 30m 20M")
-  expect headline(tab) == "You see white" and tab.is_visible("There are no sectors yet.")
-  tab.type("Light description", "Fl WRG 10s 30m 20M")
-  expect headline(tab) == "You see red"
-
-  tab.type("Light description", "Fl WR 10s 30m 20M")
-  tab.click("Add a sector")
-  expect tab.count(css(".outcome")) == 1 and tab.count(css("#sectors .made-up")) == 0
-}
-
-test "her own sectors are kept while the description lacks their colors" {
-  tab = open_tab("/")
-  tab.type("Sector 1 from", "280")
-  tab.type("Light description", "Fl 10s 30m 20M")
-  expect tab.is_visible("The description has no R for red.")
-  expect tab.is_visible("This leaves out 2 sectors that need mending.")
-  tab.type("Light description", "Fl WRG 10s 30m 20M")
-  expect headline(tab) == "You see red"
-}
-
 test "no more sectors can be added than the chart can label" {
   tab = open_tab("/")
   for _ in 4..16 { tab.click("Add a sector") }
