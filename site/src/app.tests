@@ -22,11 +22,29 @@ test "the longest word is quoted whole, and fits a small phone" {
   expect not tab.overflows_horizontally(css("html"))
 }
 
+test "the largest entry fits a small phone, and can be sailed round" {
+  long = "Ldg Dir Fl(30+30+30+30)WRGY.120s1234.5ft99/50/20/10.5M Horn(2)60s Racon(3&10cm)"
+  sixteen = List.filled_by(16, row => "{["W", "R", "G", "Y"][row % 4]}-{row * 22}-{row * 22 + 20}")
+  tab = open_light(List.filled(3, long).join("&"), List.filled(3, sixteen.join("_")).join("~"))
+  tab.resize(340, 700)
+  place(tab, "25", "30")
+  expect tab.texts(css(".headline")) == ["You see red", "You see red", "You see red"]
+  expect tab.count(css(".outcome")) == 48
+  expect not tab.overflows_horizontally(css("html, .panel:not(.chart), .parts li"))
+}
+
 test "the page survives being used at random" {
   set_time_limit(120s)
   tab = open_tab("/")
   tab.set_frame_rate(2)
   tab.run_random_steps(80)
+}
+
+test "the page survives being used at random with three lights" {
+  set_time_limit(120s)
+  tab = open_light("Fl WR 5s 21m 15M & 2F.R(vert) & Al.WG 4s Bell", "W-350-010~R-0-90~W-10-20")
+  tab.set_frame_rate(2)
+  tab.run_random_steps(60)
 }
 
 test "the page draws lights at the ends of every scale" {
@@ -83,17 +101,6 @@ test "a measure that's quoted from the chart stays on one line, on any phone" {
   }
 }
 
-test "the largest entry fits a small phone, and can be sailed round" {
-  long = "Ldg Dir Fl(30+30+30+30)WRGY.120s1234.5ft99/50/20/10.5M Horn(2)60s Racon(3&10cm)"
-  sixteen = List.filled_by(16, row => "{["W", "R", "G", "Y"][row % 4]}-{row * 22}-{row * 22 + 20}")
-  tab = open_light(List.filled(3, long).join("&"), List.filled(3, sixteen.join("_")).join("~"))
-  tab.resize(340, 700)
-  place(tab, "25", "30")
-  expect tab.texts(css(".headline")) == ["You see red", "You see red", "You see red"]
-  expect tab.count(css(".outcome")) == 48
-  expect not tab.overflows_horizontally(css("html, .panel:not(.chart), .parts li"))
-}
-
 test "three answers don't move the sliders as their words change" {
   tab = open_light(
     "Fl(3)WRG15s21m15-11M & 2F.R(vert)9m8M & Iso.4s14m",
@@ -108,11 +115,4 @@ test "three answers don't move the sliders as their words change" {
   }
 
   expect gaps.all(gap => gap == gaps[0])
-}
-
-test "the page survives being used at random with three lights" {
-  set_time_limit(120s)
-  tab = open_light("Fl WR 5s 21m 15M & 2F.R(vert) & Al.WG 4s Bell", "W-350-010~R-0-90~W-10-20")
-  tab.set_frame_rate(2)
-  tab.run_random_steps(60)
 }

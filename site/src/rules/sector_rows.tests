@@ -33,13 +33,6 @@ test "a faulty row is left out, and doesn't spoil those after it" {
   ]
 }
 
-test "a new row starts where the last one ends, in the next color" {
-  light = light_in("Fl WR 5s")
-  expect next_row([], light, 1) == Row { id: 1, color: :white }
-  expect next_row([Row { id: 1, color: :white, from: "350", to: "010" }], light, 2)
-    == Row { id: 2, color: :red, from: "010" }
-}
-
 test "a limit with too many decimals has to be rounded" {
   expect outcomes([
     (:white, "044.75", "090"), (:white, "010", " 44,125° "), (:white, "400.25", "9"),
@@ -67,4 +60,11 @@ test "a limit that's a number is accepted, or is out of range, or only needs rou
   } else {
     expect outcome == :refused("Round {limit} to a tenth of a degree.")
   }
+}
+
+test "a new row starts where the last one ends, in the next color" {
+  light = light_in("Fl WR 5s")
+  expect next_row([], light, 1) == Row { id: 1, color: :white }
+  expect next_row([Row { id: 1, color: :white, from: "350", to: "010" }], light, 2)
+    == Row { id: 2, color: :red, from: "010" }
 }

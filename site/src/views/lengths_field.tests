@@ -57,6 +57,23 @@ test "a long flash, a single flash and a composite group take lengths" {
   expect text_of(tab, ".totals") == "That's {totals} of dark, which is in brackets."
 }
 
+test "her list decides the proportions" {
+  (description, typed) = each(
+    ("Fl(2) 5s", "0.5+(1.5)+0.5+(2.5)"),
+    ("Oc(2) 10s", "(1)+3+(1)+5"),
+    ("Fl(3) 10s", "0.3+(1.6)+0.3+(1.7)+0.3+(5.8)"),
+    ("Fl(2) 10s", "0.3+(2)+0.4+(7.3)"),
+    ("Fl(2+1) 12s", "1+(1)+1+(4)+1+(4)"),
+    ("Fl(2+1) 15s", "1+(1)+1+(7)+1+(4)"),
+  )
+
+  tab = open_light(description)
+  tab.type(lengths_field, typed)
+  expect text_of(tab, ".lengths-refusal") == ""
+  expect text_of(tab, ".timeline .badge") == "Lengths from your list"
+  expect text_of(tab, ".sequence").starts_with("{typed.replace("+", " + ")} = ")
+}
+
 test "lengths that can't be used stay beside their reason, and the light blinks as it did" {
   (typed, reason) = each(
     ("0.3+(14.7)", "There are too few lengths."),
@@ -71,6 +88,24 @@ test "lengths that can't be used stay beside their reason, and the light blinks 
   expect tab.value(lengths_field) == typed and text_of(tab, ".lengths-refusal").starts_with(reason)
   expect tab.attribute(lengths_field, "aria-invalid") == "true"
   expect text_of(tab, ".sequence") == assumed_line and not blinks_real_lengths(tab)
+  expect text_of(tab, ".timeline .badge") == "Flash lengths assumed"
+}
+
+test "lengths that would show some other light are refused" {
+  pause = "The dark after each group has to be longer than every dark within a group."
+  (description, typed, reason) = each(
+    ("Fl(2) 10s", "0.5+(4.5)+0.5+(4.5)", pause),
+    ("Fl(2+1) 15s", "1+(3)+1+(2)+1+(7)", pause),
+    ("Fl 10s", "2+(8)", "A flash (Fl) lasts less than two seconds."),
+    ("Fl(2) 10s", "0.5+(1)+2+(6.5)", "A flash (Fl) lasts less than two seconds."),
+    ("LFl(2) 20s", "2+(2)+1.5+(14.5)", "A long flash (LFl) lasts two seconds or more."),
+    ("Oc 4s", "(3)+1", "An occulting light is lit for longer than it's dark."),
+    ("Fl(2) 10s", "0.5+(1)+0.5+(7)", "They add up to 9 s,"),
+  )
+
+  tab = open_light(description)
+  tab.type(lengths_field, typed)
+  expect text_of(tab, ".lengths-refusal").starts_with(reason)
   expect text_of(tab, ".timeline .badge") == "Flash lengths assumed"
 }
 
@@ -124,7 +159,7 @@ test "her lengths count toward the flashes of several lights" {
   expect tab.has_text(css("#why-paused"), "They start paused") and tab.is_visible("Play")
 }
 
-test "the briefest flash still shows on a phone's strip" {
+test "the briefest flash shows on a phone's strip" {
   tab = open_light("Fl(2) 120s")
   tab.resize(340, 700)
   tab.type(lengths_field, "0.01+(9.99)+0.01+(109.99)")
@@ -142,39 +177,4 @@ test "the most lengths that three lights can have fit a small phone, and outlast
   tab.reload()
   expect tab.texts(css(".sequence")) == List.filled(3, "{typed} = 120 s")
   expect not tab.overflows_horizontally(css("html, .timeline, .period .strip"))
-}
-
-test "her list decides the proportions" {
-  (description, typed) = each(
-    ("Fl(2) 5s", "0.5+(1.5)+0.5+(2.5)"),
-    ("Oc(2) 10s", "(1)+3+(1)+5"),
-    ("Fl(3) 10s", "0.3+(1.6)+0.3+(1.7)+0.3+(5.8)"),
-    ("Fl(2) 10s", "0.3+(2)+0.4+(7.3)"),
-    ("Fl(2+1) 12s", "1+(1)+1+(4)+1+(4)"),
-    ("Fl(2+1) 15s", "1+(1)+1+(7)+1+(4)"),
-  )
-
-  tab = open_light(description)
-  tab.type(lengths_field, typed)
-  expect text_of(tab, ".lengths-refusal") == ""
-  expect text_of(tab, ".timeline .badge") == "Lengths from your list"
-  expect text_of(tab, ".sequence").starts_with("{typed.replace("+", " + ")} = ")
-}
-
-test "lengths that would show some other light are still refused" {
-  pause = "The dark after each group has to be longer than every dark within a group."
-  (description, typed, reason) = each(
-    ("Fl(2) 10s", "0.5+(4.5)+0.5+(4.5)", pause),
-    ("Fl(2+1) 15s", "1+(3)+1+(2)+1+(7)", pause),
-    ("Fl 10s", "2+(8)", "A flash (Fl) lasts less than two seconds."),
-    ("Fl(2) 10s", "0.5+(1)+2+(6.5)", "A flash (Fl) lasts less than two seconds."),
-    ("LFl(2) 20s", "2+(2)+1.5+(14.5)", "A long flash (LFl) lasts two seconds or more."),
-    ("Oc 4s", "(3)+1", "An occulting light is lit for longer than it's dark."),
-    ("Fl(2) 10s", "0.5+(1)+0.5+(7)", "They add up to 9 s,"),
-  )
-
-  tab = open_light(description)
-  tab.type(lengths_field, typed)
-  expect text_of(tab, ".lengths-refusal").starts_with(reason)
-  expect text_of(tab, ".timeline .badge") == "Flash lengths assumed"
 }

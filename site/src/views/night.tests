@@ -46,6 +46,15 @@ test "an alternating light shows each color that reaches the ship" {
   expect watch(tab, 2).sorted() == ["dark", "white"]
 }
 
+test "a fixed and flashing light dims between its flashes, and never goes out" {
+  tab = open_tab("/")
+  tab.type("Light description", "FFl 5s 20m 15M")
+  wait(250ms)
+  expect lamp(tab) == "white" and tab.count(css(".lamp.dim")) == 0
+  wait(1s)
+  expect lamp(tab) == "white" and tab.count(css(".lamp.dim")) == 1
+}
+
 test "a paused light holds a color that she sees, and follows the ship" {
   tab = open_light("Al.RW 10s 21m 8/15M")
   tab.click("Pause")
@@ -74,21 +83,21 @@ test "whichever colors reach her, a paused light holds the first of them" {
   }
 }
 
+test "Play starts both of two lights that began paused" {
+  tab = open_light("VQ & VQ.R")
+  wait(400ms)
+  expect stacked(tab) == "white over red"
+  tab.click("Play")
+  wait(400ms)
+  expect stacked(tab) == ""
+}
+
 test "the compass has higher bearings to the right, across north too" {
   tab = open_tab("/")
   place(tab, "355", "5")
   expect tab.texts(css(".ahead")) == ["355°"]
   expect number_in(tab, css(".compass text", text: "010°"), "x") == 420.0
   expect number_in(tab, css(".compass text", text: "340°"), "x") == 180.0
-}
-
-test "a fixed and flashing light dims between its flashes, and never goes out" {
-  tab = open_tab("/")
-  tab.type("Light description", "FFl 5s 20m 15M")
-  wait(250ms)
-  expect lamp(tab) == "white" and tab.count(css(".lamp.dim")) == 0
-  wait(1s)
-  expect lamp(tab) == "white" and tab.count(css(".lamp.dim")) == 1
 }
 
 test "where a light may still carry, the deck doesn't say that none is in sight" {
@@ -101,6 +110,20 @@ test "where a light may still carry, the deck doesn't say that none is in sight"
     place(tab, bearing, miles)
     expect headline(tab) == answer and text_of(tab, ".caption") == caption
   }
+}
+
+test "the deck speaks for every light, and doesn't pass one off as dark that isn't known" {
+  (text, sectors, caption) = each(
+    ("F 2M & F.R.4M", "", "No light in sight"),
+    ("F 2M & F.R.6-4M", "", "No light to count on"),
+    ("F 6M & F.R.6-4M", "", ""),
+    ("F 6M & F.R", "~R-100-", "What light 2 shows here isn't known yet"),
+    ("F.WR & F 6-4M & F.RG", "", "What lights 1 and 3 show here isn't known yet"),
+  )
+
+  tab = open_light(text, sectors)
+  place(tab, "45", "4.5")
+  expect text_of(tab, ".caption") == caption
 }
 
 // Where each lamp that's lit is drawn, as (x, y).
@@ -194,15 +217,6 @@ test "each light blinks to its own period" {
   expect seen == ["white over red", "red", "white over red", "", "white", "", "white over red"]
 }
 
-test "Play starts both of two lights that began paused" {
-  tab = open_light("VQ & VQ.R")
-  wait(400ms)
-  expect stacked(tab) == "white over red"
-  tab.click("Play")
-  wait(400ms)
-  expect stacked(tab) == ""
-}
-
 test "twelve lamps are all drawn apart, between the compass and the sea" {
   tab = open_light("4F(vert)30m9M & 4F.R(vert)20m9M & 4F.G(vert)10m9M")
   place(tab, "45", each("0.1", "9"))
@@ -217,18 +231,4 @@ test "twelve lamps are all drawn apart, between the compass and the sea" {
   }
 
   expect above < 172.0
-}
-
-test "the deck speaks for every light, and doesn't pass one off as dark that isn't known" {
-  (text, sectors, caption) = each(
-    ("F 2M & F.R.4M", "", "No light in sight"),
-    ("F 2M & F.R.6-4M", "", "No light to count on"),
-    ("F 6M & F.R.6-4M", "", ""),
-    ("F 6M & F.R", "~R-100-", "What light 2 shows here isn't known yet"),
-    ("F.WR & F 6-4M & F.RG", "", "What lights 1 and 3 show here isn't known yet"),
-  )
-
-  tab = open_light(text, sectors)
-  place(tab, "45", "4.5")
-  expect text_of(tab, ".caption") == caption
 }

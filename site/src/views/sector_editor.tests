@@ -10,6 +10,13 @@ test "each sector says how wide it is, and whether the ship is in it" {
     == ["70° wide", "40° wide, across north", "75° wide · you're in it", "70° wide"]
 }
 
+test "each row shows the number that the answer knows it by" {
+  tab = open_tab("/")
+  expect tab.texts(css(".row-number")) == ["1", "2", "3", "4"]
+  tab.click("Remove sector 2")
+  expect tab.texts(css(".row-number")) == ["1", "2", "3"]
+}
+
 test "a trainee copies the sectors of her own light" {
   tab = open_tab("/")
   for _ in 0..4 { tab.click("Remove sector 1") }
@@ -34,6 +41,12 @@ test "a trainee copies the sectors of her own light" {
   expect headline(tab) == "You see green"
 }
 
+test "no more sectors can be added than the chart can label" {
+  tab = open_tab("/")
+  for _ in 4..16 { tab.click("Add a sector") }
+  expect tab.is_disabled("Add a sector")
+}
+
 test "a sector that overlaps is left out until the other gives way" {
   tab = open_tab("/")
   tab.type("Sector 3 from", "010")
@@ -42,12 +55,6 @@ test "a sector that overlaps is left out until the other gives way" {
   expect tab.count(css(".beam")) == 3
   tab.type("Sector 2 to", "010")
   expect headline(tab) == "You see red" and tab.count(css(".beam")) == 4
-}
-
-test "no more sectors can be added than the chart can label" {
-  tab = open_tab("/")
-  for _ in 4..16 { tab.click("Add a sector") }
-  expect tab.is_disabled("Add a sector")
 }
 
 test "a gap isn't called obscured while one of the light's colors has no sector" {
@@ -115,6 +122,33 @@ test "the sectors to mend are named by their places in the list, and a blank row
   expect text_of(tab, ".distance").starts_with("Until sectors 2 and 3 are mended,")
 }
 
+test "a limit that can't be read gets its reason, and holds back the answer" {
+  not_a_bearing = "A bearing is from 0 to 360, such as 045, 347.5 or 347°30′."
+  (limit, reason) = each(
+    ("359.95", "Round 359.95 to a tenth of a degree."),
+    ("360.01", not_a_bearing),
+    ("044°45.5′", not_a_bearing),
+  )
+
+  tab = open_light("Fl 5s", "W--090")
+  tab.type("Sector 1 from", limit)
+  expect text_of(tab, ".outcome") == reason and headline(tab) == "Mend the sectors first"
+}
+
+test "a row with both limits blank doesn't count as one to mend, whatever its color" {
+  tab = open_light("Fl 5s 21m 15M")
+  place(tab, "45", "3")
+  tab.click("Add a sector")
+  expect headline(tab) == "You see white" and tab.count(css(".left-out")) == 0
+
+  tab.type("Light description", "Fl R 5s 21m 15M")
+  expect headline(tab) == "You see red" and tab.count(css(".left-out, .refused")) == 0
+
+  tab.click("Add a sector")
+  tab.type("Sector 2 from", "350")
+  expect text_of(tab, ".left-out") == "This leaves out 1 sector that needs mending."
+}
+
 test "an answer that rests on made-up sectors says so, until the last is typed over" {
   tab = open_tab("/")
   tab.type("Light description", "Oc WRG 6s 12m 9M")
@@ -153,38 +187,4 @@ test "whichever of an example's sectors she leaves alone are counted as made up"
   wait(1s)
   tab.reload()
   expect (text_of(tab, ".verdict .made-up").cut(' ').0.to_int() else 0) == untouched
-}
-
-test "each row shows the number that the answer knows it by" {
-  tab = open_tab("/")
-  expect tab.texts(css(".row-number")) == ["1", "2", "3", "4"]
-  tab.click("Remove sector 2")
-  expect tab.texts(css(".row-number")) == ["1", "2", "3"]
-}
-
-test "a row with both limits blank doesn't count as one to mend, whatever its color" {
-  tab = open_light("Fl 5s 21m 15M")
-  place(tab, "45", "3")
-  tab.click("Add a sector")
-  expect headline(tab) == "You see white" and tab.count(css(".left-out")) == 0
-
-  tab.type("Light description", "Fl R 5s 21m 15M")
-  expect headline(tab) == "You see red" and tab.count(css(".left-out, .refused")) == 0
-
-  tab.click("Add a sector")
-  tab.type("Sector 2 from", "350")
-  expect text_of(tab, ".left-out") == "This leaves out 1 sector that needs mending."
-}
-
-test "a limit that can't be read gets its reason, and holds back the answer" {
-  not_a_bearing = "A bearing is from 0 to 360, such as 045, 347.5 or 347°30′."
-  (limit, reason) = each(
-    ("359.95", "Round 359.95 to a tenth of a degree."),
-    ("360.01", not_a_bearing),
-    ("044°45.5′", not_a_bearing),
-  )
-
-  tab = open_light("Fl 5s", "W--090")
-  tab.type("Sector 1 from", limit)
-  expect text_of(tab, ".outcome") == reason and headline(tab) == "Mend the sectors first"
 }
