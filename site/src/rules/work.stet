@@ -17,9 +17,10 @@ pub type Work {
   pub readonly typed: Text,
   // Why `typed` can't be read, if it can't.
   pub readonly complaint: Text?,
-  // The page shows the last description that could be read. `entry` is what was read from it.
+  // The page shows the last description that could be read. `entry` is what was read from it,
+  // and is frozen so that an edit to a list or a length doesn't copy it.
   pub readonly readable: Text,
-  pub readonly entry: Entry,
+  pub readonly entry: Frozen<Entry>,
   // A list and some lengths belong to each light's number, and wait while no light can use them.
   pub lists: SectorLists,
   pub lengths: Lengths,
@@ -30,7 +31,7 @@ pub fn Work.new(example: Example) -> Work {
     typed: example.text,
     complaint: none,
     readable: example.text,
-    entry: read_entry(example.text) catch _ { panic("every example can be read") },
+    entry: Frozen.of(read_entry(example.text)) catch _ { panic("every example can be read") },
     lists: example.lists().map(rows => SectorList { rows, is_hers: false }),
     lengths: no_lengths,
   }
@@ -38,7 +39,7 @@ pub fn Work.new(example: Example) -> Work {
 
 pub fn Work.describe(edit self, text: Str) {
   @typed = text
-  @entry = read_entry(text) catch problem {
+  @entry = Frozen.of(read_entry(text)) catch problem {
     @complaint = problem.message
     return
   }
