@@ -1,7 +1,32 @@
 import test_tabs { css, open_tab }
-import ./helpers { open_light, place }
+import ./helpers { enter, headline, open_light, place, text_of }
 
 with test_tabs
+
+test "the example in README.md runs as shown" {
+  tab = open_tab("/")
+  tab.type("Light description", "Fl(2) WR 10s 25m 15/11M")
+  expect tab.texts(css(".parts strong")) == [
+    "Two flashes", "White and red", "Every 10 seconds", "25 m above the sea", "Carries 11 to 15 M",
+  ]
+
+  tab.click("Add a sector")
+  tab.type("Sector 1 from", "350")
+  tab.type("Sector 1 to", "010")
+  tab.click("Add a sector")
+  tab.type("Sector 2 to", "050")
+  place(tab, "020", "8")
+  expect headline(tab) == "You see red" and tab.value("Height of eye") == "4"
+  expect text_of(tab, ".direction")
+    == "You're south of the light, so it bears 020°: the red sector, 010° to 050°."
+  expect text_of(tab, ".distance")
+    == "At 8 M you're within red's stated range of 11 M, and the light is above the horizon."
+
+  enter(tab, "Distance off", "12")
+  expect headline(tab) == "Too faint"
+  enter(tab, "Bearing to the light", "000")
+  expect headline(tab) == "You see white"
+}
 
 test "the page fits a small phone, even with a long rhythm and a long mistake" {
   tab = open_tab("/")
