@@ -8,6 +8,7 @@ import ./mistake { refusal }
 import ./reach { Height }
 import ./read_measure { Measure }
 import ./rhythm { Misfit, Period }
+import ./scanner { Scanner }
 import ./signal { Signal }
 
 pub type Draft {
@@ -90,10 +91,10 @@ pub fn Draft.add_signal(edit self, signal: Signal) -> Topic {
   :signal(signal)
 }
 
-// Notes how the latest part was written. `so_far` is the description up to the end of that part.
-pub fn Draft.note_written(edit self, take part: Part, take so_far: Text) {
-  @parts.push(part)
-  if @stage != :after_signal { @written = so_far }
+// Notes how the latest part was written, which is from `start` to where the scanner is.
+pub fn Draft.note_written(edit self, take topic: Topic, scanner: Scanner, start: Size) {
+  @parts.push(Part { topic, written: scanner.since(start) })
+  if @stage != :after_signal { @written = scanner.since(0) }
 }
 
 // These checks need the whole description. She's told of the first that fails, so their order

@@ -6,7 +6,7 @@
 // tried doesn't matter, since no two of them can be read from the same place.
 import ./character { Character }
 import ./color { Color }
-import ./description { Description, Part, Remark, Stage, Topic }
+import ./description { Description, Remark, Stage, Topic }
 import ./draft { Draft }
 import ./lamps { Arrangement, LampCount, most_lamps }
 import ./mistake { refusal }
@@ -33,7 +33,7 @@ pub fn read_description(text: Str) -> Description fails Unreadable {
     }
 
     topic = read else fail refusal(:unknown_word(scanner.word_at(start), stage))
-    draft.note_written(Part { topic, written: scanner.since(start) }, scanner.since(0))
+    draft.note_written(topic, scanner, start)
   }
 }
 
